@@ -1,0 +1,14 @@
+// A depth measurement, and the ranges of the program's numbers.
+
+// Numbers have at most 18 digits, so that a difference fits an Int and its square fits an i128.
+pub const max_number = 999_999_999_999_999_999
+
+pub type Coordinate = Int where -max_number <= it <= max_number
+
+// Depths grow downward. A negative one is a drying height, above the chart's datum.
+pub type Depth = Int where -max_number <= it <= max_number
+
+pub data Position { x: Coordinate, y: Coordinate }
+
+// A sounding is named by its line in the survey.
+pub data Sounding { line: Size, position: Position, depth: Depth }
