@@ -12,3 +12,9 @@ pub data Position { x: Coordinate, y: Coordinate }
 
 // A sounding is named by its line in the survey.
 pub data Sounding { line: Size, position: Position, depth: Depth }
+
+pub fn Position.squared_distance(self, other: Position) -> i128 {
+  dx = i128(@x - other.x)
+  dy = i128(@y - other.y)
+  dx * dx + dy * dy
+}

@@ -1,0 +1,46 @@
+// How much room a sounding needs on the chart, by its depth.
+import ./sounding { Depth, Sounding, max_number }
+
+pub type Distance = Int where 1 <= it <= max_number
+
+// The spacing from this depth down to the next band.
+pub data Band { from: Depth, distance: Distance }
+
+// `base` applies above all the bands, which may be in any order.
+pub data Spacing { base: Distance, bands: List<Band> = [] }
+
+pub fn Spacing.at(self, depth: Depth) -> Distance {
+  claim if @bands.all(band => band.from > depth) { result == @base }
+  claim if @bands.any(band => band.from <= depth) {
+    any band in @bands {
+      band.from <= depth
+        and result == band.distance
+        and every other in @bands { not band.from < other.from <= depth }
+    }
+  }
+
+  var deepest: Band? = none
+  for at, band in @bands {
+    invariant if deepest is some(best) { @bands.has(best) and best.from <= depth }
+    invariant every other in @bands[..at] {
+      other.from > depth or (deepest is some(best) and other.from <= best.from)
+    }
+
+    if band.from > depth or (deepest is some(best) and best.from >= band.from) { continue }
+    deepest = band
+  }
+
+  deepest?.distance else @base
+}
+
+// Whether `cover` can stand for `sounding`: it's at least as shallow, and within its own spacing.
+pub fn Spacing.covers(self, cover: Sounding, sounding: Sounding) -> Bool {
+  spec dx = cover.position.x - sounding.position.x
+  spec dy = cover.position.y - sounding.position.y
+  claim result
+    == (cover.depth <= sounding.depth and dx * dx + dy * dy <= @at(cover.depth) * @at(cover.depth))
+
+  reach = i128(@at(cover.depth))
+  cover.depth <= sounding.depth
+    and cover.position.squared_distance(sounding.position) <= reach * reach
+}
