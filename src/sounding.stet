@@ -18,3 +18,14 @@ pub fn Position.squared_distance(self, other: Position) -> i128 {
   dy = i128(@y - other.y)
   dx * dx + dy * dy
 }
+
+// Orders soundings shallowest first. Ties go by position before line, so that shuffling a survey
+// doesn't change its chart.
+pub fn Sounding.rank(self) -> (Int, Int, Int, Int) { (@depth, @position.x, @position.y, @line) }
+
+// Returns the nearest of `others`, or the shallowest of those that are equally near.
+pub fn Sounding.nearest(self, others: [Sounding]) -> Sounding? {
+  claim if result is some(found) { others.has(found) } else { others.is_empty() }
+
+  others.min_by(other => (@position.squared_distance(other.position), other.rank()))
+}

@@ -1,0 +1,115 @@
+// Finds the soundings that cover another, without looking at distant ones.
+import ./sounding { Position, Sounding }
+import ./spacing { Distance, Spacing }
+
+// A square of the sea. A sounding is filed in a cell as wide as its own spacing, so all that it
+// covers is in that cell or the eight around it.
+data Cell { width: Distance, column: Int, row: Int }
+
+fn cell_at(position: Position, width: Distance) -> Cell {
+  Cell { width, column: position.x.floor_div(width), row: position.y.floor_div(width) }
+}
+
+fn home(sounding: Sounding, spacing: Spacing) -> Cell {
+  cell_at(sounding.position, spacing.at(sounding.depth))
+}
+
+spec fn is_around(cell: Cell, position: Position) -> Bool {
+  center = cell_at(position, cell.width)
+  -1 <= cell.column - center.column <= 1 and -1 <= cell.row - center.row <= 1
+}
+
+pub type Grid {
+  pub readonly spacing: Spacing,
+  pub readonly members: List<Sounding> = [],
+  widths: List<Distance> = [],
+  cells: Map<Cell, List<Sounding>> = Map(),
+}
+  claim every member in @members { @widths.has(home(member, @spacing).width) }
+  claim every member in @members {
+    @cells.get(home(member, @spacing)) is some(filed) and filed.has(member)
+  }
+  claim every _, filed in @cells {
+    every member in filed { @members.has(member) }
+  }
+
+pub fn Grid.new(spacing: Spacing) -> Grid { Grid { spacing } }
+
+pub fn Grid.add(edit self, sounding: Sounding) {
+  claim @members == old @members + [sounding] and @spacing == old @spacing
+
+  cell = home(sounding, @spacing)
+  @members.push(sounding)
+  @widths.push_unique(cell.width)
+  @cells.get_or_insert(cell, []).push(sounding)
+}
+
+pub fn Grid.covering(self, sounding: Sounding) -> List<Sounding> {
+  claim every cover in result { @members.has(cover) and @spacing.covers(cover, sounding) }
+  claim every member in @members {
+    if @spacing.covers(member, sounding) { result.has(member) }
+  }
+
+  prove every member in @members {
+    if @spacing.covers(member, sounding) { is_around(home(member, @spacing), sounding.position) }
+  } by {
+    cover_is_close(member, sounding, @spacing)
+  }
+
+  var covers = List<Sounding>()
+  for at, width in @widths {
+    invariant @has_found(covers, sounding, cell => @widths[..at].has(cell.width))
+
+    center = cell_at(sounding.position, width)
+    for column in center.column - 1..center.column + 2 {
+      invariant @has_found(
+        covers,
+        sounding,
+        cell => @widths[..at].has(cell.width) or (cell.width == width and cell.column < column),
+      )
+
+      for row in center.row - 1..center.row + 2 {
+        invariant @has_found(
+          covers,
+          sounding,
+          cell => @widths[..at].has(cell.width)
+            or (cell.width == width and (cell.column, cell.row) < (column, row)),
+        )
+
+        filed = @cells.get(Cell { width, column, row }) else continue
+        covers.append(filed.filter(member => @spacing.covers(member, sounding)))
+      }
+    }
+  }
+
+  covers
+}
+
+// Whether `covers` has every cover of `sounding` from the cells that have been searched.
+spec fn Grid.has_found(
+  self,
+  covers: [Sounding],
+  sounding: Sounding,
+  is_searched: fn(Cell) -> Bool,
+) -> Bool {
+  every member in @members {
+    if @spacing.covers(member, sounding) and is_searched(home(member, @spacing)) {
+      covers.has(member)
+    }
+  }
+}
+
+proof fn cover_is_close(cover: Sounding, sounding: Sounding, spacing: Spacing) {
+  require spacing.covers(cover, sounding)
+  claim is_around(home(cover, spacing), sounding.position)
+
+  quotients_are_close(cover.position.x, sounding.position.x, spacing.at(cover.depth))
+  quotients_are_close(cover.position.y, sounding.position.y, spacing.at(cover.depth))
+}
+
+proof fn quotients_are_close(a: Int, b: Int, width: Int) {
+  require width > 0, (a - b) * (a - b) <= width * width
+  claim -1 <= a.floor_div(width) - b.floor_div(width) <= 1
+
+  prove -width <= a - b <= width
+}
