@@ -1,14 +1,30 @@
 // The command line, and all of the program's input and output.
 import cli
 import io
+import ./report
+import ./selection { select }
+import ./spacing { Band, Distance, Spacing }
 import ./survey { Survey }
 
-// Reads a depth survey, which has a line of x,y,depth for each sounding.
+const bad_survey_code: u8 = 1
+const unreadable_code: u8 = 2
+const lost_output_code: u8 = 3
+
+// Thins a depth survey to the soundings that a chart can show, and prints them as CSV.
+// The survey has a line of x,y,depth for each sounding, in whole numbers, with depth positive down.
 data Options {
   file: cli.FileOrDash?,  // the survey, or standard input if there's none
+  spacing: Distance,      // omit soundings within this distance of a selected one
+  bands: List<Band>,      // use another spacing from this depth down
+} where has_distinct_depths(bands), "two bands start at the same depth"
+
+Options is cli.Cli {
+  file as "FILE", spacing as "-s --spacing DISTANCE", bands as "-b --band DEPTH:DISTANCE"
 }
 
-Options is cli.Cli { file as "FILE" }
+fn has_distinct_depths(bands: [Band]) -> Bool {
+  Set.of(bands.map(band => band.from)).size == bands.size
+}
 
 fn read_survey(path: Path?) -> Survey {
   var survey = Survey()
@@ -17,10 +33,17 @@ fn read_survey(path: Path?) -> Survey {
 }
 
 fn main() -> u8 {
-  options = cli.read<Options>("soundings") catch e { return cli.report(e) }
+  options = cli.read<Options>("soundings", reject_repeats: true) catch e { return cli.report(e) }
   survey = read_survey(options.file?.path()) catch e {
-    return io.report(if e is io.Error(_) { 2 } else { 1 }, "soundings: {e}")
+    code = if e is io.Error(_) { unreadable_code } else { bad_survey_code }
+    return io.report(code, "soundings: {e}")
   }
 
-  io.report(0, "soundings: {survey.soundings.size} read")
+  spacing = Spacing { base: options.spacing, bands: options.bands }
+  selection = select(survey.soundings, spacing)
+  io.with_stdout(add => report.write(selection, spacing, add)) catch e {
+    return io.report(lost_output_code, "soundings: the output is incomplete: {e}")
+  }
+
+  0
 }

@@ -1,5 +1,7 @@
 // These tests run the real main on a simulated machine.
-import server/scenarios { CommandResult, run_command }
+import server/scenarios { CommandResult, run_command, start_command }
+
+const header = "kind,line,x,y,depth,near,spacing,reason"
 
 fn with_tool(scene: fn()) {
   scenarios.run(main, autostart: false, files: [("survey.csv", "x,y,depth\n0,0,5\n")], scene)
@@ -7,21 +9,65 @@ fn with_tool(scene: fn()) {
 
 test "reads a file or standard input" with scenarios {
   with_tool(() => {
-    expected = CommandResult { stderr: "soundings: 1 read\n" }
-    expect run_command("survey.csv") == expected
-    expect run_command("", input: "0 0 5") == expected
-    expect run_command("-", input: "\u{feff}x,y,depth\r\n0,0,5\r\n") == expected
+    expected = CommandResult { stdout: "{header}\nselected,2,0,0,5,,,\n" }
+    expect run_command("-s 5 survey.csv") == expected
+    expect run_command("-s 5", input: "\n0 0 5") == expected
+    expect run_command("-s 5 -", input: "\u{feff}x,y,depth\r\n0,0,5\r\n") == expected
   })
 }
 
 test "a bad line or a missing file stops the run" with scenarios {
   with_tool(() => {
-    expect run_command("", input: "0,0,5\n1,1,4.5\n") == CommandResult {
+    expect run_command("-s 5", input: "0,0,5\n1,1,4.5\n") == CommandResult {
       exit_code: 1,
       stderr: "soundings: line 2: expected x, y and depth, as whole numbers of at most 18 digits\n",
     }
 
-    expect run_command("x")
+    expect run_command("-s 5 x")
       == CommandResult { exit_code: 2, stderr: "soundings: \"x\": no such file or folder\n" }
+  })
+}
+
+test "bands set the spacing, even above the datum" with scenarios {
+  with_tool(() => {
+    input = "0,0,-15\n3,4,-2\n20,0,-1\n28,0,7\n100,0,104\n130,0,104\n"
+    expect run_command("--spacing 5 --band 100:30 --band -3:8", input: input).stdout == """
+      {header}
+      selected,1,0,0,-15,,,
+      selected,3,20,0,-1,,,
+      selected,5,100,0,104,,,
+      omitted,2,3,4,-2,1,5,covered by line 1 at depth -15
+      omitted,4,28,0,7,3,8,covered by line 3 at depth -1
+      omitted,6,130,0,104,5,30,covered by line 5 at depth 104
+
+      """
+  })
+}
+
+test "an empty survey has an empty table" with scenarios {
+  with_tool(() => { expect run_command("-s 5", input: "").stdout == "{header}\n" })
+}
+
+test "wrong options are refused" with scenarios {
+  (arguments, complaint) = each(
+    ("", "--spacing"),
+    ("-s 0", "--spacing"),
+    ("-s 5 -s 6", "--spacing"),
+    ("-s 5 -b 10", "DEPTH:DISTANCE"),
+    ("-s 5 -b 10:0", "DEPTH:DISTANCE"),
+    ("-s 5 -b 10:6 -b 10:7", "two bands start at the same depth"),
+  )
+  with_tool(() => {
+    result = run_command("survey.csv {arguments}")
+    expect result.exit_code == 2 and result.stdout == ""
+    expect result.stderr.lines()[0].contains(complaint)
+  })
+}
+
+test "a reader that goes away ends the tool with 141" with scenarios {
+  with_tool(() => {
+    process = start_command("-s 5 survey.csv")
+    process.close_output()
+    expect process.wait_for_exit(1m) == 141
   })
 }

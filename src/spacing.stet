@@ -6,6 +6,19 @@ pub type Distance = Int where 1 <= it <= max_number
 // The spacing from this depth down to the next band.
 pub data Band { from: Depth, distance: Distance }
 
+pub Band is Shown {
+  fn text(self) -> Text { "{@from}:{@distance}" }
+}
+
+pub Band is FromText {
+  misfit = "must be DEPTH:DISTANCE, as whole numbers of at most 18 digits, with a distance above 0"
+
+  fn read(text: Str) -> Band? {
+    (from, some(distance)) = text.cut(':') else return none
+    Band { from: try Depth.of(try from.to_int()), distance: try Distance.of(try distance.to_int()) }
+  }
+}
+
 // `base` applies above all the bands, which may be in any order.
 pub data Spacing { base: Distance, bands: List<Band> = [] }
 

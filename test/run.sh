@@ -19,10 +19,10 @@ expect_text() {
 }
 
 printf '0,0,5\n' > survey.csv
-expect_exit 0 "$PROGRAM" survey.csv
-expect_text err '1 read'
+expect_exit 0 "$PROGRAM" -s 5 survey.csv
+expect_text out selected,1,0,0,5
 
-expect_exit 2 "$PROGRAM" missing
+expect_exit 2 "$PROGRAM" -s 5 missing
 expect_text err 'no such file or folder'
 
 expect_exit 0 "$PROGRAM" --help

@@ -1,0 +1,52 @@
+// Lays the results out as one CSV table.
+import csv
+import ./selection { Omission, Selection }
+import ./sounding { Coordinate, Depth, Sounding }
+import ./spacing { Distance, Spacing }
+
+type Kind = selected | omitted
+
+data Row {
+  kind: Kind,
+  line: Size,
+  x: Coordinate,
+  y: Coordinate,
+  depth: Depth,
+  near: Size? = none,
+  spacing: Distance? = none,
+  reason: Text = "",
+}
+
+Row is csv.Csv
+
+fn Row.new(kind: Kind, sounding: Sounding) -> Row {
+  claim result.x == sounding.position.x and result.y == sounding.position.y
+  claim result.line == sounding.line and result.depth == sounding.depth
+
+  Sounding { line, position, depth } = sounding
+  Row { kind, line, x: position.x, y: position.y, depth }
+}
+
+fn omitted_row(omission: Omission, spacing: Spacing) -> Row {
+  cover = omission.cover
+  Row {
+    ..Row(:omitted, omission.sounding),
+    near: cover.line,
+    spacing: spacing.at(cover.depth),
+    reason: "covered by line {cover.line} at depth {cover.depth}",
+  }
+}
+
+// Passes the table to `add`, a row at a time.
+pub fn write<E>(selection: Selection, spacing: Spacing, add: fn([u8]) fails E) {
+  var writer = csv.Writer.for_programs(',', line_ending: :lf)
+  writer.write_header<Row>()
+  add(writer.take_text())
+  for sounding in selection.selected { add(encode(edit writer, Row(:selected, sounding))) }
+  for omission in selection.omitted { add(encode(edit writer, omitted_row(omission, spacing))) }
+}
+
+fn encode(edit writer: csv.Writer, row: Row) -> Text {
+  writer.write_record(row) catch _ { panic("each of a Row's fields fits in a cell") }
+  writer.take_text()
+}
