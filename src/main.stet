@@ -2,6 +2,7 @@
 import cli
 import io
 import ./report
+import ./rounding { Step }
 import ./selection { select }
 import ./spacing { Band, Distance, Spacing }
 import ./survey { Survey }
@@ -16,10 +17,14 @@ data Options {
   file: cli.FileOrDash?,  // the survey, or standard input if there's none
   spacing: Distance,      // omit soundings within this distance of a selected one
   bands: List<Band>,      // use another spacing from this depth down
+  step: Step = 1,         // round printed depths down to a multiple of this
 } where has_distinct_depths(bands), "two bands start at the same depth"
 
 Options is cli.Cli {
-  file as "FILE", spacing as "-s --spacing DISTANCE", bands as "-b --band DEPTH:DISTANCE"
+  file as "FILE",
+  spacing as "-s --spacing DISTANCE",
+  bands as "-b --band DEPTH:DISTANCE",
+  step as "-r --round STEP"
 }
 
 fn has_distinct_depths(bands: [Band]) -> Bool {
@@ -41,7 +46,7 @@ fn main() -> u8 {
 
   spacing = Spacing { base: options.spacing, bands: options.bands }
   selection = select(survey.soundings, spacing)
-  io.with_stdout(add => report.write(selection, spacing, add)) catch e {
+  io.with_stdout(add => report.write(selection, spacing, options.step, add)) catch e {
     return io.report(lost_output_code, "soundings: the output is incomplete: {e}")
   }
 

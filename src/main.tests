@@ -1,7 +1,7 @@
 // These tests run the real main on a simulated machine.
 import server/scenarios { CommandResult, run_command, start_command }
 
-const header = "kind,line,x,y,depth,near,spacing,reason"
+const header = "kind,line,x,y,depth,printed,near,spacing,reason"
 
 fn with_tool(scene: fn()) {
   scenarios.run(main, autostart: false, files: [("survey.csv", "x,y,depth\n0,0,5\n")], scene)
@@ -9,7 +9,7 @@ fn with_tool(scene: fn()) {
 
 test "reads a file or standard input" with scenarios {
   with_tool(() => {
-    expected = CommandResult { stdout: "{header}\nselected,2,0,0,5,,,\n" }
+    expected = CommandResult { stdout: "{header}\nselected,2,0,0,5,5,,,\n" }
     expect run_command("-s 5 survey.csv") == expected
     expect run_command("-s 5", input: "\n0 0 5") == expected
     expect run_command("-s 5 -", input: "\u{feff}x,y,depth\r\n0,0,5\r\n") == expected
@@ -33,12 +33,24 @@ test "bands set the spacing, even above the datum" with scenarios {
     input = "0,0,-15\n3,4,-2\n20,0,-1\n28,0,7\n100,0,104\n130,0,104\n"
     expect run_command("--spacing 5 --band 100:30 --band -3:8", input: input).stdout == """
       {header}
-      selected,1,0,0,-15,,,
-      selected,3,20,0,-1,,,
-      selected,5,100,0,104,,,
-      omitted,2,3,4,-2,1,5,covered by line 1 at depth -15
-      omitted,4,28,0,7,3,8,covered by line 3 at depth -1
-      omitted,6,130,0,104,5,30,covered by line 5 at depth 104
+      selected,1,0,0,-15,-15,,,
+      selected,3,20,0,-1,-1,,,
+      selected,5,100,0,104,104,,,
+      omitted,2,3,4,-2,,1,5,covered by line 1 at depth -15
+      omitted,4,28,0,7,,3,8,covered by line 3 at depth -1
+      omitted,6,130,0,104,,5,30,covered by line 5 at depth 104
+
+      """
+  })
+}
+
+test "depths are rounded only when they're printed" with scenarios {
+  with_tool(() => {
+    expect run_command("-s 5 --round 10", input: "0,0,19\n1,0,18\n50,0,-1\n").stdout == """
+      {header}
+      selected,3,50,0,-1,-10,,,
+      selected,2,1,0,18,10,,,
+      omitted,1,0,0,19,,2,5,covered by line 2 at depth 18
 
       """
   })
@@ -52,6 +64,7 @@ test "wrong options are refused" with scenarios {
   (arguments, complaint) = each(
     ("", "--spacing"),
     ("-s 0", "--spacing"),
+    ("-s 5 -r 0", "--round"),
     ("-s 5 -s 6", "--spacing"),
     ("-s 5 -b 10", "DEPTH:DISTANCE"),
     ("-s 5 -b 10:0", "DEPTH:DISTANCE"),

@@ -1,5 +1,6 @@
 // Lays the results out as one CSV table.
 import csv
+import ./rounding { Step, printed_depth }
 import ./selection { Omission, Selection }
 import ./sounding { Coordinate, Depth, Sounding }
 import ./spacing { Distance, Spacing }
@@ -12,6 +13,7 @@ data Row {
   x: Coordinate,
   y: Coordinate,
   depth: Depth,
+  printed: Int? = none,
   near: Size? = none,
   spacing: Distance? = none,
   reason: Text = "",
@@ -27,6 +29,12 @@ fn Row.new(kind: Kind, sounding: Sounding) -> Row {
   Row { kind, line, x: position.x, y: position.y, depth }
 }
 
+fn printed_row(kind: Kind, sounding: Sounding, step: Step) -> Row {
+  claim result.printed is some(printed) and printed <= sounding.depth
+
+  Row { ..Row(kind, sounding), printed: printed_depth(sounding.depth, step) }
+}
+
 fn omitted_row(omission: Omission, spacing: Spacing) -> Row {
   cover = omission.cover
   Row {
@@ -38,11 +46,14 @@ fn omitted_row(omission: Omission, spacing: Spacing) -> Row {
 }
 
 // Passes the table to `add`, a row at a time.
-pub fn write<E>(selection: Selection, spacing: Spacing, add: fn([u8]) fails E) {
+pub fn write<E>(selection: Selection, spacing: Spacing, step: Step, add: fn([u8]) fails E) {
   var writer = csv.Writer.for_programs(',', line_ending: :lf)
   writer.write_header<Row>()
   add(writer.take_text())
-  for sounding in selection.selected { add(encode(edit writer, Row(:selected, sounding))) }
+  for sounding in selection.selected {
+    add(encode(edit writer, printed_row(:selected, sounding, step)))
+  }
+
   for omission in selection.omitted { add(encode(edit writer, omitted_row(omission, spacing))) }
 }
 
