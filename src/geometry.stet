@@ -1,0 +1,61 @@
+// Exact tests on positions. A rounding error in one could tangle the triangles.
+import big { Integer }
+import ./sounding { Position }
+
+pub type Side = left | on | right
+
+// Where `point` is, looking along the line from `start` to `end`.
+pub fn side_of(start: Position, end: Position, point: Position) -> Side {
+  area = offset(start, end).cross(offset(start, point))
+  if area > 0 { :left } else if area < 0 { :right } else { :on }
+}
+
+pub type CircleSide = inside | on | outside
+
+// Where `point` is against the circle through `a`, `b` and `c`, which go counterclockwise.
+pub fn circle_side_of(a: Position, b: Position, c: Position, point: Position) -> CircleSide {
+  offsets = [offset(point, a), offset(point, b), offset(point, c)]
+  sign = if offsets.all(each => each.is_short()) {
+    circle_sign(offsets)
+  } else {
+    wide_circle_sign(offsets)
+  }
+
+  if sign > 0 { :inside } else if sign < 0 { :outside } else { :on }
+}
+
+data Offset { x: Int, y: Int }
+
+fn offset(from: Position, to: Position) -> Offset { Offset { x: to.x - from.x, y: to.y - from.y } }
+
+fn Offset.cross(self, other: Offset) -> i128 { i128(@x) * other.y - i128(@y) * other.x }
+
+// The circle's determinant adds twelve products of four offsets, which up to here fit an i128.
+const max_short_offset = 1 << 30
+
+fn Offset.is_short(self) -> Bool { max(@x.abs(), @y.abs()) <= max_short_offset }
+
+fn circle_sign(offsets: [Offset; 3]) -> Int {
+  var determinant = i128(0)
+  for i, a in offsets {
+    squared_length = i128(a.x) * a.x + i128(a.y) * a.y
+    determinant += squared_length * offsets[(i + 1) % 3].cross(offsets[(i + 2) % 3])
+  }
+
+  Int(determinant.sign())
+}
+
+// The same as `circle_sign`, for offsets of any size.
+fn wide_circle_sign(offsets: [Offset; 3]) -> Int {
+  var determinant = Integer.from_int(0)
+  for i, a in offsets {
+    (b, c) = (offsets[(i + 1) % 3], offsets[(i + 2) % 3])
+    squared_length = product(a.x, a.x).add(product(a.y, a.y))
+    cross = product(b.x, c.y).sub(product(b.y, c.x))
+    determinant = determinant.add(squared_length.mul(cross))
+  }
+
+  determinant.sign()
+}
+
+fn product(a: Int, b: Int) -> Integer { Integer.from_int(a).mul_int(b) }

@@ -1,0 +1,31 @@
+import ./sounding { Coordinate, max_number }
+
+fn at(x: Coordinate, y: Coordinate) -> Position { Position { x, y } }
+
+test "one unit decides the side of a line of any length" {
+  size = each(2, max_number)
+  (start, end) = (at(-size, -size), at(size, size))
+  expect side_of(start, end, at(size - 1, size)) == :left
+  expect side_of(start, end, at(1, 1)) == :on
+  expect side_of(start, end, at(size, size - 1)) == :right
+}
+
+test "one unit decides the side of a circle of any size" {
+  size = each(2, max_short_offset / 2, max_short_offset / 2 + 1, max_short_offset, max_number - 1)
+  (a, b, c) = (at(-size, size), at(-size, -size), at(size, -size))
+  expect circle_side_of(a, b, c, at(0, 0)) == :inside
+  expect circle_side_of(a, b, c, at(size - 1, size)) == :inside
+  expect circle_side_of(a, b, c, at(size, size)) == :on
+  expect circle_side_of(a, b, c, at(size - 1, size + 1)) == :outside
+}
+
+type Short = Int where -max_short_offset <= it <= max_short_offset
+
+test "both ways of working out a circle agree" (xs: [Short; 3], ys: [Short; 3]) {
+  offsets = [
+    Offset { x: xs[0], y: ys[0] },
+    Offset { x: xs[1], y: ys[1] },
+    Offset { x: xs[2], y: ys[2] },
+  ]
+  expect circle_sign(offsets) == wide_circle_sign(offsets)
+}
