@@ -59,3 +59,15 @@ fn wide_circle_sign(offsets: [Offset; 3]) -> Int {
 }
 
 fn product(a: Int, b: Int) -> Integer { Integer.from_int(a).mul_int(b) }
+
+// Whether `point`, which is on the line through `start` and `end`, is strictly between them.
+pub fn is_between(start: Position, end: Position, point: Position) -> Bool {
+  max(point.squared_distance(start), point.squared_distance(end)) < start.squared_distance(end)
+}
+
+// Orders positions along a Z-order curve, on which neighbors are usually close together.
+pub fn is_earlier_on_curve(a: Position, b: Position) -> Bool {
+  if shared_high_bits(a.x, b.x) < shared_high_bits(a.y, b.y) { a.x < b.x } else { a.y < b.y }
+}
+
+fn shared_high_bits(a: Int, b: Int) -> Int { (a ^ b).leading_zeros() }
