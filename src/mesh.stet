@@ -1,6 +1,6 @@
 // Joins soundings into Delaunay triangles, by Bowyer and Watson's method.
 import random
-import ./geometry { is_between, is_earlier_on_curve, side_of }
+import ./geometry { Side, is_between, is_earlier_on_curve, side_of }
 import ./sounding { Position, Sounding }
 import ./triangle { Triangle }
 
@@ -22,6 +22,7 @@ fn Face.hull_edge(self) -> Int? { next(try @corners.find(far_away)) }
 pub type Mesh {
   vertices: List<Sounding>,  // These are in curve order, and no two share a position.
   faces: List<Face> = [],    // There are none if all the vertices are on one line.
+  face_at: List<Int> = [],   // A face at each vertex, for a search to start from.
 }
 
 // Where soundings share a position, the shallowest is the corner.
@@ -38,7 +39,32 @@ pub fn Mesh.new(soundings: [Sounding]) -> Mesh {
     if not first.has(vertex) { latest = mesh.insert(vertex, latest) }
   }
 
+  mesh.face_at = List.filled(mesh.vertices.size, 0)
+  for index, face in mesh.faces {
+    if face.hull_edge() is not none { continue }
+    for corner in face.corners { mesh.face_at[corner] = index }
+  }
+
   mesh
+}
+
+// Returns every triangle that holds `position`, so there are several on a shared edge or corner.
+pub fn Mesh.triangles_at(self, position: Position) -> List<Triangle> {
+  if @faces.is_empty() { return [] }
+  after = @vertices.partition_point(vertex => is_earlier_on_curve(vertex.position, position))
+  home = @walk(@face_at[min(after, @vertices.size - 1)], position)
+
+  var triangles = List<Triangle>(), seen = Set<Int>(), pending: List<Int> = [home]
+  while pending.pop() is some(index) {
+    face = @faces[index]
+    if face.hull_edge() is not none or not seen.add(index) { continue }
+    triangles.push(@triangle(face).from_shallowest())
+    for edge, neighbor in face.neighbors {
+      if @side_of_edge(face, edge, position) is :on { pending.push(neighbor) }
+    }
+  }
+
+  triangles
 }
 
 // Returns random batches that double in size, each in curve order. The batches keep regular survey
@@ -97,7 +123,7 @@ fn Mesh.walk(self, start: Int, target: Position) -> Int {
   current
 }
 
-fn Mesh.side_of_edge(self, face: Face, edge: Int, point: Position) -> geometry.Side {
+fn Mesh.side_of_edge(self, face: Face, edge: Int, point: Position) -> Side {
   side_of(@position(face.corners[edge]), @position(face.corners[next(edge)]), point)
 }
 

@@ -35,3 +35,16 @@ test "the unit of distance doesn't change the triangles" (samples: [Sample; 9]) 
 test "soundings on one line make no triangles" {
   expect triangles_of(List.filled_by(each(0..5), i => sounding_at(i, 2 * i, 7, i + 1))).is_empty()
 }
+
+test "a search finds just the triangles that hold a position" (samples: List<Sample>) {
+  survey = survey_of(samples)
+  mesh = Mesh(survey)
+  all = triangles_of(survey)
+  for x in -9..=9 {
+    for y in -9..=9 {
+      probe = sounding_at(x, y, 0)
+      found = mesh.triangles_at(probe.position).map(triangle => triangle.corners)
+      expect lines_of(found) == lines_of(all.filter(corners => model.holds(corners, probe)))
+    }
+  }
+}

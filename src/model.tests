@@ -53,3 +53,8 @@ pub fn triangles(soundings: [Sounding], breaks_ties: Bool = true) -> List<[Sound
 
   found
 }
+
+pub fn holds(corners: [Sounding; 3], sounding: Sounding) -> Bool {
+  [a, b, c] = corners
+  area(a, b, sounding) >= 0 and area(b, c, sounding) >= 0 and area(c, a, sounding) >= 0
+}
