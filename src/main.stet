@@ -1,9 +1,9 @@
 // The command line, and all of the program's input and output.
 import cli
 import io
+import ./chart { Chart }
 import ./report
 import ./rounding { Step }
-import ./selection { select }
 import ./spacing { Band, Distance, Spacing }
 import ./survey { Survey }
 
@@ -45,8 +45,8 @@ fn main() -> u8 {
   }
 
   spacing = Spacing { base: options.spacing, bands: options.bands }
-  selection = select(survey.soundings, spacing)
-  io.with_stdout(add => report.write(selection, spacing, options.step, add)) catch e {
+  chart = Chart(survey.soundings, spacing)
+  io.with_stdout(add => report.write(chart, spacing, options.step, add)) catch e {
     return io.report(lost_output_code, "soundings: the output is incomplete: {e}")
   }
 

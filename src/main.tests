@@ -36,9 +36,9 @@ test "bands set the spacing, even above the datum" with scenarios {
       selected,1,0,0,-15,-15,,,
       selected,3,20,0,-1,-1,,,
       selected,5,100,0,104,104,,,
-      omitted,2,3,4,-2,,1,5,covered by line 1 at depth -15
-      omitted,4,28,0,7,,3,8,covered by line 3 at depth -1
-      omitted,6,130,0,104,,5,30,covered by line 5 at depth 104
+      omitted,2,3,4,-2,,1,5,covered by line 1 at depth -15; outside the triangles
+      omitted,4,28,0,7,,3,8,covered by line 3 at depth -1; outside the triangles
+      omitted,6,130,0,104,,5,30,covered by line 5 at depth 104; outside the triangles
 
       """
   })
@@ -50,7 +50,7 @@ test "depths are rounded only when they're printed" with scenarios {
       {header}
       selected,3,50,0,-1,-10,,,
       selected,2,1,0,18,10,,,
-      omitted,1,0,0,19,,2,5,covered by line 2 at depth 18
+      omitted,1,0,0,19,,2,5,covered by line 2 at depth 18; outside the triangles
 
       """
   })
@@ -82,5 +82,25 @@ test "a reader that goes away ends the tool with 141" with scenarios {
     process = start_command("-s 5 survey.csv")
     process.close_output()
     expect process.wait_for_exit(1m) == 141
+  })
+}
+
+// The peak on line 1 covers lines 5 and 6, which lie in a triangle of deep water.
+const reef = "0,-8,10\n-20,0,50\n20,0,60\n0,90,70\n0,1,49\n1,1,37\n0,-4,20\n0,-9,11\n"
+
+test "hidden soundings are restored, and their depths are rounded too" with scenarios {
+  with_tool(() => {
+    expect run_command("-s 10 -r 5", input: reef).stdout == """
+      {header}
+      selected,1,0,-8,10,10,,,
+      selected,2,-20,0,50,50,,,
+      selected,3,20,0,60,60,,,
+      selected,4,0,90,70,70,,,
+      hazard,6,1,1,37,35,,,shallower than the corners at lines 2 3 4
+      hazard,5,0,1,49,45,,,shallower than the corners at lines 2 3 4
+      omitted,8,0,-9,11,,1,10,covered by line 1 at depth 10; outside the triangles
+      omitted,7,0,-4,20,,1,10,covered by line 1 at depth 10
+
+      """
   })
 }

@@ -1,6 +1,7 @@
 // A slow and obvious version of the program, for small numbers. It calls none of the program's
 // code.
 import ./sounding { Sounding }
+import ./spacing { Spacing }
 
 fn order(sounding: Sounding) -> (Int, Int, Int, Int) {
   (sounding.depth, sounding.position.x, sounding.position.y, sounding.line)
@@ -57,4 +58,42 @@ pub fn triangles(soundings: [Sounding], breaks_ties: Bool = true) -> List<[Sound
 pub fn holds(corners: [Sounding; 3], sounding: Sounding) -> Bool {
   [a, b, c] = corners
   area(a, b, sounding) >= 0 and area(b, c, sounding) >= 0 and area(c, a, sounding) >= 0
+}
+
+pub fn is_hidden(sounding: Sounding, joined: [[Sounding; 3]]) -> Bool {
+  joined.any(
+    corners => holds(corners, sounding) and corners.all(corner => corner.depth > sounding.depth)
+  )
+}
+
+pub fn squared_gap(a: Sounding, b: Sounding) -> Int {
+  (a.position.x - b.position.x).pow(2) + (a.position.y - b.position.y).pow(2)
+}
+
+pub fn is_crowded(a: Sounding, b: Sounding, spacing: Spacing) -> Bool {
+  reached = spacing.bands.filter(band => band.from <= min(a.depth, b.depth))
+  distance = reached.max_by(band => band.from)?.distance else spacing.base
+  squared_gap(a, b) <= distance * distance
+}
+
+pub fn selected(survey: [Sounding], spacing: Spacing) -> List<Sounding> {
+  var chosen = List<Sounding>(), left = copy survey
+  while left.min_by(sounding => order(sounding)) is some(shallowest) {
+    chosen.push(shallowest)
+    left = left.filter(other => not is_crowded(shallowest, other, spacing))
+  }
+
+  chosen
+}
+
+// The hazards that each search finds, until one finds none.
+pub fn searches(survey: [Sounding], selection: [Sounding]) -> List<List<Sounding>> {
+  var printed = copy selection, found = List<List<Sounding>>()
+  loop {
+    joined = triangles(printed)
+    hidden = survey.filter(sounding => not printed.has(sounding) and is_hidden(sounding, joined))
+    if hidden.is_empty() { return found }
+    printed.extend(hidden)
+    found.push(hidden.sorted_by(sounding => order(sounding)))
+  }
 }

@@ -1,11 +1,13 @@
 // Lays the results out as one CSV table.
 import csv
+import ./chart { Chart, Hazard }
+import ./mesh { Mesh }
 import ./rounding { Step, printed_depth }
-import ./selection { Omission, Selection }
+import ./selection { Omission }
 import ./sounding { Coordinate, Depth, Sounding }
 import ./spacing { Distance, Spacing }
 
-type Kind = selected | omitted
+type Kind = selected | hazard | omitted
 
 data Row {
   kind: Kind,
@@ -35,26 +37,34 @@ fn printed_row(kind: Kind, sounding: Sounding, step: Step) -> Row {
   Row { ..Row(kind, sounding), printed: printed_depth(sounding.depth, step) }
 }
 
-fn omitted_row(omission: Omission, spacing: Spacing) -> Row {
-  cover = omission.cover
+fn hazard_row(hazard: Hazard, step: Step) -> Row {
+  [a, b, c] = hazard.triangle.corners
   Row {
-    ..Row(:omitted, omission.sounding),
-    near: cover.line,
-    spacing: spacing.at(cover.depth),
-    reason: "covered by line {cover.line} at depth {cover.depth}",
+    ..printed_row(:hazard, hazard.sounding, step),
+    reason: "shallower than the corners at lines {a.line} {b.line} {c.line}",
   }
 }
 
+fn omitted_row(omission: Omission, spacing: Spacing, mesh: Mesh) -> Row {
+  Omission { sounding, cover } = omission
+  var reason = "covered by line {cover.line} at depth {cover.depth}"
+  if mesh.triangles_at(sounding.position).is_empty() { reason += "; outside the triangles" }
+  Row { ..Row(:omitted, sounding), near: cover.line, spacing: spacing.at(cover.depth), reason }
+}
+
 // Passes the table to `add`, a row at a time.
-pub fn write<E>(selection: Selection, spacing: Spacing, step: Step, add: fn([u8]) fails E) {
+pub fn write<E>(chart: Chart, spacing: Spacing, step: Step, add: fn([u8]) fails E) {
   var writer = csv.Writer.for_programs(',', line_ending: :lf)
   writer.write_header<Row>()
   add(writer.take_text())
-  for sounding in selection.selected {
+  for sounding in chart.selected {
     add(encode(edit writer, printed_row(:selected, sounding, step)))
   }
 
-  for omission in selection.omitted { add(encode(edit writer, omitted_row(omission, spacing))) }
+  for hazard in chart.hazards { add(encode(edit writer, hazard_row(hazard, step))) }
+  for omission in chart.omitted {
+    add(encode(edit writer, omitted_row(omission, spacing, chart.mesh)))
+  }
 }
 
 fn encode(edit writer: csv.Writer, row: Row) -> Text {

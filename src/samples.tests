@@ -1,4 +1,5 @@
 // Soundings for the tests of every module.
+import random
 import ./sounding { Coordinate, Depth, Position, Sounding }
 import ./spacing { Band, Spacing }
 
@@ -23,4 +24,24 @@ pub fn survey_of(samples: [Sample]) -> List<Sounding> {
     samples.size,
     i => sounding_at(samples[i].x, samples[i].y, samples[i].depth, i + 1),
   )
+}
+
+// Deep water, crossed by narrow ridges. Hazards are common here, and rare among samples.
+pub fn shoals(seed: Int) -> (List<Sounding>, Spacing) {
+  var rng = random.new(seed), survey = List<Sounding>()
+  for line in 1..=60 {
+    survey.push(sounding_at(rng.below(30), rng.below(30), rng.between(40, 45), line))
+  }
+
+  for _ in 0..5 {
+    (x, y, top) = (rng.below(30), rng.below(30), rng.between(-5, 20))
+    (dx, dy) = (rng.between(-1, 1), rng.between(-1, 1))
+    for along in -12..=12 {
+      depth = top + along.abs() + rng.below(3)
+      survey.push(sounding_at(x + along * dx, y + along * dy, depth, survey.size + 1))
+    }
+  }
+
+  band = Band { from: 30, distance: rng.between(4, 9) }
+  (survey, Spacing { base: rng.between(5, 9), bands: [band] })
 }

@@ -29,3 +29,11 @@ pub fn Triangle.from_shallowest(self) -> Triangle {
   if a.rank() < b.rank() and a.rank() < c.rank() { return self }
   Triangle { corners: if b.rank() < c.rank() { [b, c, a] } else { [c, a, b] } }
 }
+
+// Whether the corners would make a reader think that the water at `sounding` is deeper than it is.
+pub fn Triangle.hides(self, sounding: Sounding) -> Bool {
+  claim result
+    == (sounding.depth < min(@corners[0].depth, min(@corners[1].depth, @corners[2].depth)))
+
+  @corners.all(corner => sounding.depth < corner.depth)
+}

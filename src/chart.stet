@@ -1,0 +1,93 @@
+// Restores the omitted soundings that a selection would hide.
+import ./mesh { Mesh }
+import ./selection { Omission, is_justified, is_spaced, select }
+import ./sounding { Sounding }
+import ./spacing { Spacing }
+import ./triangle { Triangle }
+
+// A restored sounding, and the triangle that hid it.
+pub data Hazard { sounding: Sounding, triangle: Triangle }
+
+pub data Chart {
+  selected: List<Sounding>,
+  hazards: List<Hazard>,  // These are in the order that they were found.
+  omitted: List<Omission>,
+  mesh: Mesh,  // This joins all the printed soundings.
+}
+
+pub fn Chart.printed(self) -> List<Sounding> { @selected + @hazards.map(hazard => hazard.sounding) }
+
+// How many times the chart accounts for `sounding`, with its line, position and depth unchanged.
+spec fn Chart.mentions(self, sounding: Sounding) -> Int {
+  @selected.count_of(sounding)
+    + @hazards.count(each => each.sounding == sounding)
+    + @omitted.count(each => each.sounding == sounding)
+}
+
+spec fn hides_none(mesh: Mesh, omitted: [Omission]) -> Bool {
+  every omission in omitted { hiding_triangle(mesh, omission.sounding) is none }
+}
+
+pub fn Chart.new(survey: [Sounding], spacing: Spacing) -> Chart {
+  claim is_justified(result.omitted, result.selected, spacing)
+  claim is_spaced(result.selected, spacing)
+  claim every sounding: Sounding { result.mentions(sounding) == survey.count_of(sounding) }
+  claim hides_none(Mesh(result.selected), result.omitted)
+  claim result.mesh == Mesh(result.printed()) and hides_none(result.mesh, result.omitted)
+  claim every hazard in result.hazards { hazard.triangle.hides(hazard.sounding) }
+
+  // Nowhere was the water measured shallower than all the numbers that are printed nearby.
+  claim every sounding in survey {
+    any cover in result.selected { spacing.covers(cover, sounding) }
+  }
+
+  selection = select(survey, spacing)
+  mesh = Mesh(selection.selected)
+  var chart = Chart { selected: selection.selected, hazards: [], omitted: selection.omitted, mesh }
+
+  // A restored hazard makes new triangles, which can hide a sounding that the old ones didn't.
+  while chart.restore_hidden() {
+    invariant chart.mesh == Mesh(chart.selected) or hides_none(Mesh(chart.selected), chart.omitted)
+
+    chart.mesh = Mesh(chart.printed())
+  }
+
+  chart
+}
+
+// Restores every omitted sounding that the mesh hides, and returns whether there were any.
+fn Chart.restore_hidden(edit self) -> Bool {
+  claim @selected == old @selected and @mesh == old @mesh
+  claim hides_none(@mesh, @omitted)
+  claim every omission in @omitted { (old @omitted).has(omission) }
+  claim every hazard in @hazards {
+    (old @hazards).has(hazard) or hazard.triangle.hides(hazard.sounding)
+  }
+
+  claim every sounding: Sounding { @mentions(sounding) == (old self).mentions(sounding) }
+  claim result or @hazards == old @hazards
+
+  var still_omitted = List<Omission>()
+  for omission in @omitted {
+    sounding = omission.sounding
+    if hiding_triangle(@mesh, sounding) is some(triangle) {
+      @hazards.push(Hazard { sounding, triangle })
+    } else {
+      still_omitted.push(omission)
+    }
+  }
+
+  has_restored = still_omitted.size < @omitted.size
+  @omitted = still_omitted
+  has_restored
+}
+
+fn hiding_triangle(mesh: Mesh, sounding: Sounding) -> Triangle? {
+  claim if result is some(triangle) {
+    triangle.hides(sounding)
+  } else {
+    every triangle in mesh.triangles_at(sounding.position) { not triangle.hides(sounding) }
+  }
+
+  mesh.triangles_at(sounding.position).first_where(triangle => triangle.hides(sounding))
+}
