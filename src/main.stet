@@ -2,6 +2,7 @@
 import cli
 import io
 import ./chart { Chart }
+import ./crowding { find_conflicts }
 import ./report
 import ./rounding { Step }
 import ./spacing { Band, Distance, Spacing }
@@ -46,9 +47,10 @@ fn main() -> u8 {
 
   spacing = Spacing { base: options.spacing, bands: options.bands }
   chart = Chart(survey.soundings, spacing)
-  io.with_stdout(add => report.write(chart, spacing, options.step, add)) catch e {
+  conflicts = find_conflicts(chart, spacing)
+  io.with_stdout(add => report.write(chart, conflicts, spacing, options.step, add)) catch e {
     return io.report(lost_output_code, "soundings: the output is incomplete: {e}")
   }
 
-  0
+  io.report(0, "soundings: {report.summary(chart, conflicts)}")
 }

@@ -9,7 +9,11 @@ fn with_tool(scene: fn()) {
 
 test "reads a file or standard input" with scenarios {
   with_tool(() => {
-    expected = CommandResult { stdout: "{header}\nselected,2,0,0,5,5,,,\n" }
+    expected = CommandResult {
+      stdout: "{header}\nselected,2,0,0,5,5,,,\n",
+      stderr: "soundings: selected 1, hazards 0, conflicts 0, omitted 0\n",
+    }
+
     expect run_command("-s 5 survey.csv") == expected
     expect run_command("-s 5", input: "\n0 0 5") == expected
     expect run_command("-s 5 -", input: "\u{feff}x,y,depth\r\n0,0,5\r\n") == expected
@@ -98,9 +102,27 @@ test "hidden soundings are restored, and their depths are rounded too" with scen
       selected,4,0,90,70,70,,,
       hazard,6,1,1,37,35,,,shallower than the corners at lines 2 3 4
       hazard,5,0,1,49,45,,,shallower than the corners at lines 2 3 4
+      conflict,6,1,1,37,,1,10,crowds line 1 at depth 10
+      conflict,6,1,1,37,,5,10,crowds line 5 at depth 49
+      conflict,5,0,1,49,,1,10,crowds line 1 at depth 10
       omitted,8,0,-9,11,,1,10,covered by line 1 at depth 10; outside the triangles
       omitted,7,0,-4,20,,1,10,covered by line 1 at depth 10
 
+      """
+  })
+}
+
+test "a conflict and an omission give the shallower sounding's spacing" with scenarios {
+  with_tool(() => {
+    result = run_command("-s 10 -b 15:19 -b 37:20 -b 40:3", input: reef)
+    expect result.stderr == "soundings: selected 4, hazards 2, conflicts 4, omitted 2\n"
+    expect result.stdout.lines()[7..].join("\n") == """
+      conflict,6,1,1,37,,1,10,crowds line 1 at depth 10
+      conflict,6,1,1,37,,5,20,crowds line 5 at depth 49
+      conflict,6,1,1,37,,3,20,crowds line 3 at depth 60
+      conflict,5,0,1,49,,1,10,crowds line 1 at depth 10
+      omitted,8,0,-9,11,,1,10,covered by line 1 at depth 10; outside the triangles
+      omitted,7,0,-4,20,,1,10,covered by line 1 at depth 10
       """
   })
 }

@@ -67,6 +67,21 @@ pub fn Mesh.triangles_at(self, position: Position) -> List<Triangle> {
   triangles
 }
 
+// Returns each pair of joined soundings once, with the shallower first.
+pub fn Mesh.edges(self) -> List<(Sounding, Sounding)> {
+  var edges = List<(Sounding, Sounding)>()
+  for face in @faces {
+    for index, start in face.corners {
+      end = face.corners[next(index)]
+      if start == far_away or end == far_away { continue }
+      (a, b) = (@vertices[start], @vertices[end])
+      if a.rank() < b.rank() { edges.push((a, b)) }
+    }
+  }
+
+  edges
+}
+
 // Returns random batches that double in size, each in curve order. The batches keep regular survey
 // lines from making long fans of triangles, and the order keeps each walk short.
 fn insertion_order(count: Size) -> List<Int> {

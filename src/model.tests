@@ -97,3 +97,25 @@ pub fn searches(survey: [Sounding], selection: [Sounding]) -> List<List<Sounding
     found.push(hidden.sorted_by(sounding => order(sounding)))
   }
 }
+
+pub fn conflicts(
+  selection: [Sounding],
+  hazards: [Sounding],
+  spacing: Spacing,
+) -> List<(Sounding, Sounding)> {
+  joined = triangles(selection + hazards)
+  var found = List<(Sounding, Sounding)>()
+  for hazard in hazards {
+    for other in selection + hazards {
+      if not is_crowded(hazard, other, spacing) { continue }
+      is_adjacent = joined.any(
+        corners => corners.has(hazard) and (corners.has(other) or other.position == hazard.position)
+      )
+      if selection.has(other) or (is_adjacent and order(hazard) < order(other)) {
+        found.push((hazard, other))
+      }
+    }
+  }
+
+  found.sorted_by(((hazard, other)) => (order(hazard), order(other)))
+}

@@ -1,13 +1,14 @@
 // Lays the results out as one CSV table.
 import csv
 import ./chart { Chart, Hazard }
+import ./crowding { Conflict }
 import ./mesh { Mesh }
 import ./rounding { Step, printed_depth }
 import ./selection { Omission }
 import ./sounding { Coordinate, Depth, Sounding }
 import ./spacing { Distance, Spacing }
 
-type Kind = selected | hazard | omitted
+type Kind = selected | hazard | conflict | omitted
 
 data Row {
   kind: Kind,
@@ -45,6 +46,16 @@ fn hazard_row(hazard: Hazard, step: Step) -> Row {
   }
 }
 
+fn conflict_row(conflict: Conflict, spacing: Spacing) -> Row {
+  Conflict { hazard, other } = conflict
+  Row {
+    ..Row(:conflict, hazard),
+    near: other.line,
+    spacing: spacing.at(min(hazard.depth, other.depth)),
+    reason: "crowds line {other.line} at depth {other.depth}",
+  }
+}
+
 fn omitted_row(omission: Omission, spacing: Spacing, mesh: Mesh) -> Row {
   Omission { sounding, cover } = omission
   var reason = "covered by line {cover.line} at depth {cover.depth}"
@@ -53,7 +64,13 @@ fn omitted_row(omission: Omission, spacing: Spacing, mesh: Mesh) -> Row {
 }
 
 // Passes the table to `add`, a row at a time.
-pub fn write<E>(chart: Chart, spacing: Spacing, step: Step, add: fn([u8]) fails E) {
+pub fn write<E>(
+  chart: Chart,
+  conflicts: [Conflict],
+  spacing: Spacing,
+  step: Step,
+  add: fn([u8]) fails E,
+) {
   var writer = csv.Writer.for_programs(',', line_ending: :lf)
   writer.write_header<Row>()
   add(writer.take_text())
@@ -62,6 +79,7 @@ pub fn write<E>(chart: Chart, spacing: Spacing, step: Step, add: fn([u8]) fails 
   }
 
   for hazard in chart.hazards { add(encode(edit writer, hazard_row(hazard, step))) }
+  for conflict in conflicts { add(encode(edit writer, conflict_row(conflict, spacing))) }
   for omission in chart.omitted {
     add(encode(edit writer, omitted_row(omission, spacing, chart.mesh)))
   }
@@ -70,4 +88,9 @@ pub fn write<E>(chart: Chart, spacing: Spacing, step: Step, add: fn([u8]) fails 
 fn encode(edit writer: csv.Writer, row: Row) -> Text {
   writer.write_record(row) catch _ { panic("each of a Row's fields fits in a cell") }
   writer.take_text()
+}
+
+pub fn summary(chart: Chart, conflicts: [Conflict]) -> LogLine {
+  (selected, restored, omitted) = (chart.selected.size, chart.hazards.size, chart.omitted.size)
+  "selected {selected}, hazards {restored}, conflicts {conflicts.size}, omitted {omitted}"
 }

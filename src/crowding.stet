@@ -1,0 +1,84 @@
+// Finds where restored hazards crowd a chart. It's for a cartographer to resolve that.
+import ./chart { Chart }
+import ./grid { Grid }
+import ./mesh { Mesh }
+import ./sounding { Position, Sounding }
+import ./spacing { Spacing }
+
+// A hazard, and another printed sounding within the spacing.
+pub data Conflict { hazard: Sounding, other: Sounding }
+
+fn is_crowded(a: Sounding, b: Sounding, spacing: Spacing) -> Bool {
+  spacing.covers(a, b) or spacing.covers(b, a)
+}
+
+pub fn find_conflicts(chart: Chart, spacing: Spacing) -> List<Conflict> {
+  claim every conflict in result { is_crowded(conflict.hazard, conflict.other, spacing) }
+  claim every hazard in chart.hazards {
+    every other in chart.selected {
+      if is_crowded(hazard.sounding, other, spacing) {
+        result.has(Conflict { hazard: hazard.sounding, other })
+      }
+    }
+  }
+
+  hazards = chart.hazards.map(hazard => hazard.sounding)
+  covered = covering_pairs(chart.selected, hazards, spacing)
+  covering = covering_pairs(hazards, chart.selected, spacing)
+  adjacent = adjacent_pairs(hazards, chart.mesh).filter(((a, b)) => is_crowded(a, b, spacing))
+  spec hazard_first = covering + adjacent
+  prove every pair in covering { hazard_first.has(pair) }
+  prove every hazard in chart.hazards { hazards.has(hazard.sounding) }
+
+  // Soundings of equal depth cover each other, so a pair can be found twice.
+  found = covered.map(((other, hazard)) => Conflict { hazard, other })
+    + (covering + adjacent).map(((hazard, other)) => Conflict { hazard, other })
+  conflicts = Set.of(found).keys().sorted_by(each => (each.hazard.rank(), each.other.rank()))
+  prove every pair in covered { found.has(Conflict { hazard: pair.1, other: pair.0 }) }
+  prove every pair in hazard_first { found.has(Conflict { hazard: pair.0, other: pair.1 }) }
+  prove every conflict in found { conflicts.has(conflict) }
+  conflicts
+}
+
+// Pairs each of `covers` with each of `soundings` that it covers.
+fn covering_pairs(
+  covers: [Sounding],
+  soundings: [Sounding],
+  spacing: Spacing,
+) -> List<(Sounding, Sounding)> {
+  claim every pair in result { spacing.covers(pair.0, pair.1) }
+  claim every sounding in soundings {
+    every cover in covers {
+      if spacing.covers(cover, sounding) { result.has((cover, sounding)) }
+    }
+  }
+
+  var grid = Grid(spacing), pairs = List<(Sounding, Sounding)>()
+  for cover in covers { grid.add(cover) }
+  prove grid.members == covers
+  for at, sounding in soundings {
+    invariant every done in soundings[..at] {
+      every cover in covers {
+        if spacing.covers(cover, done) { pairs.has((cover, done)) }
+      }
+    }
+
+    pairs.append(grid.covering(sounding).map(cover => (cover, sounding)))
+  }
+
+  pairs
+}
+
+// The hazards that share a position or a triangle's edge, with the shallower of each pair first. A
+// shoal can have thousands of hazards within one spacing, and nobody could read all their pairs.
+fn adjacent_pairs(hazards: [Sounding], mesh: Mesh) -> List<(Sounding, Sounding)> {
+  restored = Set.of(hazards)
+  var pairs = mesh.edges().filter(((a, b)) => restored.has(a) and restored.has(b))
+  var shallowest_at = Map<Position, Sounding>()
+  for hazard in hazards.sorted_by(each => each.rank()) {
+    shallowest = shallowest_at.get_or_insert(hazard.position, hazard)
+    if shallowest != hazard { pairs.push((shallowest, hazard)) }
+  }
+
+  pairs
+}
