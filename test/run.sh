@@ -22,6 +22,15 @@ printf '0,0,5\n' > survey.csv
 expect_exit 0 "$PROGRAM" -s 5 survey.csv
 expect_text out selected,1,0,0,5
 
+printf '0,0,5.5\n' > fractional.csv
+expect_exit 1 "$PROGRAM" -s 5 fractional.csv
+expect_text err 'line 1'
+
+if [ -w /dev/full ]; then
+  expect_exit 3 sh -c '"$PROGRAM" -s 5 survey.csv > /dev/full'
+  expect_text err 'the output is incomplete'
+fi
+
 expect_exit 2 "$PROGRAM" -s 5 missing
 expect_text err 'no such file or folder'
 
