@@ -4,6 +4,7 @@
 - **Whose depth sets the spacing between two soundings?** The shallower one's, since it's selected first. Where the spacing widens with depth, that's also the smaller of the two.
 - **Is one search for hazards enough?** A restored hazard changes the triangles, and a new triangle can hide another sounding. So the search is repeated until it finds nothing.
 - **What about a sounding that no triangle surrounds,** as at the survey's rim? It has no three corners, so it isn't a hazard. Its reason says that it's outside the triangles.
+- **Is every crowded pair of hazards a conflict?** No, since one shoal can have thousands of hazards, and millions of pairs. Two crowded hazards are listed if a triangle's edge joins them, or if one is the shallowest at a position that they share. A hazard and a selected sounding that it crowds are always listed.
 
 ## Rules that must always hold
 1. Every omitted sounding names a selected one within the spacing that is at least as shallow.
@@ -12,3 +13,17 @@
 4. The cartographer is told of every printed sounding that's crowded.
 5. A printed depth is never deeper than the measured one.
 6. Every sounding is selected, restored or omitted exactly once, at the position where it was measured.
+
+## Other rules
+- A sounding at exactly the spacing is within it.
+- Equal depths are taken by x, then y, then line, so the survey's order doesn't change the chart.
+- Every decision uses measured depths, and not rounded ones.
+- An omission names the nearest cover that was selected before it.
+- A sounding on an edge is a hazard if either triangle hides it.
+- Soundings on one circle, as on a regular grid, are joined in the way that shows the most hazards.
+- If the selection is all on one line, there are no triangles and no hazards.
+- Hazards are listed in the order that they were found, and other rows shallowest first.
+- Hazards and conflicts don't change the exit code.
+- Blank lines, lines that start with `#`, and an `x,y,depth` header above the soundings are skipped. Any other line that isn't a sounding stops the run, and no table is printed.
+- Numbers have at most 18 digits. Spacings and the step are at least 1.
+- Bands may be given in any order, and may narrow with depth. Two at one depth are refused.
