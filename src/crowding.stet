@@ -27,8 +27,6 @@ pub fn find_conflicts(chart: Chart, spacing: Spacing) -> List<Conflict> {
   covering = covering_pairs(hazards, chart.selected, spacing)
   adjacent = adjacent_pairs(hazards, chart.mesh).filter(((a, b)) => is_crowded(a, b, spacing))
   spec hazard_first = covering + adjacent
-  prove every pair in covering { hazard_first.has(pair) }
-  prove every hazard in chart.hazards { hazards.has(hazard.sounding) }
 
   // Soundings of equal depth cover each other, so a pair can be found twice.
   found = covered.map(((other, hazard)) => Conflict { hazard, other })

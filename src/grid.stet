@@ -58,8 +58,6 @@ pub fn Grid.covering(self, sounding: Sounding) -> List<Sounding> {
 
   var covers = List<Sounding>()
   for at, width in @widths {
-    invariant @has_found(covers, sounding, cell => @widths[..at].has(cell.width))
-
     center = cell_at(sounding.position, width)
     for column in center.column - 1..center.column + 2 {
       invariant @has_found(

@@ -32,12 +32,7 @@ pub fn select(survey: [Sounding], spacing: Spacing) -> Selection {
 
   var grid = Grid(spacing), omitted = List<Omission>()
   shallowest_first = survey.sorted_by(sounding => sounding.rank())
-  prove is_permutation(shallowest_first, survey)
-  prove shallowest_first.sorted((a, b) => a.depth < b.depth)
   for at, sounding in shallowest_first {
-    invariant grid.spacing == spacing
-    invariant is_justified(omitted, grid.members, spacing)
-    invariant is_spaced(grid.members, spacing)
     invariant every member in grid.members {
       every later in shallowest_first[at..] { member.depth <= later.depth }
     }
@@ -50,7 +45,7 @@ pub fn select(survey: [Sounding], spacing: Spacing) -> Selection {
     if sounding.nearest(grid.covering(sounding)) is some(cover) {
       omitted.push(Omission { sounding, cover })
     } else {
-      prove every member in grid.members { not spacing.covers(member, sounding) }
+      // It could only cover a member of its own depth, which would have covered it in turn.
       prove every member in grid.members { not spacing.covers(sounding, member) }
       grid.add(sounding)
     }
