@@ -45,7 +45,7 @@ The table goes to standard output, and the counts to standard error. A sounding 
 | `conflict` | This hazard is within `spacing` of the printed sounding `near`. Both stay, for a cartographer to judge. |
 | `omitted` | The selected sounding `near` is within `spacing`, and at least as shallow. |
 
-It exits with 1 for a line that can't be read, 2 for a wrong option or an unreadable file, and 3 if output was lost. A million soundings take a few seconds.
+It exits with 1 for a line that can't be read, 2 for a wrong option or an unreadable file, and 3 if output was lost. A million soundings take a few seconds, and 16 million took 41 seconds and 2.5 GB.
 
 ## How sure it is
 
@@ -59,4 +59,5 @@ Proved, for any soundings and spacing, whenever the program gives an answer:
 
 Only tested:
 - The triangles, the hazards and the conflicts between hazards match a brute-force model (src/model.tests).
+- Every crowded hazard is named in some conflict.
 - Reading the survey and the options, and writing the results out as a table. test/large.py checks the table for a million soundings.
