@@ -25,5 +25,6 @@
 - Hazards are listed in the order that they were found, and other rows shallowest first.
 - Hazards and conflicts don't change the exit code.
 - Blank lines, lines that start with `#`, and an `x,y,depth` header above the soundings are skipped. Any other line that isn't a sounding stops the run, and no table is printed.
+- Lines end with LF or CR LF. A comment with a CR inside it stops the run too, since soundings may follow that CR.
 - Numbers have at most 18 digits. Spacings and the step are at least 1.
 - Bands may be given in any order, and may narrow with depth. Two at one depth are refused.

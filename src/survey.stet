@@ -22,7 +22,9 @@ spec fn are_column_names(fields: [List<u8>]) -> Bool {
 
 spec fn is_skipped(line: [u8], is_above_soundings: Bool) -> Bool {
   text = line.trim()
-  text.is_empty() or text[0] == '#' or (is_above_soundings and are_column_names(fields_of(text)))
+  text.is_empty()
+    or (text[0] == '#' and not text.has('\r'))
+    or (is_above_soundings and are_column_names(fields_of(text)))
 }
 
 spec fn are_three_numbers(fields: [List<u8>]) -> Bool {
@@ -91,7 +93,10 @@ fn read_line(bytes: [u8], line: Size, is_above_soundings: Bool) -> Sounding? {
   }
 
   text = bytes.trim()
-  if text.is_empty() or text.starts_with("#") { return none }
+  if text.is_empty() { return none }
+
+  // Where lines end with just CR, a comment would swallow all the soundings below it.
+  if text.starts_with("#") and not text.has('\r') { return none }
 
   fields = split_fields(text)
   if is_above_soundings and is_header(fields) { return none }

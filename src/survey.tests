@@ -30,6 +30,11 @@ test "any other line is refused" {
   expect parse("0,0,0\n{line}") fails BadLine { line: 2 }
 }
 
+test "a comment can't swallow lines that end with just CR" {
+  expect parse("0,0,9\n# Outer bar\r1,2,3\r4,5,6\r") fails BadLine { line: 2 }
+  expect parse("# Outer bar\r\r\n1,2,3").size == 1
+}
+
 test "columns in another order are refused" {
   expect parse("depth,x,y\n1,2,3") fails BadLine { line: 1 }
 }
