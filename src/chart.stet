@@ -28,13 +28,28 @@ spec fn hides_none(mesh: Mesh, omitted: [Omission]) -> Bool {
   every omission in omitted { hiding_triangle(mesh, omission.sounding) is none }
 }
 
+pub spec fn Chart.prints(self, sounding: Sounding) -> Bool {
+  @selected.has(sounding) or any hazard in @hazards { hazard.sounding == sounding }
+}
+
+// Each hazard lies in the triangle that it names, whose corners are deeper and are printed.
+spec fn Chart.has_real_hazards(self) -> Bool {
+  opaque
+
+  every hazard in @hazards {
+    hazard.triangle.holds(hazard.sounding.position)
+      and hazard.triangle.hides(hazard.sounding)
+      and every corner in hazard.triangle.corners { @prints(corner) }
+  }
+}
+
 pub fn Chart.new(survey: [Sounding], spacing: Spacing) -> Chart {
   claim is_justified(result.omitted, result.selected, spacing)
   claim is_spaced(result.selected, spacing)
   claim every sounding: Sounding { result.mentions(sounding) == survey.count_of(sounding) }
   claim hides_none(Mesh(result.selected), result.omitted)
   claim result.mesh == Mesh(result.printed()) and hides_none(result.mesh, result.omitted)
-  claim every hazard in result.hazards { hazard.triangle.hides(hazard.sounding) }
+  claim result.has_real_hazards()
 
   // Nowhere was the water measured shallower than all the numbers that are printed nearby.
   claim every sounding in survey {
@@ -48,6 +63,9 @@ pub fn Chart.new(survey: [Sounding], spacing: Spacing) -> Chart {
   // A restored hazard makes new triangles, which can hide a sounding that the old ones didn't.
   while chart.restore_hidden() {
     invariant chart.mesh == Mesh(chart.selected) or hides_none(Mesh(chart.selected), chart.omitted)
+    invariant chart.has_real_hazards()
+    invariant every vertex in chart.mesh.vertices() { chart.prints(vertex) }
+    invariant is_justified(chart.omitted, chart.selected, spacing)
 
     chart.mesh = Mesh(chart.printed())
   }
@@ -57,18 +75,26 @@ pub fn Chart.new(survey: [Sounding], spacing: Spacing) -> Chart {
 
 // Restores every omitted sounding that the mesh hides, and returns whether there were any.
 fn Chart.restore_hidden(edit self) -> Bool {
+  proved require @has_real_hazards(), every vertex in @mesh.vertices() { @prints(vertex) }
   claim @selected == old @selected and @mesh == old @mesh
   claim hides_none(@mesh, @omitted)
   claim every omission in @omitted { (old @omitted).has(omission) }
-  claim every hazard in @hazards {
-    (old @hazards).has(hazard) or hazard.triangle.hides(hazard.sounding)
-  }
-
+  claim @has_real_hazards()
   claim every sounding: Sounding { @mentions(sounding) == (old self).mentions(sounding) }
   claim result or @hazards == old @hazards
 
   var still_omitted = List<Omission>()
-  for omission in @omitted {
+  for at, omission in @omitted {
+    invariant every counted: Sounding {
+      @hazards.count(each => each.sounding == counted)
+          + still_omitted.count(each => each.sounding == counted)
+        == (old @hazards).count(each => each.sounding == counted)
+          + @omitted[..at].count(each => each.sounding == counted)
+    }
+
+    invariant @has_real_hazards()
+    invariant every vertex in @mesh.vertices() { @prints(vertex) }
+
     sounding = omission.sounding
     if hiding_triangle(@mesh, sounding) is some(triangle) {
       @hazards.push(Hazard { sounding, triangle })
@@ -84,7 +110,9 @@ fn Chart.restore_hidden(edit self) -> Bool {
 
 fn hiding_triangle(mesh: Mesh, sounding: Sounding) -> Triangle? {
   claim if result is some(triangle) {
-    triangle.hides(sounding)
+    triangle.holds(sounding.position)
+      and triangle.hides(sounding)
+      and every corner in triangle.corners { mesh.vertices().has(corner) }
   } else {
     every triangle in mesh.triangles_at(sounding.position) { not triangle.hides(sounding) }
   }

@@ -4,10 +4,20 @@ import ./sounding { Position }
 
 pub type Side = left | on | right
 
+// Twice the area of a triangle. It's negative if the corners go clockwise.
+pub spec fn area(a: Position, b: Position, c: Position) -> Int {
+  opaque
+
+  a.x * (b.y - c.y) + b.x * (c.y - a.y) + c.x * (a.y - b.y)
+}
+
 // Where `point` is, looking along the line from `start` to `end`.
 pub fn side_of(start: Position, end: Position, point: Position) -> Side {
-  area = offset(start, end).cross(offset(start, point))
-  if area > 0 { :left } else if area < 0 { :right } else { :on }
+  claim (result is :left) == (area(start, end, point) > 0)
+  claim (result is :right) == (area(start, end, point) < 0)
+
+  cross = offset(start, end).cross(offset(start, point))
+  if cross > 0 { :left } else if cross < 0 { :right } else { :on }
 }
 
 pub type CircleSide = inside | on | outside

@@ -1,8 +1,10 @@
 // Joins soundings into Delaunay triangles, by Bowyer and Watson's method.
+part mesh_check
+
 import random
 import ./geometry { Side, is_between, is_earlier_on_curve, side_of }
 import ./sounding { Position, Sounding }
-import ./triangle { Triangle }
+import ./triangle { Triangle, both_sides_hold, same_triangles_hold_the_same }
 
 // Each edge of the hull has an outer face, whose third corner is `far_away`. So every face has
 // three neighbors, and a sounding beyond the hull is added like any other.
@@ -19,62 +21,140 @@ fn previous(index: Int) -> Int { (index + 2) % 3 }
 // The edge that an outer face shares with the hull, or none for an inner face.
 fn Face.hull_edge(self) -> Int? { next(try @corners.find(far_away)) }
 
-pub type Mesh {
+// A mesh's parts, which needn't fit together until they've been checked.
+type Net {
   vertices: List<Sounding>,  // These are in curve order, and no two share a position.
   faces: List<Face> = [],    // There are none if all the vertices are on one line.
   face_at: List<Int> = [],   // A face at each vertex, for a search to start from.
 }
 
+spec fn Net.is_inner(self, index: Int) -> Bool {
+  0 <= index < @faces.size and not @faces[index].corners.has(far_away)
+}
+
+spec fn Net.across(self, index: Int, edge: Int) -> Int {
+  opaque
+
+  if 0 <= index < @faces.size and 0 <= edge < 3 { @faces[index].neighbors[edge] } else { -1 }
+}
+
+// The triangle of an inner face. It means nothing for any other index.
+spec fn Net.shape(self, index: Int) -> Triangle {
+  opaque
+
+  nowhere = Sounding { line: 0, position: Position { x: 0, y: 0 }, depth: 0 }
+  [a, b, c] = (@faces.get(index)?.corners else [far_away; 3])
+  Triangle {
+    corners: [
+      @vertices.get(a) else nowhere,
+      @vertices.get(b) else nowhere,
+      @vertices.get(c) else nowhere,
+    ],
+  }
+}
+
+pub type Mesh { net: Net }
+  claim @net.is_valid()
+
+pub spec fn Mesh.vertices(self) -> [Sounding] { @net.vertices }
+
+pub spec fn Mesh.has(self, triangle: Triangle) -> Bool {
+  any index in 0..@net.faces.size {
+    @net.is_inner(index) and triangle.is_same_as(@net.shape(index))
+  }
+}
+
 // Where soundings share a position, the shallowest is the corner.
 pub fn Mesh.new(soundings: [Sounding]) -> Mesh {
+  claim every vertex in result.vertices() { soundings.has(vertex) }
+
+  var net = Net { vertices: vertices_of(soundings) }
+  net.join_vertices()
+  if not net.passes_checks() { panic("the triangles are tangled") }
+  Mesh { net }
+}
+
+fn vertices_of(soundings: [Sounding]) -> List<Sounding> {
+  claim every vertex in result { soundings.has(vertex) }
+
   var vertices = soundings.sorted_by(sounding => sounding.rank())
   vertices.sort_with((a, b) => is_earlier_on_curve(a.position, b.position))
+  proof dedup_adds_nothing(vertices)
   vertices.dedup_by(vertex => vertex.position)
+  vertices
+}
 
-  var mesh = Mesh { vertices }
-  first = mesh.first_corners() else return mesh
-  mesh.faces = first_faces(first)
+proof fn dedup_adds_nothing(soundings: [Sounding]) {
+  claim every kept in soundings.deduped_by(each => each.position) { soundings.has(kept) }
+}
+
+fn Net.join_vertices(edit self) {
+  claim @vertices == old @vertices
+
+  first = @first_corners() else return
+  @faces = first_faces(first)
   var latest = 0
-  for vertex in insertion_order(mesh.vertices.size) {
-    if not first.has(vertex) { latest = mesh.insert(vertex, latest) }
+  for vertex in insertion_order(@vertices.size) {
+    if not first.has(vertex) { latest = @insert(vertex, latest) }
   }
 
-  mesh.face_at = List.filled(mesh.vertices.size, 0)
-  for index, face in mesh.faces {
+  @face_at = List.filled(@vertices.size, 0)
+  for index, face in @faces {
     if face.hull_edge() is not none { continue }
-    for corner in face.corners { mesh.face_at[corner] = index }
+    for corner in face.corners { @face_at[corner] = index }
   }
-
-  mesh
 }
 
 // Returns every triangle that holds `position`, so there are several on a shared edge or corner.
 pub fn Mesh.triangles_at(self, position: Position) -> List<Triangle> {
-  if @faces.is_empty() { return [] }
-  after = @vertices.partition_point(vertex => is_earlier_on_curve(vertex.position, position))
-  home = @walk(@face_at[min(after, @vertices.size - 1)], position)
+  claim every triangle in result { @has(triangle) and triangle.holds(position) }
+  claim every triangle in result {
+    every corner in triangle.corners { @vertices().has(corner) }
+  }
 
-  var triangles = List<Triangle>(), seen = Set<Int>(), pending: List<Int> = [home]
-  while pending.pop() is some(index) {
-    face = @faces[index]
-    if face.hull_edge() is not none or not seen.add(index) { continue }
-    triangles.push(@triangle(face).from_shallowest())
-    for edge, neighbor in face.neighbors {
-      if @side_of_edge(face, edge, position) is :on { pending.push(neighbor) }
-    }
+  found = @net.faces_at(position).keys()
+  triangles = found.map(index => @net.triangle(@net.faces[index]).from_shallowest())
+  prove every at, index in found { triangles[at].is_same_as(@net.shape(index)) }
+  prove every at, index in found { triangles[at].holds(position) } by {
+    same_triangles_hold_the_same(triangles[at], @net.shape(index), position)
   }
 
   triangles
 }
 
+fn Net.faces_at(self, position: Position) -> Set<Int> {
+  proved require @is_valid()
+  claim every index in result { @is_inner(index) and @shape(index).holds(position) }
+
+  if @faces.is_empty() { return Set() }
+  after = @vertices.partition_point(vertex => is_earlier_on_curve(vertex.position, position))
+  home = @walk(@face_at[min(after, @vertices.size - 1)], position)
+
+  var found = Set<Int>(), pending: List<Int> = [home]
+  while pending.pop() is some(index) {
+    invariant every each in pending { not @is_inner(each) or @shape(each).holds(position) }
+
+    face = @faces[index]
+    if face.hull_edge() is not none or not found.add(index) { continue }
+    for edge, neighbor in face.neighbors {
+      if @side_of_edge(face, edge, position) is :on {
+        proof neighbor_holds(self, index, edge, position)
+        pending.push(neighbor)
+      }
+    }
+  }
+
+  found
+}
+
 // Returns each pair of joined soundings once, with the shallower first.
 pub fn Mesh.edges(self) -> List<(Sounding, Sounding)> {
   var edges = List<(Sounding, Sounding)>()
-  for face in @faces {
+  for face in @net.faces {
     for index, start in face.corners {
       end = face.corners[next(index)]
       if start == far_away or end == far_away { continue }
-      (a, b) = (@vertices[start], @vertices[end])
+      (a, b) = (@net.vertices[start], @net.vertices[end])
       if a.rank() < b.rank() { edges.push((a, b)) }
     }
   }
@@ -95,14 +175,14 @@ fn insertion_order(count: Size) -> List<Int> {
   order
 }
 
-fn Mesh.position(self, vertex: Int) -> Position { @vertices[vertex].position }
+fn Net.position(self, vertex: Int) -> Position { @vertices[vertex].position }
 
-fn Mesh.triangle(self, face: Face) -> Triangle {
+fn Net.triangle(self, face: Face) -> Triangle {
   [a, b, c] = face.corners
   Triangle { corners: [@vertices[a], @vertices[b], @vertices[c]] }
 }
 
-fn Mesh.first_corners(self) -> [Int; 3]? {
+fn Net.first_corners(self) -> [Int; 3]? {
   for third in 2..@vertices.size {
     match side_of(@position(0), @position(1), @position(third)) {
       :left => return [0, 1, third]
@@ -126,7 +206,9 @@ fn first_faces(corners: [Int; 3]) -> List<Face> {
 
 // Walks from the face `start` to one that holds `target`, which is an outer face only if no
 // triangle does. Among Delaunay triangles, such a walk can't go in a circle.
-fn Mesh.walk(self, start: Int, target: Position) -> Int {
+fn Net.walk(self, start: Int, target: Position) -> Int {
+  claim not @is_inner(result) or every edge in 0..3 { @shape(result).margin(edge, target) >= 0 }
+
   var current = start
   if @faces[start].hull_edge() is some(edge) { current = @faces[start].neighbors[edge] }
   while @faces[current].hull_edge() is none {
@@ -138,11 +220,11 @@ fn Mesh.walk(self, start: Int, target: Position) -> Int {
   current
 }
 
-fn Mesh.side_of_edge(self, face: Face, edge: Int, point: Position) -> Side {
+fn Net.side_of_edge(self, face: Face, edge: Int, point: Position) -> Side {
   side_of(@position(face.corners[edge]), @position(face.corners[next(edge)]), point)
 }
 
-fn Mesh.is_broken(self, face: Face, sounding: Sounding) -> Bool {
+fn Net.is_broken(self, face: Face, sounding: Sounding) -> Bool {
   edge = face.hull_edge() else return @triangle(face).is_broken_by(sounding)
   (start, end) = (@position(face.corners[edge]), @position(face.corners[next(edge)]))
   match side_of(start, end, sounding.position) {
@@ -153,7 +235,7 @@ fn Mesh.is_broken(self, face: Face, sounding: Sounding) -> Bool {
 }
 
 // The same edge, as the face across it has it.
-fn Mesh.twin(self, face: Int, index: Int) -> Edge {
+fn Net.twin(self, face: Int, index: Int) -> Edge {
   neighbor = @faces[face].neighbors[index]
   back = @faces[neighbor].neighbors.find(face) else panic("faces are each other's neighbors")
   Edge { face: neighbor, index: back }
@@ -163,7 +245,7 @@ fn Mesh.twin(self, face: Int, index: Int) -> Edge {
 data Cavity { faces: List<Int>, rim: List<Edge> = [] }
 
 // No vertex is inside a cavity, so the search never meets one of its faces twice.
-fn Mesh.cavity(self, home: Int, sounding: Sounding) -> Cavity {
+fn Net.cavity(self, home: Int, sounding: Sounding) -> Cavity {
   var cavity = Cavity { faces: [home] }, pending = [2, 1, 0].map(index => @twin(home, index))
   while pending.pop() is some(edge) {
     if @is_broken(@faces[edge.face], sounding) {
@@ -179,7 +261,7 @@ fn Mesh.cavity(self, home: Int, sounding: Sounding) -> Cavity {
 }
 
 // Replaces the faces that `vertex` breaks with a fan around it, and returns one of the fan's faces.
-fn Mesh.insert(edit self, vertex: Int, nearby: Int) -> Int {
+fn Net.insert(edit self, vertex: Int, nearby: Int) -> Int {
   sounding = @vertices[vertex]
   cavity = @cavity(@walk(nearby, sounding.position), sounding)
 

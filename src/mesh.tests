@@ -1,11 +1,12 @@
+import arrays
 import ./model
 import ./samples { Sample, sounding_at, survey_of }
 
 fn triangles_of(soundings: [Sounding]) -> List<[Sounding; 3]> {
-  mesh = Mesh(soundings)
-  mesh.faces
+  net = Mesh(soundings).net
+  net.faces
     .filter(face => face.hull_edge() is none)
-    .map(face => mesh.triangle(face).from_shallowest().corners)
+    .map(face => net.triangle(face).from_shallowest().corners)
 }
 
 fn lines_of(triangles: [[Sounding; 3]]) -> List<List<Int>> {
@@ -47,4 +48,51 @@ test "a search finds just the triangles that hold a position" (samples: List<Sam
       expect lines_of(found) == lines_of(all.filter(corners => model.holds(corners, probe)))
     }
   }
+}
+
+// A net of these triangles, whose faces are linked wherever they have an edge in common.
+fn net_of(points: [(Int, Int)], triangles: [[Int; 3]]) -> Net {
+  var all = copy triangles
+  for corners in triangles {
+    for edge in 0..3 {
+      (start, end) = (corners[next(edge)], corners[edge])
+      if find_edge(triangles, start, end) is none { all.push([start, end, far_away]) }
+    }
+  }
+
+  Net {
+    vertices: points.map(((x, y)) => sounding_at(x, y, 0)),
+    faces: all.map(corners => Face {
+      corners,
+      neighbors: arrays.map(
+        [0, 1, 2],
+        edge => find_edge(all, corners[next(edge)], corners[edge]) else 0,
+      ),
+    }),
+    face_at: List.filled_by(
+      points.size,
+      vertex => triangles.find_where(each => each.has(vertex)) else 0,
+    ),
+  }
+}
+
+fn find_edge(triangles: [[Int; 3]], start: Int, end: Int) -> Int? {
+  triangles.find_where(corners => corners.find(start) is some(at) and corners[next(at)] == end)
+}
+
+// A square's corners, counterclockwise, and a fifth point.
+fn square_and(x: Int, y: Int) -> List<(Int, Int)> { [(0, 0), (8, 0), (8, 8), (0, 8), (x, y)] }
+
+const wheel = [[0, 1, 4], [1, 2, 4], [2, 3, 4], [3, 0, 4]]
+
+test "the checks refuse a triangle that's flat or folded over" {
+  expect net_of(square_and(4, 1), wheel).passes_checks()
+  expect not net_of(square_and(4, each(0, -1)), wheel).passes_checks()
+}
+
+test "the checks refuse faces that are linked across the wrong edges" {
+  var net = net_of(square_and(4, 4), wheel)
+  edge = each(0..3)
+  net.faces[each(0..4)].neighbors.swap(edge, next(edge))
+  expect not net.passes_checks()
 }

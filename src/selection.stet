@@ -30,6 +30,10 @@ pub fn select(survey: [Sounding], spacing: Spacing) -> Selection {
         + result.omitted.count(each => each.sounding == sounding)
   }
 
+  claim every sounding in survey {
+    any cover in result.selected { spacing.covers(cover, sounding) }
+  }
+
   var grid = Grid(spacing), omitted = List<Omission>()
   shallowest_first = survey.sorted_by(sounding => sounding.rank())
   for at, sounding in shallowest_first {
@@ -42,6 +46,11 @@ pub fn select(survey: [Sounding], spacing: Spacing) -> Selection {
         == grid.members.count_of(counted) + omitted.count(each => each.sounding == counted)
     }
 
+    invariant every done in shallowest_first[..at] {
+      any cover in grid.members { spacing.covers(cover, done) }
+    }
+
+    prove spacing.covers(sounding, sounding)
     if sounding.nearest(grid.covering(sounding)) is some(cover) {
       omitted.push(Omission { sounding, cover })
     } else {

@@ -1,9 +1,33 @@
 // A triangle of soundings.
-import ./geometry { circle_side_of, side_of }
-import ./sounding { Sounding }
+import ./geometry { area, circle_side_of, side_of }
+import ./sounding { Position, Sounding }
 
 // The corners go counterclockwise.
 pub data Triangle { corners: [Sounding; 3] }
+
+// Edge i goes from corner i to the next.
+pub spec fn Triangle.start(self, edge: Int) -> Position {
+  (if edge == 0 { @corners[0] } else if edge == 1 { @corners[1] } else { @corners[2] }).position
+}
+
+pub spec fn Triangle.end(self, edge: Int) -> Position {
+  (if edge == 0 { @corners[1] } else if edge == 1 { @corners[2] } else { @corners[0] }).position
+}
+
+// This is positive on the triangle's side of an edge, and 0 on the edge's line.
+pub spec fn Triangle.margin(self, edge: Int, point: Position) -> Int {
+  area(@start(edge), @end(edge), point)
+}
+
+pub spec fn Triangle.is_counterclockwise(self) -> Bool { area(@start(0), @start(1), @start(2)) > 0 }
+
+// Whether `point` is inside the triangle or on its outline. A flat triangle holds nothing.
+pub spec fn Triangle.holds(self, point: Position) -> Bool {
+  @is_counterclockwise()
+    and @margin(0, point) >= 0
+    and @margin(1, point) >= 0
+    and @margin(2, point) >= 0
+}
 
 // Whether `sounding` keeps this triangle out of a Delaunay triangulation, by being in its circle.
 //
@@ -23,8 +47,16 @@ pub fn Triangle.is_broken_by(self, sounding: Sounding) -> Bool {
   }
 }
 
+// Whether the two have the same corners in the same order, whichever of them is first.
+pub spec fn Triangle.is_same_as(self, other: Triangle) -> Bool {
+  [a, b, c] = other.corners
+  @corners == [a, b, c] or @corners == [b, c, a] or @corners == [c, a, b]
+}
+
 // The same triangle, with its shallowest corner first.
 pub fn Triangle.from_shallowest(self) -> Triangle {
+  claim result.is_same_as(self)
+
   [a, b, c] = @corners
   if a.rank() < b.rank() and a.rank() < c.rank() { return self }
   Triangle { corners: if b.rank() < c.rank() { [b, c, a] } else { [c, a, b] } }
@@ -36,4 +68,53 @@ pub fn Triangle.hides(self, sounding: Sounding) -> Bool {
     == (sounding.depth < min(@corners[0].depth, min(@corners[1].depth, @corners[2].depth)))
 
   @corners.all(corner => sounding.depth < corner.depth)
+}
+
+pub proof fn same_triangles_hold_the_same(a: Triangle, b: Triangle, point: Position) {
+  require a.is_same_as(b)
+  claim a.holds(point) == b.holds(point)
+}
+
+// A point in a triangle is an average of the corners, each weighted by the opposite edge's margin.
+// So it isn't on the right of a line unless a corner that has some weight is.
+pub proof fn stays_left(triangle: Triangle, point: Position, start: Position, end: Position) {
+  require triangle.holds(point)
+  require triangle.margin(1, point) == 0 or area(start, end, triangle.start(0)) >= 0
+  require triangle.margin(2, point) == 0 or area(start, end, triangle.start(1)) >= 0
+  require triangle.margin(0, point) == 0 or area(start, end, triangle.start(2)) >= 0
+  claim area(start, end, point) >= 0
+
+  (a, b, c) = (triangle.start(0), triangle.start(1), triangle.start(2))
+  area_is_average(a, b, c, point, start, end)
+}
+
+proof fn area_is_average(
+  a: Position,
+  b: Position,
+  c: Position,
+  point: Position,
+  start: Position,
+  end: Position,
+) {
+  claim area(a, b, c) * area(start, end, point)
+    == area(b, c, point) * area(start, end, a)
+      + area(c, a, point) * area(start, end, b)
+      + area(a, b, point) * area(start, end, c)
+}
+
+proof fn holds_its_corners(triangle: Triangle, edge: Int) {
+  require triangle.is_counterclockwise()
+  claim triangle.holds(triangle.start(edge)) and triangle.holds(triangle.end(edge))
+}
+
+// A point on an edge is in the triangles on both sides.
+pub proof fn both_sides_hold(near: Triangle, edge: Int, far: Triangle, back: Int, point: Position) {
+  require near.holds(point), near.margin(edge, point) == 0, far.is_counterclockwise()
+  require far.start(back) == near.end(edge), far.end(back) == near.start(edge)
+  claim far.holds(point)
+
+  holds_its_corners(far, back)
+  stays_left(near, point, far.start(0), far.end(0))
+  stays_left(near, point, far.start(1), far.end(1))
+  stays_left(near, point, far.start(2), far.end(2))
 }
