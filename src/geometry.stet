@@ -20,6 +20,9 @@ pub fn side_of(start: Position, end: Position, point: Position) -> Side {
   if cross > 0 { :left } else if cross < 0 { :right } else { :on }
 }
 
+// Orders positions from left to right. The axis leans a little, so that no edge is upright.
+pub fn sweep(position: Position) -> i128 { i128(position.x) * (1 << 62) + position.y }
+
 pub type CircleSide = inside | on | outside
 
 // Where `point` is against the circle through `a`, `b` and `c`, which go counterclockwise.

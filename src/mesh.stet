@@ -1,10 +1,14 @@
 // Joins soundings into Delaunay triangles, by Bowyer and Watson's method.
-part mesh_check
+part mesh_check, mesh_lemmas
 
 import random
-import ./geometry { Side, is_between, is_earlier_on_curve, side_of }
+import ./geometry { Side, area, is_between, is_earlier_on_curve, side_of }
+import ./hull { Border, is_hull }
 import ./sounding { Position, Sounding }
-import ./triangle { Triangle, both_sides_hold, same_triangles_hold_the_same }
+import ./triangle {
+  Triangle, both_sides_hold, corners_on_a_line_hold_nothing, is_outside,
+  same_triangles_hold_the_same, stays_left,
+}
 
 // Each edge of the hull has an outer face, whose third corner is `far_away`. So every face has
 // three neighbors, and a sounding beyond the hull is added like any other.
@@ -108,6 +112,7 @@ fn Net.join_vertices(edit self) {
 // Returns every triangle that holds `position`, so there are several on a shared edge or corner.
 pub fn Mesh.triangles_at(self, position: Position) -> List<Triangle> {
   claim every triangle in result { @has(triangle) and triangle.holds(position) }
+  claim result.is_empty() == is_outside(position, @vertices())
   claim every triangle in result {
     every corner in triangle.corners { @vertices().has(corner) }
   }
@@ -125,14 +130,21 @@ pub fn Mesh.triangles_at(self, position: Position) -> List<Triangle> {
 fn Net.faces_at(self, position: Position) -> Set<Int> {
   proved require @is_valid()
   claim every index in result { @is_inner(index) and @shape(index).holds(position) }
+  claim if result.is_empty() { is_outside(position, @vertices) }
 
-  if @faces.is_empty() { return Set() }
+  if @faces.is_empty() {
+    proof a_line_surrounds_nothing(self, position)
+    return Set()
+  }
+
   after = @vertices.partition_point(vertex => is_earlier_on_curve(vertex.position, position))
   home = @walk(@face_at[min(after, @vertices.size - 1)], position)
+  proof beyond_a_border_is_outside(self, position)
 
   var found = Set<Int>(), pending: List<Int> = [home]
   while pending.pop() is some(index) {
     invariant every each in pending { not @is_inner(each) or @shape(each).holds(position) }
+    invariant not @is_inner(home) or found.has(home) or pending.has(home)
 
     face = @faces[index]
     if face.hull_edge() is not none or not found.add(index) { continue }
@@ -208,12 +220,16 @@ fn first_faces(corners: [Int; 3]) -> List<Face> {
 // triangle does. Among Delaunay triangles, such a walk can't go in a circle.
 fn Net.walk(self, start: Int, target: Position) -> Int {
   claim not @is_inner(result) or every edge in 0..3 { @shape(result).margin(edge, target) >= 0 }
+  claim if @is_inner(start) { @is_inner(result) or @is_beyond_a_border(target) }
 
   var current = start
   if @faces[start].hull_edge() is some(edge) { current = @faces[start].neighbors[edge] }
   while @faces[current].hull_edge() is none {
+    invariant if @is_inner(start) { @is_inner(current) or @is_beyond_a_border(target) }
+
     face = @faces[current]
     exit = [0, 1, 2].find_where(edge => @side_of_edge(face, edge, target) is :right) else break
+    prove @is_inner(face.neighbors[exit]) or @is_border(Edge { face: current, index: exit })
     current = face.neighbors[exit]
   }
 

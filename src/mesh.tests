@@ -96,3 +96,10 @@ test "the checks refuse faces that are linked across the wrong edges" {
   net.faces[each(0..4)].neighbors.swap(edge, next(edge))
   expect not net.passes_checks()
 }
+
+test "the checks refuse a gap, a vertex that's left out, and triangles that overlap" {
+  points = square_and(4, 1)
+  expect not net_of(points, wheel[..each(0..4)]).passes_checks()
+  expect not net_of(points, [[0, 1, 2], [0, 2, 3]]).passes_checks()
+  expect not net_of(points + [(5, 1), (5, 2)], [[0, 1, 2], [0, 2, 3], [4, 5, 6]]).passes_checks()
+}

@@ -2,11 +2,61 @@
 // searching it rest on these checks alone.
 part of mesh
 
-// What `Mesh.new` has checked.
-spec fn Net.is_valid(self) -> Bool { @is_joined() }
+spec fn Net.is_valid(self) -> Bool {
+  @is_joined()
+    and @is_convex()
+    and @goes_around_once()
+    and if @faces.is_empty() { @is_on_one_line() } else { @uses_every_vertex() }
+}
 
 fn Net.passes_checks(self) -> Bool {
   claim if result { @is_valid() }
+
+  if @faces.is_empty() { return @line_passes() }
+  @vertices_pass() and @faces_pass() and @outline_passes()
+}
+
+spec fn Net.is_on_one_line(self) -> Bool {
+  opaque
+
+  @vertices.size < 2
+    or (@vertices[0].position != @vertices[1].position and every vertex in @vertices {
+      area(@vertices[0].position, @vertices[1].position, vertex.position) == 0
+    })
+}
+
+fn Net.line_passes(self) -> Bool {
+  claim if result { @is_on_one_line() }
+
+  [a, b, ..] = @vertices else return true
+  a.position != b.position
+    and @vertices.all(vertex => side_of(a.position, b.position, vertex.position) is :on)
+}
+
+spec fn Net.uses_every_vertex(self) -> Bool {
+  @face_at.size == @vertices.size
+    and every vertex, index in @face_at { @is_inner(index) and @faces[index].corners.has(vertex) }
+}
+
+fn Net.vertices_pass(self) -> Bool {
+  claim if result { @uses_every_vertex() }
+
+  for vertex, index in @face_at {
+    face = @faces[index]
+    if face.hull_edge() is not none or not face.corners.has(vertex) { return false }
+  }
+
+  @face_at.size == @vertices.size
+}
+
+spec fn Net.is_joined(self) -> Bool {
+  opaque
+
+  every index in 0..@faces.size { not @is_inner(index) or @fits(index) }
+}
+
+fn Net.faces_pass(self) -> Bool {
+  claim if result { @is_joined() }
 
   for index in 0..@faces.size {
     invariant every done in 0..index { not @is_inner(done) or @fits(done) }
@@ -15,10 +65,6 @@ fn Net.passes_checks(self) -> Bool {
   }
 
   true
-}
-
-spec fn Net.is_joined(self) -> Bool {
-  every index in 0..@faces.size { not @is_inner(index) or @fits(index) }
 }
 
 // The face goes counterclockwise, and has each edge in common with the inner face across it.
@@ -57,16 +103,64 @@ fn Net.edge_passes(self, index: Int, edge: Int) -> Bool {
     and other.corners[next(back)] == face.corners[edge]
 }
 
-proof fn neighbor_holds(net: Net, index: Int, edge: Int, point: Position) {
-  require net.is_joined(), net.is_inner(index), 0 <= edge < 3
-  require net.shape(index).holds(point), net.shape(index).margin(edge, point) == 0
+spec fn Net.is_border(self, edge: Edge) -> Bool {
+  @is_inner(edge.face) and 0 <= edge.index < 3 and not @is_inner(@across(edge.face, edge.index))
+}
 
-  spec other = net.across(index, edge)
-  claim not net.is_inner(other) or net.shape(other).holds(point)
+// No vertex is beyond the line of any border.
+spec fn Net.is_convex(self) -> Bool {
+  opaque
 
-  prove every back in 0..3 {
-    if net.is_inner(other) and net.meets(index, edge, back) { net.shape(other).holds(point) }
-  } by {
-    both_sides_hold(net.shape(index), edge, net.shape(other), back, point)
+  every edge: Edge {
+    if @is_border(edge) {
+      every vertex in @vertices { @shape(edge.face).margin(edge.index, vertex.position) >= 0 }
+    }
   }
+}
+
+spec fn Net.border(self, edge: Edge) -> Border {
+  shape = @shape(edge.face)
+  Border { face: edge.face, start: shape.start(edge.index), end: shape.end(edge.index) }
+}
+
+spec fn Net.goes_around_once(self) -> Bool {
+  opaque
+
+  every a: Edge {
+    every b: Edge {
+      if @is_border(a) and @is_border(b) and @border(a).overlaps(@border(b)) { a.face == b.face }
+    }
+  }
+}
+
+fn Net.outline_passes(self) -> Bool {
+  claim if result { @is_convex() and @goes_around_once() }
+
+  points = @vertices.map(vertex => vertex.position)
+  prove every vertex in @vertices { points.has(vertex.position) }
+  is_hull(@borders(), points)
+}
+
+fn Net.borders(self) -> List<Border> {
+  claim every edge: Edge { not @is_border(edge) or result.has(@border(edge)) }
+
+  var borders = List<Border>()
+  for at, face in @faces {
+    invariant every edge: Edge {
+      if @is_border(edge) and edge.face < at { borders.has(@border(edge)) }
+    }
+
+    if face.hull_edge() is not none { continue }
+    for index, neighbor in face.neighbors {
+      invariant every edge: Edge {
+        if @is_border(edge) and (edge.face, edge.index) < (at, index) { borders.has(@border(edge)) }
+      }
+
+      if @faces[neighbor].hull_edge() is none { continue }
+      (start, end) = (@position(face.corners[index]), @position(face.corners[next(index)]))
+      borders.push(Border { face: at, start, end })
+    }
+  }
+
+  borders
 }

@@ -29,6 +29,19 @@ pub spec fn Triangle.holds(self, point: Position) -> Bool {
     and @margin(2, point) >= 0
 }
 
+pub spec fn Triangle.is_among(self, soundings: [Sounding]) -> Bool {
+  every corner in @corners {
+    any sounding in soundings { sounding.position == corner.position }
+  }
+}
+
+// No three of `soundings` surround `point`, however they're joined.
+pub spec fn is_outside(point: Position, soundings: [Sounding]) -> Bool {
+  opaque
+
+  every triangle: Triangle { not (triangle.is_among(soundings) and triangle.holds(point)) }
+}
+
 // Whether `sounding` keeps this triangle out of a Delaunay triangulation, by being in its circle.
 //
 // Soundings on one circle, as on a regular grid, can be joined in several ways. The way that cuts
@@ -117,4 +130,15 @@ pub proof fn both_sides_hold(near: Triangle, edge: Int, far: Triangle, back: Int
   stays_left(near, point, far.start(0), far.end(0))
   stays_left(near, point, far.start(1), far.end(1))
   stays_left(near, point, far.start(2), far.end(2))
+}
+
+pub proof fn corners_on_a_line_hold_nothing(triangle: Triangle, start: Position, end: Position) {
+  require start != end, every corner in triangle.corners { area(start, end, corner.position) == 0 }
+  claim not triangle.is_counterclockwise()
+
+  // No line goes through all three of these points.
+  (a, b, c) = (triangle.start(0), triangle.start(1), triangle.start(2))
+  area_is_average(a, b, c, Position { x: 0, y: 0 }, start, end)
+  area_is_average(a, b, c, Position { x: 1, y: 0 }, start, end)
+  area_is_average(a, b, c, Position { x: 0, y: 1 }, start, end)
 }
