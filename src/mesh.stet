@@ -4,7 +4,8 @@ part mesh_check, mesh_lemmas
 import random
 import ./geometry { Side, area, is_between, is_earlier_on_curve, side_of }
 import ./hull { Border, is_hull }
-import ./sounding { Position, Sounding }
+import ./sounding { Position, Sounding, is_at_any }
+import ./stacking { floor, over_floor, over_roof, roof }
 import ./triangle {
   Triangle, both_sides_hold, corners_on_a_line_hold_nothing, is_outside,
   same_triangles_hold_the_same, stays_left,
@@ -113,6 +114,14 @@ fn Net.join_vertices(edit self) {
 pub fn Mesh.triangles_at(self, position: Position) -> List<Triangle> {
   claim every triangle in result { @has(triangle) and triangle.holds(position) }
   claim result.is_empty() == is_outside(position, @vertices())
+
+  // That it finds all the triangles around a corner, from that corner's position, is only tested.
+  claim is_at_any(position, @vertices()) or every triangle: Triangle {
+    if @has(triangle) and triangle.holds(position) {
+      any each in result { each.is_same_as(triangle) }
+    }
+  }
+
   claim every triangle in result {
     every corner in triangle.corners { @vertices().has(corner) }
   }
@@ -124,6 +133,14 @@ pub fn Mesh.triangles_at(self, position: Position) -> List<Triangle> {
     same_triangles_hold_the_same(triangles[at], @net.shape(index), position)
   }
 
+  prove every triangle: Triangle {
+    every index in 0..@net.faces.size {
+      if triangle.is_same_as(@net.shape(index)) {
+        triangle.holds(position) == @net.shape(index).holds(position)
+      }
+    }
+  }
+
   triangles
 }
 
@@ -131,6 +148,7 @@ fn Net.faces_at(self, position: Position) -> Set<Int> {
   proved require @is_valid()
   claim every index in result { @is_inner(index) and @shape(index).holds(position) }
   claim if result.is_empty() { is_outside(position, @vertices) }
+  claim is_at_any(position, @vertices) or @misses_none(result, position)
 
   if @faces.is_empty() {
     proof a_line_surrounds_nothing(self, position)
@@ -145,10 +163,15 @@ fn Net.faces_at(self, position: Position) -> Set<Int> {
   while pending.pop() is some(index) {
     invariant every each in pending { not @is_inner(each) or @shape(each).holds(position) }
     invariant not @is_inner(home) or found.has(home) or pending.has(home)
+    invariant @has_spread(found, pending, position)
 
     face = @faces[index]
     if face.hull_edge() is not none or not found.add(index) { continue }
     for edge, neighbor in face.neighbors {
+      invariant every each in found {
+        @has_spread_from(each, if each == index { edge } else { 3 }, found, pending, position)
+      }
+
       if @side_of_edge(face, edge, position) is :on {
         proof neighbor_holds(self, index, edge, position)
         pending.push(neighbor)
@@ -156,6 +179,7 @@ fn Net.faces_at(self, position: Position) -> Set<Int> {
     }
   }
 
+  proof spreading_misses_none(self, home, found, position)
   found
 }
 

@@ -63,3 +63,129 @@ proof fn a_line_surrounds_nothing(net: Net, point: Position) {
     }
   }
 }
+
+// The rest shows that faces don't overlap, so that a search can't miss one. Those that cross the
+// upright line through a point make a single stack, since just one of them has a border for a
+// floor.
+spec fn Net.is_in_stack(self, index: Int, point: Position) -> Bool {
+  @is_inner(index) and stacking.crosses(@shape(index), point)
+}
+
+spec fn Net.below(self, index: Int, point: Position) -> Int {
+  @across(index, floor(@shape(index), point))
+}
+
+spec fn Net.above(self, index: Int, point: Position) -> Int {
+  @across(index, roof(@shape(index), point))
+}
+
+spec fn Net.rests_on(self, high: Int, low: Int, point: Position) -> Bool {
+  @is_in_stack(low, point)
+    and @above(low, point) == high
+    and over_roof(@shape(low), point) == over_floor(@shape(high), point)
+    and over_roof(@shape(low), point) < over_floor(@shape(low), point)
+}
+
+spec fn Net.is_under(self, low: Int, high: Int, point: Position) -> Bool {
+  @is_inner(@below(high, point))
+    and (low == @below(high, point)
+      or over_roof(@shape(low), point) > over_floor(@shape(high), point))
+}
+
+proof fn step_down(net: Net, index: Int, point: Position) {
+  require net.is_joined(), net.is_in_stack(index, point), net.is_inner(net.below(index, point))
+  require not is_at_any(point, net.vertices)
+  claim net.rests_on(index, net.below(index, point), point)
+
+  low = net.below(index, point)
+  prove net.fits(index) and net.fits(low)
+  prove every back in 0..3 {
+    if net.meets(index, floor(net.shape(index), point), back) { net.rests_on(index, low, point) }
+  } by {
+    stacking.has_one_roof(net.shape(low), back, point)
+    stacking.floor_is_below_roof(net.shape(low), point)
+  }
+}
+
+proof fn stack_is_in_order(net: Net, a: Int, b: Int, point: Position) {
+  require net.is_joined(), net.goes_around_once(), not is_at_any(point, net.vertices)
+  require net.is_in_stack(a, point), net.is_in_stack(b, point)
+  decreases (1 << 373) - over_floor(net.shape(a), point) - over_floor(net.shape(b), point)
+  claim a == b or net.is_under(a, b, point) or net.is_under(b, a, point)
+
+  (below_a, below_b) = (net.below(a, point), net.below(b, point))
+  if net.is_inner(below_a) {
+    step_down(net, a, point)
+    stack_is_in_order(net, below_a, b, point)
+  }
+
+  if net.is_inner(below_b) {
+    step_down(net, b, point)
+    stack_is_in_order(net, a, below_b, point)
+  } else if not net.is_inner(below_a) {
+    floor_a = Edge { face: a, index: floor(net.shape(a), point) }
+    floor_b = Edge { face: b, index: floor(net.shape(b), point) }
+    prove net.is_border(floor_a) and net.is_border(floor_b)
+    prove net.border(floor_a).overlaps(net.border(floor_b))
+    prove a == b
+  }
+}
+
+proof fn holders_are_neighbors(net: Net, a: Int, b: Int, point: Position) {
+  require net.is_joined(), net.goes_around_once(), not is_at_any(point, net.vertices)
+  require net.is_inner(a), net.shape(a).holds(point), net.is_inner(b), net.shape(b).holds(point)
+  claim a == b or any edge in 0..3 {
+    net.shape(a).margin(edge, point) == 0 and net.across(a, edge) == b
+  }
+
+  prove net.fits(a) and net.fits(b)
+
+  stacking.is_between_floor_and_roof(net.shape(a), point)
+  stacking.is_between_floor_and_roof(net.shape(b), point)
+  stack_is_in_order(net, a, b, point)
+  if net.is_under(a, b, point) { step_down(net, b, point) }
+  if net.is_under(b, a, point) { step_down(net, a, point) }
+}
+
+// Wherever `point` is on an edge of a face that's found, the face across it is found or pending.
+spec fn Net.has_spread(self, found: Set<Int>, pending: [Int], point: Position) -> Bool {
+  every index in found { @has_spread_from(index, 3, found, pending, point) }
+}
+
+spec fn Net.has_spread_from(
+  self,
+  index: Int,
+  edge_count: Int,
+  found: Set<Int>,
+  pending: [Int],
+  point: Position,
+) -> Bool {
+  every edge in 0..edge_count {
+    if @shape(index).margin(edge, point) == 0 and @is_inner(@across(index, edge)) {
+      found.has(@across(index, edge)) or pending.has(@across(index, edge))
+    }
+  }
+}
+
+spec fn Net.misses_none(self, found: Set<Int>, point: Position) -> Bool {
+  every index in 0..@faces.size {
+    if @is_inner(index) and @shape(index).holds(point) { found.has(index) }
+  }
+}
+
+proof fn spreading_misses_none(net: Net, home: Int, found: Set<Int>, point: Position) {
+  require net.is_joined(), net.goes_around_once(), net.has_spread(found, [], point)
+  require is_outside(point, net.vertices)
+    or (net.is_inner(home) and net.shape(home).holds(point) and found.has(home))
+  claim is_at_any(point, net.vertices) or net.misses_none(found, point)
+
+  if is_at_any(point, net.vertices) { return }
+  prove every index in 0..net.faces.size {
+    if net.is_inner(index) and net.shape(index).holds(point) { found.has(index) }
+  } by {
+    prove net.fits(index)
+    prove net.shape(index).is_among(net.vertices)
+    prove not is_outside(point, net.vertices)
+    holders_are_neighbors(net, home, index, point)
+  }
+}

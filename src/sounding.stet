@@ -29,3 +29,7 @@ pub fn Sounding.nearest(self, others: [Sounding]) -> Sounding? {
 
   others.min_by(other => (@position.squared_distance(other.position), other.rank()))
 }
+
+pub spec fn is_at_any(position: Position, soundings: [Sounding]) -> Bool {
+  any sounding in soundings { sounding.position == position }
+}

@@ -1,6 +1,6 @@
 // A triangle of soundings.
 import ./geometry { area, circle_side_of, side_of }
-import ./sounding { Position, Sounding }
+import ./sounding { Position, Sounding, is_at_any }
 
 // The corners go counterclockwise.
 pub data Triangle { corners: [Sounding; 3] }
@@ -30,9 +30,7 @@ pub spec fn Triangle.holds(self, point: Position) -> Bool {
 }
 
 pub spec fn Triangle.is_among(self, soundings: [Sounding]) -> Bool {
-  every corner in @corners {
-    any sounding in soundings { sounding.position == corner.position }
-  }
+  every corner in @corners { is_at_any(corner.position, soundings) }
 }
 
 // No three of `soundings` surround `point`, however they're joined.
