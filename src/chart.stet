@@ -1,9 +1,9 @@
 // Restores the omitted soundings that a selection would hide.
-import ./mesh { Mesh }
+import ./mesh { Mesh, are_vertices_of }
 import ./selection { Omission, is_justified, is_spaced, select }
-import ./sounding { Sounding }
+import ./sounding { Sounding, is_at_any }
 import ./spacing { Spacing }
-import ./triangle { Triangle }
+import ./triangle { Triangle, is_outside }
 
 // A restored sounding, and the triangle that hid it.
 pub data Hazard { sounding: Sounding, triangle: Triangle }
@@ -25,7 +25,30 @@ spec fn Chart.mentions(self, sounding: Sounding) -> Int {
 }
 
 spec fn hides_none(mesh: Mesh, omitted: [Omission]) -> Bool {
-  every omission in omitted { hiding_triangle(mesh, omission.sounding) is none }
+  every omission in omitted {
+    hiding_triangle(mesh, omission.sounding) is none and may_be_omitted(omission.sounding, mesh)
+  }
+}
+
+// This says what a search means, without relying on one. At a vertex, `prints_the_shallowest` takes
+// the place of its second half.
+spec fn may_be_omitted(sounding: Sounding, mesh: Mesh) -> Bool {
+  opaque
+
+  position = sounding.position
+  has_shallow_corner = any triangle: Triangle {
+    mesh.has(triangle)
+      and triangle.holds(position)
+      and not triangle.hides(sounding)
+      and every corner in triangle.corners { mesh.vertices().has(corner) }
+  }
+
+  is_hidden = any triangle: Triangle {
+    mesh.has(triangle) and triangle.holds(position) and triangle.hides(sounding)
+  }
+
+  (has_shallow_corner or is_outside(position, mesh.vertices()))
+    and (not is_hidden or is_at_any(position, mesh.vertices()))
 }
 
 pub spec fn Chart.prints(self, sounding: Sounding) -> Bool {
@@ -43,6 +66,19 @@ spec fn Chart.has_real_hazards(self) -> Bool {
   }
 }
 
+// No depth is printed at a position where a shallower one was measured and omitted.
+spec fn Chart.prints_the_shallowest(self) -> Bool {
+  opaque
+
+  every printed: Sounding {
+    every omission in @omitted {
+      if @prints(printed) and printed.position == omission.sounding.position {
+        printed.depth <= omission.sounding.depth
+      }
+    }
+  }
+}
+
 pub fn Chart.new(survey: [Sounding], spacing: Spacing) -> Chart {
   claim is_justified(result.omitted, result.selected, spacing)
   claim is_spaced(result.selected, spacing)
@@ -50,6 +86,7 @@ pub fn Chart.new(survey: [Sounding], spacing: Spacing) -> Chart {
   claim hides_none(Mesh(result.selected), result.omitted)
   claim result.mesh == Mesh(result.printed()) and hides_none(result.mesh, result.omitted)
   claim result.has_real_hazards()
+  claim result.prints_the_shallowest()
 
   // Nowhere was the water measured shallower than all the numbers that are printed nearby.
   claim every sounding in survey {
@@ -59,11 +96,13 @@ pub fn Chart.new(survey: [Sounding], spacing: Spacing) -> Chart {
   selection = select(survey, spacing)
   mesh = Mesh(selection.selected)
   var chart = Chart { selected: selection.selected, hazards: [], omitted: selection.omitted, mesh }
+  proof selection_prints_the_shallowest(chart, spacing)
 
   // A restored hazard makes new triangles, which can hide a sounding that the old ones didn't.
   while chart.restore_hidden() {
     invariant chart.mesh == Mesh(chart.selected) or hides_none(Mesh(chart.selected), chart.omitted)
     invariant chart.has_real_hazards()
+    invariant chart.prints_the_shallowest()
     invariant every vertex in chart.mesh.vertices() { chart.prints(vertex) }
     invariant is_justified(chart.omitted, chart.selected, spacing)
 
@@ -80,6 +119,7 @@ fn Chart.restore_hidden(edit self) -> Bool {
   claim hides_none(@mesh, @omitted)
   claim every omission in @omitted { (old @omitted).has(omission) }
   claim @has_real_hazards()
+  claim if (old self).prints_the_shallowest() { @prints_the_shallowest() }
   claim every sounding: Sounding { @mentions(sounding) == (old self).mentions(sounding) }
   claim result or @hazards == old @hazards
 
@@ -93,6 +133,11 @@ fn Chart.restore_hidden(edit self) -> Bool {
     }
 
     invariant @has_real_hazards()
+    invariant hides_none(@mesh, still_omitted)
+    invariant every hazard in @hazards {
+      (old @hazards).has(hazard) or hiding_triangle(@mesh, hazard.sounding) is not none
+    }
+
     invariant every vertex in @mesh.vertices() { @prints(vertex) }
 
     sounding = omission.sounding
@@ -117,5 +162,15 @@ fn hiding_triangle(mesh: Mesh, sounding: Sounding) -> Triangle? {
     every triangle in mesh.triangles_at(sounding.position) { not triangle.hides(sounding) }
   }
 
+  claim if result is none { may_be_omitted(sounding, mesh) }
+  claim if result is some(triangle) { mesh.triangles_at(sounding.position).has(triangle) }
+
   mesh.triangles_at(sounding.position).first_where(triangle => triangle.hides(sounding))
+}
+
+// Whatever covers an omitted sounding would cover a deeper one at its position too.
+proof fn selection_prints_the_shallowest(chart: Chart, spacing: Spacing) {
+  require is_justified(chart.omitted, chart.selected, spacing), is_spaced(chart.selected, spacing)
+  require chart.hazards.is_empty()
+  claim chart.prints_the_shallowest()
 }

@@ -1,6 +1,6 @@
 // Exact tests on positions. A rounding error in one could tangle the triangles.
 import big { Integer }
-import ./sounding { Position }
+import ./sounding { Coordinate, Position }
 
 pub type Side = left | on | right
 
@@ -84,3 +84,46 @@ pub fn is_earlier_on_curve(a: Position, b: Position) -> Bool {
 }
 
 fn shared_high_bits(a: Int, b: Int) -> Int { (a ^ b).leading_zeros() }
+
+pub proof fn curve_is_an_order(a: Position, b: Position, c: Position) {
+  claim (a == b) == not (is_earlier_on_curve(a, b) or is_earlier_on_curve(b, a))
+  claim not (is_earlier_on_curve(a, b) and is_earlier_on_curve(b, a))
+  claim if is_earlier_on_curve(a, c) { is_earlier_on_curve(a, b) or is_earlier_on_curve(b, c) }
+
+  middle_shares_more(a.x, b.x, c.x)
+  middle_shares_more(b.x, c.x, a.x)
+  middle_shares_more(c.x, a.x, b.x)
+  middle_shares_more(a.y, b.y, c.y)
+  middle_shares_more(b.y, c.y, a.y)
+  middle_shares_more(c.y, a.y, b.y)
+}
+
+proof fn middle_shares_more(a: Coordinate, b: Coordinate, c: Coordinate) {
+  claim shared_high_bits(a, b) == shared_high_bits(b, a) and shared_high_bits(a, b) <= 64
+  claim (shared_high_bits(a, b) == 64) == (a == b)
+  claim if a <= b <= c or c <= b <= a {
+    shared_high_bits(a, c) == min(shared_high_bits(a, b), shared_high_bits(b, c))
+  }
+
+  middle_shares(a, b, c, shared_high_bits(a, c))
+  middle_shares(a, b, c, min(shared_high_bits(a, b), shared_high_bits(b, c)))
+}
+
+proof fn middle_shares(a: Coordinate, b: Coordinate, c: Coordinate, count: Int) {
+  require count <= 64
+  claim if a <= b <= c or c <= b <= a {
+    (shared_high_bits(a, c) >= count)
+      == (shared_high_bits(a, b) >= count and shared_high_bits(b, c) >= count)
+  }
+
+  if count <= 0 { return }
+  compare_high_bits(a, b, 64 - count)
+  compare_high_bits(b, c, 64 - count)
+  compare_high_bits(a, c, 64 - count)
+}
+
+proof fn compare_high_bits(a: Coordinate, b: Coordinate, shift: Int) {
+  require 0 <= shift < 64
+  claim (shared_high_bits(a, b) >= 64 - shift) == (a >> shift == b >> shift) by { cases shift }
+  claim if a <= b { a >> shift <= b >> shift } else { a >> shift >= b >> shift }
+}

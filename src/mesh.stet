@@ -2,7 +2,7 @@
 part mesh_check, mesh_lemmas
 
 import random
-import ./geometry { Side, area, is_between, is_earlier_on_curve, side_of }
+import ./geometry { Side, area, curve_is_an_order, is_between, is_earlier_on_curve, side_of }
 import ./hull { Border, is_hull }
 import ./sounding { Position, Sounding, is_at_any }
 import ./stacking { floor, over_floor, over_roof, roof }
@@ -70,8 +70,16 @@ pub spec fn Mesh.has(self, triangle: Triangle) -> Bool {
 }
 
 // Where soundings share a position, the shallowest is the corner.
+pub spec fn are_vertices_of(vertices: [Sounding], soundings: [Sounding]) -> Bool {
+  (every vertex in vertices { soundings.has(vertex) }) and every sounding in soundings {
+    any vertex in vertices {
+      vertex.position == sounding.position and vertex.depth <= sounding.depth
+    }
+  }
+}
+
 pub fn Mesh.new(soundings: [Sounding]) -> Mesh {
-  claim every vertex in result.vertices() { soundings.has(vertex) }
+  claim are_vertices_of(result.vertices(), soundings)
 
   var net = Net { vertices: vertices_of(soundings) }
   net.join_vertices()
@@ -80,17 +88,14 @@ pub fn Mesh.new(soundings: [Sounding]) -> Mesh {
 }
 
 fn vertices_of(soundings: [Sounding]) -> List<Sounding> {
-  claim every vertex in result { soundings.has(vertex) }
+  claim are_vertices_of(result, soundings)
 
   var vertices = soundings.sorted_by(sounding => sounding.rank())
+  proof curve_can_sort(vertices)
   vertices.sort_with((a, b) => is_earlier_on_curve(a.position, b.position))
-  proof dedup_adds_nothing(vertices)
+  proof dedup_keeps_shallowest(vertices)
   vertices.dedup_by(vertex => vertex.position)
   vertices
-}
-
-proof fn dedup_adds_nothing(soundings: [Sounding]) {
-  claim every kept in soundings.deduped_by(each => each.position) { soundings.has(kept) }
 }
 
 fn Net.join_vertices(edit self) {

@@ -1,5 +1,35 @@
-// Why searching a checked mesh gives the right triangles.
+// Why a mesh has the right vertices, and why searching a checked one gives the right triangles.
 part of mesh
+
+proof fn curve_can_sort(soundings: [Sounding]) {
+  claim is_strict_weak_order(soundings, (a, b) => is_earlier_on_curve(a.position, b.position))
+
+  prove every a in soundings {
+    every b in soundings {
+      every c in soundings {
+        (p, q, r) = (a.position, b.position, c.position)
+        not (is_earlier_on_curve(p, q) and is_earlier_on_curve(q, p))
+          and (not is_earlier_on_curve(p, r)
+            or is_earlier_on_curve(p, q)
+            or is_earlier_on_curve(q, r))
+      }
+    }
+  } by {
+    curve_is_an_order(a.position, b.position, c.position)
+  }
+}
+
+proof fn dedup_keeps_shallowest(soundings: [Sounding]) {
+  require every j, later in soundings {
+    every i in 0..j {
+      soundings[i].position != later.position or soundings[i].depth <= later.depth
+    }
+  }
+
+  claim are_vertices_of(soundings.deduped_by(each => each.position), soundings)
+
+  if not soundings.is_empty() { dedup_keeps_shallowest(soundings[..soundings.size - 1]) }
+}
 
 proof fn neighbor_holds(net: Net, index: Int, edge: Int, point: Position) {
   require net.is_joined(), net.is_inner(index), 0 <= edge < 3
