@@ -1,7 +1,7 @@
 // Restores the omitted soundings that a selection would hide.
 import ./mesh { Mesh, are_vertices_of }
 import ./selection { Omission, is_justified, is_spaced, select }
-import ./sounding { Sounding, is_at_any }
+import ./sounding { Sounding, is_at_any, is_in_line_order }
 import ./spacing { Spacing }
 import ./triangle { Triangle, is_outside }
 
@@ -18,7 +18,7 @@ pub data Chart {
 pub fn Chart.printed(self) -> List<Sounding> { @selected + @hazards.map(hazard => hazard.sounding) }
 
 // How many times the chart accounts for `sounding`, with its line, position and depth unchanged.
-spec fn Chart.mentions(self, sounding: Sounding) -> Int {
+pub spec fn Chart.mentions(self, sounding: Sounding) -> Int {
   @selected.count_of(sounding)
     + @hazards.count(each => each.sounding == sounding)
     + @omitted.count(each => each.sounding == sounding)
@@ -51,8 +51,12 @@ spec fn may_be_omitted(sounding: Sounding, mesh: Mesh) -> Bool {
     and (not is_hidden or is_at_any(position, mesh.vertices()))
 }
 
+pub spec fn Chart.restores(self, sounding: Sounding) -> Bool {
+  any hazard in @hazards { hazard.sounding == sounding }
+}
+
 pub spec fn Chart.prints(self, sounding: Sounding) -> Bool {
-  @selected.has(sounding) or any hazard in @hazards { hazard.sounding == sounding }
+  @selected.has(sounding) or @restores(sounding)
 }
 
 // Each hazard lies in the triangle that it names, whose corners are deeper and are printed.
@@ -79,6 +83,14 @@ spec fn Chart.prints_the_shallowest(self) -> Bool {
   }
 }
 
+// Each hazard is a sounding that the selection covered and left out.
+pub spec fn Chart.restores_only_omissions(self, spacing: Spacing) -> Bool {
+  every hazard in @hazards {
+    not @selected.has(hazard.sounding)
+      and any cover in @selected { spacing.covers(cover, hazard.sounding) }
+  }
+}
+
 pub fn Chart.new(survey: [Sounding], spacing: Spacing) -> Chart {
   claim is_justified(result.omitted, result.selected, spacing)
   claim is_spaced(result.selected, spacing)
@@ -87,6 +99,7 @@ pub fn Chart.new(survey: [Sounding], spacing: Spacing) -> Chart {
   claim result.mesh == Mesh(result.printed()) and hides_none(result.mesh, result.omitted)
   claim result.has_real_hazards()
   claim result.prints_the_shallowest()
+  claim if is_in_line_order(survey) { result.restores_only_omissions(spacing) }
 
   // Nowhere was the water measured shallower than all the numbers that are printed nearby.
   claim every sounding in survey {
@@ -109,6 +122,7 @@ pub fn Chart.new(survey: [Sounding], spacing: Spacing) -> Chart {
     chart.mesh = Mesh(chart.printed())
   }
 
+  proof hazards_were_omissions(chart, survey, spacing)
   chart
 }
 
@@ -173,4 +187,22 @@ proof fn selection_prints_the_shallowest(chart: Chart, spacing: Spacing) {
   require is_justified(chart.omitted, chart.selected, spacing), is_spaced(chart.selected, spacing)
   require chart.hazards.is_empty()
   claim chart.prints_the_shallowest()
+}
+
+proof fn hazards_were_omissions(chart: Chart, survey: [Sounding], spacing: Spacing) {
+  require every sounding: Sounding { chart.mentions(sounding) == survey.count_of(sounding) }
+  require every sounding in survey {
+    any cover in chart.selected { spacing.covers(cover, sounding) }
+  }
+
+  claim if is_in_line_order(survey) { chart.restores_only_omissions(spacing) }
+
+  if not is_in_line_order(survey) { return }
+  prove every hazard in chart.hazards {
+    survey.has(hazard.sounding) and not chart.selected.has(hazard.sounding)
+  } by {
+    prove chart.hazards.count(each => each.sounding == hazard.sounding) >= 1
+    prove survey.count_of(hazard.sounding) <= 1
+    prove chart.mentions(hazard.sounding) == 1
+  }
 }

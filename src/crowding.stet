@@ -2,6 +2,7 @@
 import ./chart { Chart }
 import ./grid { Grid }
 import ./mesh { Mesh }
+import ./selection { is_spaced }
 import ./sounding { Position, Sounding }
 import ./spacing { Spacing }
 
@@ -9,18 +10,47 @@ import ./spacing { Spacing }
 pub data Conflict { hazard: Sounding, other: Sounding }
 
 fn is_crowded(a: Sounding, b: Sounding, spacing: Spacing) -> Bool {
+  spec reach = spacing.at(min(a.depth, b.depth))
+  claim result == (a.position.squared_distance(b.position) <= reach * reach)
+
   spacing.covers(a, b) or spacing.covers(b, a)
 }
 
-pub fn find_conflicts(chart: Chart, spacing: Spacing) -> List<Conflict> {
-  claim every conflict in result { is_crowded(conflict.hazard, conflict.other, spacing) }
-  claim every hazard in chart.hazards {
+spec fn Conflict.is_on(self, chart: Chart) -> Bool {
+  chart.restores(@hazard) and chart.prints(@other) and @hazard != @other
+}
+
+spec fn pairs_with_selected(conflicts: [Conflict], chart: Chart, spacing: Spacing) -> Bool {
+  every hazard in chart.hazards {
     every other in chart.selected {
       if is_crowded(hazard.sounding, other, spacing) {
-        result.has(Conflict { hazard: hazard.sounding, other })
+        conflicts.has(Conflict { hazard: hazard.sounding, other })
       }
     }
   }
+}
+
+spec fn names_all_crowded(conflicts: [Conflict], chart: Chart, spacing: Spacing) -> Bool {
+  opaque
+
+  every a: Sounding {
+    every b: Sounding {
+      if chart.prints(a) and chart.prints(b) and a != b and is_crowded(a, b, spacing) {
+        any conflict in conflicts { conflict.hazard == a or conflict.other == a }
+      }
+    }
+  }
+}
+
+pub fn find_conflicts(chart: Chart, spacing: Spacing) -> List<Conflict> {
+  proved require is_spaced(chart.selected, spacing), chart.restores_only_omissions(spacing)
+
+  claim every conflict in result { is_crowded(conflict.hazard, conflict.other, spacing) }
+  claim every conflict in result { conflict.is_on(chart) }
+  claim pairs_with_selected(result, chart, spacing)
+
+  // The cartographer is told of every printed sounding that's crowded.
+  claim names_all_crowded(result, chart, spacing)
 
   hazards = chart.hazards.map(hazard => hazard.sounding)
   covered = covering_pairs(chart.selected, hazards, spacing)
@@ -35,7 +65,22 @@ pub fn find_conflicts(chart: Chart, spacing: Spacing) -> List<Conflict> {
   prove every pair in covered { found.has(Conflict { hazard: pair.1, other: pair.0 }) }
   prove every pair in hazard_first { found.has(Conflict { hazard: pair.0, other: pair.1 }) }
   prove every conflict in found { conflicts.has(conflict) }
+  prove every pair in covered { Conflict { hazard: pair.1, other: pair.0 }.is_on(chart) }
+  prove every pair in hazard_first { Conflict { hazard: pair.0, other: pair.1 }.is_on(chart) }
+  prove every conflict in found { conflict.is_on(chart) }
+  proof covers_name_all_crowded(conflicts, chart, spacing)
   conflicts
+}
+
+// Not every pair of hazards is listed, but each hazard has a conflict with its cover.
+proof fn covers_name_all_crowded(conflicts: [Conflict], chart: Chart, spacing: Spacing) {
+  require is_spaced(chart.selected, spacing), chart.restores_only_omissions(spacing)
+  require pairs_with_selected(conflicts, chart, spacing)
+  claim names_all_crowded(conflicts, chart, spacing)
+
+  prove every hazard in chart.hazards {
+    any conflict in conflicts { conflict.hazard == hazard.sounding }
+  }
 }
 
 // Pairs each of `covers` with each of `soundings` that it covers.
@@ -45,6 +90,7 @@ fn covering_pairs(
   spacing: Spacing,
 ) -> List<(Sounding, Sounding)> {
   claim every pair in result { spacing.covers(pair.0, pair.1) }
+  claim every pair in result { covers.has(pair.0) and soundings.has(pair.1) }
   claim every sounding in soundings {
     every cover in covers {
       if spacing.covers(cover, sounding) { result.has((cover, sounding)) }
@@ -70,6 +116,10 @@ fn covering_pairs(
 // The hazards that share a position or a triangle's edge, with the shallower of each pair first. A
 // shoal can have thousands of hazards within one spacing, and nobody could read all their pairs.
 fn adjacent_pairs(hazards: [Sounding], mesh: Mesh) -> List<(Sounding, Sounding)> {
+  claim every pair in result {
+    hazards.has(pair.0) and hazards.has(pair.1) and pair.0 != pair.1
+  }
+
   restored = Set.of(hazards)
   var pairs = mesh.edges().filter(((a, b)) => restored.has(a) and restored.has(b))
   var shallowest_at = Map<Position, Sounding>()

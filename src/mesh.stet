@@ -190,6 +190,8 @@ fn Net.faces_at(self, position: Position) -> Set<Int> {
 
 // Returns each pair of joined soundings once, with the shallower first.
 pub fn Mesh.edges(self) -> List<(Sounding, Sounding)> {
+  claim every pair in result { pair.0.rank() < pair.1.rank() }
+
   var edges = List<(Sounding, Sounding)>()
   for face in @net.faces {
     for index, start in face.corners {

@@ -33,3 +33,10 @@ pub fn Sounding.nearest(self, others: [Sounding]) -> Sounding? {
 pub spec fn is_at_any(position: Position, soundings: [Sounding]) -> Bool {
   any sounding in soundings { sounding.position == position }
 }
+
+// This rules out two soundings from one line.
+pub spec fn is_in_line_order(soundings: [Sounding]) -> Bool {
+  every j in 0..soundings.size {
+    every i in 0..j { soundings[i].line < soundings[j].line }
+  }
+}

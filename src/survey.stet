@@ -1,5 +1,5 @@
 // Reads a survey, which has a line of x, y and depth for each sounding.
-import ./sounding { Coordinate, Depth, Position, Sounding }
+import ./sounding { Coordinate, Depth, Position, Sounding, is_in_line_order }
 
 pub data BadLine { line: Size }
 
@@ -56,9 +56,7 @@ pub type Survey {
     is_skipped(line, @soundings.is_empty() or at + 1 < @soundings[0].line)
       or any sounding in @soundings { sounding.line == at + 1 }
   }
-  claim every j in 0..@soundings.size {
-    every i in 0..j { @soundings[i].line < @soundings[j].line }
-  }
+  claim is_in_line_order(@soundings)
 
 pub fn Survey.new() -> Survey {
   claim result.lines.is_empty()
