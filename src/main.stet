@@ -1,4 +1,4 @@
-// The command line, and all of the program's input and output.
+// The command line, reading the survey, and the exit codes.
 import cli
 import io
 import ./chart { Chart }
@@ -48,7 +48,7 @@ fn main() -> u8 {
   spacing = Spacing { base: options.spacing, bands: options.bands }
   chart = Chart(survey.soundings, spacing)
   conflicts = find_conflicts(chart, spacing)
-  io.with_stdout(add => report.write(chart, conflicts, spacing, options.step, add)) catch e {
+  report.print_table(chart, conflicts, spacing, options.step) catch e {
     return io.report(lost_output_code, "soundings: the output is incomplete: {e}")
   }
 

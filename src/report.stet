@@ -1,7 +1,8 @@
-// Lays the results out as one CSV table.
-import csv
+// Prints the results as one CSV table.
+import io
 import ./chart { Chart, Hazard }
 import ./crowding { Conflict }
+import ./layout { conflict_line, hazard_line, omitted_line, selected_line, table_of }
 import ./mesh { Mesh }
 import ./rounding { Step, printed_depth }
 import ./selection { Omission }
@@ -22,7 +23,17 @@ data Row {
   reason: Text = "",
 }
 
-Row is csv.Csv
+const header = "kind,line,x,y,depth,printed,near,spacing,reason\n"
+
+// A cell has only numbers and fixed words, so it never needs quotes.
+fn Row.text(self) -> Text {
+  (printed, near, spacing) = (cell(@printed), cell(@near), cell(@spacing))
+  "{@kind.name},{@line},{@x},{@y},{@depth},{printed},{near},{spacing},{@reason}\n"
+}
+
+fn cell(number: Int?) -> Text {
+  if number is some(n) { "{n}" } else { "" }
+}
 
 fn Row.new(kind: Kind, sounding: Sounding) -> Row {
   claim result.x == sounding.position.x and result.y == sounding.position.y
@@ -38,56 +49,88 @@ fn printed_row(kind: Kind, sounding: Sounding, step: Step) -> Row {
   Row { ..Row(kind, sounding), printed: printed_depth(sounding.depth, step) }
 }
 
-fn hazard_row(hazard: Hazard, step: Step) -> Row {
+fn selected_row(sounding: Sounding, step: Step) -> Text {
+  claim result == selected_line(sounding, step)
+
+  printed_row(:selected, sounding, step).text()
+}
+
+fn hazard_row(hazard: Hazard, step: Step) -> Text {
+  claim result == hazard_line(hazard, step)
+
   [a, b, c] = hazard.triangle.corners
   Row {
     ..printed_row(:hazard, hazard.sounding, step),
     reason: "shallower than the corners at lines {a.line} {b.line} {c.line}",
-  }
+  }.text()
 }
 
-fn conflict_row(conflict: Conflict, spacing: Spacing) -> Row {
+fn conflict_row(conflict: Conflict, spacing: Spacing) -> Text {
+  claim result == conflict_line(conflict, spacing)
+
   Conflict { hazard, other } = conflict
   Row {
     ..Row(:conflict, hazard),
     near: other.line,
     spacing: spacing.at(min(hazard.depth, other.depth)),
     reason: "crowds line {other.line} at depth {other.depth}",
-  }
+  }.text()
 }
 
-fn omitted_row(omission: Omission, spacing: Spacing, mesh: Mesh) -> Row {
+fn omitted_row(omission: Omission, spacing: Spacing, mesh: Mesh) -> Text {
+  claim result == omitted_line(omission, spacing, mesh.vertices())
+
   Omission { sounding, cover } = omission
   var reason = "covered by line {cover.line} at depth {cover.depth}"
   if mesh.triangles_at(sounding.position).is_empty() { reason += "; outside the triangles" }
-  Row { ..Row(:omitted, sounding), near: cover.line, spacing: spacing.at(cover.depth), reason }
+  Row {
+    ..Row(:omitted, sounding),
+    near: cover.line,
+    spacing: spacing.at(cover.depth),
+    reason,
+  }.text()
 }
 
-// Passes the table to `add`, a row at a time.
-pub fn write<E>(
-  chart: Chart,
-  conflicts: [Conflict],
-  spacing: Spacing,
-  step: Step,
-  add: fn([u8]) fails E,
-) {
-  var writer = csv.Writer.for_programs(',', line_ending: :lf)
-  writer.write_header<Row>()
-  add(writer.take_text())
-  for sounding in chart.selected {
-    add(encode(edit writer, printed_row(:selected, sounding, step)))
-  }
+pub fn print_table(chart: Chart, conflicts: [Conflict], spacing: Spacing, step: Step) {
+  claim if succeeds { io.printed() == table_of(chart, conflicts, spacing, step) }
 
-  for hazard in chart.hazards { add(encode(edit writer, hazard_row(hazard, step))) }
-  for conflict in conflicts { add(encode(edit writer, conflict_row(conflict, spacing))) }
-  for omission in chart.omitted {
-    add(encode(edit writer, omitted_row(omission, spacing, chart.mesh)))
-  }
+  io.with_stdout(add => add(header))
+  print_selected(chart.selected, step)
+  print_hazards(chart.hazards, step)
+  print_conflicts(conflicts, spacing)
+  print_omitted(chart.omitted, spacing, chart.mesh)
 }
 
-fn encode(edit writer: csv.Writer, row: Row) -> Text {
-  writer.write_record(row) catch _ { panic("each of a Row's fields fits in a cell") }
-  writer.take_text()
+fn print_selected(selected: [Sounding], step: Step) {
+  claim if succeeds {
+    io.printed() == selected.flat_map(each => selected_line(each, step))
+  }
+
+  io.with_stdout(add => for sounding in selected { add(selected_row(sounding, step)) })
+}
+
+fn print_hazards(hazards: [Hazard], step: Step) {
+  claim if succeeds {
+    io.printed() == hazards.flat_map(each => hazard_line(each, step))
+  }
+
+  io.with_stdout(add => for hazard in hazards { add(hazard_row(hazard, step)) })
+}
+
+fn print_conflicts(conflicts: [Conflict], spacing: Spacing) {
+  claim if succeeds {
+    io.printed() == conflicts.flat_map(each => conflict_line(each, spacing))
+  }
+
+  io.with_stdout(add => for conflict in conflicts { add(conflict_row(conflict, spacing)) })
+}
+
+fn print_omitted(omitted: [Omission], spacing: Spacing, mesh: Mesh) {
+  claim if succeeds {
+    io.printed() == omitted.flat_map(each => omitted_line(each, spacing, mesh.vertices()))
+  }
+
+  io.with_stdout(add => for omission in omitted { add(omitted_row(omission, spacing, mesh)) })
 }
 
 pub fn summary(chart: Chart, conflicts: [Conflict]) -> LogLine {

@@ -1,0 +1,56 @@
+// For claims: the table that a chart has to be printed as, byte for byte.
+import ./chart { Chart, Hazard }
+import ./crowding { Conflict }
+import ./rounding { Step }
+import ./selection { Omission }
+import ./sounding { Sounding }
+import ./spacing { Spacing }
+import ./triangle { is_outside }
+
+pub spec fn table_of(chart: Chart, conflicts: [Conflict], spacing: Spacing, step: Step) -> [u8] {
+  "kind,line,x,y,depth,printed,near,spacing,reason\n".bytes
+    + chart.selected.flat_map(sounding => selected_line(sounding, step))
+    + chart.hazards.flat_map(hazard => hazard_line(hazard, step))
+    + conflicts.flat_map(conflict => conflict_line(conflict, spacing))
+    + chart.omitted.flat_map(omission => omitted_line(omission, spacing, chart.mesh.vertices()))
+}
+
+spec fn measured(sounding: Sounding) -> Text {
+  "{sounding.line},{sounding.position.x},{sounding.position.y},{sounding.depth}"
+}
+
+spec fn rounded(sounding: Sounding, step: Step) -> Int {
+  sounding.depth - sounding.depth.floor_mod(step)
+}
+
+pub spec fn selected_line(sounding: Sounding, step: Step) -> [u8] {
+  opaque
+
+  "selected,{measured(sounding)},{rounded(sounding, step)},,,\n"
+}
+
+pub spec fn hazard_line(hazard: Hazard, step: Step) -> [u8] {
+  opaque
+
+  [a, b, c] = hazard.triangle.corners
+  reason = "shallower than the corners at lines {a.line} {b.line} {c.line}"
+  "hazard,{measured(hazard.sounding)},{rounded(hazard.sounding, step)},,,{reason}\n"
+}
+
+pub spec fn conflict_line(conflict: Conflict, spacing: Spacing) -> [u8] {
+  opaque
+
+  Conflict { hazard, other } = conflict
+  reach = spacing.at(min(hazard.depth, other.depth))
+  reason = "crowds line {other.line} at depth {other.depth}"
+  "conflict,{measured(hazard)},,{other.line},{reach},{reason}\n"
+}
+
+pub spec fn omitted_line(omission: Omission, spacing: Spacing, printed: [Sounding]) -> [u8] {
+  opaque
+
+  Omission { sounding, cover } = omission
+  remark = if is_outside(sounding.position, printed) { "; outside the triangles" } else { "" }
+  reason = "covered by line {cover.line} at depth {cover.depth}{remark}"
+  "omitted,{measured(sounding)},,{cover.line},{spacing.at(cover.depth)},{reason}\n"
+}
