@@ -33,12 +33,31 @@ fn has_distinct_depths(bands: [Band]) -> Bool {
 }
 
 fn read_survey(path: Path?) -> Survey {
+  claim if succeeds { Survey.add_line never failed }
+
   var survey = Survey()
   io.reader_or_stdin(path).each_line(line => survey.add_line(line))
   survey
 }
 
 fn main() -> u8 {
+  // What's printed is the chart of the survey that was read, by the options that were given.
+  claim before report.print_table(chart, conflicts, spacing, _) {
+    any read_survey(_) returned survey {
+      chart == Chart(survey.soundings, spacing) and conflicts == find_conflicts(chart, spacing)
+    }
+  }
+
+  claim before report.print_table(_, _, spacing, step) {
+    any cli.read<Options>(_, _, _, _, _) returned options {
+      spacing.base == options.spacing and spacing.bands == options.bands and step == options.step
+    }
+  }
+
+  claim report.print_table.calls.size <= 1
+  claim if result == 0 { report.print_table returned _ or cli.report called }
+  claim never uses Stdout except [report.print_table, cli.read, cli.report]
+
   options = cli.read<Options>("soundings", reject_repeats: true) catch e { return cli.report(e) }
   survey = read_survey(options.file?.path()) catch e {
     code = if e is io.Error(_) { unreadable_code } else { bad_survey_code }
