@@ -1,5 +1,8 @@
 // These tests run the real main on a simulated machine.
 import server/scenarios { CommandResult, run_command, start_command }
+import ./model
+import ./samples { Sample, SmallDepth, SmallDistance, shoals, survey_of }
+import ./sounding { Sounding, max_number }
 
 const header = "kind,line,x,y,depth,printed,near,spacing,reason"
 
@@ -123,6 +126,61 @@ test "a conflict and an omission give the shallower sounding's spacing" with sce
       conflict,5,0,1,49,,1,10,crowds line 1 at depth 10
       omitted,8,0,-9,11,,1,10,covered by line 1 at depth 10; outside the triangles
       omitted,7,0,-4,20,,1,10,covered by line 1 at depth 10
+      """
+  })
+}
+
+fn compare_with_model(survey: [Sounding], spacing: Spacing, step: Int) {
+  bands = spacing.bands.map(band => " -b {band}").join("")
+  input = survey.map(each => "{each.position.x},{each.position.y},{each.depth}\n").join("")
+  result = run_command("-s {spacing.base} -r {step}{bands}", input: input)
+  rows = model.rows(survey, spacing, step)
+  expect result.exit_code == 0
+  expect result.stdout.lines()[1..].map(row => "{row.cut_text(" at lines").0}") == rows
+
+  counts = ["selected", "hazard", "conflict", "omitted"].map(
+    kind => rows.count(row => row.starts_with(kind))
+  )
+  expect result.stderr
+    == "soundings: selected {counts[0]}, hazards {counts[1]}, "
+      + "conflicts {counts[2]}, omitted {counts[3]}\n"
+}
+
+test "any small survey's table is the model's" (
+  samples: List<Sample>,
+  numbers: [SmallDistance; 3],
+  from: SmallDepth,
+) with scenarios {
+  [base, distance, step] = numbers
+  with_tool(
+    () => compare_with_model(
+      survey_of(samples),
+      Spacing { base, bands: [Band { from, distance }] },
+      step,
+    )
+  )
+}
+
+// Seed 1804 needs a second search.
+test "the tables of shoals are the model's" with scenarios {
+  with_tool(
+    () => for seed in 1780..1820 {
+      (survey, spacing) = shoals(seed)
+      compare_with_model(survey, spacing, 1 + seed % 7)
+    }
+  )
+}
+
+test "a hazard is found in a survey that spans the whole range" with scenarios {
+  (far, next) = (max_number, max_number - 1)
+  input = "-{far},0,{far}\n{far},0,{far}\n0,{far},{far}\n0,-{far},-{far}\n0,0,{next}\n"
+  with_tool(() => {
+    expect run_command("-s {far} -r 10", input: input).stdout.lines()[5..].join("\n") == """
+      hazard,5,0,0,{next},{far - 9},,,shallower than the corners at lines 1 2 3
+      conflict,5,0,0,{next},,4,{far},crowds line 4 at depth -{far}
+      conflict,5,0,0,{next},,1,{far},crowds line 1 at depth {far}
+      conflict,5,0,0,{next},,3,{far},crowds line 3 at depth {far}
+      conflict,5,0,0,{next},,2,{far},crowds line 2 at depth {far}
       """
   })
 }

@@ -70,10 +70,13 @@ pub fn squared_gap(a: Sounding, b: Sounding) -> Int {
   (a.position.x - b.position.x).pow(2) + (a.position.y - b.position.y).pow(2)
 }
 
-pub fn is_crowded(a: Sounding, b: Sounding, spacing: Spacing) -> Bool {
+fn reach(a: Sounding, b: Sounding, spacing: Spacing) -> Int {
   reached = spacing.bands.filter(band => band.from <= min(a.depth, b.depth))
-  distance = reached.max_by(band => band.from)?.distance else spacing.base
-  squared_gap(a, b) <= distance * distance
+  reached.max_by(band => band.from)?.distance else spacing.base
+}
+
+pub fn is_crowded(a: Sounding, b: Sounding, spacing: Spacing) -> Bool {
+  squared_gap(a, b) <= reach(a, b, spacing).pow(2)
 }
 
 pub fn selected(survey: [Sounding], spacing: Spacing) -> List<Sounding> {
@@ -118,4 +121,44 @@ pub fn conflicts(
   }
 
   found.sorted_by(((hazard, other)) => (order(hazard), order(other)))
+}
+
+fn cells(sounding: Sounding) -> Text {
+  "{sounding.line},{sounding.position.x},{sounding.position.y},{sounding.depth}"
+}
+
+fn rounded(sounding: Sounding, step: Int) -> Int {
+  var depth = Int(sounding.depth)
+  while depth % step != 0 { depth -= 1 }
+  depth
+}
+
+// The table's rows, below its header. A hazard's row stops short of its corners' lines, since on an
+// edge the program may name either triangle.
+pub fn rows(survey: [Sounding], spacing: Spacing, step: Int) -> List<Text> {
+  selection = selected(survey, spacing)
+  var found = selection.map(each => "selected,{cells(each)},{rounded(each, step)},,,")
+  hazards = searches(survey, selection).flat_map(search => search)
+  for hazard in hazards {
+    found.push("hazard,{cells(hazard)},{rounded(hazard, step)},,,shallower than the corners")
+  }
+
+  for (hazard, other) in conflicts(selection, hazards, spacing) {
+    reason = "crowds line {other.line} at depth {other.depth}"
+    found.push("conflict,{cells(hazard)},,{other.line},{reach(hazard, other, spacing)},{reason}")
+  }
+
+  printed = selection + hazards
+  joined = triangles(printed)
+  for sounding in survey.filter(each => not printed.has(each)).sorted_by(each => order(each)) {
+    covers = selection.filter(
+      each => order(each) < order(sounding) and is_crowded(each, sounding, spacing)
+    )
+    cover = covers.sorted_by(each => squared_gap(each, sounding))[0]
+    var reason = "covered by line {cover.line} at depth {cover.depth}"
+    if not joined.any(corners => holds(corners, sounding)) { reason += "; outside the triangles" }
+    found.push("omitted,{cells(sounding)},,{cover.line},{reach(cover, sounding, spacing)},{reason}")
+  }
+
+  found
 }
