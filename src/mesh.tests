@@ -50,6 +50,48 @@ test "a search finds just the triangles that hold a position" (samples: List<Sam
   }
 }
 
+type Pattern = grid | ring | wheel | parabola | slanted_tracks | line_and_point
+
+fn Pattern.has(self, x: Int, y: Int) -> Bool {
+  is_on_ring = x * x + y * y == 65 * 65  // 36 points are.
+  match self {
+    :grid => x % 10 == 0 and y % 10 == 0
+    :ring => is_on_ring
+    :wheel => is_on_ring or (x, y) == (0, 0)
+    :parabola => y == x * x - 65
+    :slanted_tracks => (x + 2 * y) % 60 == 0
+    :line_and_point => x == 0 or (x, y) == (1, 7)
+  }
+}
+
+test "regular patterns get Delaunay triangles, which are found from each corner" {
+  (pattern, flip) = (each(Pattern.all), each(1, -1))
+  var survey = List<Sounding>(), rng = random.new(flip)
+  for x in -65..=65 {
+    for y in -65..=65 {
+      if pattern.has(x * flip, y * flip) {
+        survey.push(sounding_at(x, y, rng.below(4), survey.size + 1))
+      }
+    }
+  }
+
+  mesh = Mesh(survey)
+  all = triangles_of(survey)
+  expect not all.is_empty() and all.all(corners => model.is_delaunay(corners, survey))
+  for sounding in survey {
+    found = mesh.triangles_at(sounding.position).map(triangle => triangle.corners)
+    expect lines_of(found) == lines_of(all.filter(corners => corners.has(sounding)))
+  }
+}
+
+test "soundings from anywhere in the range make a mesh that passes the checks" (
+  survey: List<Sounding>,
+) {
+  var net = Net { vertices: vertices_of(survey) }
+  net.join_vertices()
+  expect net.passes_checks()
+}
+
 // A net of these triangles, whose faces are linked wherever they have an edge in common.
 fn net_of(points: [(Int, Int)], triangles: [[Int; 3]]) -> Net {
   var all = copy triangles

@@ -32,6 +32,12 @@ fn is_below(corners: [Sounding; 3], other: Sounding, breaks_ties: Bool) -> Bool 
   weights.sorted_by(((sounding, _)) => order(sounding))[0].1 > 0
 }
 
+pub fn is_delaunay(corners: [Sounding; 3], others: [Sounding], breaks_ties: Bool = true) -> Bool {
+  [a, b, c] = corners
+  area(a, b, c) > 0
+    and others.all(other => corners.has(other) or not is_below(corners, other, breaks_ties))
+}
+
 // Each triangle goes counterclockwise from its shallowest corner. Unless ties are broken, these are
 // the triangles of every Delaunay triangulation.
 pub fn triangles(soundings: [Sounding], breaks_ties: Bool = true) -> List<[Sounding; 3]> {
@@ -42,12 +48,7 @@ pub fn triangles(soundings: [Sounding], breaks_ties: Bool = true) -> List<[Sound
     deeper = corners.filter(other => order(a) < order(other))
     for b in deeper {
       for c in deeper {
-        if area(a, b, c) <= 0 { continue }
-        if corners.all(
-          other => [a, b, c].has(other) or not is_below([a, b, c], other, breaks_ties)
-        ) {
-          found.push([a, b, c])
-        }
+        if is_delaunay([a, b, c], corners, breaks_ties) { found.push([a, b, c]) }
       }
     }
   }
