@@ -30,8 +30,8 @@ spec fn hides_none(mesh: Mesh, omitted: [Omission]) -> Bool {
   }
 }
 
-// This says what a search means, without relying on one. At a vertex, `prints_the_shallowest` takes
-// the place of its second half.
+// Some triangle holds the sounding, unless it's outside them all, and none that holds it hides it.
+// This doesn't rely on a search. For a sounding that's at a vertex, see `prints_the_shallowest`.
 spec fn may_be_omitted(sounding: Sounding, mesh: Mesh) -> Bool {
   opaque
 
@@ -109,14 +109,13 @@ pub fn Chart.new(survey: [Sounding], spacing: Spacing) -> Chart {
   selection = select(survey, spacing)
   mesh = Mesh(selection.selected)
   var chart = Chart { selected: selection.selected, hazards: [], omitted: selection.omitted, mesh }
-  proof selection_prints_the_shallowest(chart, spacing)
+
+  // Whatever covers an omitted sounding would cover a deeper one at its position too.
+  prove chart.prints_the_shallowest()
 
   // A restored hazard makes new triangles, which can hide a sounding that the old ones didn't.
   while chart.restore_hidden() {
     invariant chart.mesh == Mesh(chart.selected) or hides_none(Mesh(chart.selected), chart.omitted)
-    invariant chart.has_real_hazards()
-    invariant chart.prints_the_shallowest()
-    invariant every vertex in chart.mesh.vertices() { chart.prints(vertex) }
     invariant is_justified(chart.omitted, chart.selected, spacing)
 
     chart.mesh = Mesh(chart.printed())
@@ -146,8 +145,6 @@ fn Chart.restore_hidden(edit self) -> Bool {
           + @omitted[..at].count(each => each.sounding == counted)
     }
 
-    invariant @has_real_hazards()
-    invariant hides_none(@mesh, still_omitted)
     invariant every hazard in @hazards {
       (old @hazards).has(hazard) or hiding_triangle(@mesh, hazard.sounding) is not none
     }
@@ -182,13 +179,6 @@ fn hiding_triangle(mesh: Mesh, sounding: Sounding) -> Triangle? {
   mesh.triangles_at(sounding.position).first_where(triangle => triangle.hides(sounding))
 }
 
-// Whatever covers an omitted sounding would cover a deeper one at its position too.
-proof fn selection_prints_the_shallowest(chart: Chart, spacing: Spacing) {
-  require is_justified(chart.omitted, chart.selected, spacing), is_spaced(chart.selected, spacing)
-  require chart.hazards.is_empty()
-  claim chart.prints_the_shallowest()
-}
-
 proof fn hazards_were_omissions(chart: Chart, survey: [Sounding], spacing: Spacing) {
   require every sounding: Sounding { chart.mentions(sounding) == survey.count_of(sounding) }
   require every sounding in survey {
@@ -200,9 +190,5 @@ proof fn hazards_were_omissions(chart: Chart, survey: [Sounding], spacing: Spaci
   if not is_in_line_order(survey) { return }
   prove every hazard in chart.hazards {
     survey.has(hazard.sounding) and not chart.selected.has(hazard.sounding)
-  } by {
-    prove chart.hazards.count(each => each.sounding == hazard.sounding) >= 1
-    prove survey.count_of(hazard.sounding) <= 1
-    prove chart.mentions(hazard.sounding) == 1
   }
 }

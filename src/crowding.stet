@@ -77,10 +77,6 @@ proof fn covers_name_all_crowded(conflicts: [Conflict], chart: Chart, spacing: S
   require is_spaced(chart.selected, spacing), chart.restores_only_omissions(spacing)
   require pairs_with_selected(conflicts, chart, spacing)
   claim names_all_crowded(conflicts, chart, spacing)
-
-  prove every hazard in chart.hazards {
-    any conflict in conflicts { conflict.hazard == hazard.sounding }
-  }
 }
 
 // Pairs each of `covers` with each of `soundings` that it covers.

@@ -124,6 +124,6 @@ proof fn middle_shares(a: Coordinate, b: Coordinate, c: Coordinate, count: Int) 
 
 proof fn compare_high_bits(a: Coordinate, b: Coordinate, shift: Int) {
   require 0 <= shift < 64
-  claim (shared_high_bits(a, b) >= 64 - shift) == (a >> shift == b >> shift) by { cases shift }
+  claim (shared_high_bits(a, b) >= 64 - shift) == (a >> shift == b >> shift)
   claim if a <= b { a >> shift <= b >> shift } else { a >> shift >= b >> shift }
 }

@@ -32,17 +32,7 @@ pub fn is_hull(borders: [Border], points: [Position]) -> Bool {
   turned_borders =
     borders.map(each => Border { ..each, start: turned(each.start), end: turned(each.end) })
   turned_points = points.map(point => turned(point))
-  if not has_lower_half(borders, points) or not has_lower_half(turned_borders, turned_points) {
-    return false
-  }
-
-  prove every i, border in borders {
-    every j, point in points {
-      turned_borders[i].admits(turned_points[j]) == border.admits(point) and border.admits(point)
-    }
-  }
-
-  true
+  has_lower_half(borders, points) and has_lower_half(turned_borders, turned_points)
 }
 
 fn turned(point: Position) -> Position { Position { x: -point.x, y: -point.y } }
@@ -69,7 +59,6 @@ fn has_lower_half(borders: [Border], points: [Position]) -> Bool {
   }
 
   if not check_bowl(chain) { return false }
-  proof bowl_is_in_order(chain)
   points.all(point => is_in_bowl(chain, point))
 }
 

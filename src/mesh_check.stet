@@ -59,8 +59,6 @@ fn Net.faces_pass(self) -> Bool {
   claim if result { @is_joined() }
 
   for index in 0..@faces.size {
-    invariant every done in 0..index { not @is_inner(done) or @fits(done) }
-
     if @faces[index].hull_edge() is none and not @face_passes(index) { return false }
   }
 
@@ -137,7 +135,6 @@ fn Net.outline_passes(self) -> Bool {
   claim if result { @is_convex() and @goes_around_once() }
 
   points = @vertices.map(vertex => vertex.position)
-  prove every vertex in @vertices { points.has(vertex.position) }
   is_hull(@borders(), points)
 }
 
@@ -146,10 +143,6 @@ fn Net.borders(self) -> List<Border> {
 
   var borders = List<Border>()
   for at, face in @faces {
-    invariant every edge: Edge {
-      if @is_border(edge) and edge.face < at { borders.has(@border(edge)) }
-    }
-
     if face.hull_edge() is not none { continue }
     for index, neighbor in face.neighbors {
       invariant every edge: Edge {

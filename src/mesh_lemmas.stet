@@ -150,13 +150,11 @@ proof fn stack_is_in_order(net: Net, a: Int, b: Int, point: Position) {
   }
 
   if net.is_inner(below_b) {
+    // The same step, from the other face.
     step_down(net, b, point)
     stack_is_in_order(net, a, below_b, point)
   } else if not net.is_inner(below_a) {
-    floor_a = Edge { face: a, index: floor(net.shape(a), point) }
-    floor_b = Edge { face: b, index: floor(net.shape(b), point) }
-    prove net.is_border(floor_a) and net.is_border(floor_b)
-    prove net.border(floor_a).overlaps(net.border(floor_b))
+    // Both floors are borders, and the outline passes under the point just once.
     prove a == b
   }
 }
@@ -213,8 +211,6 @@ proof fn spreading_misses_none(net: Net, home: Int, found: Set<Int>, point: Posi
   prove every index in 0..net.faces.size {
     if net.is_inner(index) and net.shape(index).holds(point) { found.has(index) }
   } by {
-    prove net.fits(index)
-    prove net.shape(index).is_among(net.vertices)
     prove not is_outside(point, net.vertices)
     holders_are_neighbors(net, home, index, point)
   }

@@ -50,7 +50,6 @@ pub fn select(survey: [Sounding], spacing: Spacing) -> Selection {
       any cover in grid.members { spacing.covers(cover, done) }
     }
 
-    prove spacing.covers(sounding, sounding)
     if sounding.nearest(grid.covering(sounding)) is some(cover) {
       omitted.push(Omission { sounding, cover })
     } else {

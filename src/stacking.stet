@@ -66,7 +66,6 @@ proof fn fractions_keep_order(a: Int, b: Int, c: Int, d: Int) {
   claim fraction(a, b) < fraction(c, d)
 
   (low, high) = (fraction(a, b), fraction(c, d))
-  product_grows(b, d, 1 << 124, 1 << 124)
   mul_monotonic(low * b, a * (1 << 248), d)
   scaling_keeps_order(c * (1 << 248), (high + 1) * d, b)
   scaling_keeps_order(high, low, b * d)
@@ -134,7 +133,6 @@ pub proof fn is_between_floor_and_roof(triangle: Triangle, point: Position) {
   claim over_roof(triangle, point) < 0 or triangle.margin(roof(triangle, point), point) == 0
 
   has_corners_on_both_sides(triangle.start(0), triangle.start(1), triangle.start(2), point)
-  prove crosses(triangle, point)
   (low, high) = (floor(triangle, point), roof(triangle, point))
   clearance_keeps_sign(triangle.start(low), triangle.end(low), point)
   clearance_keeps_sign(triangle.end(high), triangle.start(high), point)
@@ -154,8 +152,4 @@ proof fn has_corners_on_both_sides(a: Position, b: Position, c: Position, point:
 proof fn balances(u: Int, v: Int, w: Int, a: Int, b: Int, c: Int) {
   require u >= 0, v >= 0, w >= 0, u + v + w > 0, u * a + v * b + w * c == 0
   claim min(a, min(b, c)) <= 0 <= max(a, max(b, c))
-
-  scaling_keeps_order(a, 0, u)
-  scaling_keeps_order(b, 0, v)
-  scaling_keeps_order(c, 0, w)
 }

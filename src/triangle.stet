@@ -125,9 +125,11 @@ pub proof fn both_sides_hold(near: Triangle, edge: Int, far: Triangle, back: Int
   claim far.holds(point)
 
   holds_its_corners(far, back)
-  stays_left(near, point, far.start(0), far.end(0))
-  stays_left(near, point, far.start(1), far.end(1))
-  stays_left(near, point, far.start(2), far.end(2))
+
+  // Only the shared edge's ends have any weight, and they're inside each edge of `far`.
+  prove every side in 0..3 { far.margin(side, point) >= 0 } by {
+    stays_left(near, point, far.start(side), far.end(side))
+  }
 }
 
 pub proof fn corners_on_a_line_hold_nothing(triangle: Triangle, start: Position, end: Position) {
