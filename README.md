@@ -49,15 +49,40 @@ It exits with 1 for a line that can't be read, 2 for a wrong option or an unread
 
 ## How sure it is
 
-Proved, for any soundings and spacing, whenever the program gives an answer:
+These are proved for any survey and options, whenever the program gives an answer. That it always gives one is only tested.
+
+**Reading**
+- Each line that isn't skipped gives exactly one sounding, with that line's numbers. A line is refused just when it's neither skipped nor three whole numbers of at most 18 digits.
+
+**Selecting**
 - Every omitted sounding names a selected one within the spacing that is at least as shallow.
 - No two selected soundings are within the spacing of each other.
 - Every sounding that was read is selected, restored or omitted exactly once, with its position and depth unchanged.
-- No sounding stays omitted if it's shallower than all three corners of a triangle that was found around it, in the selection or in the finished chart. Making and finding the triangles is only tested.
-- Each hazard has a conflict with every selected sounding that it crowds, and every conflict is between soundings within the spacing.
-- Rounding gives the nearest multiple of the step that's no deeper than the measured depth.
 
-Only tested:
-- The triangles, the hazards and the conflicts between hazards match a brute-force model (src/model.tests).
-- Every crowded hazard is named in some conflict.
-- Reading the survey and the options, and writing the results out as a table. test/large.py checks the table for a million soundings.
+**Hazards**
+- No sounding stays omitted if it's shallower than all three corners of any triangle that it lies in or on, in the selection or in the finished chart. This leaves out one at the very position of a printed sounding, where the next rule applies.
+- No depth is printed at a position where a shallower sounding is omitted.
+- If any three printed soundings surround an omitted one, then it lies in one of the chart's triangles that has a corner at least as shallow. Its reason says "outside the triangles" just when no three do.
+- Each hazard lies in the triangle that it names, whose three corners are printed and are deeper.
+
+Making the triangles isn't proved. Instead, each set of them is **checked at run time** (src/mesh_check.stet): they go counterclockwise, meet edge to edge, have a corner at every position that they were given, and have one convex outline. There may be none only if the positions are on one line. The proofs about searching them start from that check. If it failed, the program would exit with 101 and print no table.
+
+**Conflicts**
+- Every conflict joins a hazard to a different, printed sounding within the spacing.
+- Every printed sounding that's crowded is named in a conflict, and each hazard has one with every selected sounding that it crowds.
+
+**The table**
+- A run that exits with 0, other than for `--help`, has printed the chart of the soundings that it read, by the options that it parsed. The table is byte for byte as src/layout.stet gives it, with one row for each sounding and one for each conflict.
+- An omitted row's `near` and `spacing` are its cover's.
+- `printed` is the nearest multiple of the step that's no deeper than the measured depth.
+
+### Only tested
+
+Most of these are compared with a brute-force model (src/model.tests), as is the whole command's output.
+- The triangles are Delaunay's, and ties are broken in the way that shows the most hazards.
+- A search from a corner's own position finds all the triangles around it.
+- Which crowded pairs of two hazards are listed, and that no pair is listed twice.
+- How equal depths are taken, that an omission names its nearest cover, and the order of the rows of each kind.
+- Parsing the options, opening the survey and passing on each of its lines, the counts on standard error, and which code a failure exits with.
+
+test/large.py checks the built program's table for a million soundings.
