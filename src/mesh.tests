@@ -1,4 +1,3 @@
-import arrays
 import ./model
 import ./samples { Sample, sounding_at, survey_of }
 
@@ -104,18 +103,22 @@ fn net_of(points: [(Int, Int)], triangles: [[Int; 3]]) -> Net {
 
   Net {
     vertices: points.map(((x, y)) => sounding_at(x, y, 0)),
-    faces: all.map(corners => Face {
-      corners,
-      neighbors: arrays.map(
-        [0, 1, 2],
-        edge => find_edge(all, corners[next(edge)], corners[edge]) else 0,
-      ),
-    }),
+    faces: all.map(corners => linked_face(corners, all)),
     face_at: List.filled_by(
       points.size,
       vertex => triangles.find_where(each => each.has(vertex)) else 0,
     ),
   }
+}
+
+fn linked_face(corners: [Int; 3], all: [[Int; 3]]) -> Face {
+  [a, b, c] = corners
+  neighbors = [
+    find_edge(all, b, a) else 0,
+    find_edge(all, c, b) else 0,
+    find_edge(all, a, c) else 0,
+  ]
+  Face { corners, neighbors }
 }
 
 fn find_edge(triangles: [[Int; 3]], start: Int, end: Int) -> Int? {
