@@ -1,0 +1,53 @@
+#!/usr/bin/env python3
+"""Checks that a survey takes about as long as an even one of its size, however it's laid out."""
+import math
+import os
+import random
+import resource
+import subprocess
+import sys
+
+SIZE = 300_000
+
+# Most layouts take less time than the even one. Quadratic work takes dozens of times as long.
+MAX_SLOWDOWN = 8
+
+
+def spent():
+    times = os.times()
+    return times.children_user + times.children_system
+
+
+def cpu_seconds(survey, options, limit=60):
+    """Returns None if the program failed, or was stopped at the limit."""
+    with open("survey.csv", "w") as file:
+        file.writelines("%d,%d,%d\n" % sounding for sounding in survey)
+    before = spent()
+    result = subprocess.run(
+        [os.environ["PROGRAM"], *options.split(), "survey.csv"],
+        stdout=subprocess.DEVNULL,
+        preexec_fn=lambda: resource.setrlimit(resource.RLIMIT_CPU, (limit, limit)),
+    )
+    return spent() - before if result.returncode == 0 else None
+
+
+def even():
+    rng, side = random.Random(0), 3 * math.isqrt(SIZE)
+    survey = [(rng.randrange(side), rng.randrange(side), rng.randrange(99)) for _ in range(SIZE)]
+    return survey, "-s 4"
+
+
+def station():
+    """A ship sounds one spot over and over, beside a straight track."""
+    track = [(20 * i, 0, 50) for i in range(SIZE // 2)]
+    return track + [(5 * SIZE, 5000, 40 + i % 3) for i in range(SIZE // 2)], "-s 10"
+
+
+def layouts():
+    yield "station", station()
+
+
+limit = math.ceil(MAX_SLOWDOWN * cpu_seconds(*even()))
+failed = [name for name, layout in layouts() if cpu_seconds(*layout, limit) is None]
+if failed:
+    sys.exit(f"no table within {limit} s of CPU time for: {', '.join(failed)}")
