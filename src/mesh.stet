@@ -119,6 +119,7 @@ fn Net.join_vertices(edit self) {
 pub fn Mesh.triangles_at(self, position: Position) -> List<Triangle> {
   claim every triangle in result { @has(triangle) and triangle.holds(position) }
   claim result.is_empty() == is_outside(position, @vertices())
+  claim result.size <= 2
 
   // That it finds all the triangles around a corner, from that corner's position, is only tested.
   claim is_at_any(position, @vertices()) or every triangle: Triangle {
