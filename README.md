@@ -80,7 +80,6 @@ Making the triangles isn't proved. Instead, each set of them is **checked at run
 
 Most of these are compared with a brute-force model (src/model.tests), as is the whole command's output.
 - The triangles are Delaunay's, and ties are broken in the way that shows the most hazards.
-- A search from a corner's own position finds all the triangles around it.
 - Which crowded pairs of two hazards are listed, and that no pair is listed twice.
 - How equal depths are taken, that an omission names its nearest cover, and the order of the rows of each kind.
 - Parsing the options, opening the survey and passing on each of its lines, the counts on standard error, and which code a failure exits with.

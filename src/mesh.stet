@@ -7,7 +7,7 @@ import ./hull { Border, is_hull }
 import ./sounding { Position, Sounding, is_at_any }
 import ./stacking { floor, over_floor, over_roof, roof }
 import ./triangle {
-  Triangle, both_sides_hold, corners_on_a_line_hold_nothing, is_outside,
+  Triangle, both_sides_hold, corners_on_a_line_hold_nothing, edges_meet_at_corners, is_outside,
   same_triangles_hold_the_same, stays_left,
 }
 
@@ -115,13 +115,12 @@ fn Net.join_vertices(edit self) {
   }
 }
 
-// Returns every triangle that holds `position`, so there are several on a shared edge or corner.
+// Returns the triangles that hold `position`, so there are two on a shared edge. At a corner it
+// returns just one, since thousands can meet there, and that corner is in them all.
 pub fn Mesh.triangles_at(self, position: Position) -> List<Triangle> {
   claim every triangle in result { @has(triangle) and triangle.holds(position) }
   claim result.is_empty() == is_outside(position, @vertices())
   claim result.size <= 2
-
-  // That it finds all the triangles around a corner, from that corner's position, is only tested.
   claim is_at_any(position, @vertices()) or every triangle: Triangle {
     if @has(triangle) and triangle.holds(position) {
       any each in result { each.is_same_as(triangle) }
@@ -132,7 +131,7 @@ pub fn Mesh.triangles_at(self, position: Position) -> List<Triangle> {
     every corner in triangle.corners { @vertices().has(corner) }
   }
 
-  found = @net.faces_at(position).keys()
+  found = @net.faces_at(position)
   triangles = found.map(index => @net.triangle(@net.faces[index]).from_shallowest())
   prove every at, index in found { triangles[at].is_same_as(@net.shape(index)) }
   prove every at, index in found { triangles[at].holds(position) } by {
@@ -150,7 +149,7 @@ pub fn Mesh.triangles_at(self, position: Position) -> List<Triangle> {
   triangles
 }
 
-fn Net.faces_at(self, position: Position) -> Set<Int> {
+fn Net.faces_at(self, position: Position) -> List<Int> {
   proved require @is_valid()
   claim every index in result { @is_inner(index) and @shape(index).holds(position) }
   claim if result.is_empty() { is_outside(position, @vertices) }
@@ -158,34 +157,25 @@ fn Net.faces_at(self, position: Position) -> Set<Int> {
 
   if @faces.is_empty() {
     proof a_line_surrounds_nothing(self, position)
-    return Set()
+    return []
   }
 
   after = @vertices.partition_point(vertex => is_earlier_on_curve(vertex.position, position))
   home = @walk(@face_at[min(after, @vertices.size - 1)], position)
   proof beyond_a_border_is_outside(self, position)
+  face = @faces[home]
+  if face.hull_edge() is not none { return [] }
+  if face.corners.any(corner => @position(corner) == position) { return [home] }
 
-  var found = Set<Int>(), pending: List<Int> = [home]
-  while pending.pop() is some(index) {
-    invariant every each in pending { not @is_inner(each) or @shape(each).holds(position) }
-    invariant not @is_inner(home) or found.has(home) or pending.has(home)
-    invariant @has_spread(found, pending, position)
-
-    face = @faces[index]
-    if face.hull_edge() is not none or not found.add(index) { continue }
-    for edge, neighbor in face.neighbors {
-      invariant every each in found {
-        @has_spread_from(each, if each == index { edge } else { 3 }, found, pending, position)
-      }
-
-      if @side_of_edge(face, edge, position) is :on {
-        proof neighbor_holds(self, index, edge, position)
-        pending.push(neighbor)
-      }
-    }
+  var found: List<Int> = [home]
+  if [0, 1, 2].find_where(each => @side_of_edge(face, each, position) is :on) is some(edge) {
+    proof neighbor_holds(self, home, edge, position)
+    neighbor = face.neighbors[edge]
+    if @faces[neighbor].hull_edge() is none { found.push(neighbor) }
   }
 
-  proof spreading_misses_none(self, home, found, position)
+  proof edges_meet_at_corners(@shape(home), position)
+  proof neighbors_miss_none(self, home, found, position)
   found
 }
 

@@ -36,16 +36,23 @@ test "soundings on one line make no triangles" {
   expect triangles_of(List.filled_by(each(0..5), i => sounding_at(i, 2 * i, 7, i + 1))).is_empty()
 }
 
+// Expects each of the triangles in `all` that holds `probe`, or at a corner, just one of them.
+fn expect_found(mesh: Mesh, all: [[Sounding; 3]], probe: Sounding) {
+  found = mesh.triangles_at(probe.position).map(triangle => triangle.corners)
+  holding = all.filter(corners => model.holds(corners, probe))
+  if holding.any(corners => corners.any(corner => corner.position == probe.position)) {
+    expect found.size == 1 and holding.has(found[0])
+  } else {
+    expect lines_of(found) == lines_of(holding)
+  }
+}
+
 test "a search finds just the triangles that hold a position" (samples: List<Sample>) {
   survey = survey_of(samples)
   mesh = Mesh(survey)
   all = triangles_of(survey)
   for x in -9..=9 {
-    for y in -9..=9 {
-      probe = sounding_at(x, y, 0)
-      found = mesh.triangles_at(probe.position).map(triangle => triangle.corners)
-      expect lines_of(found) == lines_of(all.filter(corners => model.holds(corners, probe)))
-    }
+    for y in -9..=9 { expect_found(mesh, all, sounding_at(x, y, 0)) }
   }
 }
 
@@ -63,7 +70,7 @@ fn Pattern.has(self, x: Int, y: Int) -> Bool {
   }
 }
 
-test "regular patterns get Delaunay triangles, which are found from each corner" {
+test "regular patterns get Delaunay triangles, and one is found from each corner" {
   (pattern, flip) = (each(Pattern.all), each(1, -1))
   var survey = List<Sounding>(), rng = random.new(flip)
   for x in -65..=65 {
@@ -77,10 +84,7 @@ test "regular patterns get Delaunay triangles, which are found from each corner"
   mesh = Mesh(survey)
   all = triangles_of(survey)
   expect not all.is_empty() and all.all(corners => model.is_delaunay(corners, survey))
-  for sounding in survey {
-    found = mesh.triangles_at(sounding.position).map(triangle => triangle.corners)
-    expect lines_of(found) == lines_of(all.filter(corners => corners.has(sounding)))
-  }
+  for sounding in survey { expect_found(mesh, all, sounding) }
 }
 
 test "soundings from anywhere in the range make a mesh that passes the checks" (

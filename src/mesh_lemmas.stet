@@ -175,43 +175,27 @@ proof fn holders_are_neighbors(net: Net, a: Int, b: Int, point: Position) {
   if net.is_under(b, a, point) { step_down(net, a, point) }
 }
 
-// Wherever `point` is on an edge of a face that's found, the face across it is found or pending.
-spec fn Net.has_spread(self, found: Set<Int>, pending: [Int], point: Position) -> Bool {
-  every index in found { @has_spread_from(index, 3, found, pending, point) }
-}
-
-spec fn Net.has_spread_from(
-  self,
-  index: Int,
-  edge_count: Int,
-  found: Set<Int>,
-  pending: [Int],
-  point: Position,
-) -> Bool {
-  every edge in 0..edge_count {
-    if @shape(index).margin(edge, point) == 0 and @is_inner(@across(index, edge)) {
-      found.has(@across(index, edge)) or pending.has(@across(index, edge))
-    }
-  }
-}
-
-spec fn Net.misses_none(self, found: Set<Int>, point: Position) -> Bool {
+spec fn Net.misses_none(self, found: [Int], point: Position) -> Bool {
   every index in 0..@faces.size {
     if @is_inner(index) and @shape(index).holds(point) { found.has(index) }
   }
 }
 
-proof fn spreading_misses_none(net: Net, home: Int, found: Set<Int>, point: Position) {
-  require net.is_joined(), net.goes_around_once(), net.has_spread(found, [], point)
-  require is_outside(point, net.vertices)
-    or (net.is_inner(home) and net.shape(home).holds(point) and found.has(home))
+proof fn neighbors_miss_none(net: Net, home: Int, found: [Int], point: Position) {
+  require net.is_joined(), net.goes_around_once()
+  require net.is_inner(home), net.shape(home).holds(point), found.has(home)
+  require every edge in 0..3 {
+    if net.shape(home).margin(edge, point) == 0 and net.is_inner(net.across(home, edge)) {
+      found.has(net.across(home, edge))
+    }
+  }
+
   claim is_at_any(point, net.vertices) or net.misses_none(found, point)
 
   if is_at_any(point, net.vertices) { return }
   prove every index in 0..net.faces.size {
     if net.is_inner(index) and net.shape(index).holds(point) { found.has(index) }
   } by {
-    prove not is_outside(point, net.vertices)
     holders_are_neighbors(net, home, index, point)
   }
 }

@@ -118,6 +118,30 @@ proof fn holds_its_corners(triangle: Triangle, edge: Int) {
   claim triangle.holds(triangle.start(edge)) and triangle.holds(triangle.end(edge))
 }
 
+pub proof fn edges_meet_at_corners(triangle: Triangle, point: Position) {
+  require triangle.is_counterclockwise()
+  claim every edge in 0..3 {
+    if triangle.margin(edge, point) == 0 and triangle.margin((edge + 1) % 3, point) == 0 {
+      point == triangle.end(edge)
+    }
+  }
+
+  (a, b, c) = (triangle.start(0), triangle.start(1), triangle.start(2))
+  lines_meet_once(a, b, c, point)
+  lines_meet_once(b, c, a, point)
+  lines_meet_once(c, a, b, point)
+}
+
+proof fn lines_meet_once(a: Position, b: Position, c: Position, point: Position) {
+  require area(a, b, c) > 0
+  claim if area(a, b, point) == 0 and area(b, c, point) == 0 { point == b }
+
+  prove area(a, b, c) * (point.x - b.x)
+    == area(b, c, point) * (a.x - b.x) + area(a, b, point) * (c.x - b.x)
+  prove area(a, b, c) * (point.y - b.y)
+    == area(b, c, point) * (a.y - b.y) + area(a, b, point) * (c.y - b.y)
+}
+
 // A point on an edge is in the triangles on both sides.
 pub proof fn both_sides_hold(near: Triangle, edge: Int, far: Triangle, back: Int, point: Position) {
   require near.holds(point), near.margin(edge, point) == 0, far.is_counterclockwise()
