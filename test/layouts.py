@@ -43,8 +43,16 @@ def station():
     return track + [(5 * SIZE, 5000, 40 + i % 3) for i in range(SIZE // 2)], "-s 10"
 
 
+def ridge():
+    """A narrow ridge falls away from a peak, and its far end is restored as a row of hazards."""
+    spacing, deep = 4 * SIZE, 10 * SIZE
+    around = [(-2 * spacing, 0, deep), (2 * spacing, 0, deep), (0, 9 * spacing, deep)]
+    return around + [(0, 4 * i - 3 * SIZE, i) for i in range(SIZE)], f"-s {spacing}"
+
+
 def layouts():
     yield "station", station()
+    yield "ridge", ridge()
 
 
 limit = math.ceil(MAX_SLOWDOWN * cpu_seconds(*even()))
