@@ -10,7 +10,7 @@ import sys
 SIZE = 300_000
 
 # Most layouts take less time than the even one. Quadratic work takes dozens of times as long.
-MAX_SLOWDOWN = 8
+MAX_SLOWDOWN = 5
 
 
 def spent():
@@ -50,9 +50,36 @@ def ridge():
     return around + [(0, 4 * i - 3 * SIZE, i) for i in range(SIZE)], f"-s {spacing}"
 
 
+def feature(rng, count):
+    """A track, an arc or a spot, which is exact or scattered, and is level, sloping or rough."""
+    reach = rng.choice([0, 100 * count])
+    x, y = (rng.choice([0, rng.randint(-100 * count, 100 * count)]) for _ in "xy")
+    dx, dy = rng.choice([(1, 0), (0, 1), (1, 1), (2, -1)])
+    turn, scatter = rng.choice([0, 0, 1, math.tau]), rng.choice([0, 2, 50])
+    top, fall, roughness = rng.randrange(50), rng.choice([0, 50]), rng.choice([0, 20])
+    for i in range(count):
+        along = i / count
+        angle = turn * along
+        u, v = (math.cos(angle), math.sin(angle)) if turn else (dx * along, dy * along)
+        yield (
+            x + round(reach * u + rng.uniform(-scatter, scatter)),
+            y + round(reach * v + rng.uniform(-scatter, scatter)),
+            top + round(fall * along + roughness * rng.random()),
+        )
+
+
+def drawn(seed):
+    rng = random.Random(seed)
+    features = rng.randint(2, 4)
+    survey = [sounding for _ in range(features) for sounding in feature(rng, SIZE // features)]
+    return survey, f"-s {rng.choice([70, 150, 400])}"
+
+
 def layouts():
     yield "station", station()
     yield "ridge", ridge()
+    for seed in range(24):
+        yield f"seed {seed}", drawn(seed)
 
 
 limit = math.ceil(MAX_SLOWDOWN * cpu_seconds(*even()))
