@@ -65,7 +65,7 @@ These are proved for any survey and options, whenever the program gives an answe
 - If any three printed soundings surround an omitted one, then it lies in one of the chart's triangles that has a corner at least as shallow. Its reason says "outside the triangles" just when no three do.
 - Each hazard lies in the triangle that it names, whose three corners are printed and are deeper.
 
-Making the triangles isn't proved. Instead, each set of them is **checked at run time** (src/mesh_check.stet): they go counterclockwise, meet edge to edge, have a corner at every position that they were given, and have one convex outline. There may be none only if the positions are on one line. The proofs about searching them start from that check. If it failed, the program would exit with 101 and print no table.
+Making the triangles isn't proved. Instead, each set of them is **checked at run time** (src/mesh_check.stet): they go counterclockwise, meet edge to edge, have a corner at every position that they were given, and have one convex outline. There may be none only if the positions are on one line. The proofs about searching them start from that check. A search that would cross many triangles asks an index, which isn't proved either, so each of its answers is checked too. If a check failed, the program would exit with 101, and its table would be missing or incomplete.
 
 **Conflicts**
 - Every conflict joins a hazard to a different, printed sounding within the spacing.
@@ -84,4 +84,4 @@ Most of these are compared with a brute-force model (src/model.tests), as is the
 - How equal depths are taken, that an omission names its nearest cover, and the order of the rows of each kind.
 - Parsing the options, opening the survey and passing on each of its lines, the counts on standard error, and which code a failure exits with.
 
-test/large.py checks the built program's table for a million soundings.
+test/large.py checks the built program's table for a million soundings, and test/layouts.py checks that tracks, arcs, ridges and repeated spots take about as long as an even survey.

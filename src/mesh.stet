@@ -1,8 +1,9 @@
 // Joins soundings into Delaunay triangles, by Bowyer and Watson's method.
-part mesh_check, mesh_lemmas
+part mesh_check, mesh_index, mesh_lemmas
 
+import graph { Graph }
 import random
-import ./geometry { Side, area, curve_is_an_order, is_between, is_earlier_on_curve, side_of }
+import ./geometry { Side, area, curve_is_an_order, is_between, is_earlier_on_curve, side_of, sweep }
 import ./hull { Border, is_hull }
 import ./sounding { Position, Sounding, is_at_any }
 import ./stacking { floor, over_floor, over_roof, roof }
@@ -14,6 +15,10 @@ import ./triangle {
 // Each edge of the hull has an outer face, whose third corner is `far_away`. So every face has
 // three neighbors, and a sounding beyond the hull is added like any other.
 const far_away = -1
+
+// A walk from a nearby vertex is several times faster than the index, and usually takes a few
+// steps. But beside a track or a ridge, it could cross thousands of thin triangles.
+const max_search_steps = 64
 
 // Corners index `vertices`, counterclockwise. Edge i goes from corner i to the next, and
 // `neighbors[i]` is the face across it.
@@ -58,7 +63,7 @@ spec fn Net.shape(self, index: Int) -> Triangle {
   }
 }
 
-pub type Mesh { net: Net }
+pub type Mesh { net: Net, index: Index }
   claim @net.is_valid()
 
 pub spec fn Mesh.vertices(self) -> [Sounding] { @net.vertices }
@@ -84,7 +89,7 @@ pub fn Mesh.new(soundings: [Sounding]) -> Mesh {
   var net = Net { vertices: vertices_of(soundings) }
   net.join_vertices()
   if not net.passes_checks() { panic("the triangles are tangled") }
-  Mesh { net }
+  Mesh { index: Index(net), net }
 }
 
 fn vertices_of(soundings: [Sounding]) -> List<Sounding> {
@@ -131,7 +136,7 @@ pub fn Mesh.triangles_at(self, position: Position) -> List<Triangle> {
     every corner in triangle.corners { @vertices().has(corner) }
   }
 
-  found = @net.faces_at(position)
+  found = @net.faces_at(position, @index)
   triangles = found.map(index => @net.triangle(@net.faces[index]).from_shallowest())
   prove every at, index in found { triangles[at].is_same_as(@net.shape(index)) }
   prove every at, index in found { triangles[at].holds(position) } by {
@@ -149,9 +154,9 @@ pub fn Mesh.triangles_at(self, position: Position) -> List<Triangle> {
   triangles
 }
 
-fn Net.faces_at(self, position: Position) -> List<Int> {
+fn Net.faces_at(self, position: Position, index: Index) -> List<Int> {
   proved require @is_valid()
-  claim every index in result { @is_inner(index) and @shape(index).holds(position) }
+  claim every each in result { @is_inner(each) and @shape(each).holds(position) }
   claim if result.is_empty() { is_outside(position, @vertices) }
   claim is_at_any(position, @vertices) or @misses_none(result, position)
 
@@ -160,8 +165,7 @@ fn Net.faces_at(self, position: Position) -> List<Int> {
     return []
   }
 
-  after = @vertices.partition_point(vertex => is_earlier_on_curve(vertex.position, position))
-  home = @walk(@face_at[min(after, @vertices.size - 1)], position)
+  home = @locate(position, index)
   proof beyond_a_border_is_outside(self, position)
   face = @faces[home]
   if face.hull_edge() is not none { return [] }
@@ -177,6 +181,28 @@ fn Net.faces_at(self, position: Position) -> List<Int> {
   proof edges_meet_at_corners(@shape(home), position)
   proof neighbors_miss_none(self, home, found, position)
   found
+}
+
+fn Net.locate(self, position: Position, index: Index) -> Int {
+  proved require @uses_every_vertex()
+  claim @is_home(result, position)
+
+  after = @vertices.partition_point(vertex => is_earlier_on_curve(vertex.position, position))
+  nearby = @face_at[min(after, @vertices.size - 1)]
+  if @walk(nearby, position, max_search_steps) is some(home) { return home }
+
+  found = index.find(self, position)
+  if not @home_passes(found, position) { panic("the index gave the wrong triangle") }
+  found
+}
+
+// The face holds `position`, or is an outer face because no triangle does.
+spec fn Net.is_home(self, face: Int, position: Position) -> Bool {
+  if @is_inner(face) {
+    every edge in 0..3 { @shape(face).margin(edge, position) >= 0 }
+  } else {
+    @is_beyond_a_border(position)
+  }
 }
 
 // Returns each pair of joined soundings once, with the shallower first.
@@ -239,23 +265,24 @@ fn first_faces(corners: [Int; 3]) -> List<Face> {
 }
 
 // Walks from the face `start` to one that holds `target`, which is an outer face only if no
-// triangle does. Among Delaunay triangles, such a walk can't go in a circle.
-fn Net.walk(self, start: Int, target: Position) -> Int {
-  claim not @is_inner(result) or every edge in 0..3 { @shape(result).margin(edge, target) >= 0 }
-  claim if @is_inner(start) { @is_inner(result) or @is_beyond_a_border(target) }
+// triangle does. Returns none if that takes more than `max_steps`.
+fn Net.walk(self, start: Int, target: Position, max_steps: Size) -> Int? {
+  claim if @is_inner(start) and result is some(home) { @is_home(home, target) }
 
   var current = start
   if @faces[start].hull_edge() is some(edge) { current = @faces[start].neighbors[edge] }
-  while @faces[current].hull_edge() is none {
+  for _ in 0..=max_steps {
     invariant if @is_inner(start) { @is_inner(current) or @is_beyond_a_border(target) }
 
     face = @faces[current]
-    exit = [0, 1, 2].find_where(edge => @side_of_edge(face, edge, target) is :right) else break
+    if face.hull_edge() is not none { return current }
+    exit =
+      [0, 1, 2].find_where(edge => @side_of_edge(face, edge, target) is :right) else return current
     prove @is_inner(face.neighbors[exit]) or @is_border(Edge { face: current, index: exit })
     current = face.neighbors[exit]
   }
 
-  current
+  none
 }
 
 fn Net.side_of_edge(self, face: Face, edge: Int, point: Position) -> Side {
@@ -301,7 +328,9 @@ fn Net.cavity(self, home: Int, sounding: Sounding) -> Cavity {
 // Replaces the faces that `vertex` breaks with a fan around it, and returns one of the fan's faces.
 fn Net.insert(edit self, vertex: Int, nearby: Int) -> Int {
   sounding = @vertices[vertex]
-  cavity = @cavity(@walk(nearby, sounding.position), sounding)
+  home = @walk(nearby, sounding.position, @faces.size)
+    else panic("a walk among Delaunay triangles can't go in a circle")
+  cavity = @cavity(home, sounding)
 
   // A fan always has two more faces than its cavity.
   fan = cavity.faces + [@faces.size, @faces.size + 1]

@@ -70,17 +70,21 @@ fn Pattern.has(self, x: Int, y: Int) -> Bool {
   }
 }
 
-test "regular patterns get Delaunay triangles, and one is found from each corner" {
-  (pattern, flip) = (each(Pattern.all), each(1, -1))
+fn Pattern.survey(self, flip: Int) -> List<Sounding> {
   var survey = List<Sounding>(), rng = random.new(flip)
   for x in -65..=65 {
     for y in -65..=65 {
-      if pattern.has(x * flip, y * flip) {
+      if @has(x * flip, y * flip) {
         survey.push(sounding_at(x, y, rng.below(4), survey.size + 1))
       }
     }
   }
 
+  survey
+}
+
+test "regular patterns get Delaunay triangles, and one is found from each corner" {
+  survey = each(Pattern.all).survey(each(1, -1))
   mesh = Mesh(survey)
   all = triangles_of(survey)
   expect not all.is_empty() and all.all(corners => model.is_delaunay(corners, survey))
@@ -93,6 +97,41 @@ test "soundings from anywhere in the range make a mesh that passes the checks" (
   var net = Net { vertices: vertices_of(survey) }
   net.join_vertices()
   expect net.passes_checks()
+}
+
+test "a search is right in a fan that's too wide to walk across" {
+  length = 3 * max_search_steps
+  survey = List.filled_by(length, i => sounding_at(i - length / 2, 24, 5, i + 1))
+    + [sounding_at(0, 0, 1, length + 1)]
+  mesh = Mesh(survey)
+  all = triangles_of(survey)
+  for x in -25..=25 {
+    for y in -1..=25 { expect_found(mesh, all, sounding_at(x, y, 0)) }
+  }
+}
+
+fn is_indexed(mesh: Mesh, position: Position) -> Bool {
+  mesh.net.faces.is_empty() or mesh.net.home_passes(mesh.index.find(mesh.net, position), position)
+}
+
+fn expect_indexed_within(survey: [Sounding], reach: Int) {
+  mesh = Mesh(survey)
+  for x in -reach..=reach {
+    for y in -reach..=reach { expect is_indexed(mesh, Position { x, y }) }
+  }
+}
+
+test "the index is right in and around any small survey" (samples: List<Sample>) {
+  expect_indexed_within(survey_of(samples), 10)
+}
+
+test "the index is right in and around regular patterns" {
+  expect_indexed_within(each(Pattern.all).survey(each(1, -1)), 67)
+}
+
+test "the index is right anywhere in the range" (survey: List<Sounding>, others: List<Position>) {
+  mesh = Mesh(survey)
+  expect (survey.map(each => each.position) + others).all(position => is_indexed(mesh, position))
 }
 
 // A net of these triangles, whose faces are linked wherever they have an edge in common.

@@ -1,5 +1,5 @@
-// Checks a finished mesh. Nothing is proved about how its faces were made, so the claims on
-// searching it rest on these checks alone.
+// Checks a finished mesh, and its index's answers. Nothing is proved about how either was made, so
+// the claims on searching a mesh rest on these checks alone.
 part of mesh
 
 spec fn Net.is_valid(self) -> Bool {
@@ -156,4 +156,17 @@ fn Net.borders(self) -> List<Border> {
   }
 
   borders
+}
+
+fn Net.home_passes(self, index: Int, position: Position) -> Bool {
+  claim if result { @is_home(index, position) }
+
+  face = @faces[index]
+  if face.hull_edge() is some(edge) {
+    border = @twin(index, edge)
+    inside = @faces[border.face]
+    inside.hull_edge() is none and @side_of_edge(inside, border.index, position) is :right
+  } else {
+    [0, 1, 2].all(edge => @side_of_edge(face, edge, position) is not :right)
+  }
 }
