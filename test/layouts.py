@@ -6,6 +6,7 @@ import random
 import resource
 import subprocess
 import sys
+from concurrent.futures import ProcessPoolExecutor
 
 SIZE = 300_000
 
@@ -20,11 +21,10 @@ def spent():
 
 def cpu_seconds(survey, options, limit=60):
     """Returns None if the program failed, or was stopped at the limit."""
-    with open("survey.csv", "w") as file:
-        file.writelines("%d,%d,%d\n" % sounding for sounding in survey)
     before = spent()
     result = subprocess.run(
-        [os.environ["PROGRAM"], *options.split(), "survey.csv"],
+        [os.environ["PROGRAM"], *options.split()],
+        input=b"".join(b"%d,%d,%d\n" % sounding for sounding in survey),
         stdout=subprocess.DEVNULL,
         preexec_fn=lambda: resource.setrlimit(resource.RLIMIT_CPU, (limit, limit)),
     )
@@ -75,14 +75,18 @@ def drawn(seed):
     return survey, f"-s {rng.choice([70, 150, 400])}"
 
 
-def layouts():
-    yield "station", station()
-    yield "ridge", ridge()
-    for seed in range(24):
-        yield f"seed {seed}", drawn(seed)
+LAYOUTS = [(station,), (ridge,)] + [(drawn, seed) for seed in range(24)]
 
 
-limit = math.ceil(MAX_SLOWDOWN * cpu_seconds(*even()))
-failed = [name for name, layout in layouts() if cpu_seconds(*layout, limit) is None]
-if failed:
-    sys.exit(f"no table within {limit} s of CPU time for: {', '.join(failed)}")
+def complaint(limit, layout, *arguments):
+    if cpu_seconds(*layout(*arguments), limit) is None:
+        return " ".join([layout.__name__, *map(str, arguments)])
+
+
+if __name__ == "__main__":
+    limit = math.ceil(MAX_SLOWDOWN * cpu_seconds(*even()))
+    with ProcessPoolExecutor(3) as pool:
+        runs = [pool.submit(complaint, limit, *layout) for layout in LAYOUTS]
+    failed = [run.result() for run in runs if run.result()]
+    if failed:
+        sys.exit(f"no table within {limit} s of CPU time for: {', '.join(failed)}")
