@@ -50,6 +50,23 @@ def ridge():
     return around + [(0, 4 * i - 3 * SIZE, i) for i in range(SIZE)], f"-s {spacing}"
 
 
+def deep_triangle(spacing):
+    """Deep water north of y = 0, and a peak to the south that covers the middle of its edge."""
+    corners = [(-2 * spacing, 0, 50), (2 * spacing, 0, 60), (0, 9 * spacing, 70)]
+    return corners + [(0, -spacing * 8 // 10, 10)]
+
+
+def patch(x, y, gap, depth, count):
+    side = math.isqrt(count)
+    return [(x + gap * i, y + gap * j, depth) for i in range(side) for j in range(side)]
+
+
+def harbor():
+    """A shoal of hazards in a wide band, near shallower water that's charted closely."""
+    survey = patch(0, 1, 1, 49, SIZE // 2) + patch(0, -90_000, 2, 1, SIZE // 2)
+    return deep_triangle(100_000) + survey, "-s 1 -b 10:100000"
+
+
 def feature(rng, count):
     """A track, an arc or a spot, which is exact or scattered, and is level, sloping or rough."""
     reach = rng.choice([0, 100 * count])
@@ -75,7 +92,7 @@ def drawn(seed):
     return survey, f"-s {rng.choice([70, 150, 400])}"
 
 
-LAYOUTS = [(station,), (ridge,)] + [(drawn, seed) for seed in range(24)]
+LAYOUTS = [(station,), (ridge,), (harbor,)] + [(drawn, seed) for seed in range(24)]
 
 
 def complaint(limit, layout, *arguments):
