@@ -67,6 +67,18 @@ def harbor():
     return deep_triangle(100_000) + survey, "-s 1 -b 10:100000"
 
 
+def banded(seed):
+    """Shoals at several depths, and closely charted shallows, under bands that widen with depth."""
+    rng = random.Random(seed)
+    narrow, wide = rng.randint(1, 9), rng.randint(10**5, 10**7)
+    survey = deep_triangle(wide)
+    for _ in range(3):
+        x, y = rng.randint(-wide // 9, wide // 9), rng.randint(1, wide // 9)
+        survey += patch(x, y, rng.randint(1, 9), rng.randint(11, 49), SIZE // 6)
+        survey += patch(x, y - wide, narrow + 1, rng.randint(-9, 9), SIZE // 6)
+    return survey, f"-s {narrow} -b 10:{wide} -b {rng.randint(11, 49)}:{wide * 3 // 2}"
+
+
 def feature(rng, count):
     """A track, an arc or a spot, which is exact or scattered, and is level, sloping or rough."""
     reach = rng.choice([0, 100 * count])
@@ -92,7 +104,8 @@ def drawn(seed):
     return survey, f"-s {rng.choice([70, 150, 400])}"
 
 
-LAYOUTS = [(station,), (ridge,), (harbor,)] + [(drawn, seed) for seed in range(24)]
+LAYOUTS = [(station,), (ridge,), (harbor,)]
+LAYOUTS += [(banded, seed) for seed in range(3)] + [(drawn, seed) for seed in range(24)]
 
 
 def complaint(limit, layout, *arguments):
