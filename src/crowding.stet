@@ -94,8 +94,13 @@ fn covering_pairs(
   }
 
   var grid = Grid(spacing), pairs = List<(Sounding, Sounding)>()
-  for cover in covers { grid.add(cover) }
-  prove grid.members == covers
+  shallowest_first = covers.sorted_by(cover => cover.depth)
+  for at, cover in shallowest_first {
+    invariant grid.members == shallowest_first[..at]
+
+    grid.add(cover)
+  }
+
   for at, sounding in soundings {
     invariant every done in soundings[..at] {
       every cover in covers {

@@ -32,10 +32,18 @@ pub type Grid {
   claim every _, filed in @cells {
     every member in filed { @members.has(member) }
   }
+  claim every _, filed in @cells { is_shallowest_first(filed) }
+
+spec fn is_shallowest_first(soundings: [Sounding]) -> Bool {
+  every j in 0..soundings.size {
+    every i in 0..j { soundings[i].depth <= soundings[j].depth }
+  }
+}
 
 pub fn Grid.new(spacing: Spacing) -> Grid { Grid { spacing } }
 
 pub fn Grid.add(edit self, sounding: Sounding) {
+  proved require every member in @members { member.depth <= sounding.depth }
   claim @members == old @members + [sounding] and @spacing == old @spacing
 
   cell = home(sounding, @spacing)
@@ -75,7 +83,11 @@ pub fn Grid.covering(self, sounding: Sounding) -> List<Sounding> {
         )
 
         filed = @cells.get(Cell { width, column, row }) else continue
-        covers.append(filed.filter(member => @spacing.covers(member, sounding)))
+
+        // A wide cell can hold a whole shoal, which is too deep to cover the many soundings of a
+        // narrower band.
+        deeper = filed.partition_point(member => member.depth <= sounding.depth)
+        covers.append(filed[..deeper].filter(member => @spacing.covers(member, sounding)))
       }
     }
   }
