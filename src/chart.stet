@@ -15,7 +15,11 @@ pub data Chart {
   mesh: Mesh,  // This joins all the printed soundings.
 }
 
-pub fn Chart.printed(self) -> List<Sounding> { @selected + @hazards.map(hazard => hazard.sounding) }
+pub fn Chart.printed(self) -> List<Sounding> {
+  claim every sounding: Sounding { result.has(sounding) == @prints(sounding) }
+
+  @selected + @hazards.map(hazard => hazard.sounding)
+}
 
 // How many times the chart accounts for `sounding`, with its line, position and depth unchanged.
 pub spec fn Chart.mentions(self, sounding: Sounding) -> Int {
