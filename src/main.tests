@@ -84,6 +84,12 @@ test "wrong options are refused" with scenarios {
   })
 }
 
+test "the help says which way depths are rounded" with scenarios {
+  with_tool(() => {
+    expect run_command("--help").stdout.contains("toward shallower water")
+  })
+}
+
 test "a reader that goes away ends the tool with 141" with scenarios {
   with_tool(() => {
     process = start_command("-s 5 survey.csv")
