@@ -18,7 +18,7 @@ data Options {
   file: cli.FileOrDash?,  // the survey, or standard input if there's none
   spacing: Distance,      // omit soundings within this distance of a selected one
   bands: List<Band>,      // use another spacing from this depth down
-  step: Step = 1,         // round printed depths down to a multiple of this
+  step: Step = 1,         // round printed depths toward shallower water, to a multiple of this
 } where has_distinct_depths(bands), "two bands start at the same depth"
 
 Options is cli.Cli {
