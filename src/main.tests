@@ -23,6 +23,18 @@ test "reads a file or standard input" with scenarios {
   })
 }
 
+// The padding takes lines past the reader's buffer, whatever power of two its size is.
+test "no line is lost, whatever its length and ending" with scenarios {
+  (ending, has_last_ending) = (each("\n", "\r\n"), each(true, false))
+  lines = List.filled_by(19, i => "{10 * i},0,{" ".repeat(1 << i)}{i}")
+  rows = List.filled_by(19, i => "selected,{i + 1},{10 * i},0,{i},{i},,,\n")
+  var input = lines.join(ending)
+  if has_last_ending { input += ending }
+  with_tool(() => {
+    expect run_command("-s 5", input: input).stdout == "{header}\n{rows.join("")}"
+  })
+}
+
 test "a bad line or a missing file stops the run" with scenarios {
   with_tool(() => {
     expect run_command("-s 5", input: "0,0,5\n1,1,4.5\n") == CommandResult {
