@@ -1,5 +1,6 @@
 import ./model
 import ./samples { Sample, SampleSpacing, shoals, sounding_at, survey_of }
+import ./spacing { Band }
 
 fn restored(survey: [Sounding], spacing: Spacing) -> List<Sounding> {
   Chart(survey, spacing).hazards.map(hazard => hazard.sounding)
@@ -64,4 +65,29 @@ test "charts of shoals are the model's" {
 test "a sounding that a restored hazard hides is restored too" {
   (survey, spacing) = shoals(each(1804, 3877, 4347, 4725, 5160, 5365, 6005, 9420))
   expect compare_with_model(survey, spacing) == 2
+}
+
+// A ridge that zigzags so that each hazard's triangles hide just the next one. NOTES.md has an open
+// question on the time that a long one takes.
+test "the search is repeated however many times it takes" {
+  (count, unit) = (20, 1_000_000_000)
+  around = [
+    (0, -5, -1),
+    (-500, 450, 0),
+    (-100, 0, 99),
+    (100, 0, 99),
+    (-160, 15, 99),
+    (160, 15, 99),
+    (0, 600, 99),
+  ].map(((x, y, depth)) => sounding_at(x * unit, y * unit, depth * count))
+  var ridge = List<Sounding>(), x = -30 * unit, y = 420 * unit + 5
+  for i in 0..count {
+    ridge.push(sounding_at(x, y, count - i))
+    toward = if i % 2 == 0 { 100 * unit } else { -100 * unit }
+    x += (toward - x) / (50 * count)
+    y += 30 - y / (50 * count)
+  }
+
+  bands = [Band { from: 0, distance: 490 * unit }, Band { from: 1, distance: 5 }]
+  expect restored(around + ridge, Spacing { base: 5, bands }) == ridge
 }
