@@ -45,14 +45,14 @@ The table goes to standard output, and the counts to standard error. A sounding 
 | `conflict` | This hazard is within `spacing` of the printed sounding `near`. Both stay, for a cartographer to judge. |
 | `omitted` | The selected sounding `near` is within `spacing`, and at least as shallow. |
 
-It exits with 1 for a line that can't be read, 2 for a wrong option or an unreadable file, and 3 if output was lost. A million soundings take a few seconds, and 16 million took 41 seconds and 2.5 GB.
+It exits with 1 for a line that can't be read, 2 for a wrong option or an unreadable file, and 3 if output was lost. A closed pipe, as with `| head`, ends it quietly with 141. A million soundings take a few seconds, and 16 million took 41 seconds and 2.5 GB.
 
 ## How sure it is
 
 These are proved for any survey and options, whenever the program gives an answer. That it always gives one is only tested.
 
 **Reading**
-- Each line that isn't skipped gives exactly one sounding, with that line's numbers. A line is refused just when it's neither skipped nor three whole numbers of at most 18 digits.
+- Each line that isn't skipped gives exactly one sounding, with that line's numbers. A line is refused just when it's neither skipped nor three whole numbers of at most 18 digits, apart from leading zeros.
 
 **Selecting**
 - Every omitted sounding names a selected one within the spacing that is at least as shallow.
@@ -60,7 +60,7 @@ These are proved for any survey and options, whenever the program gives an answe
 - Every sounding that was read is selected, restored or omitted exactly once, with its position and depth unchanged.
 
 **Hazards**
-- No sounding stays omitted if it's shallower than all three corners of any triangle that it lies in or on, in the selection or in the finished chart. This leaves out one at the very position of a printed sounding, where the next rule applies.
+- No sounding stays omitted if it's shallower than all three corners of a triangle that it lies in or on, among those that join the selection or the finished chart. This leaves out one at the very position of a printed sounding, where the next rule applies.
 - No depth is printed at a position where a shallower sounding is omitted.
 - If any three printed soundings surround an omitted one, then it lies in one of the chart's triangles that has a corner at least as shallow. Its reason says "outside the triangles" just when no three do.
 - Each hazard lies in the triangle that it names, whose three corners are printed and are deeper.
@@ -80,6 +80,7 @@ Making the triangles isn't proved. Instead, each set of them is **checked at run
 
 Most of these are compared with a brute-force model (src/model.tests), as is the whole command's output.
 - The triangles are Delaunay's, and ties are broken in the way that shows the most hazards.
+- A sounding is restored only if one of the joined triangles hid it. The proof allows any three printed corners.
 - Which crowded pairs of two hazards are listed, and that no pair is listed twice.
 - How equal depths are taken, that an omission names its nearest cover, and the order of the rows of each kind.
 - Parsing the options, opening the survey and passing on each of its lines, the counts on standard error, and which code a failure exits with.
