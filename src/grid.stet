@@ -68,12 +68,6 @@ pub fn Grid.covering(self, sounding: Sounding) -> List<Sounding> {
   for at, width in @widths {
     center = cell_at(sounding.position, width)
     for column in center.column - 1..center.column + 2 {
-      invariant @has_found(
-        covers,
-        sounding,
-        cell => @widths[..at].has(cell.width) or (cell.width == width and cell.column < column),
-      )
-
       for row in center.row - 1..center.row + 2 {
         invariant @has_found(
           covers,

@@ -37,6 +37,7 @@ pub fn select(survey: [Sounding], spacing: Spacing) -> Selection {
   var grid = Grid(spacing), omitted = List<Omission>()
   shallowest_first = survey.sorted_by(sounding => sounding.rank())
   for at, sounding in shallowest_first {
+    // The grid has to be given its members shallowest first.
     invariant every member in grid.members {
       every later in shallowest_first[at..] { member.depth <= later.depth }
     }

@@ -113,11 +113,6 @@ proof fn area_is_average(
       + area(a, b, point) * area(start, end, c)
 }
 
-proof fn holds_its_corners(triangle: Triangle, edge: Int) {
-  require triangle.is_counterclockwise()
-  claim triangle.holds(triangle.start(edge)) and triangle.holds(triangle.end(edge))
-}
-
 pub proof fn edges_meet_at_corners(triangle: Triangle, point: Position) {
   require triangle.is_counterclockwise()
   claim every edge in 0..3 {
@@ -126,6 +121,7 @@ pub proof fn edges_meet_at_corners(triangle: Triangle, point: Position) {
     }
   }
 
+  // The reason is the same at each corner.
   (a, b, c) = (triangle.start(0), triangle.start(1), triangle.start(2))
   lines_meet_once(a, b, c, point)
   lines_meet_once(b, c, a, point)
@@ -147,8 +143,6 @@ pub proof fn both_sides_hold(near: Triangle, edge: Int, far: Triangle, back: Int
   require near.holds(point), near.margin(edge, point) == 0, far.is_counterclockwise()
   require far.start(back) == near.end(edge), far.end(back) == near.start(edge)
   claim far.holds(point)
-
-  holds_its_corners(far, back)
 
   // Only the shared edge's ends have any weight, and they're inside each edge of `far`.
   prove every side in 0..3 { far.margin(side, point) >= 0 } by {
