@@ -1,13 +1,7 @@
 # Notes
 
 ## Open questions about the spec
-- **Whose depth sets the spacing between two soundings?** The shallower one's, since it's selected first. Where the spacing widens with depth, that's also the smaller of the two.
-- **Is one search for hazards enough?** A restored hazard changes the triangles, and a new triangle can hide another sounding. So the search is repeated until it finds nothing. Each search remakes all the triangles. Ordinary seabeds need a handful, but a ridge that's designed to reveal one hazard at a time (src/chart.tests) takes a minute for 8,000 soundings. A limit on the searches would prevent that, but could leave a sounding hidden.
-- **What about a sounding that no triangle surrounds,** as at the survey's rim? It has no three corners, so it isn't a hazard. Its reason says that it's outside the triangles. So on a single straight track, an 11 can be omitted right beside a printed 90, if a 10 is within the spacing. The alternative is to restore one that's shallower than its nearest printed neighbor.
-- **Is every crowded pair of hazards a conflict?** No, since one shoal can have thousands of hazards, and millions of pairs. Two crowded hazards are listed if a triangle's edge joins them, or if one is the shallowest at a position that they share. A hazard and a selected sounding that it crowds are always listed. So two hazards with a selected sounding between them may crowd each other unlisted, which matters if a cartographer removes that sounding.
-- **May bands narrow with depth?** Yes. But one hazard can then crowd thousands of deeper selected soundings, and 4,000 soundings have given 4 million conflicts. The alternative is to refuse such bands.
-- **Are several hazards at one position all printed?** Yes, even the deeper ones, since a hazard is never dropped for crowding. The alternative is to print just the shallowest.
-- **Must the last line have a line ending?** No. So a survey that's cut off in its last depth is accepted, and a -15 may be read as -1. Requiring one would catch that, and refuse some files that were written by hand.
+- **Is a survey with just a byte-order mark empty?** No, since it may be all that's left of a longer one. It's refused for having no line ending.
 
 ## Rules that must always hold
 1. Every omitted sounding names a selected one within the spacing that is at least as shallow.
@@ -16,18 +10,31 @@
 4. The cartographer is told of every printed sounding that's crowded.
 5. A printed depth is never deeper than the measured one.
 6. Every sounding is selected, restored or omitted exactly once, at the position where it was measured.
+7. No omitted sounding is shallower than both ends of an outline edge that it faces, on the selection's outline or the finished chart's.
+8. A hazard that names an outline edge faces it, and both ends are printed and deeper. Every other hazard lies in the triangle that it names.
+9. No table is ever printed from a survey whose last line has no ending.
 
 ## Other rules
 - A sounding at exactly the spacing is within it.
+- The shallower sounding's depth sets the spacing between two. Bands may narrow with depth, though one hazard can then have thousands of conflicts.
 - Equal depths are taken by x, then y, then line, so the survey's order doesn't change the chart.
 - Every decision uses measured depths, and not rounded ones.
 - An omission names the nearest cover that was selected before it.
 - A sounding on an edge is a hazard if either triangle hides it.
 - Soundings on one circle, as on a regular grid, are joined in the way that shows the most hazards.
-- If the selection is all on one line, there are no triangles and no hazards.
-- Hazards are listed in the order that they were found, and other rows shallowest first.
+- The outline is made of the triangles' outer edges. Each joins two neighboring corners, so a corner partway along a straight side splits that side.
+- A sounding faces an outline edge if it's strictly on the outer side, and the perpendicular from it meets the edge strictly between its ends. This is exact for all numbers that are allowed.
+- An omitted sounding that's shallower than both ends of the edge that it faces is a hazard, like any other. An equal depth isn't shallower. Any other sounding outside the triangles stays omitted.
+- Such a hazard's reason is `shallower than the outline at lines A B`, with the shallower end first. Equal depths go by x, then y.
+- Each search looks for both kinds of hazard in the same triangles. Searches repeat, with the new triangles and outline, until one finds nothing. Their number has no limit.
+- A hazard's reason names the triangle or edge of the search that found it, but "outside the triangles" refers to the finished chart.
+- If the selection is all on one line, there are no triangles, no outline and no hazards.
+- Hazards are listed search by search. Each search's finds, and the other rows, are listed shallowest first.
+- Several hazards at one position are all printed, even the deeper ones.
+- Not every crowded pair of hazards is listed. Two are if a triangle's edge joins them, or if one is the shallowest at a position that they share. A hazard and a selected sounding that it crowds are always listed.
 - Hazards and conflicts don't change the exit code.
 - Blank lines, lines that start with `#`, and an `x,y,depth` header above the soundings are skipped. Any other line that isn't a sounding stops the run, and no table is printed.
 - Lines end with LF or CR LF. A comment with a CR inside it stops the run too, since soundings may follow that CR.
+- A survey that isn't empty must end with LF, whatever its last line holds. Otherwise the run exits with 1, and reports `line N: no line ending, so the survey may be cut off`. A line that can't be read is reported instead, even if it's the last.
 - Numbers have at most 18 digits, apart from leading zeros. Spacings and the step are at least 1.
 - Bands may be given in any order. Two at one depth are refused.
