@@ -30,6 +30,8 @@ Thins a dense depth survey to the few numbers that a chart can show. It selects 
 
 The survey is a file or standard input. Each line has x, y and depth, as whole numbers with commas or spaces between them. Positions are on a flat plane, in the same unit as the spacing. **Depth is positive down,** in any unit, so a negative one is a drying height.
 
+Unless the survey is empty, its last line must end with LF. Otherwise it's refused, since it may have been cut off. **A cut exactly at a line's end can't be noticed.**
+
 | Option | Meaning |
 |-|-|
 | `-s, --spacing DISTANCE` | Omit soundings within this distance of a selected one. It's required. |
@@ -45,7 +47,7 @@ The table goes to standard output, and the counts to standard error. A sounding 
 | `conflict` | This hazard is within `spacing` of the printed sounding `near`. Both stay, for a cartographer to judge. |
 | `omitted` | The selected sounding `near` is within `spacing`, and at least as shallow. |
 
-It exits with 1 for a line that can't be read, 2 for a wrong option or an unreadable file, and 3 if output was lost. A closed pipe, as with `| head`, ends it quietly with 141. A million soundings take a few seconds, and 16 million took 41 seconds and 2.5 GB.
+It exits with 1 for a line that can't be read or has no ending, 2 for a wrong option or an unreadable file, and 3 if output was lost. A closed pipe, as with `| head`, ends it quietly with 141. A million soundings take a few seconds, and 16 million took 41 seconds and 2.5 GB.
 
 ## How sure it is
 
@@ -53,6 +55,7 @@ These are proved for any survey and options, whenever the program gives an answe
 
 **Reading**
 - Each line that isn't skipped gives exactly one sounding, with that line's numbers. A line is refused just when it's neither skipped nor three whole numbers of at most 18 digits, apart from leading zeros.
+- A survey is accepted only if it's empty or its last byte is LF, provided that it doesn't change while it's read.
 
 **Selecting**
 - Every omitted sounding names a selected one within the spacing that is at least as shallow.
@@ -83,6 +86,6 @@ Most of these are compared with a brute-force model (src/model.tests), as is the
 - A sounding is restored only if one of the joined triangles hid it. The proof allows any three printed corners.
 - Which crowded pairs of two hazards are listed, and that no pair is listed twice.
 - How equal depths are taken, that an omission names its nearest cover, and the order of the rows of each kind.
-- Parsing the options, opening the survey and passing on each of its lines, the counts on standard error, and which code a failure exits with.
+- Parsing the options, opening the survey and splitting it into lines, the counts on standard error, and which code a failure exits with.
 
 test/large.py checks the built program's table for a million soundings, and test/layouts.py checks that tracks, arcs, ridges and repeated spots take about as long as an even survey.

@@ -1,16 +1,19 @@
 // The command line, reading the survey, and the exit codes.
 import cli
 import io
+import system
 import ./chart { Chart }
 import ./crowding { find_conflicts }
 import ./report
 import ./rounding { Step }
 import ./spacing { Band, Distance, Spacing }
-import ./survey { Survey }
+import ./survey { CutOff, Survey }
 
 const bad_survey_code: u8 = 1
 const unreadable_code: u8 = 2
 const lost_output_code: u8 = 3
+
+const byte_order_mark = "\u{feff}"
 
 // Thins a depth survey to the soundings that a chart can show, and prints them as CSV.
 // The survey has a line of x,y,depth for each sounding, in whole numbers, with depth positive down.
@@ -32,12 +35,52 @@ fn has_distinct_depths(bands: [Band]) -> Bool {
   Set.of(bands.map(band => band.from)).size == bands.size
 }
 
-fn read_survey(path: Path?) -> Survey {
+spec fn is_whole(contents: [u8]) -> Bool { contents.is_empty() or contents.last() == '\n' }
+
+// This splits the lines itself, since `each_line` doesn't say whether the last one had an ending.
+fn read_survey(take input: io.Reader) -> Survey {
+  proved require input.position() == 0 and input.end == system.no_limit
   claim if succeeds { Survey.add_line never failed }
 
-  var survey = Survey()
-  io.reader_or_stdin(path).each_line(line => survey.add_line(line))
-  survey
+  // A survey is never accepted if its last line has no ending.
+  claim every contents: List<u8> {
+    if succeeds and io.holds(input.name, contents) { is_whole(contents) }
+  }
+
+  claim never uses files except [files.read]
+
+  var survey = Survey(), line = List<u8>()
+  while input.fill(1) > 0 {
+    invariant input.name == (old input).name and input.end == system.no_limit
+    invariant every contents: List<u8> {
+      if io.holds(input.name, contents) {
+        input.position() <= contents.size
+          and line.is_empty() == is_whole(contents[..input.position()])
+      }
+    }
+
+    (piece, rest) = input.buffered().cut('\n')
+    line.extend(piece)
+    if rest is none {
+      input.skip(piece.size)
+    } else {
+      input.skip(piece.size + 1)
+      pass_on(line, edit survey)
+      line.clear()
+    }
+  }
+
+  if line.is_empty() { return survey }
+
+  // If the last line can't be read, that's reported instead.
+  pass_on(line, edit survey)
+  fail CutOff { line: survey.line_count }
+}
+
+fn pass_on(line: [u8], edit survey: Survey) {
+  survey.add_line(
+    if survey.line_count == 0 { line.strip_prefix(byte_order_mark) else line } else { line }
+  )
 }
 
 fn main() -> u8 {
@@ -59,7 +102,7 @@ fn main() -> u8 {
   claim never uses Stdout except [report.print_table, cli.read, cli.report]
 
   options = cli.read<Options>("soundings", reject_repeats: true) catch e { return cli.report(e) }
-  survey = read_survey(options.file?.path()) catch e {
+  survey = read_survey(io.reader_or_stdin(options.file?.path())) catch e {
     code = if e is io.Error(_) { unreadable_code } else { bad_survey_code }
     return io.report(code, "soundings: {e}")
   }

@@ -1,5 +1,5 @@
 // These tests run the real main on a simulated machine.
-import server/scenarios { CommandResult, run_command, start_command }
+import server/scenarios { CommandResult, run_command, start_command, write_file }
 import ./model
 import ./samples { Sample, SmallDepth, SmallDistance, shoals, survey_of }
 import ./sounding { Sounding, max_number }
@@ -18,21 +18,67 @@ test "reads a file or standard input" with scenarios {
     }
 
     expect run_command("-s 5 survey.csv") == expected
-    expect run_command("-s 5", input: "\n0 0 5") == expected
+    expect run_command("-s 5", input: "\n0 0 5\n") == expected
     expect run_command("-s 5 -", input: "\u{feff}x,y,depth\r\n0,0,5\r\n") == expected
   })
 }
 
 // The padding takes lines past the reader's buffer, whatever power of two its size is.
 test "no line is lost, whatever its length and ending" with scenarios {
-  (ending, has_last_ending) = (each("\n", "\r\n"), each(true, false))
+  ending = each("\n", "\r\n")
   lines = List.filled_by(19, i => "{10 * i},0,{" ".repeat(1 << i)}{i}")
   rows = List.filled_by(19, i => "selected,{i + 1},{10 * i},0,{i},{i},,,\n")
-  var input = lines.join(ending)
-  if has_last_ending { input += ending }
+  input = lines.join(ending)
   with_tool(() => {
-    expect run_command("-s 5", input: input).stdout == "{header}\n{rows.join("")}"
+    expect run_command("-s 5", input: input + ending).stdout == "{header}\n{rows.join("")}"
+    expect run_command("-s 5", input: input) == cut_off_at(19)
   })
+}
+
+fn cut_off_at(line: Int) -> CommandResult {
+  CommandResult {
+    exit_code: 1,
+    stderr: "soundings: line {line}: no line ending, so the survey may be cut off\n",
+  }
+}
+
+test "a survey that's cut off is refused, whatever its last line holds" with scenarios {
+  (input, line) = each(
+    ("0,0,10\n50,0,-1", 2),
+    ("x,y,depth\r\n0,0,10\r\n# second tra", 3),
+    ("0,0,10\r", 1),
+    ("0,0,10\n\n ", 3),
+    ("x,y,depth", 1),
+    ("\u{feff}0,0,10", 1),
+    ("\u{feff}", 1),
+  )
+  with_tool(() => {
+    write_file("cut.csv", input)
+    expect run_command("-s 10 cut.csv") == cut_off_at(line)
+    expect run_command("-s 10", input: input) == cut_off_at(line)
+  })
+}
+
+test "a line that can't be read is reported before a missing line ending" with scenarios {
+  input = each("0,0,10\n50,0,-", "0,0,10\n50,0\n70,0,1", "0,0,10\n\u{feff}50,0,1")
+  with_tool(() => {
+    expect run_command("-s 10", input: input) == CommandResult {
+      exit_code: 1,
+      stderr: "soundings: line 2: expected x, y and depth, as whole numbers of at most 18 digits\n",
+    }
+  })
+}
+
+test "wherever a survey is cut, it has a table only if that's at a line's end" with scenarios {
+  whole = "x,y,depth\r\n0,0,10\n\n# second track\n50 0 -15\r\n"
+  with_tool(
+    () => for size in 1..=whole.size {
+      result = run_command("-s 10", input: whole[..size])
+      is_at_end = whole[size - 1] == '\n'
+      expect result.exit_code == if is_at_end { 0 } else { 1 }
+      expect result.stdout.is_empty() == not is_at_end
+    }
+  )
 }
 
 test "a bad line or a missing file stops the run" with scenarios {

@@ -9,6 +9,12 @@ pub BadLine is Shown {
   }
 }
 
+pub data CutOff { line: Size }
+
+pub CutOff is Shown {
+  fn text(self) -> LogLine { "line {@line}: no line ending, so the survey may be cut off" }
+}
+
 spec fn fields_of(text: [u8]) -> List<List<u8>> {
   if text.has(',') { text.parts(',').map(field => field.trim()) } else { text.word_list() }
 }
@@ -42,7 +48,7 @@ spec fn spells(fields: [List<u8>], sounding: Sounding) -> Bool {
 
 pub type Survey {
   pub readonly soundings: List<Sounding> = [],
-  line_count: Size = 0,
+  pub readonly line_count: Size = 0,
   lines: ProofOnly<List<List<u8>>> = proof_only([]),
 }
   claim @lines.size == @line_count

@@ -26,6 +26,10 @@ printf '0,0,5.5\n' > fractional.csv
 expect_exit 1 "$PROGRAM" -s 5 fractional.csv
 expect_text err 'line 1'
 
+printf '0,0,10\n50,0,-1' > cut.csv
+expect_exit 1 sh -c 'cat cut.csv | "$PROGRAM" -s 5'
+expect_text err 'line 2: no line ending'
+
 if [ -w /dev/full ]; then
   expect_exit 3 sh -c '"$PROGRAM" -s 5 survey.csv > /dev/full'
   expect_text err 'the output is incomplete'
