@@ -20,6 +20,21 @@ pub fn side_of(start: Position, end: Position, point: Position) -> Side {
   if cross > 0 { :left } else if cross < 0 { :right } else { :on }
 }
 
+// The dot product of the step from `a` to `b` and the step from `c` to `d`. It's positive if
+// they're less than a right angle apart.
+pub spec fn dot(a: Position, b: Position, c: Position, d: Position) -> Int {
+  opaque
+
+  (b.x - a.x) * (d.x - c.x) + (b.y - a.y) * (d.y - c.y)
+}
+
+// Whether `point` is strictly in front of someone who stands at `start` and looks at `end`.
+pub fn is_ahead(start: Position, end: Position, point: Position) -> Bool {
+  claim result == (dot(start, end, start, point) > 0)
+
+  offset(start, end).dot(offset(start, point)) > 0
+}
+
 // Orders positions from left to right. The axis leans a little, so that no edge is upright.
 pub fn sweep(position: Position) -> i128 { i128(position.x) * (1 << 62) + position.y }
 
@@ -42,6 +57,8 @@ data Offset { x: Int, y: Int }
 fn offset(from: Position, to: Position) -> Offset { Offset { x: to.x - from.x, y: to.y - from.y } }
 
 fn Offset.cross(self, other: Offset) -> i128 { i128(@x) * other.y - i128(@y) * other.x }
+
+fn Offset.dot(self, other: Offset) -> i128 { i128(@x) * other.x + i128(@y) * other.y }
 
 // The circle's determinant adds twelve products of four offsets, which up to here fit an i128.
 const max_short_offset = 1 << 30

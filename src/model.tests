@@ -71,6 +71,19 @@ pub fn squared_gap(a: Sounding, b: Sounding) -> Int {
   (a.position.x - b.position.x).pow(2) + (a.position.y - b.position.y).pow(2)
 }
 
+// The edges that belong to just one triangle, which is on their left.
+pub fn outline(joined: [[Sounding; 3]]) -> List<(Sounding, Sounding)> {
+  edges = joined.flat_map(corners => List.filled_by(3, i => (corners[i], corners[(i + 1) % 3])))
+  edges.filter(((a, b)) => not edges.has((b, a)))
+}
+
+// The perpendicular lands between the ends if the angles at both are acute.
+pub fn faces(sounding: Sounding, edge: (Sounding, Sounding)) -> Bool {
+  (a, b) = edge
+  area(a, b, sounding) < 0
+    and (squared_gap(sounding, a) - squared_gap(sounding, b)).abs() < squared_gap(a, b)
+}
+
 fn reach(a: Sounding, b: Sounding, spacing: Spacing) -> Int {
   reached = spacing.bands.filter(band => band.from <= min(a.depth, b.depth))
   reached.max_by(band => band.from)?.distance else spacing.base
