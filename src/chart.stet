@@ -1,12 +1,30 @@
 // Restores the omitted soundings that a selection would hide.
 import ./mesh { Mesh, are_vertices_of }
+import ./outline { OuterEdge, faces }
 import ./selection { Omission, is_justified, is_spaced, select }
 import ./sounding { Sounding, is_at_any, is_in_line_order }
 import ./spacing { Spacing }
 import ./triangle { Triangle, is_outside }
 
-// A restored sounding, and the triangle that hid it.
-pub data Hazard { sounding: Sounding, triangle: Triangle }
+// The printed depths that hid a sounding.
+pub type Screen = corners(Triangle) | outline(OuterEdge)
+
+// A restored sounding, and what hid it.
+pub data Hazard { sounding: Sounding, screen: Screen }
+
+spec fn Screen.soundings(self) -> [Sounding] {
+  match self {
+    :corners(triangle) => triangle.corners
+    :outline(edge) => [edge.start, edge.end]
+  }
+}
+
+spec fn Screen.hides(self, sounding: Sounding) -> Bool {
+  match self {
+    :corners(triangle) => triangle.holds(sounding.position) and triangle.hides(sounding)
+    :outline(edge) => faces(sounding.position, edge) and edge.hides(sounding)
+  }
+}
 
 pub data Chart {
   selected: List<Sounding>,
@@ -30,7 +48,7 @@ pub spec fn Chart.mentions(self, sounding: Sounding) -> Int {
 
 spec fn hides_none(mesh: Mesh, omitted: [Omission]) -> Bool {
   every omission in omitted {
-    hiding_triangle(mesh, omission.sounding) is none and may_be_omitted(omission.sounding, mesh)
+    find_screen(mesh, omission.sounding) is none and may_be_omitted(omission.sounding, mesh)
   }
 }
 
@@ -63,14 +81,14 @@ pub spec fn Chart.prints(self, sounding: Sounding) -> Bool {
   @selected.has(sounding) or @restores(sounding)
 }
 
-// Each hazard lies in the triangle that it names, whose corners are deeper and are printed.
+// Each hazard lies in the triangle that it names, or faces the edge. Their corners are deeper and
+// are printed.
 spec fn Chart.has_real_hazards(self) -> Bool {
   opaque
 
   every hazard in @hazards {
-    hazard.triangle.holds(hazard.sounding.position)
-      and hazard.triangle.hides(hazard.sounding)
-      and every corner in hazard.triangle.corners { @prints(corner) }
+    hazard.screen.hides(hazard.sounding)
+      and every corner in hazard.screen.soundings() { @prints(corner) }
   }
 }
 
@@ -117,7 +135,7 @@ pub fn Chart.new(survey: [Sounding], spacing: Spacing) -> Chart {
   // Whatever covers an omitted sounding would cover a deeper one at its position too.
   prove chart.prints_the_shallowest()
 
-  // A restored hazard makes new triangles, which can hide a sounding that the old ones didn't.
+  // A restored hazard makes new triangles and a new outline, which can hide another sounding.
   while chart.restore_hidden() {
     invariant chart.mesh == Mesh(chart.selected) or hides_none(Mesh(chart.selected), chart.omitted)
     invariant is_justified(chart.omitted, chart.selected, spacing)
@@ -150,14 +168,14 @@ fn Chart.restore_hidden(edit self) -> Bool {
     }
 
     invariant every hazard in @hazards {
-      (old @hazards).has(hazard) or hiding_triangle(@mesh, hazard.sounding) is not none
+      (old @hazards).has(hazard) or find_screen(@mesh, hazard.sounding) is not none
     }
 
     invariant every vertex in @mesh.vertices() { @prints(vertex) }
 
     sounding = omission.sounding
-    if hiding_triangle(@mesh, sounding) is some(triangle) {
-      @hazards.push(Hazard { sounding, triangle })
+    if find_screen(@mesh, sounding) is some(screen) {
+      @hazards.push(Hazard { sounding, screen })
     } else {
       still_omitted.push(omission)
     }
@@ -168,19 +186,23 @@ fn Chart.restore_hidden(edit self) -> Bool {
   has_restored
 }
 
-fn hiding_triangle(mesh: Mesh, sounding: Sounding) -> Triangle? {
-  claim if result is some(triangle) {
-    triangle.holds(sounding.position)
-      and triangle.hides(sounding)
-      and every corner in triangle.corners { mesh.vertices().has(corner) }
+fn find_screen(mesh: Mesh, sounding: Sounding) -> Screen? {
+  claim if result is some(screen) {
+    screen.hides(sounding) and every corner in screen.soundings() { mesh.vertices().has(corner) }
   } else {
     every triangle in mesh.triangles_at(sounding.position) { not triangle.hides(sounding) }
   }
 
   claim if result is none { may_be_omitted(sounding, mesh) }
-  claim if result is some(triangle) { mesh.triangles_at(sounding.position).has(triangle) }
+  claim if result is some(:corners(triangle)) { mesh.triangles_at(sounding.position).has(triangle) }
 
-  mesh.triangles_at(sounding.position).first_where(triangle => triangle.hides(sounding))
+  triangles = mesh.triangles_at(sounding.position)
+  if triangles.is_empty() {
+    edge = try mesh.edge_faced_from(sounding.position)
+    return if edge.hides(sounding) { :outline(edge) } else { none }
+  }
+
+  :corners(try triangles.first_where(triangle => triangle.hides(sounding)))
 }
 
 proof fn hazards_were_omissions(chart: Chart, survey: [Sounding], spacing: Spacing) {

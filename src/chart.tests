@@ -26,7 +26,7 @@ test "a hazard is shallower than all three corners" {
 
 test "on an edge, either triangle can hide a sounding" { expect is_restored(sounding_at(0, 0, 49)) }
 
-test "a sounding outside the triangles isn't a hazard" {
+test "a sounding outside the triangles that faces no edge isn't a hazard" {
   expect not is_restored(sounding_at(0, -9, 11))
 }
 
@@ -36,12 +36,19 @@ fn compare_with_model(survey: [Sounding], spacing: Spacing) -> Int {
   expect chart.selected == model.selected(survey, spacing)
   searches = model.searches(survey, chart.selected)
   expect chart.hazards.map(hazard => hazard.sounding) == searches.flat_map(found => found)
-  expect chart.hazards.all(hazard => model.holds(hazard.triangle.corners, hazard.sounding))
+  for hazard in chart.hazards {
+    expect match hazard.screen {
+      :corners(triangle) => model.holds(triangle.corners, hazard.sounding)
+      :outline(edge) => model.faces(hazard.sounding, (edge.start, edge.end))
+    }
+  }
 
   // However a reader joins soundings that are on one circle, nothing is hidden.
   for printed in [chart.selected, chart.printed()] {
     every_way = model.triangles(printed, breaks_ties: false)
     expect not chart.omitted.any(omission => model.is_hidden(omission.sounding, every_way))
+    edges = model.outline(model.triangles(printed))
+    expect chart.omitted.all(omission => model.hiding_edges(omission.sounding, edges).is_empty())
   }
 
   searches.size
@@ -52,23 +59,45 @@ test "any small survey's chart is the model's" (samples: List<Sample>, sample: S
 }
 
 test "charts of shoals are the model's" {
-  var with_hazards = 0
+  var with_hazards = 0, with_rim_hazards = 0
   for seed in 0..500 {
     (survey, spacing) = shoals(seed)
     if compare_with_model(survey, spacing) > 0 { with_hazards += 1 }
+    if Chart(survey, spacing).hazards.any(each => each.screen is :outline(_)) {
+      with_rim_hazards += 1
+    }
   }
 
-  expect with_hazards >= 50
+  expect with_hazards >= 50 and with_rim_hazards >= 50
 }
 
-// Only about one seed in a thousand needs a second search.
+// Only about one seed in 250 needs a second search.
 test "a sounding that a restored hazard hides is restored too" {
-  (survey, spacing) = shoals(each(1804, 3877, 4347, 4725, 5160, 5365, 6005, 9420))
+  (survey, spacing) = shoals(each(36, 57, 3877, 4347, 4725, 5160, 5365, 6005, 9420))
   expect compare_with_model(survey, spacing) == 2
 }
 
-// A ridge that zigzags so that each hazard's triangles hide just the next one. NOTES.md has an open
-// question on the time that a long one takes.
+test "one search finds both kinds of hazard" {
+  (survey, spacing) = shoals(1804)
+  expect compare_with_model(survey, spacing) == 1
+  expect Chart(survey, spacing).hazards.map(each => each.screen is :outline(_))
+    == [false, true, true]
+}
+
+// The 30 pushes the outline out past the 5, and then the 20 faces an edge from the 50 to the 30.
+test "a sounding that a new outline hides is restored too" {
+  (first, second) = (sounding_at(60, -10, 30), sounding_at(0, -10, 20))
+  selection = [(-40, 0, 50), (0, 0, 5), (40, 0, 55), (80, 0, 60), (60, 6, 10), (20, 90, 70)].map(
+    ((x, y, depth)) => sounding_at(x, y, depth)
+  )
+  spacing = Spacing { base: 20 }
+  expect restored(selection + [second], spacing).is_empty()
+  expect restored(selection + [second, first], spacing) == [first, second]
+  expect compare_with_model(selection + [second, first], spacing) == 2
+}
+
+// A ridge that zigzags so that each hazard's triangles hide just the next one. README.md warns of
+// the time that a long one takes.
 test "the search is repeated however many times it takes" {
   (count, unit) = (20, 1_000_000_000)
   around = [

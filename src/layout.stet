@@ -1,6 +1,7 @@
 // For claims: the table that a chart has to be printed as, byte for byte.
 import ./chart { Chart, Hazard }
 import ./crowding { Conflict }
+import ./outline { OuterEdge }
 import ./rounding { Step }
 import ./selection { Omission }
 import ./sounding { Sounding }
@@ -19,6 +20,10 @@ spec fn measured(sounding: Sounding) -> Text {
   "{sounding.line},{sounding.position.x},{sounding.position.y},{sounding.depth}"
 }
 
+spec fn order(sounding: Sounding) -> (Int, Int, Int, Int) {
+  (sounding.depth, sounding.position.x, sounding.position.y, sounding.line)
+}
+
 spec fn rounded(sounding: Sounding, step: Step) -> Int {
   sounding.depth - sounding.depth.floor_mod(step)
 }
@@ -32,8 +37,17 @@ pub spec fn selected_line(sounding: Sounding, step: Step) -> [u8] {
 pub spec fn hazard_line(hazard: Hazard, step: Step) -> [u8] {
   opaque
 
-  [a, b, c] = hazard.triangle.corners
-  reason = "shallower than the corners at lines {a.line} {b.line} {c.line}"
+  reason = match hazard.screen {
+    :corners(triangle) => {
+      [a, b, c] = triangle.corners
+      "shallower than the corners at lines {a.line} {b.line} {c.line}"
+    }
+    :outline(OuterEdge { start, end }) => {
+      (a, b) = if order(start) < order(end) { (start, end) } else { (end, start) }
+      "shallower than the outline at lines {a.line} {b.line}"
+    }
+  }
+
   "hazard,{measured(hazard.sounding)},{rounded(hazard.sounding, step)},,,{reason}\n"
 }
 

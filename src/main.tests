@@ -194,13 +194,134 @@ test "a conflict and an omission give the shallower sounding's spacing" with sce
   })
 }
 
+test "a shoal that faces an outline edge is restored, rounded and in conflict" with scenarios {
+  with_tool(() => {
+    input = "0,0,50\n40,0,60\n20,60,70\n20,6,10\n20,-2,14\n"
+    expect run_command("-s 10 -r 5", input: input).stdout == """
+      {header}
+      selected,4,20,6,10,10,,,
+      selected,1,0,0,50,50,,,
+      selected,2,40,0,60,60,,,
+      selected,3,20,60,70,70,,,
+      hazard,5,20,-2,14,10,,,shallower than the outline at lines 1 2
+      conflict,5,20,-2,14,,4,10,crowds line 4 at depth 10
+
+      """
+  })
+}
+
+test "a sounding that's as deep as an end of its edge stays omitted" with scenarios {
+  with_tool(() => {
+    input = "0,0,50\n40,0,60\n20,60,70\n20,6,10\n18,-2,50\n22,-2,55\n"
+    expect run_command("-s 10", input: input).stdout == """
+      {header}
+      selected,4,20,6,10,10,,,
+      selected,1,0,0,50,50,,,
+      selected,2,40,0,60,60,,,
+      selected,3,20,60,70,70,,,
+      omitted,5,18,-2,50,,4,10,covered by line 4 at depth 10; outside the triangles
+      omitted,6,22,-2,55,,4,10,covered by line 4 at depth 10; outside the triangles
+
+      """
+  })
+}
+
+test "\"outside the triangles\" refers to the finished chart's outline" with scenarios {
+  with_tool(() => {
+    input = "0,0,50\n40,0,60\n20,60,70\n20,6,10\n20,-3,14\n21,-1,52\n23,-3,51\n19,1,12\n"
+    expect run_command("-s 10", input: input).stdout == """
+      {header}
+      selected,4,20,6,10,10,,,
+      selected,1,0,0,50,50,,,
+      selected,2,40,0,60,60,,,
+      selected,3,20,60,70,70,,,
+      hazard,5,20,-3,14,14,,,shallower than the outline at lines 1 2
+      conflict,5,20,-3,14,,4,10,crowds line 4 at depth 10
+      omitted,8,19,1,12,,4,10,covered by line 4 at depth 10
+      omitted,7,23,-3,51,,4,10,covered by line 4 at depth 10; outside the triangles
+      omitted,6,21,-1,52,,4,10,covered by line 4 at depth 10
+
+      """
+  })
+}
+
+test "a corner splits a straight side, and the shallower end is named first" with scenarios {
+  with_tool(() => {
+    input = "0,0,60\n40,0,50\n70,0,5\n25,60,70\n20,6,10\n20,-2,14\n64,-3,8\n"
+    expect run_command("-s 10", input: input).stdout == """
+      {header}
+      selected,3,70,0,5,5,,,
+      selected,5,20,6,10,10,,,
+      selected,2,40,0,50,50,,,
+      selected,1,0,0,60,60,,,
+      selected,4,25,60,70,70,,,
+      hazard,6,20,-2,14,14,,,shallower than the outline at lines 2 1
+      conflict,6,20,-2,14,,5,10,crowds line 5 at depth 10
+      omitted,7,64,-3,8,,3,10,covered by line 3 at depth 5; outside the triangles
+
+      """
+  })
+}
+
+test "a hazard at the rim makes triangles that are searched too" with scenarios {
+  with_tool(() => {
+    input = "0,0,50\n23,0,60\n27,11,65\n25,13,45\n18,6,15\n10,4,5\n13,9,25\n"
+    expect run_command("-s 10", input: input).stdout == """
+      {header}
+      selected,6,10,4,5,5,,,
+      selected,4,25,13,45,45,,,
+      selected,1,0,0,50,50,,,
+      selected,2,23,0,60,60,,,
+      hazard,7,13,9,25,25,,,shallower than the outline at lines 4 1
+      hazard,5,18,6,15,15,,,shallower than the corners at lines 7 2 4
+      conflict,5,18,6,15,,6,10,crowds line 6 at depth 5
+      conflict,5,18,6,15,,7,10,crowds line 7 at depth 25
+      conflict,5,18,6,15,,4,10,crowds line 4 at depth 45
+      conflict,5,18,6,15,,2,10,crowds line 2 at depth 60
+      conflict,7,13,9,25,,6,10,crowds line 6 at depth 5
+      omitted,3,27,11,65,,4,10,covered by line 4 at depth 45; outside the triangles
+
+      """
+  })
+}
+
+test "a selection on one line has no outline" with scenarios {
+  with_tool(() => {
+    input = "0,0,10\n9,0,11\n11,0,90\n5,3,12\n"
+    expect run_command("-s 10", input: input).stdout == """
+      {header}
+      selected,1,0,0,10,10,,,
+      selected,3,11,0,90,90,,,
+      omitted,2,9,0,11,,1,10,covered by line 1 at depth 10; outside the triangles
+      omitted,4,5,3,12,,1,10,covered by line 1 at depth 10; outside the triangles
+
+      """
+  })
+}
+
+test "ends of equal depth are named by x, then y" with scenarios {
+  (input, lines) = each(
+    ("40,0,50\n0,0,50\n20,60,70\n20,6,10\n20,-2,14\n", "2 1"),
+    ("40,0,50\n0,1,50\n20,-60,70\n20,-6,10\n20,2,14\n", "2 1"),
+    ("0,0,50\n0,40,50\n60,20,70\n6,20,10\n-2,20,14\n", "1 2"),
+    ("0,40,50\n0,0,50\n-60,20,70\n-6,20,10\n2,20,14\n", "2 1"),
+  )
+  with_tool(() => {
+    expect run_command("-s 10", input: input).stdout.contains("the outline at lines {lines}\n")
+  })
+}
+
+fn without_corners(row: Str) -> Text {
+  if row.contains("the corners") { row.cut_text(" at lines").0 } else { row }
+}
+
 fn compare_with_model(survey: [Sounding], spacing: Spacing, step: Int) {
   bands = spacing.bands.map(band => " -b {band}").join("")
   input = survey.map(each => "{each.position.x},{each.position.y},{each.depth}\n").join("")
   result = run_command("-s {spacing.base} -r {step}{bands}", input: input)
   rows = model.rows(survey, spacing, step)
   expect result.exit_code == 0
-  expect result.stdout.lines()[1..].map(row => "{row.cut_text(" at lines").0}") == rows
+  expect result.stdout.lines()[1..].map(row => without_corners(row)) == rows
 
   counts = ["selected", "hazard", "conflict", "omitted"].map(
     kind => rows.count(row => row.starts_with(kind))
@@ -225,10 +346,10 @@ test "any small survey's table is the model's" (
   )
 }
 
-// Seed 1804 needs a second search.
+// Seeds 36 and 57 need a second search.
 test "the tables of shoals are the model's" with scenarios {
   with_tool(
-    () => for seed in 1780..1820 {
+    () => for seed in List.filled_by(40, i => 1780 + i) + [36, 57] {
       (survey, spacing) = shoals(seed)
       compare_with_model(survey, spacing, 1 + seed % 7)
     }

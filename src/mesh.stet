@@ -5,6 +5,7 @@ import graph { Graph }
 import random
 import ./geometry { Side, area, curve_is_an_order, is_between, is_earlier_on_curve, side_of, sweep }
 import ./hull { Border, is_hull }
+import ./outline { OuterEdge, Outline }
 import ./sounding { Position, Sounding, is_at_any }
 import ./stacking { floor, over_floor, over_roof, roof }
 import ./triangle {
@@ -63,7 +64,7 @@ spec fn Net.shape(self, index: Int) -> Triangle {
   }
 }
 
-pub type Mesh { net: Net, index: Index }
+pub type Mesh { net: Net, index: Index, outline: Outline }
   claim @net.is_valid()
 
 pub spec fn Mesh.vertices(self) -> [Sounding] { @net.vertices }
@@ -89,7 +90,8 @@ pub fn Mesh.new(soundings: [Sounding]) -> Mesh {
   var net = Net { vertices: vertices_of(soundings) }
   net.join_vertices()
   if not net.passes_checks() { panic("the triangles are tangled") }
-  Mesh { index: Index(net), net }
+  outline = Outline(net.borders().map(edge => net.outer_edge(edge)))
+  Mesh { index: Index(net), outline, net }
 }
 
 fn vertices_of(soundings: [Sounding]) -> List<Sounding> {
@@ -205,6 +207,11 @@ spec fn Net.is_home(self, face: Int, position: Position) -> Bool {
   }
 }
 
+// Returns the edge of the outline that `position` faces.
+pub fn Mesh.edge_faced_from(self, position: Position) -> OuterEdge? {
+  @outline.faced_from(position)
+}
+
 // Returns each pair of joined soundings once, with the shallower first.
 pub fn Mesh.edges(self) -> List<(Sounding, Sounding)> {
   claim every pair in result { pair.0.rank() < pair.1.rank() }
@@ -240,6 +247,11 @@ fn Net.position(self, vertex: Int) -> Position { @vertices[vertex].position }
 fn Net.triangle(self, face: Face) -> Triangle {
   [a, b, c] = face.corners
   Triangle { corners: [@vertices[a], @vertices[b], @vertices[c]] }
+}
+
+fn Net.outer_edge(self, edge: Edge) -> OuterEdge {
+  corners = @faces[edge.face].corners
+  OuterEdge { start: @vertices[corners[edge.index]], end: @vertices[corners[next(edge.index)]] }
 }
 
 fn Net.first_corners(self) -> [Int; 3]? {

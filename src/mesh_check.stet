@@ -135,23 +135,26 @@ fn Net.outline_passes(self) -> Bool {
   claim if result { @is_convex() and @goes_around_once() }
 
   points = @vertices.map(vertex => vertex.position)
-  is_hull(@borders(), points)
+  borders = @borders().map(edge => {
+    OuterEdge { start, end } = @outer_edge(edge)
+    Border { face: edge.face, start: start.position, end: end.position }
+  })
+
+  is_hull(borders, points)
 }
 
-fn Net.borders(self) -> List<Border> {
-  claim every edge: Edge { not @is_border(edge) or result.has(@border(edge)) }
+fn Net.borders(self) -> List<Edge> {
+  claim every edge: Edge { result.has(edge) == @is_border(edge) }
 
-  var borders = List<Border>()
+  var borders = List<Edge>()
   for at, face in @faces {
     if face.hull_edge() is not none { continue }
     for index, neighbor in face.neighbors {
       invariant every edge: Edge {
-        if @is_border(edge) and (edge.face, edge.index) < (at, index) { borders.has(@border(edge)) }
+        borders.has(edge) == (@is_border(edge) and (edge.face, edge.index) < (at, index))
       }
 
-      if @faces[neighbor].hull_edge() is none { continue }
-      (start, end) = (@position(face.corners[index]), @position(face.corners[next(index)]))
-      borders.push(Border { face: at, start, end })
+      if @faces[neighbor].hull_edge() is not none { borders.push(Edge { face: at, index }) }
     }
   }
 

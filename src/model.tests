@@ -84,6 +84,16 @@ pub fn faces(sounding: Sounding, edge: (Sounding, Sounding)) -> Bool {
     and (squared_gap(sounding, a) - squared_gap(sounding, b)).abs() < squared_gap(a, b)
 }
 
+// The outline's edges that `sounding` faces, and is shallower than both ends of.
+pub fn hiding_edges(
+  sounding: Sounding,
+  edges: [(Sounding, Sounding)],
+) -> List<(Sounding, Sounding)> {
+  edges.filter(
+    ((a, b)) => faces(sounding, (a, b)) and sounding.depth < a.depth and sounding.depth < b.depth
+  )
+}
+
 fn reach(a: Sounding, b: Sounding, spacing: Spacing) -> Int {
   reached = spacing.bands.filter(band => band.from <= min(a.depth, b.depth))
   reached.max_by(band => band.from)?.distance else spacing.base
@@ -108,7 +118,12 @@ pub fn searches(survey: [Sounding], selection: [Sounding]) -> List<List<Sounding
   var printed = copy selection, found = List<List<Sounding>>()
   loop {
     joined = triangles(printed)
-    hidden = survey.filter(sounding => not printed.has(sounding) and is_hidden(sounding, joined))
+    edges = outline(joined)
+    hidden = survey
+      .filter(sounding => not printed.has(sounding))
+      .filter(
+        sounding => is_hidden(sounding, joined) or not hiding_edges(sounding, edges).is_empty()
+      )
     if hidden.is_empty() { return found }
     printed.extend(hidden)
     found.push(hidden.sorted_by(sounding => order(sounding)))
@@ -147,14 +162,25 @@ fn rounded(sounding: Sounding, step: Int) -> Int {
   depth
 }
 
-// The table's rows, below its header. A hazard's row stops short of its corners' lines, since on an
-// edge the program may name either triangle.
+// This stops short of a triangle's lines, since on an edge the program may name either triangle.
+fn hazard_reason(hazard: Sounding, edges: [(Sounding, Sounding)]) -> Text {
+  [(a, b)] = hiding_edges(hazard, edges) else return "shallower than the corners"
+  ends = [a, b].sorted_by(end => order(end))
+  "shallower than the outline at lines {ends[0].line} {ends[1].line}"
+}
+
+// The table's rows, below its header.
 pub fn rows(survey: [Sounding], spacing: Spacing, step: Int) -> List<Text> {
   selection = selected(survey, spacing)
   var found = selection.map(each => "selected,{cells(each)},{rounded(each, step)},,,")
-  hazards = searches(survey, selection).flat_map(search => search)
-  for hazard in hazards {
-    found.push("hazard,{cells(hazard)},{rounded(hazard, step)},,,shallower than the corners")
+  var hazards = List<Sounding>()
+  for search in searches(survey, selection) {
+    edges = outline(triangles(selection + hazards))
+    for hazard in search {
+      found.push("hazard,{cells(hazard)},{rounded(hazard, step)},,,{hazard_reason(hazard, edges)}")
+    }
+
+    hazards.extend(search)
   }
 
   for (hazard, other) in conflicts(selection, hazards, spacing) {

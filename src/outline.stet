@@ -31,6 +31,10 @@ pub fn OuterEdge.hides(self, sounding: Sounding) -> Bool {
   sounding.depth < @start.depth and sounding.depth < @end.depth
 }
 
+pub fn OuterEdge.ends_from_shallowest(self) -> (Sounding, Sounding) {
+  if @start.rank() < @end.rank() { (@start, @end) } else { (@end, @start) }
+}
+
 // A quarter of the compass, with both of its limits.
 table Heading | east: Int | north: Int {
   northeast   | 1         | 1

@@ -58,11 +58,18 @@ fn selected_row(sounding: Sounding, step: Step) -> Text {
 fn hazard_row(hazard: Hazard, step: Step) -> Text {
   claim result == hazard_line(hazard, step)
 
-  [a, b, c] = hazard.triangle.corners
-  Row {
-    ..printed_row(:hazard, hazard.sounding, step),
-    reason: "shallower than the corners at lines {a.line} {b.line} {c.line}",
-  }.text()
+  reason = match hazard.screen {
+    :corners(triangle) => {
+      [a, b, c] = triangle.corners
+      "shallower than the corners at lines {a.line} {b.line} {c.line}"
+    }
+    :outline(edge) => {
+      (a, b) = edge.ends_from_shallowest()
+      "shallower than the outline at lines {a.line} {b.line}"
+    }
+  }
+
+  Row { ..printed_row(:hazard, hazard.sounding, step), reason }.text()
 }
 
 fn conflict_row(conflict: Conflict, spacing: Spacing) -> Text {

@@ -1,5 +1,5 @@
 #!/usr/bin/env python3
-"""Runs a million soundings through the built program, and checks the rules on what it prints."""
+"""Runs over a million soundings through the built program, and checks the rules on what it prints."""
 import csv
 import math
 import os
@@ -28,15 +28,36 @@ def area(a, b, c):
     return (b[0] - a[0]) * (c[1] - a[1]) - (b[1] - a[1]) * (c[0] - a[0])
 
 
+def faces(sounding, a, b):
+    along = (sounding[0] - a[0]) * (b[0] - a[0]) + (sounding[1] - a[1]) * (b[1] - a[1])
+    return area(a, b, sounding) < 0 and 0 < along < (b[0] - a[0]) ** 2 + (b[1] - a[1]) ** 2
+
+
+def outline(soundings):
+    """The edges go counterclockwise, and a corner on a straight side splits it."""
+    edges = []
+    for in_order in (sorted(soundings), sorted(soundings, reverse=True)):
+        chain = []
+        for corner in in_order:
+            while len(chain) > 1 and area(chain[-2], chain[-1], corner) < 0:
+                chain.pop()
+            chain.append(corner)
+        edges += zip(chain, chain[1:])
+    return edges
+
+
+# A square with a half circle on one side. It's along the curve that the outline hides soundings.
 axis = range(-SIDE // 2, SIDE // 2)
-survey = dict(enumerate(((x, y, seabed(x, y)) for x in axis for y in axis), start=1))
+positions = [(x, y) for x in axis for y in axis]
+positions += [(x + SIDE // 2, y) for x, y in positions if x >= 0 and math.hypot(x, y) < SIDE // 2]
+survey = dict(enumerate(((x, y, seabed(x, y)) for x, y in positions), start=1))
 with open("survey.csv", "w", newline="") as file:
     csv.writer(file).writerows(survey.values())
 with open("chart.csv", "w") as file:
     subprocess.run([os.environ["PROGRAM"], *OPTIONS, "survey.csv"], stdout=file, check=True)
 
 lines = {"selected": [], "hazard": [], "conflict": [], "omitted": []}
-covers = set()
+covers, rim_hazards, outside = set(), [], []
 with open("chart.csv") as file:
     for row in csv.DictReader(file):
         kind, line = row["kind"], int(row["line"])
@@ -55,6 +76,13 @@ with open("chart.csv") as file:
         if kind == "omitted":
             assert near[2] <= depth, row
             covers.add(int(row["near"]))
+            if row["reason"].endswith("outside the triangles"):
+                outside.append(sounding)
+        elif "the outline" in row["reason"]:
+            a, b = (survey[int(word)] for word in row["reason"].split()[-2:])
+            assert faces(sounding, a, b) or faces(sounding, b, a), row
+            assert depth < a[2] <= b[2], row
+            rim_hazards.append(line)
         elif kind == "hazard":
             a, b, c = (survey[int(word)] for word in row["reason"].split()[-3:])
             assert min(area(a, b, sounding), area(b, c, sounding), area(c, a, sounding)) >= 0, row
@@ -62,7 +90,11 @@ with open("chart.csv") as file:
 
 assert sorted(lines["selected"] + lines["hazard"] + lines["omitted"]) == list(survey)
 assert covers <= set(lines["selected"])
-assert len(lines["hazard"]) > 1000
+assert len(lines["hazard"]) > 1000 and rim_hazards and outside
+
+for printed in (lines["selected"], lines["selected"] + lines["hazard"]):
+    for a, b in outline([survey[line] for line in printed]):
+        assert not any(each[2] < min(a[2], b[2]) and faces(each, a, b) for each in outside), (a, b)
 
 # A hazard was first omitted for being near a selected sounding, so it always has a conflict.
 assert set(lines["conflict"]) == set(lines["hazard"])
