@@ -67,6 +67,32 @@ def harbor():
     return deep_triangle(100_000) + survey, "-s 1 -b 10:100000"
 
 
+def rim(place):
+    """A long outline of deep water. Each edge has a peak inside it, and four soundings outside."""
+    rng, survey = random.Random(0), []
+    for i in range(SIZE // 6):
+        survey += [(*place(40 * i, 0), 50), (*place(40 * i + 20, -6), 10)]
+        for _ in range(4):
+            along, out = 40 * i + rng.uniform(17, 23), rng.uniform(1, 3)
+            survey.append((*place(along, out), rng.randint(11, 99)))
+    return survey
+
+
+def quay():
+    return rim(lambda along, out: (round(along), round(out))) + [(0, -SIZE, 70)], "-s 10"
+
+
+def atoll():
+    """The unit is so fine that rounding leaves all the deep water on the outline."""
+    radius, unit = 40 * (SIZE // 6) / math.tau, 10**8
+
+    def place(along, out):
+        reach, angle = unit * (radius + out), along / radius
+        return round(reach * math.cos(angle)), round(reach * math.sin(angle))
+
+    return rim(place), f"-s {10 * unit}"
+
+
 def banded(seed):
     """Shoals at several depths, and closely charted shallows, under bands that widen with depth."""
     rng = random.Random(seed)
@@ -104,7 +130,7 @@ def drawn(seed):
     return survey, f"-s {rng.choice([70, 150, 400])}"
 
 
-LAYOUTS = [(station,), (ridge,), (harbor,)]
+LAYOUTS = [(station,), (ridge,), (harbor,), (quay,), (atoll,)]
 LAYOUTS += [(banded, seed) for seed in range(3)] + [(drawn, seed) for seed in range(24)]
 
 
