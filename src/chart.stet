@@ -1,5 +1,5 @@
 // Restores the omitted soundings that a selection would hide.
-import ./mesh { Mesh, are_vertices_of }
+import ./mesh { Mesh, are_vertices_of, outline_shows_the_inside }
 import ./outline { OuterEdge, faces }
 import ./selection { Omission, is_justified, is_spaced, select }
 import ./sounding { Sounding, is_at_any, is_in_line_order }
@@ -53,7 +53,8 @@ spec fn hides_none(mesh: Mesh, omitted: [Omission]) -> Bool {
 }
 
 // Some triangle holds the sounding, unless it's outside them all, and none that holds it hides it.
-// This doesn't rely on a search. For a sounding that's at a vertex, see `prints_the_shallowest`.
+// Nor does an edge of the outline. This doesn't rely on a search. For a sounding that's at a
+// vertex, see `prints_the_shallowest`.
 spec fn may_be_omitted(sounding: Sounding, mesh: Mesh) -> Bool {
   opaque
 
@@ -71,6 +72,7 @@ spec fn may_be_omitted(sounding: Sounding, mesh: Mesh) -> Bool {
 
   (has_shallow_corner or is_outside(position, mesh.vertices()))
     and (not is_hidden or is_at_any(position, mesh.vertices()))
+    and mesh.outline_shows(sounding)
 }
 
 pub spec fn Chart.restores(self, sounding: Sounding) -> Bool {
@@ -195,13 +197,11 @@ fn find_screen(mesh: Mesh, sounding: Sounding) -> Screen? {
 
   claim if result is none { may_be_omitted(sounding, mesh) }
   claim if result is some(:corners(triangle)) { mesh.triangles_at(sounding.position).has(triangle) }
+  claim if result is some(:outline(edge)) { mesh.is_bounded_by(edge) }
 
   triangles = mesh.triangles_at(sounding.position)
-  if triangles.is_empty() {
-    edge = try mesh.edge_faced_from(sounding.position)
-    return if edge.hides(sounding) { :outline(edge) } else { none }
-  }
-
+  if triangles.is_empty() { return :outline(try mesh.edge_hiding(sounding)) }
+  proof outline_shows_the_inside(mesh, sounding)
   :corners(try triangles.first_where(triangle => triangle.hides(sounding)))
 }
 

@@ -5,7 +5,7 @@ import graph { Graph }
 import random
 import ./geometry { Side, area, curve_is_an_order, is_between, is_earlier_on_curve, side_of, sweep }
 import ./hull { Border, is_hull }
-import ./outline { OuterEdge, Outline }
+import ./outline { OuterEdge, Outline, faces, is_convex }
 import ./sounding { Position, Sounding, is_at_any }
 import ./stacking { floor, over_floor, over_roof, roof }
 import ./triangle {
@@ -66,12 +66,37 @@ spec fn Net.shape(self, index: Int) -> Triangle {
 
 pub type Mesh { net: Net, index: Index, outline: Outline }
   claim @net.is_valid()
+  claim every edge: OuterEdge { @outline.has(edge) == @net.is_bounded_by(edge) }
 
 pub spec fn Mesh.vertices(self) -> [Sounding] { @net.vertices }
 
 pub spec fn Mesh.has(self, triangle: Triangle) -> Bool {
   any index in 0..@net.faces.size {
     @net.is_inner(index) and triangle.is_same_as(@net.shape(index))
+  }
+}
+
+// The edge is one of a triangle's, and no vertex is on its outer side.
+spec fn Net.is_bounded_by(self, outer: OuterEdge) -> Bool {
+  opaque
+
+  (any edge: Edge {
+    @is_inner(edge.face) and 0 <= edge.index < 3 and @ends(edge) == outer
+  }) and every vertex in @vertices { outer.admits(vertex.position) }
+}
+
+spec fn Net.ends(self, edge: Edge) -> OuterEdge {
+  [a, b, c] = @shape(edge.face).corners
+  (start, end) = if edge.index == 0 { (a, b) } else if edge.index == 1 { (b, c) } else { (c, a) }
+  OuterEdge { start, end }
+}
+
+pub spec fn Mesh.is_bounded_by(self, edge: OuterEdge) -> Bool { @net.is_bounded_by(edge) }
+
+// The sounding faces no edge of the outline whose ends are both deeper.
+pub spec fn Mesh.outline_shows(self, sounding: Sounding) -> Bool {
+  every edge: OuterEdge {
+    not (@is_bounded_by(edge) and faces(sounding.position, edge) and edge.hides(sounding))
   }
 }
 
@@ -90,8 +115,18 @@ pub fn Mesh.new(soundings: [Sounding]) -> Mesh {
   var net = Net { vertices: vertices_of(soundings) }
   net.join_vertices()
   if not net.passes_checks() { panic("the triangles are tangled") }
-  outline = Outline(net.borders().map(edge => net.outer_edge(edge)))
-  Mesh { index: Index(net), outline, net }
+  Mesh { index: Index(net), outline: Outline(net.outer_edges()), net }
+}
+
+fn Net.outer_edges(self) -> List<OuterEdge> {
+  proved require @is_joined(), @is_convex()
+  claim every edge: OuterEdge { result.has(edge) == @is_bounded_by(edge) }
+  claim is_convex(result)
+
+  borders = @borders()
+  edges = borders.map(edge => @outer_edge(edge))
+  proof borders_are_the_outline(self, borders, edges)
+  edges
 }
 
 fn vertices_of(soundings: [Sounding]) -> List<Sounding> {
@@ -207,9 +242,19 @@ spec fn Net.is_home(self, face: Int, position: Position) -> Bool {
   }
 }
 
-// Returns the edge of the outline that `position` faces.
-pub fn Mesh.edge_faced_from(self, position: Position) -> OuterEdge? {
-  @outline.faced_from(position)
+// Returns the edge of the outline that `sounding` faces, if both its ends are deeper.
+pub fn Mesh.edge_hiding(self, sounding: Sounding) -> OuterEdge? {
+  claim if result is some(edge) {
+    @is_bounded_by(edge)
+      and faces(sounding.position, edge)
+      and edge.hides(sounding)
+      and @vertices().has(edge.start)
+      and @vertices().has(edge.end)
+  } else {
+    @outline_shows(sounding)
+  }
+
+  @outline.edge_hiding(sounding)
 }
 
 // Returns each pair of joined soundings once, with the shallower first.
@@ -250,6 +295,8 @@ fn Net.triangle(self, face: Face) -> Triangle {
 }
 
 fn Net.outer_edge(self, edge: Edge) -> OuterEdge {
+  claim if @is_border(edge) { result == @ends(edge) }
+
   corners = @faces[edge.face].corners
   OuterEdge { start: @vertices[corners[edge.index]], end: @vertices[corners[next(edge.index)]] }
 }

@@ -81,6 +81,70 @@ proof fn beyond_a_line_is_outside(
   }
 }
 
+proof fn just_borders_bound(net: Net, edge: Edge) {
+  require net.is_joined(), net.is_convex(), net.is_inner(edge.face), 0 <= edge.index < 3
+  claim net.is_border(edge)
+    == every vertex in net.vertices { net.ends(edge).admits(vertex.position) }
+
+  // Any other edge has a triangle across it, whose third corner is on its outer side.
+  if net.is_border(edge) { return }
+  other = net.across(edge.face, edge.index)
+  prove net.fits(edge.face) and net.fits(other)
+  prove any corner in net.shape(other).corners {
+    net.vertices.has(corner) and not net.ends(edge).admits(corner.position)
+  }
+}
+
+proof fn bounds_join_vertices(net: Net, outer: OuterEdge) {
+  require net.is_joined(), net.is_bounded_by(outer)
+  claim net.vertices.has(outer.start) and net.vertices.has(outer.end)
+  claim outer.start.position != outer.end.position
+  claim every vertex in net.vertices { outer.admits(vertex.position) }
+}
+
+proof fn borders_are_the_outline(net: Net, borders: [Edge], edges: [OuterEdge]) {
+  require net.is_joined(), net.is_convex()
+  require every edge: Edge { borders.has(edge) == net.is_border(edge) }
+  require edges.size == borders.size, every i, edge in borders { edges[i] == net.ends(edge) }
+  claim every outer: OuterEdge { edges.has(outer) == net.is_bounded_by(outer) }
+  claim is_convex(edges)
+
+  prove every edge: Edge {
+    if net.is_inner(edge.face) and 0 <= edge.index < 3 {
+      net.is_border(edge) == every vertex in net.vertices { net.ends(edge).admits(vertex.position) }
+    }
+  } by {
+    just_borders_bound(net, edge)
+  }
+
+  prove every outer in edges { net.is_bounded_by(outer) }
+  prove every outer in edges {
+    net.vertices.has(outer.start)
+      and net.vertices.has(outer.end)
+      and outer.start.position != outer.end.position
+  } by {
+    bounds_join_vertices(net, outer)
+  }
+}
+
+// A position that faces the outline is in no triangle.
+pub proof fn outline_shows_the_inside(mesh: Mesh, sounding: Sounding) {
+  claim is_outside(sounding.position, mesh.vertices()) or mesh.outline_shows(sounding)
+
+  prove every edge: OuterEdge {
+    if mesh.is_bounded_by(edge) and faces(sounding.position, edge) {
+      is_outside(sounding.position, mesh.vertices())
+    }
+  } by {
+    beyond_a_line_is_outside(
+      sounding.position,
+      mesh.vertices(),
+      edge.start.position,
+      edge.end.position,
+    )
+  }
+}
+
 proof fn a_line_surrounds_nothing(net: Net, point: Position) {
   require net.is_on_one_line()
   claim is_outside(point, net.vertices)

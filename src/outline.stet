@@ -1,4 +1,6 @@
-// The outer edges of some triangles, and a search for the one that a position faces.
+// The outer edges of some triangles, and a search for the one that hides a sounding.
+part outline_lemmas
+
 import ./geometry { area, dot, is_ahead, side_of }
 import ./sounding { Position, Sounding }
 
@@ -47,11 +49,34 @@ fn Heading.leads(self, from: Position, to: Position) -> Bool {
   @east * (to.x - from.x) >= 0 and @north * (to.y - from.y) >= 0
 }
 
+// Each edge has some length, and no end of another is on its outer side.
+pub spec fn is_convex(edges: [OuterEdge]) -> Bool {
+  every edge in edges {
+    edge.start.position != edge.end.position and every other in edges {
+      edge.admits(other.start.position) and edge.admits(other.end.position)
+    }
+  }
+}
+
+spec fn are_in_order(edges: [OuterEdge], heading: Heading) -> Bool {
+  every j, later in edges {
+    heading.leads(later.start.position, later.end.position)
+      and every i in 0..j { heading.leads(edges[i].end.position, later.start.position) }
+  }
+}
+
 // The edges that have one heading, in order. They turn by a right angle at most, so a position that
 // faces one of them is past the end of just those before it. That isn't so of a longer stretch.
-type Quarter { edges: List<OuterEdge> }
+type Quarter { heading: Heading, edges: List<OuterEdge> }
+  claim is_convex(@edges) and are_in_order(@edges, @heading)
 
 fn Quarter.new(outline: [OuterEdge], heading: Heading) -> Quarter {
+  proved require is_convex(outline)
+  claim every edge: OuterEdge {
+    result.edges.has(edge)
+      == (outline.has(edge) and heading.leads(edge.start.position, edge.end.position))
+  }
+
   var edges = outline.filter(edge => heading.leads(edge.start.position, edge.end.position))
   edges.sort_by(
     edge => heading.east * edge.start.position.x + heading.north * edge.start.position.y
@@ -60,25 +85,50 @@ fn Quarter.new(outline: [OuterEdge], heading: Heading) -> Quarter {
     if edges[i - 1].end != edges[i].start { panic("the outline has a gap") }
   }
 
-  Quarter { edges }
+  proof a_path_is_in_order(edges, heading)
+  Quarter { heading, edges }
 }
 
 fn Quarter.faced_from(self, point: Position) -> OuterEdge? {
+  claim if result is some(edge) { @edges.has(edge) and faces(point, edge) }
+  claim every edge in @edges { not faces(point, edge) or result == edge }
+
   at = @edges.partition_point(edge => not is_ahead(edge.end.position, edge.start.position, point))
+  prove every i, edge in @edges { not faces(point, edge) or i == at } by {
+    if at > 0 { is_past_just_the_earlier(self, point, i, at - 1) }
+    if at < @edges.size { is_past_just_the_earlier(self, point, i, at) }
+  }
+
   edge = try @edges.get(at)
   if edge.is_faced_from(point) { edge } else { none }
 }
 
 pub type Outline { quarters: List<Quarter> }
 
-// The edges may be in any order, but have to go once around a convex shape.
+pub spec fn Outline.has(self, edge: OuterEdge) -> Bool {
+  any quarter in @quarters { quarter.edges.has(edge) }
+}
+
+// The edges may be in any order, but have to go around just once.
 pub fn Outline.new(edges: [OuterEdge]) -> Outline {
+  proved require is_convex(edges)
+  claim every edge: OuterEdge { result.has(edge) == edges.has(edge) }
+
   Outline { quarters: Heading.all.map(heading => Quarter(edges, heading)) }
 }
 
-pub fn Outline.faced_from(self, point: Position) -> OuterEdge? {
+// Returns the edge that `sounding` faces, if both its ends are deeper.
+pub fn Outline.edge_hiding(self, sounding: Sounding) -> OuterEdge? {
+  claim if result is some(edge) {
+    @has(edge) and faces(sounding.position, edge) and edge.hides(sounding)
+  } else {
+    every edge: OuterEdge {
+      not (@has(edge) and faces(sounding.position, edge) and edge.hides(sounding))
+    }
+  }
+
   for quarter in @quarters {
-    if quarter.faced_from(point) is some(edge) { return edge }
+    if quarter.faced_from(sounding.position) is some(edge) and edge.hides(sounding) { return edge }
   }
 
   none

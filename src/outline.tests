@@ -12,7 +12,7 @@ fn ring(corners: [(Int, Int)]) -> List<OuterEdge> {
 }
 
 fn faced_index(corners: [(Int, Int)], x: Int, y: Int) -> Int? {
-  Outline(ring(corners)).faced_from(Position { x, y })?.start.line
+  Outline(ring(corners)).edge_hiding(sounding_at(x, y, -1))?.start.line
 }
 
 test "an edge is faced from strictly outside it, and strictly between its ends" {
@@ -37,9 +37,9 @@ fn expect_the_models(edges: [OuterEdge], reach: Int) {
   outline = Outline(edges)
   for x in -reach..=reach {
     for y in -reach..=reach {
-      probe = sounding_at(x, y, 0)
+      probe = sounding_at(x, y, -9)
       faced = edges.filter(edge => model.faces(probe, (edge.start, edge.end)))
-      expect faced.size <= 1 and outline.faced_from(probe.position) == faced.first()
+      expect faced.size <= 1 and outline.edge_hiding(probe) == faced.first()
     }
   }
 }

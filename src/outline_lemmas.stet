@@ -1,0 +1,113 @@
+// Why a binary search of a quarter can't miss the edge that a position faces.
+part of outline
+
+proof fn a_path_is_in_order(edges: [OuterEdge], heading: Heading) {
+  require every edge in edges { heading.leads(edge.start.position, edge.end.position) }
+  require every i in 1..edges.size { edges[i - 1].end == edges[i].start }
+  claim are_in_order(edges, heading)
+
+  if edges.size > 1 { a_path_is_in_order(edges[..edges.size - 1], heading) }
+}
+
+proof fn is_past_just_the_earlier(quarter: Quarter, point: Position, faced: Int, other: Int) {
+  require 0 <= faced < quarter.edges.size, 0 <= other < quarter.edges.size
+
+  spec edge = quarter.edges[other]
+  claim if faces(point, quarter.edges[faced]) {
+    is_ahead(edge.end.position, edge.start.position, point) == (other >= faced)
+  }
+
+  if not faces(point, quarter.edges[faced]) { return }
+  (a, b) = (quarter.edges[faced].start.position, quarter.edges[faced].end.position)
+  (c, d) = (edge.start.position, edge.end.position)
+  if other < faced {
+    is_past_an_earlier(quarter.heading, c, d, a, b, point)
+  } else if other > faced {
+    is_short_of_a_later(quarter.heading, a, b, c, d, point)
+  }
+}
+
+// The edge from `a` to `b` comes before the one from `c` to `d`, on a convex outline.
+spec fn comes_before(heading: Heading, a: Position, b: Position, c: Position, d: Position) -> Bool {
+  heading.leads(a, b)
+    and heading.leads(b, c)
+    and heading.leads(c, d)
+    and a != b
+    and c != d
+    and area(a, b, d) >= 0
+    and area(c, d, a) >= 0
+}
+
+// This is positive if the second step points to the left of the first.
+spec fn cross(a: Position, b: Position, c: Position, d: Position) -> Int {
+  opaque
+
+  (b.x - a.x) * (d.y - c.y) - (b.y - a.y) * (d.x - c.x)
+}
+
+proof fn steps_agree(heading: Heading, a: Position, b: Position, c: Position, d: Position) {
+  require heading.leads(a, b), heading.leads(c, d)
+  claim dot(a, b, c, d) >= 0
+}
+
+proof fn has_length(a: Position, b: Position) {
+  require a != b
+  claim dot(a, b, a, b) > 0
+}
+
+proof fn turns_left(heading: Heading, a: Position, b: Position, c: Position, d: Position) {
+  require comes_before(heading, a, b, c, d)
+  claim cross(a, b, c, d) >= 0
+
+  has_length(a, d)
+  steps_agree(heading, a, d, a, b)
+  steps_agree(heading, a, d, c, d)
+  prove dot(a, d, a, d) * cross(a, b, c, d)
+    == area(a, b, d) * dot(a, d, c, d) + area(c, d, a) * dot(a, d, a, b)
+}
+
+proof fn is_past_an_earlier(
+  heading: Heading,
+  a: Position,
+  b: Position,
+  c: Position,
+  d: Position,
+  point: Position,
+) {
+  require comes_before(heading, a, b, c, d), area(c, d, point) < 0, dot(c, d, c, point) > 0
+  claim dot(b, a, b, point) <= 0
+
+  turns_left(heading, a, b, c, d)
+  has_length(c, d)
+  steps_agree(heading, a, b, c, d)
+  steps_agree(heading, a, b, b, c)
+  prove dot(c, d, c, d) * dot(a, b, c, point)
+    == dot(c, d, c, point) * dot(a, b, c, d) - area(c, d, point) * cross(a, b, c, d)
+  prove dot(a, b, c, point) >= 0
+  prove dot(b, a, b, point) == -dot(a, b, b, c) - dot(a, b, c, point)
+}
+
+proof fn is_short_of_a_later(
+  heading: Heading,
+  a: Position,
+  b: Position,
+  c: Position,
+  d: Position,
+  point: Position,
+) {
+  require comes_before(heading, a, b, c, d),
+    area(a, b, point) < 0,
+    dot(a, b, a, point) < dot(a, b, a, b)
+  claim dot(d, c, d, point) > 0
+
+  turns_left(heading, a, b, c, d)
+  has_length(a, b)
+  has_length(c, d)
+  steps_agree(heading, a, b, c, d)
+  steps_agree(heading, c, d, b, c)
+  prove dot(a, b, a, b) * dot(c, d, b, point)
+    == (dot(a, b, a, point) - dot(a, b, a, b)) * dot(a, b, c, d)
+      + area(a, b, point) * cross(a, b, c, d)
+  prove dot(c, d, b, point) <= 0
+  prove dot(d, c, d, point) == dot(c, d, c, d) + dot(c, d, b, c) - dot(c, d, b, point)
+}
