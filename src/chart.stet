@@ -84,13 +84,16 @@ pub spec fn Chart.prints(self, sounding: Sounding) -> Bool {
 }
 
 // Each hazard lies in the triangle that it names, or faces the edge. Their corners are deeper and
-// are printed.
+// are printed, and nothing that's selected is on an edge's outer side.
 spec fn Chart.has_real_hazards(self) -> Bool {
   opaque
 
   every hazard in @hazards {
     hazard.screen.hides(hazard.sounding)
-      and every corner in hazard.screen.soundings() { @prints(corner) }
+      and (every corner in hazard.screen.soundings() { @prints(corner) })
+      and if hazard.screen is :outline(edge) {
+        every each in @selected { edge.admits(each.position) }
+      }
   }
 }
 
@@ -152,6 +155,7 @@ pub fn Chart.new(survey: [Sounding], spacing: Spacing) -> Chart {
 // Restores every omitted sounding that the mesh hides, and returns whether there were any.
 fn Chart.restore_hidden(edit self) -> Bool {
   proved require @has_real_hazards(), every vertex in @mesh.vertices() { @prints(vertex) }
+  proved require every each in @selected { is_at_any(each.position, @mesh.vertices()) }
   claim @selected == old @selected and @mesh == old @mesh
   claim hides_none(@mesh, @omitted)
   claim every omission in @omitted { (old @omitted).has(omission) }
@@ -197,7 +201,9 @@ fn find_screen(mesh: Mesh, sounding: Sounding) -> Screen? {
 
   claim if result is none { may_be_omitted(sounding, mesh) }
   claim if result is some(:corners(triangle)) { mesh.triangles_at(sounding.position).has(triangle) }
-  claim if result is some(:outline(edge)) { mesh.is_bounded_by(edge) }
+  claim if result is some(:outline(edge)) {
+    mesh.is_bounded_by(edge) and every vertex in mesh.vertices() { edge.admits(vertex.position) }
+  }
 
   triangles = mesh.triangles_at(sounding.position)
   if triangles.is_empty() { return :outline(try mesh.edge_hiding(sounding)) }
