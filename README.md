@@ -1,6 +1,8 @@
 # Shallowest Sounding Selector
 
-Thins a dense depth survey to the few numbers that a chart can show. It selects the shallowest soundings first, joins them into Delaunay triangles, and restores as a *hazard* each omitted sounding that's shallower than all three corners around it.
+Thins a dense depth survey to the few numbers that a chart can show. It selects the shallowest soundings first, joins them into Delaunay triangles, and restores as a *hazard* each omitted sounding that's shallower than all three corners around it. At the rim, it restores each that's shallower than both ends of the outline edge that it faces.
+
+The *outline* is made of the triangles' outer edges. A sounding *faces* one if it's strictly on the outer side, and the perpendicular from it meets the edge strictly between its ends.
 
 ## Running it
 
@@ -43,11 +45,11 @@ The table goes to standard output, and the counts to standard error. A sounding 
 | Kind of row | Meaning |
 |-|-|
 | `selected` | Show the depth in `printed` on the chart. |
-| `hazard` | Show this too, since the three corners in its reason would hide it. |
+| `hazard` | Show this too, since the three corners in its reason would hide it, or the two ends in `shallower than the outline at lines A B`. |
 | `conflict` | This hazard is within `spacing` of the printed sounding `near`. Both stay, for a cartographer to judge. |
 | `omitted` | The selected sounding `near` is within `spacing`, and at least as shallow. |
 
-It exits with 1 for a line that can't be read or has no ending, 2 for a wrong option or an unreadable file, and 3 if output was lost. A closed pipe, as with `| head`, ends it quietly with 141. A million soundings take a few seconds, and 16 million took 41 seconds and 2.5 GB.
+It exits with 1 for a line that can't be read or has no ending, 2 for a wrong option or an unreadable file, and 3 if output was lost. A closed pipe, as with `| head`, ends it quietly with 141. A million soundings take a few seconds, and 16 million took 41 seconds and 2.5 GB. The search for hazards is repeated until it finds nothing, with no limit. So a ridge that reveals one hazard at a time is slow, and one of 8,000 soundings has taken a minute.
 
 ## How sure it is
 
@@ -64,11 +66,13 @@ These are proved for any survey and options, whenever the program gives an answe
 
 **Hazards**
 - No sounding stays omitted if it's shallower than all three corners of a triangle that it lies in or on, among those that join the selection or the finished chart. This leaves out one at the very position of a printed sounding, where the next rule applies.
+- No sounding stays omitted if it's shallower than both ends of an outline edge that it faces, on the selection's outline or the finished chart's.
 - No depth is printed at a position where a shallower sounding is omitted.
 - If any three printed soundings surround an omitted one, then it lies in one of the chart's triangles that has a corner at least as shallow. Its reason says "outside the triangles" just when no three do.
-- Each hazard lies in the triangle that it names, whose three corners are printed and are deeper.
+- A hazard that names an edge faces it, from a side that has no selected sounding. Both ends are printed and are deeper, and the shallower is named first.
+- Every other hazard lies in the triangle that it names, whose three corners are printed and are deeper.
 
-Making the triangles isn't proved. Instead, each set of them is **checked at run time** (src/mesh_check.stet): they go counterclockwise, meet edge to edge, have a corner at every position that they were given, and have one convex outline. There may be none only if the positions are on one line. The proofs about searching them start from that check. A search that would cross many triangles asks an index, which isn't proved either, so each of its answers is checked too. If a check failed, the program would exit with 101, and its table would be missing or incomplete.
+Making the triangles isn't proved. Instead, each set of them is **checked at run time** (src/mesh_check.stet): they go counterclockwise, meet edge to edge, have a corner at every position that they were given, and have one convex outline, with no gap (src/outline.stet). There may be none only if the positions are on one line. The proofs about searching them start from that check. A search that would cross many triangles asks an index, which isn't proved either, so each of its answers is checked too. If a check failed, the program would exit with 101, and its table would be missing or incomplete.
 
 **Conflicts**
 - Every conflict joins a hazard to a different, printed sounding within the spacing.
@@ -83,9 +87,9 @@ Making the triangles isn't proved. Instead, each set of them is **checked at run
 
 Most of these are compared with a brute-force model (src/model.tests), as is the whole command's output.
 - The triangles are Delaunay's, and ties are broken in the way that shows the most hazards.
-- A sounding is restored only if one of the joined triangles hid it. The proof allows any three printed corners.
+- A sounding is restored only if one of the joined triangles or an edge of their outline hid it. The proof allows any three printed corners, or any two with the selection on one side.
 - Which crowded pairs of two hazards are listed, and that no pair is listed twice.
 - How equal depths are taken, that an omission names its nearest cover, and the order of the rows of each kind.
 - Parsing the options, opening the survey and splitting it into lines, the counts on standard error, and which code a failure exits with.
 
-test/large.py checks the built program's table for a million soundings, and test/layouts.py checks that tracks, arcs, ridges and repeated spots take about as long as an even survey.
+test/large.py checks the built program's table for a million soundings, and test/layouts.py checks that tracks, arcs, ridges, repeated spots and long outlines take about as long as an even survey.
