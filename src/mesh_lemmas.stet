@@ -95,13 +95,6 @@ proof fn just_borders_bound(net: Net, edge: Edge) {
   }
 }
 
-proof fn bounds_join_vertices(net: Net, outer: OuterEdge) {
-  require net.is_joined(), net.is_bounded_by(outer)
-  claim net.vertices.has(outer.start) and net.vertices.has(outer.end)
-  claim outer.start.position != outer.end.position
-  claim every vertex in net.vertices { outer.admits(vertex.position) }
-}
-
 proof fn borders_are_the_outline(net: Net, borders: [Edge], edges: [OuterEdge]) {
   require net.is_joined(), net.is_convex()
   require every edge: Edge { borders.has(edge) == net.is_border(edge) }
@@ -117,13 +110,10 @@ proof fn borders_are_the_outline(net: Net, borders: [Edge], edges: [OuterEdge]) 
     just_borders_bound(net, edge)
   }
 
-  prove every outer in edges { net.is_bounded_by(outer) }
   prove every outer in edges {
     net.vertices.has(outer.start)
       and net.vertices.has(outer.end)
       and outer.start.position != outer.end.position
-  } by {
-    bounds_join_vertices(net, outer)
   }
 }
 

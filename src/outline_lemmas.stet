@@ -62,6 +62,8 @@ proof fn turns_left(heading: Heading, a: Position, b: Position, c: Position, d: 
   has_length(a, d)
   steps_agree(heading, a, d, a, b)
   steps_agree(heading, a, d, c, d)
+
+  // The step from `a` to `d` points between the two edges.
   prove dot(a, d, a, d) * cross(a, b, c, d)
     == area(a, b, d) * dot(a, d, c, d) + area(c, d, a) * dot(a, d, a, b)
 }
@@ -81,10 +83,11 @@ proof fn is_past_an_earlier(
   has_length(c, d)
   steps_agree(heading, a, b, c, d)
   steps_agree(heading, a, b, b, c)
+
+  // Going along the faced edge and going out from it both lead further past the earlier edge.
   prove dot(c, d, c, d) * dot(a, b, c, point)
     == dot(c, d, c, point) * dot(a, b, c, d) - area(c, d, point) * cross(a, b, c, d)
   prove dot(a, b, c, point) >= 0
-  prove dot(b, a, b, point) == -dot(a, b, b, c) - dot(a, b, c, point)
 }
 
 proof fn is_short_of_a_later(
@@ -102,12 +105,12 @@ proof fn is_short_of_a_later(
 
   turns_left(heading, a, b, c, d)
   has_length(a, b)
-  has_length(c, d)
   steps_agree(heading, a, b, c, d)
   steps_agree(heading, c, d, b, c)
+
+  // Going back along the faced edge and going out from it both lead away from the later edge.
   prove dot(a, b, a, b) * dot(c, d, b, point)
     == (dot(a, b, a, point) - dot(a, b, a, b)) * dot(a, b, c, d)
       + area(a, b, point) * cross(a, b, c, d)
   prove dot(c, d, b, point) <= 0
-  prove dot(d, c, d, point) == dot(c, d, c, d) + dot(c, d, b, c) - dot(c, d, b, point)
 }
