@@ -1,40 +1,50 @@
 # Notes
 
 ## Open questions about the spec
-- **Is a survey with just a byte-order mark empty?** No, since it may be all that's left of a longer one. It's refused for having no line ending.
+- **Can a row name a hazard of its own depth that the same search restored after it?** No. "The hazards that could have held it back then" are taken to be those that were already restored, even if a later one is nearer.
 
 ## Rules that must always hold
 1. Every omitted sounding names a selected one within the spacing that is at least as shallow.
 2. No two selected soundings are within the spacing of each other.
-3. A sounding that's shallower than all three corners around it is printed, however crowded it is.
+3. Without `--lean`, a sounding that's shallower than all three corners around it is printed, however crowded it is.
 4. The cartographer is told of every printed sounding that's crowded.
 5. A printed depth is never deeper than the measured one.
 6. Every sounding is selected, restored or omitted exactly once, at the position where it was measured.
-7. No omitted sounding is shallower than both ends of an outline edge that it faces, on the selection's outline or the finished chart's.
+7. Without `--lean`, no omitted sounding is shallower than both ends of an outline edge that it faces, on the selection's outline or the finished chart's.
 8. A hazard that names an outline edge faces it, and both ends are printed and deeper. Every other hazard lies in the triangle that it names.
 9. No table is ever printed from a survey whose last line has no ending.
+10. On a finished lean chart, no omitted sounding is shallower than the printed numbers at all three corners around it, or at both ends of the outline edge that it faces.
+11. With `--lean`, a sounding that the selection's printed numbers hide is restored, or its row names a hazard that holds it back.
+12. Every hazard so named is printed, is within the spacing, and is at least as shallow.
 
 ## Other rules
 - A sounding at exactly the spacing is within it.
 - The shallower sounding's depth sets the spacing between two. Bands may narrow with depth, though one hazard can then have thousands of conflicts.
 - Equal depths are taken by x, then y, then line, so the survey's order doesn't change the chart.
-- Every decision uses measured depths, and not rounded ones.
+- Every decision uses measured depths, and not rounded ones, except for what's hidden with `--lean`.
 - An omission names the nearest cover that was selected before it.
 - A sounding on an edge is a hazard if either triangle hides it.
 - Soundings on one circle, as on a regular grid, are joined in the way that shows the most hazards.
 - The outline is made of the triangles' outer edges. Each joins two neighboring corners, so a corner partway along a straight side splits that side.
-- A sounding faces an outline edge if it's strictly on the outer side, and the perpendicular from it meets the edge strictly between its ends. This is exact for all numbers that are allowed.
-- An omitted sounding that's shallower than both ends of the edge that it faces is a hazard, like any other. An equal depth isn't shallower. Any other sounding outside the triangles stays omitted.
+- A sounding faces an outline edge if it's strictly on the outer side, and the perpendicular from it meets the edge strictly between its ends. So one that's exactly opposite a corner faces none. This is exact for all numbers that are allowed.
+- Without `--lean`, an omitted sounding that's shallower than both ends of the edge that it faces is a hazard, like any other. An equal depth isn't shallower. Any other sounding outside the triangles stays omitted.
 - Such a hazard's reason is `shallower than the outline at lines A B`, with the shallower end first. Equal depths go by x, then y.
 - Each search looks for both kinds of hazard in the same triangles. Searches repeat, with the new triangles and outline, until one finds nothing. Their number has no limit.
 - A hazard's reason names the triangle or edge of the search that found it, but "outside the triangles" refers to the finished chart.
 - If the selection is all on one line, there are no triangles, no outline and no hazards.
 - Hazards are listed search by search. Each search's finds, and the other rows, are listed shallowest first.
-- Several hazards at one position are all printed, even the deeper ones.
+- Without `--lean`, several hazards at one position are all printed, even the deeper ones.
 - Not every crowded pair of hazards is listed. Two are if a triangle's edge joins them, or if one is the shallowest at a position that they share. A hazard and a selected sounding that it crowds are always listed.
 - Hazards and conflicts don't change the exit code.
 - Blank lines, lines that start with `#`, and an `x,y,depth` header above the soundings are skipped. Any other line that isn't a sounding stops the run, and no table is printed.
 - Lines end with LF or CR LF. A comment with a CR inside it stops the run too, since soundings may follow that CR.
-- A survey that isn't empty must end with LF, whatever its last line holds. Otherwise the run exits with 1, and reports `line N: no line ending, so the survey may be cut off`. A line that can't be read is reported instead, even if it's the last.
+- A survey that isn't empty must end with LF, whatever its last line holds, even if that's only a byte-order mark. Otherwise the run exits with 1, and reports `line N: no line ending, so the survey may be cut off`. A line that can't be read is reported instead, even if it's the last.
 - Numbers have at most 18 digits, apart from leading zeros. Spacings and the step are at least 1.
 - Bands may be given in any order. Two at one depth are refused.
+- `-l` or `--lean` takes no value. It changes which hazards are restored, and never the selection.
+- With `--lean`, a sounding is hidden only if its measured depth is shallower than the printed numbers at all three corners, or at both ends of the edge. An equal depth isn't shallower.
+- A lean search takes its finds of both kinds together, shallowest first. A find is *held back* if a hazard that the same search has already restored is within that hazard's spacing. Every other find is restored.
+- The next search judges a held-back sounding afresh. If it's still hidden, it's a find again, however close it is to an earlier search's hazard.
+- If it's never restored, its omitted row keeps its selected cover, and its reason gains `; held back by line N`, ahead of any `; outside the triangles`. N is the nearest hazard that could have held it back, in the last search that did. Equal distances go by depth, then x, then y.
+- A hazard that K such rows name has `; holds back K` at the end of its reason, unless K is 0.
+- With `--lean`, the counts end with `, held back K`, for all such rows, even if K is 0. They count as omitted too.
