@@ -1,10 +1,23 @@
 // Restores the omitted soundings that a selection would hide.
 import ./mesh { Mesh, are_vertices_of, outline_shows_the_inside }
 import ./outline { OuterEdge, faces }
+import ./rounding { Step }
 import ./selection { Omission, is_justified, is_spaced, select }
 import ./sounding { Sounding, is_at_any, is_in_line_order }
 import ./spacing { Spacing }
 import ./triangle { Triangle, is_outside }
+
+// A full chart restores whatever the measured depths hide. A lean one goes by the printed numbers,
+// which are rounded to this step.
+pub type Style = full | lean(Step)
+
+// The step that depths are rounded to, in judging what they hide.
+fn Style.step(self) -> Step {
+  match self {
+    :full => 1
+    :lean(step) => step
+  }
+}
 
 // The printed depths that hid a sounding.
 pub type Screen = corners(Triangle) | outline(OuterEdge)
@@ -19,14 +32,15 @@ spec fn Screen.soundings(self) -> [Sounding] {
   }
 }
 
-spec fn Screen.hides(self, sounding: Sounding) -> Bool {
+spec fn Screen.hides(self, sounding: Sounding, step: Step) -> Bool {
   match self {
-    :corners(triangle) => triangle.holds(sounding.position) and triangle.hides(sounding)
-    :outline(edge) => faces(sounding.position, edge) and edge.hides(sounding)
+    :corners(triangle) => triangle.holds(sounding.position) and triangle.hides(sounding, step)
+    :outline(edge) => faces(sounding.position, edge) and edge.hides(sounding, step)
   }
 }
 
 pub data Chart {
+  style: Style,
   selected: List<Sounding>,
   hazards: List<Hazard>,  // These are in the order that they were found.
   omitted: List<Omission>,
@@ -46,33 +60,34 @@ pub spec fn Chart.mentions(self, sounding: Sounding) -> Int {
     + @omitted.count(each => each.sounding == sounding)
 }
 
-spec fn hides_none(mesh: Mesh, omitted: [Omission]) -> Bool {
+spec fn hides_none(mesh: Mesh, omitted: [Omission], step: Step) -> Bool {
   every omission in omitted {
-    find_screen(mesh, omission.sounding) is none and may_be_omitted(omission.sounding, mesh)
+    find_screen(mesh, omission.sounding, step) is none
+      and may_be_omitted(omission.sounding, mesh, step)
   }
 }
 
 // Some triangle holds the sounding, unless it's outside them all, and none that holds it hides it.
 // Nor does an edge of the outline. This doesn't rely on a search. For a sounding that's at a
 // vertex, see `prints_the_shallowest`.
-spec fn may_be_omitted(sounding: Sounding, mesh: Mesh) -> Bool {
+spec fn may_be_omitted(sounding: Sounding, mesh: Mesh, step: Step) -> Bool {
   opaque
 
   position = sounding.position
   has_shallow_corner = any triangle: Triangle {
     mesh.has(triangle)
       and triangle.holds(position)
-      and not triangle.hides(sounding)
+      and not triangle.hides(sounding, step)
       and every corner in triangle.corners { mesh.vertices().has(corner) }
   }
 
   is_hidden = any triangle: Triangle {
-    mesh.has(triangle) and triangle.holds(position) and triangle.hides(sounding)
+    mesh.has(triangle) and triangle.holds(position) and triangle.hides(sounding, step)
   }
 
   (has_shallow_corner or is_outside(position, mesh.vertices()))
     and (not is_hidden or is_at_any(position, mesh.vertices()))
-    and mesh.outline_shows(sounding)
+    and mesh.outline_shows(sounding, step)
 }
 
 pub spec fn Chart.restores(self, sounding: Sounding) -> Bool {
@@ -89,7 +104,7 @@ spec fn Chart.has_real_hazards(self) -> Bool {
   opaque
 
   every hazard in @hazards {
-    hazard.screen.hides(hazard.sounding)
+    hazard.screen.hides(hazard.sounding, @style.step())
       and (every corner in hazard.screen.soundings() { @prints(corner) })
       and if hazard.screen is :outline(edge) {
         every each in @selected { edge.admits(each.position) }
@@ -118,12 +133,14 @@ pub spec fn Chart.restores_only_omissions(self, spacing: Spacing) -> Bool {
   }
 }
 
-pub fn Chart.new(survey: [Sounding], spacing: Spacing) -> Chart {
+pub fn Chart.new(survey: [Sounding], spacing: Spacing, style: Style = :full) -> Chart {
+  claim result.style == style
   claim is_justified(result.omitted, result.selected, spacing)
   claim is_spaced(result.selected, spacing)
   claim every sounding: Sounding { result.mentions(sounding) == survey.count_of(sounding) }
-  claim hides_none(Mesh(result.selected), result.omitted)
-  claim result.mesh == Mesh(result.printed()) and hides_none(result.mesh, result.omitted)
+  claim hides_none(Mesh(result.selected), result.omitted, style.step())
+  claim result.mesh == Mesh(result.printed())
+    and hides_none(result.mesh, result.omitted, style.step())
   claim result.has_real_hazards()
   claim result.prints_the_shallowest()
   claim if is_in_line_order(survey) { result.restores_only_omissions(spacing) }
@@ -135,14 +152,21 @@ pub fn Chart.new(survey: [Sounding], spacing: Spacing) -> Chart {
 
   selection = select(survey, spacing)
   mesh = Mesh(selection.selected)
-  var chart = Chart { selected: selection.selected, hazards: [], omitted: selection.omitted, mesh }
+  var chart = Chart {
+    style,
+    selected: selection.selected,
+    hazards: [],
+    omitted: selection.omitted,
+    mesh,
+  }
 
   // Whatever covers an omitted sounding would cover a deeper one at its position too.
   prove chart.prints_the_shallowest()
 
   // A restored hazard makes new triangles and a new outline, which can hide another sounding.
   while chart.restore_hidden() {
-    invariant chart.mesh == Mesh(chart.selected) or hides_none(Mesh(chart.selected), chart.omitted)
+    invariant chart.mesh == Mesh(chart.selected)
+      or hides_none(Mesh(chart.selected), chart.omitted, style.step())
     invariant is_justified(chart.omitted, chart.selected, spacing)
 
     chart.mesh = Mesh(chart.printed())
@@ -156,8 +180,8 @@ pub fn Chart.new(survey: [Sounding], spacing: Spacing) -> Chart {
 fn Chart.restore_hidden(edit self) -> Bool {
   proved require @has_real_hazards(), every vertex in @mesh.vertices() { @prints(vertex) }
   proved require every each in @selected { is_at_any(each.position, @mesh.vertices()) }
-  claim @selected == old @selected and @mesh == old @mesh
-  claim hides_none(@mesh, @omitted)
+  claim @style == old @style and @selected == old @selected and @mesh == old @mesh
+  claim hides_none(@mesh, @omitted, @style.step())
   claim every omission in @omitted { (old @omitted).has(omission) }
   claim @has_real_hazards()
   claim if (old self).prints_the_shallowest() { @prints_the_shallowest() }
@@ -174,13 +198,13 @@ fn Chart.restore_hidden(edit self) -> Bool {
     }
 
     invariant every hazard in @hazards {
-      (old @hazards).has(hazard) or find_screen(@mesh, hazard.sounding) is not none
+      (old @hazards).has(hazard) or find_screen(@mesh, hazard.sounding, @style.step()) is not none
     }
 
     invariant every vertex in @mesh.vertices() { @prints(vertex) }
 
     sounding = omission.sounding
-    if find_screen(@mesh, sounding) is some(screen) {
+    if find_screen(@mesh, sounding, @style.step()) is some(screen) {
       @hazards.push(Hazard { sounding, screen })
     } else {
       still_omitted.push(omission)
@@ -192,23 +216,24 @@ fn Chart.restore_hidden(edit self) -> Bool {
   has_restored
 }
 
-fn find_screen(mesh: Mesh, sounding: Sounding) -> Screen? {
+fn find_screen(mesh: Mesh, sounding: Sounding, step: Step) -> Screen? {
   claim if result is some(screen) {
-    screen.hides(sounding) and every corner in screen.soundings() { mesh.vertices().has(corner) }
+    screen.hides(sounding, step)
+      and every corner in screen.soundings() { mesh.vertices().has(corner) }
   } else {
-    every triangle in mesh.triangles_at(sounding.position) { not triangle.hides(sounding) }
+    every triangle in mesh.triangles_at(sounding.position) { not triangle.hides(sounding, step) }
   }
 
-  claim if result is none { may_be_omitted(sounding, mesh) }
+  claim if result is none { may_be_omitted(sounding, mesh, step) }
   claim if result is some(:corners(triangle)) { mesh.triangles_at(sounding.position).has(triangle) }
   claim if result is some(:outline(edge)) {
     mesh.is_bounded_by(edge) and every vertex in mesh.vertices() { edge.admits(vertex.position) }
   }
 
   triangles = mesh.triangles_at(sounding.position)
-  if triangles.is_empty() { return :outline(try mesh.edge_hiding(sounding)) }
-  proof outline_shows_the_inside(mesh, sounding)
-  :corners(try triangles.first_where(triangle => triangle.hides(sounding)))
+  if triangles.is_empty() { return :outline(try mesh.edge_hiding(sounding, step)) }
+  proof outline_shows_the_inside(mesh, sounding, step)
+  :corners(try triangles.first_where(triangle => triangle.hides(sounding, step)))
 }
 
 proof fn hazards_were_omissions(chart: Chart, survey: [Sounding], spacing: Spacing) {

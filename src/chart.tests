@@ -1,9 +1,9 @@
 import ./model
-import ./samples { Sample, SampleSpacing, shoals, sounding_at, survey_of }
+import ./samples { Sample, SampleSpacing, SmallDistance, shoals, sounding_at, survey_of }
 import ./spacing { Band }
 
-fn restored(survey: [Sounding], spacing: Spacing) -> List<Sounding> {
-  Chart(survey, spacing).hazards.map(hazard => hazard.sounding)
+fn restored(survey: [Sounding], spacing: Spacing, style: Style = :full) -> List<Sounding> {
+  Chart(survey, spacing, style).hazards.map(hazard => hazard.sounding)
 }
 
 // A deep triangle, and a peak below its bottom edge that covers the middle of that edge.
@@ -31,10 +31,10 @@ test "a sounding outside the triangles that faces no edge isn't a hazard" {
 }
 
 // Returns how many searches found a hazard.
-fn compare_with_model(survey: [Sounding], spacing: Spacing) -> Int {
-  chart = Chart(survey, spacing)
+fn compare_with_model(survey: [Sounding], spacing: Spacing, lean_step: Step? = none) -> Int {
+  chart = Chart(survey, spacing, if lean_step is some(step) { :lean(step) } else { :full })
   expect chart.selected == model.selected(survey, spacing)
-  searches = model.searches(survey, chart.selected)
+  searches = model.searches(survey, chart.selected, lean_step)
   expect chart.hazards.map(hazard => hazard.sounding) == searches.flat_map(found => found)
   for hazard in chart.hazards {
     expect match hazard.screen {
@@ -46,9 +46,13 @@ fn compare_with_model(survey: [Sounding], spacing: Spacing) -> Int {
   // However a reader joins soundings that are on one circle, nothing is hidden.
   for printed in [chart.selected, chart.printed()] {
     every_way = model.triangles(printed, breaks_ties: false)
-    expect not chart.omitted.any(omission => model.is_hidden(omission.sounding, every_way))
+    expect not chart.omitted.any(
+      omission => model.is_hidden(omission.sounding, every_way, lean_step)
+    )
     edges = model.outline(model.triangles(printed))
-    expect chart.omitted.all(omission => model.hiding_edges(omission.sounding, edges).is_empty())
+    expect chart.omitted.all(
+      omission => model.hiding_edges(omission.sounding, edges, lean_step).is_empty()
+    )
   }
 
   searches.size
@@ -119,4 +123,35 @@ test "the search is repeated however many times it takes" {
 
   bands = [Band { from: 0, distance: 490 * unit }, Band { from: 1, distance: 5 }]
   expect restored(around + ridge, Spacing { base: 5, bands }) == ridge
+}
+
+test "on a lean chart, a hazard is shallower than the printed numbers around it" {
+  deep = [sounding_at(-20, 0, 57), sounding_at(20, 0, 63), sounding_at(0, 90, 70)]
+
+  // The peak covers a position in the triangle, or one that faces its bottom edge.
+  side = each(1, -1)
+  survey = deep[..] + [sounding_at(0, -8 * side, 12)]
+  (shoal, level) = (sounding_at(0, side, 49), sounding_at(0, side, 50))
+  spacing = Spacing { base: 10 }
+  expect restored(survey + [shoal], spacing, :lean(10)) == [shoal]
+  expect restored(survey + [level], spacing, :lean(10)).is_empty()
+  expect restored(survey + [level], spacing, each(Style.full, Style.lean(1))) == [level]
+}
+
+test "any small survey's lean chart is the model's" (
+  samples: List<Sample>,
+  sample: SampleSpacing,
+  step: SmallDistance,
+) {
+  _ = compare_with_model(survey_of(samples), sample.spacing(), step)
+}
+
+test "lean charts of shoals are the model's" {
+  var with_hazards = 0
+  for seed in 0..500 {
+    (survey, spacing) = shoals(seed)
+    if compare_with_model(survey, spacing, 1 + seed % 7) > 0 { with_hazards += 1 }
+  }
+
+  expect with_hazards >= 50
 }

@@ -2,7 +2,7 @@
 import cli
 import io
 import system
-import ./chart { Chart }
+import ./chart { Chart, Style }
 import ./crowding { find_conflicts }
 import ./report
 import ./rounding { Step }
@@ -22,13 +22,15 @@ data Options {
   spacing: Distance,      // omit soundings within this distance of a selected one
   bands: List<Band>,      // use another spacing from this depth down
   step: Step = 1,         // round printed depths toward shallower water, to a multiple of this
+  lean: Bool,             // restore only the hazards that it takes to show each shoal
 } where has_distinct_depths(bands), "two bands start at the same depth"
 
 Options is cli.Cli {
   file as "FILE",
   spacing as "-s --spacing DISTANCE",
   bands as "-b --band DEPTH:DISTANCE",
-  step as "-r --round STEP"
+  step as "-r --round STEP",
+  lean as "-l --lean"
 }
 
 fn has_distinct_depths(bands: [Band]) -> Bool {
@@ -87,13 +89,17 @@ fn main() -> u8 {
   // What's printed is the chart of the survey that was read, by the options that were given.
   claim before report.print_table(chart, conflicts, spacing, _) {
     any read_survey(_) returned survey {
-      chart == Chart(survey.soundings, spacing) and conflicts == find_conflicts(chart, spacing)
+      chart == Chart(survey.soundings, spacing, chart.style)
+        and conflicts == find_conflicts(chart, spacing)
     }
   }
 
-  claim before report.print_table(_, _, spacing, step) {
+  claim before report.print_table(chart, _, spacing, step) {
     any cli.read<Options>(_, _, _, _, _) returned options {
-      spacing.base == options.spacing and spacing.bands == options.bands and step == options.step
+      spacing.base == options.spacing
+        and spacing.bands == options.bands
+        and step == options.step
+        and chart.style == if options.lean { :lean(step) } else { :full }
     }
   }
 
@@ -108,7 +114,8 @@ fn main() -> u8 {
   }
 
   spacing = Spacing { base: options.spacing, bands: options.bands }
-  chart = Chart(survey.soundings, spacing)
+  style: Style = if options.lean { :lean(options.step) } else { :full }
+  chart = Chart(survey.soundings, spacing, style)
   conflicts = find_conflicts(chart, spacing)
   report.print_table(chart, conflicts, spacing, options.step) catch e {
     return io.report(lost_output_code, "soundings: the output is incomplete: {e}")

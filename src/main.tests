@@ -131,6 +131,7 @@ test "wrong options are refused" with scenarios {
     ("-s 0", "--spacing"),
     ("-s 5 -r 0", "--round"),
     ("-s 5 -s 6", "--spacing"),
+    ("-s 5 --lean=1", "--lean"),
     ("-s 5 -b 10", "DEPTH:DISTANCE"),
     ("-s 5 -b 10:0", "DEPTH:DISTANCE"),
     ("-s 5 -b 10:6 -b 10:7", "two bands start at the same depth"),
@@ -366,6 +367,22 @@ test "a hazard is found in a survey that spans the whole range" with scenarios {
       conflict,5,0,0,{next},,1,{far},crowds line 1 at depth {far}
       conflict,5,0,0,{next},,3,{far},crowds line 3 at depth {far}
       conflict,5,0,0,{next},,2,{far},crowds line 2 at depth {far}
+      """
+  })
+}
+
+test "a lean chart leaves out what its printed numbers already show" with scenarios {
+  with_tool(() => {
+    input = "0,-8,12\n-20,0,57\n20,0,63\n0,90,70\n0,1,50\n3,1,56\n"
+    expect run_command("-s 10 -r 10 -l", input: input).stdout == """
+      {header}
+      selected,1,0,-8,12,10,,,
+      selected,2,-20,0,57,50,,,
+      selected,3,20,0,63,60,,,
+      selected,4,0,90,70,70,,,
+      omitted,5,0,1,50,,1,10,covered by line 1 at depth 12
+      omitted,6,3,1,56,,1,10,covered by line 1 at depth 12
+
       """
   })
 }

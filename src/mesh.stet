@@ -6,6 +6,7 @@ import random
 import ./geometry { Side, area, curve_is_an_order, is_between, is_earlier_on_curve, side_of, sweep }
 import ./hull { Border, is_hull }
 import ./outline { OuterEdge, Outline, faces, is_convex }
+import ./rounding { Step }
 import ./sounding { Position, Sounding, is_at_any }
 import ./stacking { floor, over_floor, over_roof, roof }
 import ./triangle {
@@ -93,10 +94,10 @@ spec fn Net.ends(self, edge: Edge) -> OuterEdge {
 
 pub spec fn Mesh.is_bounded_by(self, edge: OuterEdge) -> Bool { @net.is_bounded_by(edge) }
 
-// The sounding faces no edge of the outline whose ends are both deeper.
-pub spec fn Mesh.outline_shows(self, sounding: Sounding) -> Bool {
+// The sounding faces no edge of the outline whose ends are both deeper once they're rounded.
+pub spec fn Mesh.outline_shows(self, sounding: Sounding, step: Step) -> Bool {
   every edge: OuterEdge {
-    not (@is_bounded_by(edge) and faces(sounding.position, edge) and edge.hides(sounding))
+    not (@is_bounded_by(edge) and faces(sounding.position, edge) and edge.hides(sounding, step))
   }
 }
 
@@ -242,19 +243,19 @@ spec fn Net.is_home(self, face: Int, position: Position) -> Bool {
   }
 }
 
-// Returns the edge of the outline that `sounding` faces, if both its ends are deeper.
-pub fn Mesh.edge_hiding(self, sounding: Sounding) -> OuterEdge? {
+// Returns the edge of the outline that `sounding` faces, if its rounded ends are both deeper.
+pub fn Mesh.edge_hiding(self, sounding: Sounding, step: Step) -> OuterEdge? {
   claim if result is some(edge) {
     @is_bounded_by(edge)
       and faces(sounding.position, edge)
-      and edge.hides(sounding)
+      and edge.hides(sounding, step)
       and @vertices().has(edge.start)
       and @vertices().has(edge.end)
   } else {
-    @outline_shows(sounding)
+    @outline_shows(sounding, step)
   }
 
-  @outline.edge_hiding(sounding)
+  @outline.edge_hiding(sounding, step)
 }
 
 // Returns each pair of joined soundings once, with the shallower first.

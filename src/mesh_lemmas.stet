@@ -118,8 +118,8 @@ proof fn borders_are_the_outline(net: Net, borders: [Edge], edges: [OuterEdge]) 
 }
 
 // A position that faces the outline is in no triangle.
-pub proof fn outline_shows_the_inside(mesh: Mesh, sounding: Sounding) {
-  claim is_outside(sounding.position, mesh.vertices()) or mesh.outline_shows(sounding)
+pub proof fn outline_shows_the_inside(mesh: Mesh, sounding: Sounding, step: Step) {
+  claim is_outside(sounding.position, mesh.vertices()) or mesh.outline_shows(sounding, step)
 
   prove every edge: OuterEdge {
     if mesh.is_bounded_by(edge) and faces(sounding.position, edge) {

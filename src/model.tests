@@ -1,5 +1,5 @@
 // A slow and obvious version of the program, for small numbers. It calls none of the program's
-// code.
+// code. A chart is lean if there's a `lean_step`, which its depths are rounded to.
 import ./sounding { Sounding }
 import ./spacing { Spacing }
 
@@ -61,9 +61,14 @@ pub fn holds(corners: [Sounding; 3], sounding: Sounding) -> Bool {
   area(a, b, sounding) >= 0 and area(b, c, sounding) >= 0 and area(c, a, sounding) >= 0
 }
 
-pub fn is_hidden(sounding: Sounding, joined: [[Sounding; 3]]) -> Bool {
+fn looks_deeper(corner: Sounding, sounding: Sounding, lean_step: Int?) -> Bool {
+  sounding.depth < if lean_step is some(step) { rounded(corner, step) } else { corner.depth }
+}
+
+pub fn is_hidden(sounding: Sounding, joined: [[Sounding; 3]], lean_step: Int?) -> Bool {
   joined.any(
-    corners => holds(corners, sounding) and corners.all(corner => corner.depth > sounding.depth)
+    corners => holds(corners, sounding)
+      and corners.all(corner => looks_deeper(corner, sounding, lean_step))
   )
 }
 
@@ -88,9 +93,11 @@ pub fn faces(sounding: Sounding, edge: (Sounding, Sounding)) -> Bool {
 pub fn hiding_edges(
   sounding: Sounding,
   edges: [(Sounding, Sounding)],
+  lean_step: Int?,
 ) -> List<(Sounding, Sounding)> {
   edges.filter(
-    ((a, b)) => faces(sounding, (a, b)) and sounding.depth < a.depth and sounding.depth < b.depth
+    ((a, b)) => faces(sounding, (a, b))
+      and [a, b].all(end => looks_deeper(end, sounding, lean_step))
   )
 }
 
@@ -114,7 +121,11 @@ pub fn selected(survey: [Sounding], spacing: Spacing) -> List<Sounding> {
 }
 
 // The hazards that each search finds, until one finds none.
-pub fn searches(survey: [Sounding], selection: [Sounding]) -> List<List<Sounding>> {
+pub fn searches(
+  survey: [Sounding],
+  selection: [Sounding],
+  lean_step: Int?,
+) -> List<List<Sounding>> {
   var printed = copy selection, found = List<List<Sounding>>()
   loop {
     joined = triangles(printed)
@@ -122,7 +133,8 @@ pub fn searches(survey: [Sounding], selection: [Sounding]) -> List<List<Sounding
     hidden = survey
       .filter(sounding => not printed.has(sounding))
       .filter(
-        sounding => is_hidden(sounding, joined) or not hiding_edges(sounding, edges).is_empty()
+        sounding => is_hidden(sounding, joined, lean_step)
+          or not hiding_edges(sounding, edges, lean_step).is_empty()
       )
     if hidden.is_empty() { return found }
     printed.extend(hidden)
@@ -164,7 +176,7 @@ fn rounded(sounding: Sounding, step: Int) -> Int {
 
 // This stops short of a triangle's lines, since on an edge the program may name either triangle.
 fn hazard_reason(hazard: Sounding, edges: [(Sounding, Sounding)]) -> Text {
-  [(a, b)] = hiding_edges(hazard, edges) else return "shallower than the corners"
+  [(a, b)] = hiding_edges(hazard, edges, none) else return "shallower than the corners"
   ends = [a, b].sorted_by(end => order(end))
   "shallower than the outline at lines {ends[0].line} {ends[1].line}"
 }
@@ -174,7 +186,7 @@ pub fn rows(survey: [Sounding], spacing: Spacing, step: Int) -> List<Text> {
   selection = selected(survey, spacing)
   var found = selection.map(each => "selected,{cells(each)},{rounded(each, step)},,,")
   var hazards = List<Sounding>()
-  for search in searches(survey, selection) {
+  for search in searches(survey, selection, none) {
     edges = outline(triangles(selection + hazards))
     for hazard in search {
       found.push("hazard,{cells(hazard)},{rounded(hazard, step)},,,{hazard_reason(hazard, edges)}")

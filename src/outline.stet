@@ -2,6 +2,7 @@
 part outline_lemmas
 
 import ./geometry { area, dot, is_ahead, side_of }
+import ./rounding { Step, printed_depth }
 import ./sounding { Position, Sounding }
 
 // The triangles are on an edge's left, looking from its start to its end.
@@ -26,11 +27,15 @@ fn OuterEdge.is_faced_from(self, point: Position) -> Bool {
     and is_ahead(end, start, point)
 }
 
-// Whether the ends would make a reader think that the water at `sounding` is deeper than it is.
-pub fn OuterEdge.hides(self, sounding: Sounding) -> Bool {
-  claim result == (sounding.depth < min(@start.depth, @end.depth))
+// Whether the ends, rounded to `step`, would make a reader think that the water at `sounding` is
+// deeper than it is.
+pub fn OuterEdge.hides(self, sounding: Sounding, step: Step) -> Bool {
+  spec shallowest = min(@start.depth, @end.depth)
+  claim result == (sounding.depth < printed_depth(shallowest, step))
+  claim if step == 1 { result == (sounding.depth < shallowest) }
 
-  sounding.depth < @start.depth and sounding.depth < @end.depth
+  sounding.depth < printed_depth(@start.depth, step)
+    and sounding.depth < printed_depth(@end.depth, step)
 }
 
 pub fn OuterEdge.ends_from_shallowest(self) -> (Sounding, Sounding) {
@@ -117,18 +122,20 @@ pub fn Outline.new(edges: [OuterEdge]) -> Outline {
   Outline { quarters: Heading.all.map(heading => Quarter(edges, heading)) }
 }
 
-// Returns the edge that `sounding` faces, if both its ends are deeper.
-pub fn Outline.edge_hiding(self, sounding: Sounding) -> OuterEdge? {
+// Returns the edge that `sounding` faces, if both its ends are deeper once they're rounded.
+pub fn Outline.edge_hiding(self, sounding: Sounding, step: Step) -> OuterEdge? {
   claim if result is some(edge) {
-    @has(edge) and faces(sounding.position, edge) and edge.hides(sounding)
+    @has(edge) and faces(sounding.position, edge) and edge.hides(sounding, step)
   } else {
     every edge: OuterEdge {
-      not (@has(edge) and faces(sounding.position, edge) and edge.hides(sounding))
+      not (@has(edge) and faces(sounding.position, edge) and edge.hides(sounding, step))
     }
   }
 
   for quarter in @quarters {
-    if quarter.faced_from(sounding.position) is some(edge) and edge.hides(sounding) { return edge }
+    if quarter.faced_from(sounding.position) is some(edge) and edge.hides(sounding, step) {
+      return edge
+    }
   }
 
   none

@@ -12,7 +12,7 @@ fn ring(corners: [(Int, Int)]) -> List<OuterEdge> {
 }
 
 fn faced_index(corners: [(Int, Int)], x: Int, y: Int) -> Int? {
-  Outline(ring(corners)).edge_hiding(sounding_at(x, y, -1))?.start.line
+  Outline(ring(corners)).edge_hiding(sounding_at(x, y, -1), 1)?.start.line
 }
 
 test "an edge is faced from strictly outside it, and strictly between its ends" {
@@ -39,7 +39,7 @@ fn expect_the_models(edges: [OuterEdge], reach: Int) {
     for y in -reach..=reach {
       probe = sounding_at(x, y, -9)
       faced = edges.filter(edge => model.faces(probe, (edge.start, edge.end)))
-      expect faced.size <= 1 and outline.edge_hiding(probe) == faced.first()
+      expect faced.size <= 1 and outline.edge_hiding(probe, 1) == faced.first()
     }
   }
 }

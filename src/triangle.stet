@@ -1,5 +1,6 @@
 // A triangle of soundings.
 import ./geometry { area, circle_side_of, side_of }
+import ./rounding { Step, printed_depth }
 import ./sounding { Position, Sounding, is_at_any }
 
 // The corners go counterclockwise.
@@ -73,12 +74,14 @@ pub fn Triangle.from_shallowest(self) -> Triangle {
   Triangle { corners: if b.rank() < c.rank() { [b, c, a] } else { [c, a, b] } }
 }
 
-// Whether the corners would make a reader think that the water at `sounding` is deeper than it is.
-pub fn Triangle.hides(self, sounding: Sounding) -> Bool {
-  claim result
-    == (sounding.depth < min(@corners[0].depth, min(@corners[1].depth, @corners[2].depth)))
+// Whether the corners, rounded to `step`, would make a reader think that the water at `sounding` is
+// deeper than it is.
+pub fn Triangle.hides(self, sounding: Sounding, step: Step) -> Bool {
+  spec shallowest = min(@corners[0].depth, min(@corners[1].depth, @corners[2].depth))
+  claim result == (sounding.depth < printed_depth(shallowest, step))
+  claim if step == 1 { result == (sounding.depth < shallowest) }
 
-  @corners.all(corner => sounding.depth < corner.depth)
+  @corners.all(corner => sounding.depth < printed_depth(corner.depth, step))
 }
 
 pub proof fn same_triangles_hold_the_same(a: Triangle, b: Triangle, point: Position) {
