@@ -1,4 +1,5 @@
 // Restores the omitted soundings that a selection would hide.
+import ./grid { Grid }
 import ./mesh { Mesh, are_vertices_of, outline_shows_the_inside }
 import ./outline { OuterEdge, faces }
 import ./rounding { Step }
@@ -8,7 +9,7 @@ import ./spacing { Spacing }
 import ./triangle { Triangle, is_outside }
 
 // A full chart restores whatever the measured depths hide. A lean one goes by the printed numbers,
-// which are rounded to this step.
+// which are rounded to this step, and holds back a find that's close to one just restored.
 pub type Style = full | lean(Step)
 
 // The step that depths are rounded to, in judging what they hide.
@@ -44,7 +45,8 @@ pub data Chart {
   selected: List<Sounding>,
   hazards: List<Hazard>,  // These are in the order that they were found.
   omitted: List<Omission>,
-  mesh: Mesh,  // This joins all the printed soundings.
+  holders: Map<Sounding, Sounding> = Map(),  // The hazard that last held each of these back.
+  mesh: Mesh,                                // This joins all the printed soundings.
 }
 
 pub fn Chart.printed(self) -> List<Sounding> {
@@ -164,7 +166,7 @@ pub fn Chart.new(survey: [Sounding], spacing: Spacing, style: Style = :full) -> 
   prove chart.prints_the_shallowest()
 
   // A restored hazard makes new triangles and a new outline, which can hide another sounding.
-  while chart.restore_hidden() {
+  while chart.restore_hidden(spacing) {
     invariant chart.mesh == Mesh(chart.selected)
       or hides_none(Mesh(chart.selected), chart.omitted, style.step())
     invariant is_justified(chart.omitted, chart.selected, spacing)
@@ -176,8 +178,8 @@ pub fn Chart.new(survey: [Sounding], spacing: Spacing, style: Style = :full) -> 
   chart
 }
 
-// Restores every omitted sounding that the mesh hides, and returns whether there were any.
-fn Chart.restore_hidden(edit self) -> Bool {
+// Restores or holds back each omitted sounding that the mesh hides. Returns whether there were any.
+fn Chart.restore_hidden(edit self, spacing: Spacing) -> Bool {
   proved require @has_real_hazards(), every vertex in @mesh.vertices() { @prints(vertex) }
   proved require every each in @selected { is_at_any(each.position, @mesh.vertices()) }
   claim @style == old @style and @selected == old @selected and @mesh == old @mesh
@@ -188,7 +190,7 @@ fn Chart.restore_hidden(edit self) -> Bool {
   claim every sounding: Sounding { @mentions(sounding) == (old self).mentions(sounding) }
   claim result or @hazards == old @hazards
 
-  var still_omitted = List<Omission>()
+  var still_omitted = List<Omission>(), just_restored = Grid(spacing)
   for at, omission in @omitted {
     invariant every counted: Sounding {
       @hazards.count(each => each.sounding == counted)
@@ -204,10 +206,17 @@ fn Chart.restore_hidden(edit self) -> Bool {
     invariant every vertex in @mesh.vertices() { @prints(vertex) }
 
     sounding = omission.sounding
-    if find_screen(@mesh, sounding, @style.step()) is some(screen) {
-      @hazards.push(Hazard { sounding, screen })
-    } else {
+    screen = find_screen(@mesh, sounding, @style.step()) else {
       still_omitted.push(omission)
+      continue
+    }
+
+    if sounding.nearest(just_restored.covering(sounding)) is some(holder) {
+      @holders[sounding] = holder
+      still_omitted.push(omission)
+    } else {
+      @hazards.push(Hazard { sounding, screen })
+      if @style is :lean(_) { just_restored.add(sounding) }
     }
   }
 

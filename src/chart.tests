@@ -34,8 +34,13 @@ test "a sounding outside the triangles that faces no edge isn't a hazard" {
 fn compare_with_model(survey: [Sounding], spacing: Spacing, lean_step: Step? = none) -> Int {
   chart = Chart(survey, spacing, if lean_step is some(step) { :lean(step) } else { :full })
   expect chart.selected == model.selected(survey, spacing)
-  searches = model.searches(survey, chart.selected, lean_step)
-  expect chart.hazards.map(hazard => hazard.sounding) == searches.flat_map(found => found)
+  searches = model.searches(survey, chart.selected, spacing, lean_step)
+  expect chart.hazards.map(hazard => hazard.sounding)
+    == searches.flat_map(search => search.restored)
+  for Omission { sounding, .. } in chart.omitted {
+    expect chart.holders.get(sounding) == model.holders(sounding, searches).last()
+  }
+
   for hazard in chart.hazards {
     expect match hazard.screen {
       :corners(triangle) => model.holds(triangle.corners, hazard.sounding)
@@ -43,16 +48,15 @@ fn compare_with_model(survey: [Sounding], spacing: Spacing, lean_step: Step? = n
     }
   }
 
-  // However a reader joins soundings that are on one circle, nothing is hidden.
-  for printed in [chart.selected, chart.printed()] {
+  // However a reader joins soundings that are on one circle, nothing is hidden, except that the
+  // selection may hide what was held back.
+  omitted = chart.omitted.map(omission => omission.sounding)
+  never_held = omitted.filter(sounding => model.holders(sounding, searches).is_empty())
+  for (printed, shown) in [(chart.selected, never_held), (chart.printed(), omitted)] {
     every_way = model.triangles(printed, breaks_ties: false)
-    expect not chart.omitted.any(
-      omission => model.is_hidden(omission.sounding, every_way, lean_step)
-    )
+    expect not shown.any(sounding => model.is_hidden(sounding, every_way, lean_step))
     edges = model.outline(model.triangles(printed))
-    expect chart.omitted.all(
-      omission => model.hiding_edges(omission.sounding, edges, lean_step).is_empty()
-    )
+    expect shown.all(sounding => model.hiding_edges(sounding, edges, lean_step).is_empty())
   }
 
   searches.size
@@ -147,11 +151,53 @@ test "any small survey's lean chart is the model's" (
 }
 
 test "lean charts of shoals are the model's" {
-  var with_hazards = 0
+  var with_hazards = 0, with_held_back = 0
   for seed in 0..500 {
     (survey, spacing) = shoals(seed)
-    if compare_with_model(survey, spacing, 1 + seed % 7) > 0 { with_hazards += 1 }
+    step = 1 + seed % 7
+    if compare_with_model(survey, spacing, step) > 0 { with_hazards += 1 }
+    if not Chart(survey, spacing, :lean(step)).holders.is_empty() { with_held_back += 1 }
   }
 
-  expect with_hazards >= 50
+  expect with_hazards >= 50 and with_held_back >= 50
+}
+
+test "a held-back sounding that's still hidden is restored by a later search" {
+  (survey, spacing) = shoals(each(88, 97, 171, 178, 183, 269))
+  expect compare_with_model(survey, spacing, 1) > 1
+  chart = Chart(survey, spacing, :lean(1))
+  expect chart.hazards.any(hazard => chart.holders.has(hazard.sounding))
+}
+
+test "a sounding that's held back twice names the later hazard" {
+  (survey, spacing) = shoals(each(269, 323, 352, 498, 687, 704))
+  expect compare_with_model(survey, spacing, 1) > 1
+  searches = model.searches(survey, model.selected(survey, spacing), spacing, 1)
+  expect Chart(survey, spacing, :lean(1)).omitted
+    .any(omission => model.holders(omission.sounding, searches).size > 1)
+}
+
+// Lines 5 and 6 are too far apart to hold each other back, and line 7 is within reach of both.
+fn holder_of(x: Int, depth: Int, right_depth: Int) -> Int? {
+  find = sounding_at(x, 1, depth, 7)
+  survey = [
+    sounding_at(0, -8, 10, 1),
+    sounding_at(-20, 0, 50, 2),
+    sounding_at(20, 0, 60, 3),
+    sounding_at(0, 90, 70, 4),
+    sounding_at(-3, 1, 20, 5),
+    sounding_at(3, 1, right_depth, 6),
+    find,
+  ]
+  spacing = Spacing { base: 10, bands: [Band { from: 15, distance: 5 }] }
+  Chart(survey, spacing, :lean(1)).holders.get(find)?.line
+}
+
+test "a find is held back by the nearest hazard that was already restored" {
+  expect holder_of(1, 30, right_depth: 21) == 6
+  expect holder_of(0, 30, right_depth: 19) == 6 and holder_of(0, 30, right_depth: 21) == 5
+  expect holder_of(0, 30, right_depth: 20) == 5
+
+  // Line 6 is nearer and as shallow, but its turn comes later.
+  expect holder_of(2, 20, right_depth: 20) == 5
 }

@@ -120,13 +120,31 @@ pub fn selected(survey: [Sounding], spacing: Spacing) -> List<Sounding> {
   chosen
 }
 
-// The hazards that each search finds, until one finds none.
+// What one search restored, and each find that it held back, with the hazard that did so.
+pub data Search { restored: List<Sounding> = [], held_back: List<(Sounding, Sounding)> = [] }
+
+fn search_of(finds: [Sounding], spacing: Spacing, is_lean: Bool) -> Search {
+  var search = Search {}
+  for find in finds.sorted_by(each => order(each)) {
+    close = search.restored.filter(hazard => is_lean and is_crowded(hazard, find, spacing))
+    if close.sorted_by(hazard => squared_gap(hazard, find)).first() is some(holder) {
+      search.held_back.push((find, holder))
+    } else {
+      search.restored.push(find)
+    }
+  }
+
+  search
+}
+
+// The searches, until one finds nothing.
 pub fn searches(
   survey: [Sounding],
   selection: [Sounding],
+  spacing: Spacing,
   lean_step: Int?,
-) -> List<List<Sounding>> {
-  var printed = copy selection, found = List<List<Sounding>>()
+) -> List<Search> {
+  var printed = copy selection, found = List<Search>()
   loop {
     joined = triangles(printed)
     edges = outline(joined)
@@ -137,9 +155,15 @@ pub fn searches(
           or not hiding_edges(sounding, edges, lean_step).is_empty()
       )
     if hidden.is_empty() { return found }
-    printed.extend(hidden)
-    found.push(hidden.sorted_by(sounding => order(sounding)))
+    search = search_of(hidden, spacing, lean_step is not none)
+    printed.extend(search.restored)
+    found.push(search)
   }
+}
+
+// The hazards that held `sounding` back, search by search.
+pub fn holders(sounding: Sounding, all: [Search]) -> List<Sounding> {
+  all.flat_map(search => search.held_back.filter(pair => pair.0 == sounding).map(pair => pair.1))
 }
 
 pub fn conflicts(
@@ -186,13 +210,13 @@ pub fn rows(survey: [Sounding], spacing: Spacing, step: Int) -> List<Text> {
   selection = selected(survey, spacing)
   var found = selection.map(each => "selected,{cells(each)},{rounded(each, step)},,,")
   var hazards = List<Sounding>()
-  for search in searches(survey, selection, none) {
+  for search in searches(survey, selection, spacing, none) {
     edges = outline(triangles(selection + hazards))
-    for hazard in search {
+    for hazard in search.restored {
       found.push("hazard,{cells(hazard)},{rounded(hazard, step)},,,{hazard_reason(hazard, edges)}")
     }
 
-    hazards.extend(search)
+    hazards.extend(search.restored)
   }
 
   for (hazard, other) in conflicts(selection, hazards, spacing) {
