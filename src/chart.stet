@@ -55,6 +55,22 @@ pub fn Chart.printed(self) -> List<Sounding> {
   @selected + @hazards.map(hazard => hazard.sounding)
 }
 
+// How many omitted soundings each hazard was the last to hold back, if there are any.
+pub fn Chart.held_back_counts(self) -> Map<Sounding, Int> {
+  claim every hazard: Sounding { (result.get(hazard) else 0) == @holds_back(hazard) }
+
+  var counts = Map<Sounding, Int>()
+  for omission in @omitted {
+    if @holders.get(omission.sounding) is some(holder) { counts.increment(holder) }
+  }
+
+  counts
+}
+
+pub spec fn Chart.holds_back(self, hazard: Sounding) -> Int {
+  @omitted.count(each => @holders.get(each.sounding) == hazard)
+}
+
 // How many times the chart accounts for `sounding`, with its line, position and depth unchanged.
 pub spec fn Chart.mentions(self, sounding: Sounding) -> Int {
   @selected.count_of(sounding)

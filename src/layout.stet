@@ -11,9 +11,9 @@ import ./triangle { is_outside }
 pub spec fn table_of(chart: Chart, conflicts: [Conflict], spacing: Spacing, step: Step) -> [u8] {
   "kind,line,x,y,depth,printed,near,spacing,reason\n".bytes
     + chart.selected.flat_map(sounding => selected_line(sounding, step))
-    + chart.hazards.flat_map(hazard => hazard_line(hazard, step))
+    + chart.hazards.flat_map(hazard => hazard_line(hazard, step, chart.holds_back(hazard.sounding)))
     + conflicts.flat_map(conflict => conflict_line(conflict, spacing))
-    + chart.omitted.flat_map(omission => omitted_line(omission, spacing, chart.mesh.vertices()))
+    + chart.omitted.flat_map(omission => omitted_line(omission, spacing, chart))
 }
 
 spec fn measured(sounding: Sounding) -> Text {
@@ -34,7 +34,7 @@ pub spec fn selected_line(sounding: Sounding, step: Step) -> [u8] {
   "selected,{measured(sounding)},{rounded(sounding, step)},,,\n"
 }
 
-pub spec fn hazard_line(hazard: Hazard, step: Step) -> [u8] {
+pub spec fn hazard_line(hazard: Hazard, step: Step, held_back: Int) -> [u8] {
   opaque
 
   reason = match hazard.screen {
@@ -48,7 +48,8 @@ pub spec fn hazard_line(hazard: Hazard, step: Step) -> [u8] {
     }
   }
 
-  "hazard,{measured(hazard.sounding)},{rounded(hazard.sounding, step)},,,{reason}\n"
+  remark = if held_back > 0 { "; holds back {held_back}" } else { "" }
+  "hazard,{measured(hazard.sounding)},{rounded(hazard.sounding, step)},,,{reason}{remark}\n"
 }
 
 pub spec fn conflict_line(conflict: Conflict, spacing: Spacing) -> [u8] {
@@ -60,11 +61,18 @@ pub spec fn conflict_line(conflict: Conflict, spacing: Spacing) -> [u8] {
   "conflict,{measured(hazard)},,{other.line},{reach},{reason}\n"
 }
 
-pub spec fn omitted_line(omission: Omission, spacing: Spacing, printed: [Sounding]) -> [u8] {
+pub spec fn omitted_line(omission: Omission, spacing: Spacing, chart: Chart) -> [u8] {
   opaque
 
   Omission { sounding, cover } = omission
+  held = if chart.holders.get(sounding) is some(holder) {
+    "; held back by line {holder.line}"
+  } else {
+    ""
+  }
+
+  printed = chart.mesh.vertices()
   remark = if is_outside(sounding.position, printed) { "; outside the triangles" } else { "" }
-  reason = "covered by line {cover.line} at depth {cover.depth}{remark}"
+  reason = "covered by line {cover.line} at depth {cover.depth}{held}{remark}"
   "omitted,{measured(sounding)},,{cover.line},{spacing.at(cover.depth)},{reason}\n"
 }

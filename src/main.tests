@@ -313,23 +313,31 @@ test "ends of equal depth are named by x, then y" with scenarios {
 }
 
 fn without_corners(row: Str) -> Text {
-  if row.contains("the corners") { row.cut_text(" at lines").0 } else { row }
+  (start, some(lines)) = row.cut_text("the corners at lines") else return row
+  "{start}the corners{lines[lines.bytes.find_or_end(';')..]}"
 }
 
-fn compare_with_model(survey: [Sounding], spacing: Spacing, step: Int) {
+fn compare_with_model(survey: [Sounding], spacing: Spacing, step: Int, is_lean: Bool) {
   bands = spacing.bands.map(band => " -b {band}").join("")
   input = survey.map(each => "{each.position.x},{each.position.y},{each.depth}\n").join("")
-  result = run_command("-s {spacing.base} -r {step}{bands}", input: input)
-  rows = model.rows(survey, spacing, step)
+  lean = if is_lean { " --lean" } else { "" }
+  result = run_command("-s {spacing.base} -r {step}{bands}{lean}", input: input)
+  rows = model.rows(survey, spacing, step, is_lean)
   expect result.exit_code == 0
   expect result.stdout.lines()[1..].map(row => without_corners(row)) == rows
 
   counts = ["selected", "hazard", "conflict", "omitted"].map(
     kind => rows.count(row => row.starts_with(kind))
   )
+  held_back = if is_lean {
+    ", held back {rows.count(row => row.contains("held back"))}"
+  } else {
+    ""
+  }
+
   expect result.stderr
     == "soundings: selected {counts[0]}, hazards {counts[1]}, "
-      + "conflicts {counts[2]}, omitted {counts[3]}\n"
+      + "conflicts {counts[2]}, omitted {counts[3]}{held_back}\n"
 }
 
 test "any small survey's table is the model's" (
@@ -339,11 +347,10 @@ test "any small survey's table is the model's" (
 ) with scenarios {
   [base, distance, step] = numbers
   with_tool(
-    () => compare_with_model(
-      survey_of(samples),
-      Spacing { base, bands: [Band { from, distance }] },
-      step,
-    )
+    () => for is_lean in [false, true] {
+      spacing = Spacing { base, bands: [Band { from, distance }] }
+      compare_with_model(survey_of(samples), spacing, step, is_lean)
+    }
   )
 }
 
@@ -352,7 +359,18 @@ test "the tables of shoals are the model's" with scenarios {
   with_tool(
     () => for seed in List.filled_by(40, i => 1780 + i) + [36, 57] {
       (survey, spacing) = shoals(seed)
-      compare_with_model(survey, spacing, 1 + seed % 7)
+      compare_with_model(survey, spacing, 1 + seed % 7, is_lean: false)
+    }
+  )
+}
+
+// In the last six, a held-back sounding is later restored, or is held back again.
+test "the lean tables of shoals are the model's" with scenarios {
+  step = each(1, 4)
+  with_tool(
+    () => for seed in List.filled_by(40, i => 1780 + i) + [88, 97, 171, 269, 323, 352] {
+      (survey, spacing) = shoals(seed)
+      compare_with_model(survey, spacing, step, is_lean: true)
     }
   )
 }
@@ -374,7 +392,11 @@ test "a hazard is found in a survey that spans the whole range" with scenarios {
 test "a lean chart leaves out what its printed numbers already show" with scenarios {
   with_tool(() => {
     input = "0,-8,12\n-20,0,57\n20,0,63\n0,90,70\n0,1,50\n3,1,56\n"
-    expect run_command("-s 10 -r 10 -l", input: input).stdout == """
+    result = run_command("-s 10 -r 10 -l", input: input)
+    expect result.exit_code == 0
+    expect result.stderr
+      == "soundings: selected 4, hazards 0, conflicts 0, omitted 2, held back 0\n"
+    expect result.stdout == """
       {header}
       selected,1,0,-8,12,10,,,
       selected,2,-20,0,57,50,,,
@@ -382,6 +404,166 @@ test "a lean chart leaves out what its printed numbers already show" with scenar
       selected,4,0,90,70,70,,,
       omitted,5,0,1,50,,1,10,covered by line 1 at depth 12
       omitted,6,3,1,56,,1,10,covered by line 1 at depth 12
+
+      """
+  })
+}
+
+test "a lean chart restores a shoal's top, and says what it holds back" with scenarios {
+  with_tool(() => {
+    input = "0,-8,12\n-20,0,50\n20,0,63\n0,90,70\n3,1,25\n0,1,20\n-3,1,30\n"
+    result = run_command("-s 10 --lean", input: input)
+    expect result.exit_code == 0
+    expect result.stderr
+      == "soundings: selected 4, hazards 1, conflicts 1, omitted 2, held back 2\n"
+    expect result.stdout == """
+      {header}
+      selected,1,0,-8,12,12,,,
+      selected,2,-20,0,50,50,,,
+      selected,3,20,0,63,63,,,
+      selected,4,0,90,70,70,,,
+      hazard,6,0,1,20,20,,,shallower than the corners at lines 2 3 4; holds back 2
+      conflict,6,0,1,20,,1,10,crowds line 1 at depth 12
+      omitted,5,3,1,25,,1,10,covered by line 1 at depth 12; held back by line 6
+      omitted,7,-3,1,30,,1,10,covered by line 1 at depth 12; held back by line 6
+
+      """
+  })
+}
+
+test "without --lean, a shoal's whole flank is restored" with scenarios {
+  with_tool(() => {
+    input = "0,-8,12\n-20,0,50\n20,0,63\n0,90,70\n3,1,25\n0,1,20\n-3,1,30\n"
+    result = run_command("-s 10", input: input)
+    expect result.exit_code == 0
+    expect result.stderr == "soundings: selected 4, hazards 3, conflicts 5, omitted 0\n"
+    expect result.stdout == """
+      {header}
+      selected,1,0,-8,12,12,,,
+      selected,2,-20,0,50,50,,,
+      selected,3,20,0,63,63,,,
+      selected,4,0,90,70,70,,,
+      hazard,6,0,1,20,20,,,shallower than the corners at lines 2 3 4
+      hazard,5,3,1,25,25,,,shallower than the corners at lines 2 3 4
+      hazard,7,-3,1,30,30,,,shallower than the corners at lines 2 3 4
+      conflict,6,0,1,20,,1,10,crowds line 1 at depth 12
+      conflict,6,0,1,20,,5,10,crowds line 5 at depth 25
+      conflict,6,0,1,20,,7,10,crowds line 7 at depth 30
+      conflict,5,3,1,25,,1,10,crowds line 1 at depth 12
+      conflict,7,-3,1,30,,1,10,crowds line 1 at depth 12
+
+      """
+  })
+}
+
+test "above the datum, equal finds go by x, then y, then line" with scenarios {
+  with_tool(() => {
+    input = "0,-8,-30\n-20,0,-5\n20,0,3\n0,90,70\n2,1,-11\n-2,1,-11\n-2,1,-11\n0,1,-10\n"
+    result = run_command("-s 10 -r 10 -l", input: input)
+    expect result.exit_code == 0
+    expect result.stderr
+      == "soundings: selected 4, hazards 1, conflicts 1, omitted 3, held back 2\n"
+    expect result.stdout == """
+      {header}
+      selected,1,0,-8,-30,-30,,,
+      selected,2,-20,0,-5,-10,,,
+      selected,3,20,0,3,0,,,
+      selected,4,0,90,70,70,,,
+      hazard,6,-2,1,-11,-20,,,shallower than the corners at lines 2 3 4; holds back 2
+      conflict,6,-2,1,-11,,1,10,crowds line 1 at depth -30
+      omitted,7,-2,1,-11,,1,10,covered by line 1 at depth -30; held back by line 6
+      omitted,5,2,1,-11,,1,10,covered by line 1 at depth -30; held back by line 6
+      omitted,8,0,1,-10,,1,10,covered by line 1 at depth -30
+
+      """
+  })
+}
+
+test "a held-back sounding that's still hidden is restored, however close" with scenarios {
+  with_tool(() => {
+    input = "0,0,50\n22,0,60\n24,12,65\n11,2,5\n11,-1,10\n9,8,25\n"
+    result = run_command("-s 10 -l", input: input)
+    expect result.exit_code == 0
+    expect result.stderr
+      == "soundings: selected 4, hazards 2, conflicts 2, omitted 0, held back 0\n"
+    expect result.stdout == """
+      {header}
+      selected,4,11,2,5,5,,,
+      selected,1,0,0,50,50,,,
+      selected,2,22,0,60,60,,,
+      selected,3,24,12,65,65,,,
+      hazard,5,11,-1,10,10,,,shallower than the outline at lines 1 2
+      hazard,6,9,8,25,25,,,shallower than the outline at lines 1 3
+      conflict,5,11,-1,10,,4,10,crowds line 4 at depth 5
+      conflict,6,9,8,25,,4,10,crowds line 4 at depth 5
+
+      """
+  })
+}
+
+test "of two hazards, the nearer holds a sounding back" with scenarios {
+  with_tool(() => {
+    input = "0,0,50\n24,0,60\n26,13,65\n12,5,5\n7,8,15\n10,8,30\n16,14,10\n"
+    result = run_command("-s 10 -l", input: input)
+    expect result.exit_code == 0
+    expect result.stderr
+      == "soundings: selected 4, hazards 2, conflicts 2, omitted 1, held back 1\n"
+    expect result.stdout == """
+      {header}
+      selected,4,12,5,5,5,,,
+      selected,1,0,0,50,50,,,
+      selected,2,24,0,60,60,,,
+      selected,3,26,13,65,65,,,
+      hazard,7,16,14,10,10,,,shallower than the outline at lines 1 3
+      hazard,5,7,8,15,15,,,shallower than the outline at lines 1 3; holds back 1
+      conflict,7,16,14,10,,4,10,crowds line 4 at depth 5
+      conflict,5,7,8,15,,4,10,crowds line 4 at depth 5
+      omitted,6,10,8,30,,4,10,covered by line 4 at depth 5; held back by line 5
+
+      """
+  })
+}
+
+test "a held-back sounding may be outside the triangles" with scenarios {
+  with_tool(() => {
+    input = "0,0,52\n40,0,60\n20,60,70\n20,6,10\n20,-1,14\n21,-3,16\n24,-2,50\n"
+    result = run_command("-s 10 -r 5 -l", input: input)
+    expect result.exit_code == 0
+    expect result.stderr
+      == "soundings: selected 4, hazards 1, conflicts 1, omitted 2, held back 1\n"
+    expect result.stdout == """
+      {header}
+      selected,4,20,6,10,10,,,
+      selected,1,0,0,52,50,,,
+      selected,2,40,0,60,60,,,
+      selected,3,20,60,70,70,,,
+      hazard,5,20,-1,14,10,,,shallower than the outline at lines 1 2; holds back 1
+      conflict,5,20,-1,14,,4,10,crowds line 4 at depth 10
+      omitted,6,21,-3,16,,4,10,covered by line 4 at depth 10; held back by line 5; outside the triangles
+      omitted,7,24,-2,50,,4,10,covered by line 4 at depth 10; outside the triangles
+
+      """
+  })
+}
+
+test "the hazard's depth sets the spacing that it holds back within" with scenarios {
+  with_tool(() => {
+    input = "0,-6,12\n-20,0,50\n20,0,63\n0,90,70\n0,1,20\n4,1,30\n-5,1,32\n"
+    result = run_command("-s 10 -b 15:4 -b 25:10 -l", input: input)
+    expect result.exit_code == 0
+    expect result.stderr
+      == "soundings: selected 4, hazards 2, conflicts 2, omitted 1, held back 1\n"
+    expect result.stdout == """
+      {header}
+      selected,1,0,-6,12,12,,,
+      selected,2,-20,0,50,50,,,
+      selected,3,20,0,63,63,,,
+      selected,4,0,90,70,70,,,
+      hazard,5,0,1,20,20,,,shallower than the corners at lines 2 3 4; holds back 1
+      hazard,7,-5,1,32,32,,,shallower than the corners at lines 2 3 4
+      conflict,5,0,1,20,,1,10,crowds line 1 at depth 12
+      conflict,7,-5,1,32,,1,10,crowds line 1 at depth 12
+      omitted,6,4,1,30,,1,10,covered by line 1 at depth 12; held back by line 5
 
       """
   })

@@ -199,21 +199,28 @@ fn rounded(sounding: Sounding, step: Int) -> Int {
 }
 
 // This stops short of a triangle's lines, since on an edge the program may name either triangle.
-fn hazard_reason(hazard: Sounding, edges: [(Sounding, Sounding)]) -> Text {
-  [(a, b)] = hiding_edges(hazard, edges, none) else return "shallower than the corners"
+fn hazard_reason(hazard: Sounding, edges: [(Sounding, Sounding)], lean_step: Int?) -> Text {
+  [(a, b)] = hiding_edges(hazard, edges, lean_step) else return "shallower than the corners"
   ends = [a, b].sorted_by(end => order(end))
   "shallower than the outline at lines {ends[0].line} {ends[1].line}"
 }
 
 // The table's rows, below its header.
-pub fn rows(survey: [Sounding], spacing: Spacing, step: Int) -> List<Text> {
+pub fn rows(survey: [Sounding], spacing: Spacing, step: Int, is_lean: Bool) -> List<Text> {
   selection = selected(survey, spacing)
+  lean_step = if is_lean { step } else { none }
+  all = searches(survey, selection, spacing, lean_step)
+  printed = selection + all.flat_map(search => search.restored)
+  omitted = survey.filter(each => not printed.has(each)).sorted_by(each => order(each))
   var found = selection.map(each => "selected,{cells(each)},{rounded(each, step)},,,")
   var hazards = List<Sounding>()
-  for search in searches(survey, selection, spacing, none) {
+  for search in all {
     edges = outline(triangles(selection + hazards))
     for hazard in search.restored {
-      found.push("hazard,{cells(hazard)},{rounded(hazard, step)},,,{hazard_reason(hazard, edges)}")
+      var reason = hazard_reason(hazard, edges, lean_step)
+      named_by = omitted.count(each => holders(each, all).last() == hazard)
+      if named_by > 0 { reason += "; holds back {named_by}" }
+      found.push("hazard,{cells(hazard)},{rounded(hazard, step)},,,{reason}")
     }
 
     hazards.extend(search.restored)
@@ -224,14 +231,14 @@ pub fn rows(survey: [Sounding], spacing: Spacing, step: Int) -> List<Text> {
     found.push("conflict,{cells(hazard)},,{other.line},{reach(hazard, other, spacing)},{reason}")
   }
 
-  printed = selection + hazards
   joined = triangles(printed)
-  for sounding in survey.filter(each => not printed.has(each)).sorted_by(each => order(each)) {
+  for sounding in omitted {
     covers = selection.filter(
       each => order(each) < order(sounding) and is_crowded(each, sounding, spacing)
     )
     cover = covers.sorted_by(each => squared_gap(each, sounding))[0]
     var reason = "covered by line {cover.line} at depth {cover.depth}"
+    if holders(sounding, all).last() is some(last) { reason += "; held back by line {last.line}" }
     if not joined.any(corners => holds(corners, sounding)) { reason += "; outside the triangles" }
     found.push("omitted,{cells(sounding)},,{cover.line},{reach(cover, sounding, spacing)},{reason}")
   }

@@ -3,7 +3,6 @@ import io
 import ./chart { Chart, Hazard }
 import ./crowding { Conflict }
 import ./layout { conflict_line, hazard_line, omitted_line, selected_line, table_of }
-import ./mesh { Mesh }
 import ./rounding { Step, printed_depth }
 import ./selection { Omission }
 import ./sounding { Coordinate, Depth, Sounding }
@@ -55,10 +54,10 @@ fn selected_row(sounding: Sounding, step: Step) -> Text {
   printed_row(:selected, sounding, step).text()
 }
 
-fn hazard_row(hazard: Hazard, step: Step) -> Text {
-  claim result == hazard_line(hazard, step)
+fn hazard_row(hazard: Hazard, step: Step, held_back: Int) -> Text {
+  claim result == hazard_line(hazard, step, held_back)
 
-  reason = match hazard.screen {
+  var reason = match hazard.screen {
     :corners(triangle) => {
       [a, b, c] = triangle.corners
       "shallower than the corners at lines {a.line} {b.line} {c.line}"
@@ -69,6 +68,7 @@ fn hazard_row(hazard: Hazard, step: Step) -> Text {
     }
   }
 
+  if held_back > 0 { reason += "; holds back {held_back}" }
   Row { ..printed_row(:hazard, hazard.sounding, step), reason }.text()
 }
 
@@ -84,12 +84,13 @@ fn conflict_row(conflict: Conflict, spacing: Spacing) -> Text {
   }.text()
 }
 
-fn omitted_row(omission: Omission, spacing: Spacing, mesh: Mesh) -> Text {
-  claim result == omitted_line(omission, spacing, mesh.vertices())
+fn omitted_row(omission: Omission, spacing: Spacing, chart: Chart) -> Text {
+  claim result == omitted_line(omission, spacing, chart)
 
   Omission { sounding, cover } = omission
   var reason = "covered by line {cover.line} at depth {cover.depth}"
-  if mesh.triangles_at(sounding.position).is_empty() { reason += "; outside the triangles" }
+  if chart.holders.get(sounding) is some(holder) { reason += "; held back by line {holder.line}" }
+  if chart.mesh.triangles_at(sounding.position).is_empty() { reason += "; outside the triangles" }
   Row {
     ..Row(:omitted, sounding),
     near: cover.line,
@@ -103,9 +104,9 @@ pub fn print_table(chart: Chart, conflicts: [Conflict], spacing: Spacing, step: 
 
   io.with_stdout(add => add(header))
   print_selected(chart.selected, step)
-  print_hazards(chart.hazards, step)
+  print_hazards(chart, step)
   print_conflicts(conflicts, spacing)
-  print_omitted(chart.omitted, spacing, chart.mesh)
+  print_omitted(chart, spacing)
 }
 
 fn print_selected(selected: [Sounding], step: Step) {
@@ -116,12 +117,18 @@ fn print_selected(selected: [Sounding], step: Step) {
   io.with_stdout(add => for sounding in selected { add(selected_row(sounding, step)) })
 }
 
-fn print_hazards(hazards: [Hazard], step: Step) {
+fn print_hazards(chart: Chart, step: Step) {
   claim if succeeds {
-    io.printed() == hazards.flat_map(each => hazard_line(each, step))
+    io.printed()
+      == chart.hazards.flat_map(each => hazard_line(each, step, chart.holds_back(each.sounding)))
   }
 
-  io.with_stdout(add => for hazard in hazards { add(hazard_row(hazard, step)) })
+  counts = chart.held_back_counts()
+  io.with_stdout(
+    add => for hazard in chart.hazards {
+      add(hazard_row(hazard, step, counts.get(hazard.sounding) else 0))
+    }
+  )
 }
 
 fn print_conflicts(conflicts: [Conflict], spacing: Spacing) {
@@ -132,15 +139,20 @@ fn print_conflicts(conflicts: [Conflict], spacing: Spacing) {
   io.with_stdout(add => for conflict in conflicts { add(conflict_row(conflict, spacing)) })
 }
 
-fn print_omitted(omitted: [Omission], spacing: Spacing, mesh: Mesh) {
+fn print_omitted(chart: Chart, spacing: Spacing) {
   claim if succeeds {
-    io.printed() == omitted.flat_map(each => omitted_line(each, spacing, mesh.vertices()))
+    io.printed() == chart.omitted.flat_map(each => omitted_line(each, spacing, chart))
   }
 
-  io.with_stdout(add => for omission in omitted { add(omitted_row(omission, spacing, mesh)) })
+  io.with_stdout(
+    add => for omission in chart.omitted { add(omitted_row(omission, spacing, chart)) }
+  )
 }
 
 pub fn summary(chart: Chart, conflicts: [Conflict]) -> LogLine {
   (selected, restored, omitted) = (chart.selected.size, chart.hazards.size, chart.omitted.size)
-  "selected {selected}, hazards {restored}, conflicts {conflicts.size}, omitted {omitted}"
+  counts: LogLine =
+    "selected {selected}, hazards {restored}, conflicts {conflicts.size}, omitted {omitted}"
+  if chart.style is :full { return counts }
+  "{counts}, held back {chart.omitted.count(each => chart.holders.has(each.sounding))}"
 }
