@@ -1,5 +1,4 @@
 // Exact tests on positions. A rounding error in one could tangle the triangles.
-import big { Integer }
 import ./sounding { Coordinate, Position }
 
 pub type Side = left | on | right
@@ -75,20 +74,28 @@ fn circle_sign(offsets: [Offset; 3]) -> Int {
   Int(determinant.sign())
 }
 
-// The same as `circle_sign`, for offsets of any size.
+// A squared length or a cross product has two digits of this size, whose products fit an i128.
+const digit_bits = 62
+
+// The same as `circle_sign`, for offsets of any size. The determinant has three digits.
 fn wide_circle_sign(offsets: [Offset; 3]) -> Int {
-  var determinant = Integer.from_int(0)
+  var high = i128(0), middle = i128(0), low = i128(0)
   for i, a in offsets {
-    (b, c) = (offsets[(i + 1) % 3], offsets[(i + 2) % 3])
-    squared_length = product(a.x, a.x).add(product(a.y, a.y))
-    cross = product(b.x, c.y).sub(product(b.y, c.x))
-    determinant = determinant.add(squared_length.mul(cross))
+    (length_high, length_low) = digits(a.dot(a))
+    (cross_high, cross_low) = digits(offsets[(i + 1) % 3].cross(offsets[(i + 2) % 3]))
+    high += length_high * cross_high
+    middle += length_high * cross_low + length_low * cross_high
+    low += length_low * cross_low
   }
 
-  determinant.sign()
+  (low_carry, low_digit) = digits(low)
+  (middle_carry, middle_digit) = digits(middle + low_carry)
+  top = high + middle_carry
+  Int(if top != 0 { top.sign() } else { (middle_digit + low_digit).sign() })
 }
 
-fn product(a: Int, b: Int) -> Integer { Integer.from_int(a).mul_int(b) }
+// The high digit has the number's sign, and the low one is never negative.
+fn digits(number: i128) -> (i128, i128) { (number >> digit_bits, number & ((1 << digit_bits) - 1)) }
 
 // Whether `point`, which is on the line through `start` and `end`, is strictly between them.
 pub fn is_between(start: Position, end: Position, point: Position) -> Bool {

@@ -1,3 +1,4 @@
+import big { Integer }
 import ./sounding { Coordinate, max_number }
 
 fn at(x: Coordinate, y: Coordinate) -> Position { Position { x, y } }
@@ -28,4 +29,38 @@ test "both ways of working out a circle agree" (xs: [Short; 3], ys: [Short; 3]) 
     Offset { x: xs[2], y: ys[2] },
   ]
   expect circle_sign(offsets) == wide_circle_sign(offsets)
+}
+
+fn product(a: Int, b: Int) -> Integer { Integer.from_int(a).mul_int(b) }
+
+fn exact_circle_sign(offsets: [Offset; 3]) -> Int {
+  var determinant = Integer.from_int(0)
+  for i, a in offsets {
+    (b, c) = (offsets[(i + 1) % 3], offsets[(i + 2) % 3])
+    squared_length = product(a.x, a.x).add(product(a.y, a.y))
+    cross = product(b.x, c.y).sub(product(b.y, c.x))
+    determinant = determinant.add(squared_length.mul(cross))
+  }
+
+  determinant.sign()
+}
+
+fn expect_exact(corners: [Position; 3], point: Position) {
+  offsets = [offset(point, corners[0]), offset(point, corners[1]), offset(point, corners[2])]
+  expect wide_circle_sign(offsets) == exact_circle_sign(offsets)
+}
+
+test "a circle of any size is worked out exactly" (corners: [Position; 3], point: Position) {
+  expect_exact(corners, point)
+}
+
+test "so is one through a rectangle's corners, where the high digits cancel" (
+  a: Position,
+  c: Position,
+) {
+  for x in max(a.x - 1, -max_number)..=min(a.x + 1, max_number) {
+    for y in max(c.y - 1, -max_number)..=min(c.y + 1, max_number) {
+      expect_exact([a, at(c.x, a.y), c], at(x, y))
+    }
+  }
 }
