@@ -1,4 +1,5 @@
 // Restores the omitted soundings that a selection would hide.
+import parallel
 import ./grid { Grid }
 import ./mesh { Mesh, are_vertices_of, outline_shows_the_inside }
 import ./outline { OuterEdge, faces }
@@ -206,6 +207,12 @@ fn Chart.restore_hidden(edit self, spacing: Spacing) -> Bool {
   claim every sounding: Sounding { @mentions(sounding) == (old self).mentions(sounding) }
   claim result or @hazards == old @hazards
 
+  // This is most of a search's work. Few soundings are hidden, so a box keeps the list small.
+  screens = parallel.map(
+    @omitted,
+    omission => find_screen(@mesh, omission.sounding, @style.step()).map(screen => Box.of(screen)),
+  )
+
   var still_omitted = List<Omission>(), just_restored = Grid(spacing)
   for at, omission in @omitted {
     invariant every counted: Sounding {
@@ -222,7 +229,7 @@ fn Chart.restore_hidden(edit self, spacing: Spacing) -> Bool {
     invariant every vertex in @mesh.vertices() { @prints(vertex) }
 
     sounding = omission.sounding
-    screen = find_screen(@mesh, sounding, @style.step()) else {
+    screen = screens[at] else {
       still_omitted.push(omission)
       continue
     }
@@ -231,7 +238,7 @@ fn Chart.restore_hidden(edit self, spacing: Spacing) -> Bool {
       @holders[sounding] = holder
       still_omitted.push(omission)
     } else {
-      @hazards.push(Hazard { sounding, screen })
+      @hazards.push(Hazard { sounding, screen: screen.value })
       if @style is :lean(_) { just_restored.add(sounding) }
     }
   }
