@@ -4,6 +4,7 @@ import csv
 import math
 import os
 import subprocess
+from collections import Counter
 
 SIDE = 1000
 STEP = 10
@@ -53,48 +54,78 @@ positions += [(x + SIDE // 2, y) for x, y in positions if x >= 0 and math.hypot(
 survey = dict(enumerate(((x, y, seabed(x, y)) for x, y in positions), start=1))
 with open("survey.csv", "w", newline="") as file:
     csv.writer(file).writerows(survey.values())
-with open("chart.csv", "w") as file:
-    subprocess.run([os.environ["PROGRAM"], *OPTIONS, "survey.csv"], stdout=file, check=True)
 
-lines = {"selected": [], "hazard": [], "conflict": [], "omitted": []}
-covers, rim_hazards, outside = set(), [], []
-with open("chart.csv") as file:
-    for row in csv.DictReader(file):
-        kind, line = row["kind"], int(row["line"])
-        sounding = survey[line]
-        depth = sounding[2]
-        lines[kind].append(line)
-        assert (int(row["x"]), int(row["y"]), int(row["depth"])) == sounding, row
 
-        if kind in ("selected", "hazard"):
-            assert int(row["printed"]) == depth - depth % STEP, row
-        else:
-            near = survey[int(row["near"])]
-            assert is_crowded(sounding, near), row
-            assert int(row["spacing"]) == spacing_at(min(depth, near[2])), row
+def check_chart(is_lean):
+    """Returns the lines of each kind of row."""
 
-        if kind == "omitted":
-            assert near[2] <= depth, row
-            covers.add(int(row["near"]))
-            if row["reason"].endswith("outside the triangles"):
-                outside.append(sounding)
-        elif "the outline" in row["reason"]:
-            a, b = (survey[int(word)] for word in row["reason"].split()[-2:])
-            assert faces(sounding, a, b) or faces(sounding, b, a), row
-            assert depth < a[2] <= b[2], row
-            rim_hazards.append(line)
-        elif kind == "hazard":
-            a, b, c = (survey[int(word)] for word in row["reason"].split()[-3:])
-            assert min(area(a, b, sounding), area(b, c, sounding), area(c, a, sounding)) >= 0, row
-            assert depth < min(a[2], b[2], c[2]), row
+    def apparent(corner):
+        return corner[2] - corner[2] % STEP if is_lean else corner[2]
 
-assert sorted(lines["selected"] + lines["hazard"] + lines["omitted"]) == list(survey)
-assert covers <= set(lines["selected"])
-assert len(lines["hazard"]) > 1000 and rim_hazards and outside
+    with open("chart.csv", "w") as file:
+        command = [os.environ["PROGRAM"], *OPTIONS, *["--lean"] * is_lean, "survey.csv"]
+        result = subprocess.run(command, stdout=file, stderr=subprocess.PIPE, text=True, check=True)
 
-for printed in (lines["selected"], lines["selected"] + lines["hazard"]):
-    for a, b in outline([survey[line] for line in printed]):
-        assert not any(each[2] < min(a[2], b[2]) and faces(each, a, b) for each in outside), (a, b)
+    lines = {"selected": [], "hazard": [], "conflict": [], "omitted": []}
+    covers, rim_hazards, outside = set(), [], []
+    holders, holds_back = {}, {}
+    with open("chart.csv") as file:
+        for row in csv.DictReader(file):
+            kind, line = row["kind"], int(row["line"])
+            sounding = survey[line]
+            depth = sounding[2]
+            reason, *remarks = row["reason"].split("; ")
+            lines[kind].append(line)
+            assert (int(row["x"]), int(row["y"]), int(row["depth"])) == sounding, row
 
-# A hazard was first omitted for being near a selected sounding, so it always has a conflict.
-assert set(lines["conflict"]) == set(lines["hazard"])
+            if kind in ("selected", "hazard"):
+                assert int(row["printed"]) == depth - depth % STEP, row
+            else:
+                near = survey[int(row["near"])]
+                assert is_crowded(sounding, near), row
+                assert int(row["spacing"]) == spacing_at(min(depth, near[2])), row
+
+            if remarks and remarks[0].startswith("held back by line "):
+                holders[sounding] = int(remarks[0].split()[-1])
+                assert is_crowded(sounding, survey[holders[sounding]]), row
+                assert survey[holders[sounding]][2] <= depth, row
+            elif remarks and remarks[0].startswith("holds back "):
+                holds_back[line] = int(remarks[0].split()[-1])
+
+            if kind == "omitted":
+                assert near[2] <= depth, row
+                covers.add(int(row["near"]))
+                if row["reason"].endswith("outside the triangles"):
+                    outside.append(sounding)
+            elif "the outline" in reason:
+                a, b = (survey[int(word)] for word in reason.split()[-2:])
+                assert faces(sounding, a, b) or faces(sounding, b, a), row
+                assert depth < apparent(a) and a[2] <= b[2], row
+                rim_hazards.append(line)
+            elif kind == "hazard":
+                a, b, c = (survey[int(word)] for word in reason.split()[-3:])
+                assert min(area(a, b, sounding), area(b, c, sounding), area(c, a, sounding)) >= 0, row
+                assert depth < min(map(apparent, (a, b, c))), row
+
+    assert sorted(lines["selected"] + lines["hazard"] + lines["omitted"]) == list(survey)
+    assert covers <= set(lines["selected"])
+    assert len(lines["hazard"]) > (50 if is_lean else 1000) and rim_hazards and outside
+    assert bool(holders) == is_lean
+    assert holds_back == Counter(holders.values()) and set(holds_back) <= set(lines["hazard"])
+    assert result.stderr.endswith(f", held back {len(holders)}\n") == is_lean
+
+    never_held = [each for each in outside if each not in holders]
+    finished = lines["selected"] + lines["hazard"]
+    for printed, shown in ((lines["selected"], never_held), (finished, outside)):
+        for a, b in outline([survey[line] for line in printed]):
+            depth = min(apparent(a), apparent(b))
+            assert not any(each[2] < depth and faces(each, a, b) for each in shown), (a, b)
+
+    # A hazard was first omitted for being near a selected sounding, so it always has a conflict.
+    assert set(lines["conflict"]) == set(lines["hazard"])
+    return lines
+
+
+full, lean = check_chart(is_lean=False), check_chart(is_lean=True)
+assert lean["selected"] == full["selected"]
+assert len(lean["hazard"]) < len(full["hazard"]) / 2

@@ -10,7 +10,8 @@ from concurrent.futures import ProcessPoolExecutor
 
 SIZE = 300_000
 
-# Most layouts take less time than the even one. Quadratic work takes dozens of times as long.
+# Most layouts take less time than the even one, lean or not.
+# Quadratic work takes dozens of times as long.
 MAX_SLOWDOWN = 5
 
 
@@ -35,6 +36,20 @@ def even():
     rng, side = random.Random(0), 3 * math.isqrt(SIZE)
     survey = [(rng.randrange(side), rng.randrange(side), rng.randrange(99)) for _ in range(SIZE)]
     return survey, "-s 4"
+
+
+def seabed(depth_at):
+    side = math.isqrt(SIZE)
+    return [(x, y, round(depth_at(x, y))) for x in range(side) for y in range(side)], "-s 10"
+
+
+def sand_waves():
+    return seabed(lambda x, y: 2000 + 300 * math.sin(x / 12 + 2 * math.sin(y / 40)) + y / 5)
+
+
+def rough():
+    rng = random.Random(0)
+    return seabed(lambda x, y: rng.gauss(2000 + x, 100))
 
 
 def station():
@@ -130,13 +145,16 @@ def drawn(seed):
     return survey, f"-s {rng.choice([70, 150, 400])}"
 
 
-LAYOUTS = [(station,), (ridge,), (harbor,), (quay,), (atoll,)]
+LAYOUTS = [(sand_waves,), (rough,), (station,), (ridge,), (harbor,), (quay,), (atoll,)]
 LAYOUTS += [(banded, seed) for seed in range(3)] + [(drawn, seed) for seed in range(24)]
 
 
 def complaint(limit, layout, *arguments):
-    if cpu_seconds(*layout(*arguments), limit) is None:
-        return " ".join([layout.__name__, *map(str, arguments)])
+    survey, options = layout(*arguments)
+    # Drawn layouts hold back almost nothing, so their lean charts would only repeat the work.
+    for style in [""] if layout is drawn else ["", "--lean"]:
+        if cpu_seconds(survey, f"{options} {style}", limit) is None:
+            return " ".join([layout.__name__, *map(str, arguments), style]).strip()
 
 
 if __name__ == "__main__":
