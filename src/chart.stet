@@ -4,7 +4,7 @@ import ./grid { Grid }
 import ./mesh { Mesh, are_vertices_of, outline_shows_the_inside }
 import ./outline { OuterEdge, faces }
 import ./rounding { Step }
-import ./selection { Omission, is_justified, is_spaced, select }
+import ./selection { Omission, are_shallowest_first, is_justified, is_spaced, select }
 import ./sounding { Sounding, is_at_any, is_in_line_order }
 import ./spacing { Spacing }
 import ./triangle { Triangle, is_outside }
@@ -15,6 +15,8 @@ pub type Style = full | lean(Step)
 
 // The step that depths are rounded to, in judging what they hide.
 fn Style.step(self) -> Step {
+  claim if self is :lean(step) { result == step } else { result == 1 }
+
   match self {
     :full => 1
     :lean(step) => step
@@ -79,10 +81,24 @@ pub spec fn Chart.mentions(self, sounding: Sounding) -> Int {
     + @omitted.count(each => each.sounding == sounding)
 }
 
+spec fn shows(mesh: Mesh, sounding: Sounding, step: Step) -> Bool {
+  find_screen(mesh, sounding, step) is none and may_be_omitted(sounding, mesh, step)
+}
+
 spec fn hides_none(mesh: Mesh, omitted: [Omission], step: Step) -> Bool {
-  every omission in omitted {
-    find_screen(mesh, omission.sounding, step) is none
-      and may_be_omitted(omission.sounding, mesh, step)
+  every omission in omitted { shows(mesh, omission.sounding, step) }
+}
+
+spec fn Chart.holds_back_all_hidden_by(self, mesh: Mesh) -> Bool {
+  every omission in @omitted {
+    shows(mesh, omission.sounding, @style.step()) or @holders.has(omission.sounding)
+  }
+}
+
+// Only a lean chart holds a sounding back, and only by a hazard that covers it.
+spec fn Chart.has_real_holders(self, spacing: Spacing) -> Bool {
+  every sounding, holder in @holders {
+    @style is :lean(_) and @restores(holder) and spacing.covers(holder, sounding)
   }
 }
 
@@ -157,7 +173,9 @@ pub fn Chart.new(survey: [Sounding], spacing: Spacing, style: Style = :full) -> 
   claim is_justified(result.omitted, result.selected, spacing)
   claim is_spaced(result.selected, spacing)
   claim every sounding: Sounding { result.mentions(sounding) == survey.count_of(sounding) }
-  claim hides_none(Mesh(result.selected), result.omitted, style.step())
+  claim if style is :full { hides_none(Mesh(result.selected), result.omitted, 1) }
+  claim result.holds_back_all_hidden_by(Mesh(result.selected))
+  claim result.has_real_holders(spacing)
   claim result.mesh == Mesh(result.printed())
     and hides_none(result.mesh, result.omitted, style.step())
   claim result.has_real_hazards()
@@ -185,7 +203,7 @@ pub fn Chart.new(survey: [Sounding], spacing: Spacing, style: Style = :full) -> 
   // A restored hazard makes new triangles and a new outline, which can hide another sounding.
   while chart.restore_hidden(spacing) {
     invariant chart.mesh == Mesh(chart.selected)
-      or hides_none(Mesh(chart.selected), chart.omitted, style.step())
+      or chart.holds_back_all_hidden_by(Mesh(chart.selected))
     invariant is_justified(chart.omitted, chart.selected, spacing)
 
     chart.mesh = Mesh(chart.printed())
@@ -199,20 +217,19 @@ pub fn Chart.new(survey: [Sounding], spacing: Spacing, style: Style = :full) -> 
 fn Chart.restore_hidden(edit self, spacing: Spacing) -> Bool {
   proved require @has_real_hazards(), every vertex in @mesh.vertices() { @prints(vertex) }
   proved require every each in @selected { is_at_any(each.position, @mesh.vertices()) }
+  proved require are_shallowest_first(@omitted), @has_real_holders(spacing)
   claim @style == old @style and @selected == old @selected and @mesh == old @mesh
-  claim hides_none(@mesh, @omitted, @style.step())
+  claim result or hides_none(@mesh, @omitted, @style.step())
+  claim @holds_back_all_hidden_by(@mesh)
+  claim every sounding, _ in old @holders { @holders.has(sounding) }
+  claim are_shallowest_first(@omitted) and @has_real_holders(spacing)
   claim every omission in @omitted { (old @omitted).has(omission) }
   claim @has_real_hazards()
   claim if (old self).prints_the_shallowest() { @prints_the_shallowest() }
   claim every sounding: Sounding { @mentions(sounding) == (old self).mentions(sounding) }
   claim result or @hazards == old @hazards
 
-  // This is most of a search's work. Few soundings are hidden, so a box keeps the list small.
-  screens = parallel.map(
-    @omitted,
-    omission => find_screen(@mesh, omission.sounding, @style.step()).map(screen => Box.of(screen)),
-  )
-
+  screens = find_screens(@mesh, @omitted, @style.step())
   var still_omitted = List<Omission>(), just_restored = Grid(spacing)
   for at, omission in @omitted {
     invariant every counted: Sounding {
@@ -227,6 +244,23 @@ fn Chart.restore_hidden(edit self, spacing: Spacing) -> Bool {
     }
 
     invariant every vertex in @mesh.vertices() { @prints(vertex) }
+    invariant @has_real_holders(spacing)
+    invariant still_omitted.size + just_restored.members.size <= at
+    invariant every member in just_restored.members {
+      @style is :lean(_)
+        and @restores(member)
+        and every later in @omitted[at..] { member.depth <= later.sounding.depth }
+    }
+
+    invariant are_shallowest_first(still_omitted) and every kept in still_omitted {
+      every later in @omitted[at..] { kept.sounding.depth <= later.sounding.depth }
+    }
+
+    invariant every kept in still_omitted {
+      shows(@mesh, kept.sounding, @style.step())
+        or (@holders.has(kept.sounding)
+          and any member in just_restored.members { spacing.covers(member, kept.sounding) })
+    }
 
     sounding = omission.sounding
     screen = screens[at] else {
@@ -246,6 +280,23 @@ fn Chart.restore_hidden(edit self, spacing: Spacing) -> Bool {
   has_restored = still_omitted.size < @omitted.size
   @omitted = still_omitted
   has_restored
+}
+
+// This is most of a search's work. Few soundings are hidden, so a box keeps the list small.
+fn find_screens(mesh: Mesh, omitted: [Omission], step: Step) -> List<Box<Screen>?> {
+  claim result.size == omitted.size
+  claim every at, omission in omitted {
+    if result[at] is some(screen) {
+      find_screen(mesh, omission.sounding, step) == screen.value
+    } else {
+      shows(mesh, omission.sounding, step)
+    }
+  }
+
+  parallel.map(
+    omitted,
+    each => find_screen(mesh, each.sounding, step).map(screen => Box.of(screen)),
+  )
 }
 
 fn find_screen(mesh: Mesh, sounding: Sounding, step: Step) -> Screen? {

@@ -21,9 +21,16 @@ pub spec fn is_spaced(selected: [Sounding], spacing: Spacing) -> Bool {
   }
 }
 
+pub spec fn are_shallowest_first(omitted: [Omission]) -> Bool {
+  every j, later in omitted {
+    every i in 0..j { omitted[i].sounding.depth <= later.sounding.depth }
+  }
+}
+
 pub fn select(survey: [Sounding], spacing: Spacing) -> Selection {
   claim is_justified(result.omitted, result.selected, spacing)
   claim is_spaced(result.selected, spacing)
+  claim are_shallowest_first(result.omitted)
   claim every sounding: Sounding {
     survey.count_of(sounding)
       == result.selected.count_of(sounding)
@@ -40,6 +47,10 @@ pub fn select(survey: [Sounding], spacing: Spacing) -> Selection {
     // The grid has to be given its members shallowest first.
     invariant every member in grid.members {
       every later in shallowest_first[at..] { member.depth <= later.depth }
+    }
+
+    invariant are_shallowest_first(omitted) and every omission in omitted {
+      every later in shallowest_first[at..] { omission.sounding.depth <= later.depth }
     }
 
     invariant every counted: Sounding {
