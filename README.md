@@ -39,6 +39,7 @@ Unless the survey is empty, its last line must end with LF. Otherwise it's refus
 | `-s, --spacing DISTANCE` | Omit soundings within this distance of a selected one. It's required. |
 | `-b, --band DEPTH:DISTANCE` | Use another spacing for selected soundings from this depth down. It can be repeated. |
 | `-r, --round STEP` | Round printed depths toward shallower water, to a multiple of this. It's 1 by default. |
+| `-l, --lean` | Restore fewer hazards, as under [A lean chart](#a-lean-chart). |
 
 The table goes to standard output, and the counts to standard error. A sounding is named by its `line` in the survey.
 
@@ -49,7 +50,30 @@ The table goes to standard output, and the counts to standard error. A sounding 
 | `conflict` | This hazard is within `spacing` of the printed sounding `near`. Both stay, for a cartographer to judge. |
 | `omitted` | The selected sounding `near` is within `spacing`, and at least as shallow. |
 
-It exits with 1 for a line that can't be read or has no ending, 2 for a wrong option or an unreadable file, and 3 if output was lost. A closed pipe, as with `| head`, ends it quietly with 141. A million soundings take a few seconds, and 16 million took 41 seconds and 2.5 GB. The search for hazards is repeated until it finds nothing, with no limit. So a ridge that reveals one hazard at a time is slow, and one of 8,000 soundings has taken a minute.
+It exits with 1 for a line that can't be read or has no ending, 2 for a wrong option or an unreadable file, and 3 if output was lost. A closed pipe, as with `| head`, ends it quietly with 141. A million soundings take a few seconds, and 16 million took 34 seconds and 2.6 GB on four cores. The search for hazards is repeated until it finds nothing, with no limit. So a ridge that reveals one hazard at a time is slow, and one of 8,000 soundings has taken a minute.
+
+## A lean chart
+
+Normally a shoal's whole flank is restored at once. `--lean` keeps the same selection, but restores fewer hazards:
+- A sounding is hidden only if its measured depth is shallower than the *printed* numbers at all three corners, or at both ends of the edge. With `-r 10`, corners of 57, 63 and 70 hide a 49, but not a 50.
+- Each search takes its finds shallowest first. It *holds back* one that's within the spacing of a hazard that it has already restored.
+- The next search judges that sounding afresh, and finds it again if it's still hidden. So crowding alone never keeps a hazard off the chart.
+
+A sounding that was held back and never restored names the nearest such hazard, from the last search that held it back. That hazard says how many rows name it, which tells a broad shoal from a lone spike.
+
+    $ printf '%s\n' 0,-8,12 -20,0,50 20,0,63 0,90,70 3,1,25 0,1,20 -3,1,30 | tmp/main -s 10 --lean
+    kind,line,x,y,depth,printed,near,spacing,reason
+    selected,1,0,-8,12,12,,,
+    selected,2,-20,0,50,50,,,
+    selected,3,20,0,63,63,,,
+    selected,4,0,90,70,70,,,
+    hazard,6,0,1,20,20,,,shallower than the corners at lines 2 3 4; holds back 2
+    conflict,6,0,1,20,,1,10,crowds line 1 at depth 12
+    omitted,5,3,1,25,,1,10,covered by line 1 at depth 12; held back by line 6
+    omitted,7,-3,1,30,,1,10,covered by line 1 at depth 12; held back by line 6
+    soundings: selected 4, hazards 1, conflicts 1, omitted 2, held back 2
+
+A lean chart usually needs a few more searches. A million soundings took 1 to 4 seconds over sand waves or a rough seabed, and 9 on an outline with 150,000 hazards.
 
 ## How sure it is
 
@@ -65,9 +89,13 @@ These are proved for any survey and options, whenever the program gives an answe
 - Every sounding that was read is selected, restored or omitted exactly once, with its position and depth unchanged.
 
 **Hazards**
-- No sounding stays omitted if it's shallower than all three corners of a triangle that it lies in or on, among those that join the selection or the finished chart. This leaves out one at the very position of a printed sounding, where the next rule applies.
-- No sounding stays omitted if it's shallower than both ends of an outline edge that it faces, on the selection's outline or the finished chart's.
-- No depth is printed at a position where a shallower sounding is omitted.
+
+With `--lean`, "shallower", "as shallow" and "deeper" here compare a sounding's measured depth with the printed number at a corner or an end.
+- No sounding stays omitted if it's shallower than all three corners of a triangle that it lies in or on, among those that join the finished chart. This leaves out one at the very position of a printed sounding, where the next rule applies.
+- No depth is printed at a position where a shallower sounding is omitted. This compares measured depths, even with `--lean`.
+- No sounding stays omitted if it's shallower than both ends of an outline edge that it faces, on the finished chart's outline.
+- Without `--lean`, the same holds for the selection's triangles and outline. With it, a sounding that they hide is restored, or its row names a hazard that holds it back.
+- Every hazard so named is printed, has the sounding within its spacing, and was measured at least as shallow. Without `--lean`, no row names one.
 - If any three printed soundings surround an omitted one, then it lies in one of the chart's triangles that has a corner at least as shallow. Its reason says "outside the triangles" just when no three do.
 - A hazard that names an edge faces it, from a side that has no selected sounding. Both ends are printed and are deeper, and the shallower is named first.
 - Every other hazard lies in the triangle that it names, whose three corners are printed and are deeper.
@@ -81,6 +109,7 @@ Making the triangles isn't proved. Instead, each set of them is **checked at run
 **The table**
 - A run that exits with 0, other than for `--help`, has printed the chart of the soundings that it read, by the options that it parsed. The table is byte for byte as src/layout.stet gives it, with one row for each sounding and one for each conflict.
 - An omitted row's `near` and `spacing` are its cover's.
+- A hazard's `holds back` is the number of omitted rows that name it as holding them back.
 - `printed` is the nearest multiple of the step that's no deeper than the measured depth.
 
 ### Only tested
@@ -88,8 +117,9 @@ Making the triangles isn't proved. Instead, each set of them is **checked at run
 Most of these are compared with a brute-force model (src/model.tests), as is the whole command's output.
 - The triangles are Delaunay's, and ties are broken in the way that shows the most hazards.
 - A sounding is restored only if one of the joined triangles or an edge of their outline hid it. The proof allows any three printed corners, or any two with the selection on one side.
+- With `--lean`, which finds are held back and which are restored, and that a row names the nearest hazard from the last search that held it back.
 - Which crowded pairs of two hazards are listed, and that no pair is listed twice.
 - How equal depths are taken, that an omission names its nearest cover, and the order of the rows of each kind.
 - Parsing the options, opening the survey and splitting it into lines, the counts on standard error, and which code a failure exits with.
 
-test/large.py checks the built program's table for a million soundings, and test/layouts.py checks that tracks, arcs, ridges, repeated spots and long outlines take about as long as an even survey.
+test/large.py checks the built program's table for a million soundings, with and without `--lean`, and test/layouts.py checks that sand waves, a rough seabed, tracks, arcs, ridges, repeated spots and long outlines take about as long as an even survey.
