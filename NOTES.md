@@ -1,7 +1,8 @@
 # Notes
 
 ## Open questions about the spec
-- **Can a row name a hazard of its own depth that the same search restored after it?** No. "The hazards that could have held it back then" are taken to be those that were already restored, even if a later one is nearer.
+- **May `--keep` put more on the chart than it names?** Yes, where rule 3, 7, 10 or 13 needs it. A deep kept number can hide an omitted sounding, which is then restored as a hazard. A shallower sounding at its very position is always printed, as `kept` if no triangle hides it.
+- **Is a sounding "restored anyway" if only another kept one would hide it?** No. "Would be omitted" and "anyway" are taken to mean with no `--keep` at all. So if both are named, both rows are `kept`.
 
 ## Rules that must always hold
 1. Every omitted sounding names a selected one within the spacing that is at least as shallow.
@@ -9,13 +10,16 @@
 3. Without `--lean`, a sounding that's shallower than all three corners around it is printed, however crowded it is.
 4. The cartographer is told of every printed sounding that's crowded.
 5. A printed depth is never deeper than the measured one.
-6. Every sounding is selected, restored or omitted exactly once, at the position where it was measured.
+6. Every sounding is selected, restored, kept or omitted exactly once, at the position where it was measured.
 7. Without `--lean`, no omitted sounding is shallower than both ends of an outline edge that it faces, on the selection's outline or the finished chart's.
 8. A hazard that names an outline edge faces it, and both ends are printed and deeper. Every other hazard lies in the triangle that it names.
 9. No table is ever printed from a survey whose last line has no ending.
 10. On a finished lean chart, no omitted sounding is shallower than the printed numbers at all three corners around it, or at both ends of the outline edge that it faces.
-11. With `--lean`, a sounding that the selection's printed numbers hide is restored, or its row names a hazard that holds it back.
+11. With `--lean`, a sounding that the selection's printed numbers hide is restored or kept, or its row names a hazard that holds it back.
 12. Every hazard so named is printed, is within the spacing, and is at least as shallow.
+13. No depth is printed at a position where a shallower sounding is omitted.
+14. Whenever a table is printed, each sounding that `--keep` names is on the chart exactly once.
+15. `--keep` never changes the selection, and never takes a number off the chart.
 
 ## Other rules
 - A sounding at exactly the spacing is within it.
@@ -31,10 +35,10 @@
 - Such a hazard's reason is `shallower than the outline at lines A B`, with the shallower end first. Equal depths go by x, then y.
 - Each search looks for both kinds of hazard in the same triangles. Searches repeat, with the new triangles and outline, until one finds nothing. Their number has no limit.
 - A hazard's reason names the triangle or edge of the search that found it, but "outside the triangles" refers to the finished chart.
-- If the selection is all on one line, there are no triangles, no outline and no hazards.
+- If the selected and kept soundings are all on one line, there are no triangles, no outline and no hazards.
 - Hazards are listed search by search. Each search's finds, and the other rows, are listed shallowest first.
 - Without `--lean`, several hazards at one position are all printed, even the deeper ones.
-- Not every crowded pair of hazards is listed. Two are if a triangle's edge joins them, or if one is the shallowest at a position that they share. A hazard and a selected sounding that it crowds are always listed.
+- Not every crowded pair of hazards is listed. Two are if a triangle's edge joins them, or if one is the shallowest hazard at a position that they share. A hazard and a selected sounding that it crowds are always listed.
 - Hazards and conflicts don't change the exit code.
 - Blank lines, lines that start with `#`, and an `x,y,depth` header above the soundings are skipped. Any other line that isn't a sounding stops the run, and no table is printed.
 - Lines end with LF or CR LF. A comment with a CR inside it stops the run too, since soundings may follow that CR.
@@ -45,6 +49,15 @@
 - With `--lean`, a sounding is hidden only if its measured depth is shallower than the printed numbers at all three corners, or at both ends of the edge. An equal depth isn't shallower.
 - A lean search takes its finds of both kinds together, shallowest first. A find is *held back* if a hazard that the same search has already restored is within that hazard's spacing. Every other find is restored.
 - The next search judges a held-back sounding afresh. If it's still hidden, it's a find again, however close it is to an earlier search's hazard.
-- If it's never restored, its omitted row keeps its selected cover, and its reason gains `; held back by line N`, ahead of any `; outside the triangles`. N is the nearest hazard that could have held it back, in the last search that did. Equal distances go by depth, then x, then y.
+- If it's never restored or kept, its omitted row keeps its selected cover, and its reason gains `; held back by line N`, ahead of any `; outside the triangles`. N is the nearest hazard that could have held it back, in the last search that did. That's only one that was already restored at its turn. Equal distances go by depth, then x, then y.
 - A hazard that K such rows name has `; holds back K` at the end of its reason, unless K is 0.
 - With `--lean`, the counts end with `, held back K`, for all such rows, even if K is 0. They count as omitted too.
+- `-k LINE` or `--keep LINE` can be repeated, and naming a line twice is the same as naming it once. LINE is at least 1. One that's too large for a signed 64-bit number is refused as a wrong option.
+- The chart is first finished as if there were no `--keep`. Then all the named soundings that it omits are kept at once. Naming one that it prints changes nothing in the table.
+- A kept row has `printed` rounded as usual, no `near` or `spacing`, and the reason `kept on request`. Kept rows come after the hazards and before the conflicts.
+- Kept soundings are corners of the finished chart's triangles and outline, so the searches go on until one finds nothing. Their hazards are listed after the others, and may name a kept corner.
+- A sounding that's then still omitted, but is shallower than a kept one at its position, is kept too. Its reason is `shallower than line N at the same position`, where N is the deepest kept one there. Equal depths go by the later line.
+- In every rule on conflicts, a kept sounding counts as a hazard.
+- With `--lean`, a kept sounding no longer counts as held back, and holds nothing back itself.
+- With `--keep`, the counts have `kept K` after the hazards, for all kept rows, even if K is 0.
+- If a named line is skipped or is past the survey's end, the run exits with 2, prints no table, and reports `line N has no sounding to keep` for the lowest such line. A survey that can't be read or is cut off is reported instead.
