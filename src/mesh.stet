@@ -35,9 +35,10 @@ fn Face.hull_edge(self) -> Int? { next(try @corners.find(far_away)) }
 
 // A mesh's parts, which needn't fit together until they've been checked.
 type Net {
-  vertices: List<Sounding>,  // These are in curve order, and no two share a position.
-  faces: List<Face> = [],    // There are none if all the vertices are on one line.
-  face_at: List<Int> = [],   // A face at each vertex, for a search to start from.
+  vertices: List<Sounding>,    // These are in curve order, and no two share a position.
+  faces: List<Face> = [],      // There are none if all the vertices are on one line.
+  face_at: List<Int> = [],     // A face at each vertex, for a search to start from.
+  deepest_at: List<Int> = [],  // The face at each vertex whose shallowest corner is deepest.
 }
 
 spec fn Net.is_inner(self, index: Int) -> Bool {
@@ -152,14 +153,23 @@ fn Net.join_vertices(edit self) {
   }
 
   @face_at = List.filled(@vertices.size, 0)
+  @deepest_at = List.filled(@vertices.size, 0)
+  var depths = List.filled(@vertices.size, Int.min_value())
   for index, face in @faces {
     if face.hull_edge() is not none { continue }
-    for corner in face.corners { @face_at[corner] = index }
+    depth = @triangle(face).from_shallowest().corners[0].depth
+    for corner in face.corners {
+      @face_at[corner] = index
+      if depth > depths[corner] {
+        depths[corner] = depth
+        @deepest_at[corner] = index
+      }
+    }
   }
 }
 
 // Returns the triangles that hold `position`, so there are two on a shared edge. At a corner it
-// returns just one, since thousands can meet there, and that corner is in them all.
+// returns just the deepest, since thousands can meet there, and it hides whatever another would.
 pub fn Mesh.triangles_at(self, position: Position) -> List<Triangle> {
   claim every triangle in result { @has(triangle) and triangle.holds(position) }
   claim result.is_empty() == is_outside(position, @vertices())
@@ -207,7 +217,9 @@ fn Net.faces_at(self, position: Position, index: Index) -> List<Int> {
   proof beyond_a_border_is_outside(self, position)
   face = @faces[home]
   if face.hull_edge() is not none { return [] }
-  if face.corners.any(corner => @position(corner) == position) { return [home] }
+  if face.corners.first_where(corner => @position(corner) == position) is some(vertex) {
+    return [@deepest_at[vertex]]
+  }
 
   var found: List<Int> = [home]
   if [0, 1, 2].find_where(each => @side_of_edge(face, each, position) is :on) is some(edge) {

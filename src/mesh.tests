@@ -36,12 +36,13 @@ test "soundings on one line make no triangles" {
   expect triangles_of(List.filled_by(each(0..5), i => sounding_at(i, 2 * i, 7, i + 1))).is_empty()
 }
 
-// Expects each of the triangles in `all` that holds `probe`, or at a corner, just one of them.
+// Expects each of the triangles in `all` that holds `probe`, or at a corner, just the deepest.
 fn expect_found(mesh: Mesh, all: [[Sounding; 3]], probe: Sounding) {
   found = mesh.triangles_at(probe.position).map(triangle => triangle.corners)
   holding = all.filter(corners => model.holds(corners, probe))
   if holding.any(corners => corners.any(corner => corner.position == probe.position)) {
     expect found.size == 1 and holding.has(found[0])
+    expect holding.all(corners => corners[0].depth <= found[0][0].depth)
   } else {
     expect lines_of(found) == lines_of(holding)
   }
@@ -144,13 +145,13 @@ fn net_of(points: [(Int, Int)], triangles: [[Int; 3]]) -> Net {
     }
   }
 
+  face_at =
+    List.filled_by(points.size, vertex => triangles.find_where(each => each.has(vertex)) else 0)
   Net {
     vertices: points.map(((x, y)) => sounding_at(x, y, 0)),
     faces: all.map(corners => linked_face(corners, all)),
-    face_at: List.filled_by(
-      points.size,
-      vertex => triangles.find_where(each => each.has(vertex)) else 0,
-    ),
+    face_at,
+    deepest_at: face_at,
   }
 }
 

@@ -13,7 +13,7 @@ fn Net.passes_checks(self) -> Bool {
   claim if result { @is_valid() }
 
   if @faces.is_empty() { return @line_passes() }
-  @vertices_pass() and @faces_pass() and @outline_passes()
+  @vertices_pass(@face_at) and @vertices_pass(@deepest_at) and @faces_pass() and @outline_passes()
 }
 
 spec fn Net.is_on_one_line(self) -> Bool {
@@ -34,19 +34,23 @@ fn Net.line_passes(self) -> Bool {
 }
 
 spec fn Net.uses_every_vertex(self) -> Bool {
-  @face_at.size == @vertices.size
-    and every vertex, index in @face_at { @is_inner(index) and @faces[index].corners.has(vertex) }
+  @has_each_vertex_in(@face_at) and @has_each_vertex_in(@deepest_at)
 }
 
-fn Net.vertices_pass(self) -> Bool {
-  claim if result { @uses_every_vertex() }
+spec fn Net.has_each_vertex_in(self, face_at: [Int]) -> Bool {
+  face_at.size == @vertices.size
+    and every vertex, index in face_at { @is_inner(index) and @faces[index].corners.has(vertex) }
+}
 
-  for vertex, index in @face_at {
+fn Net.vertices_pass(self, face_at: [Int]) -> Bool {
+  claim if result { @has_each_vertex_in(face_at) }
+
+  for vertex, index in face_at {
     face = @faces[index]
     if face.hull_edge() is not none or not face.corners.has(vertex) { return false }
   }
 
-  @face_at.size == @vertices.size
+  face_at.size == @vertices.size
 }
 
 spec fn Net.is_joined(self) -> Bool {
