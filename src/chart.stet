@@ -1,11 +1,11 @@
-// Restores the omitted soundings that a selection would hide.
+// Restores the omitted soundings that a selection would hide, and keeps those that are asked for.
 import parallel
 import ./grid { Grid }
 import ./mesh { Mesh, are_vertices_of, outline_shows_the_inside }
 import ./outline { OuterEdge, faces }
 import ./rounding { Step }
 import ./selection { Omission, are_shallowest_first, is_justified, is_spaced, select }
-import ./sounding { Sounding, is_at_any, is_in_line_order }
+import ./sounding { Line, Sounding, is_at_any, is_in_line_order }
 import ./spacing { Spacing }
 import ./triangle { Triangle, is_outside }
 
@@ -45,8 +45,10 @@ spec fn Screen.hides(self, sounding: Sounding, step: Step) -> Bool {
 
 pub data Chart {
   style: Style,
+  requested: List<Line> = [],  // The lines that have to be printed.
   selected: List<Sounding>,
-  hazards: List<Hazard>,  // These are in the order that they were found.
+  hazards: List<Hazard>,      // These are in the order that they were found.
+  kept: List<Sounding> = [],  // These are shallowest first.
   omitted: List<Omission>,
   holders: Map<Sounding, Sounding> = Map(),  // The hazard that last held each of these back.
   mesh: Mesh,                                // This joins all the printed soundings.
@@ -55,7 +57,14 @@ pub data Chart {
 pub fn Chart.printed(self) -> List<Sounding> {
   claim every sounding: Sounding { result.has(sounding) == @prints(sounding) }
 
-  @selected + @hazards.map(hazard => hazard.sounding)
+  @selected + @added()
+}
+
+// The soundings that are printed although the selection left them out.
+pub fn Chart.added(self) -> List<Sounding> {
+  claim every sounding: Sounding { result.has(sounding) == @adds(sounding) }
+
+  @hazards.map(hazard => hazard.sounding) + @kept
 }
 
 // How many omitted soundings each hazard was the last to hold back, if there are any.
@@ -78,6 +87,7 @@ pub spec fn Chart.holds_back(self, hazard: Sounding) -> Int {
 pub spec fn Chart.mentions(self, sounding: Sounding) -> Int {
   @selected.count_of(sounding)
     + @hazards.count(each => each.sounding == sounding)
+    + @kept.count_of(sounding)
     + @omitted.count(each => each.sounding == sounding)
 }
 
@@ -129,8 +139,12 @@ pub spec fn Chart.restores(self, sounding: Sounding) -> Bool {
   any hazard in @hazards { hazard.sounding == sounding }
 }
 
+pub spec fn Chart.adds(self, sounding: Sounding) -> Bool {
+  @restores(sounding) or @kept.has(sounding)
+}
+
 pub spec fn Chart.prints(self, sounding: Sounding) -> Bool {
-  @selected.has(sounding) or @restores(sounding)
+  @selected.has(sounding) or @adds(sounding)
 }
 
 // Each hazard lies in the triangle that it names, or faces the edge. Their corners are deeper and
@@ -160,16 +174,22 @@ spec fn Chart.prints_the_shallowest(self) -> Bool {
   }
 }
 
-// Each hazard is a sounding that the selection covered and left out.
-pub spec fn Chart.restores_only_omissions(self, spacing: Spacing) -> Bool {
-  every hazard in @hazards {
-    not @selected.has(hazard.sounding)
-      and any cover in @selected { spacing.covers(cover, hazard.sounding) }
+// Each hazard or kept sounding is one that the selection covered and left out.
+pub spec fn Chart.adds_only_omissions(self, spacing: Spacing) -> Bool {
+  every sounding: Sounding {
+    if @adds(sounding) {
+      not @selected.has(sounding) and any cover in @selected { spacing.covers(cover, sounding) }
+    }
   }
 }
 
-pub fn Chart.new(survey: [Sounding], spacing: Spacing, style: Style = :full) -> Chart {
-  claim result.style == style
+pub fn Chart.new(
+  survey: [Sounding],
+  spacing: Spacing,
+  style: Style = :full,
+  requested: [Line] = [],
+) -> Chart {
+  claim result.style == style and result.requested == requested
   claim is_justified(result.omitted, result.selected, spacing)
   claim is_spaced(result.selected, spacing)
   claim every sounding: Sounding { result.mentions(sounding) == survey.count_of(sounding) }
@@ -180,13 +200,29 @@ pub fn Chart.new(survey: [Sounding], spacing: Spacing, style: Style = :full) -> 
     and hides_none(result.mesh, result.omitted, style.step())
   claim result.has_real_hazards()
   claim result.prints_the_shallowest()
-  claim if is_in_line_order(survey) { result.restores_only_omissions(spacing) }
+  claim if is_in_line_order(survey) { result.adds_only_omissions(spacing) }
 
   // Nowhere was the water measured shallower than all the numbers that are printed nearby.
   claim every sounding in survey {
     any cover in result.selected { spacing.covers(cover, sounding) }
   }
 
+  // The chart is finished first, since a kept sounding could make one of its hazards look needless.
+  var chart = Chart { ..chart_without_requests(survey, spacing, style), requested }
+
+  // Kept soundings make new triangles too, and a deep one can hide what was shown before.
+  if chart.keep_requested() {
+    loop {
+      chart.mesh = Mesh(chart.printed())
+      if not chart.restore_hidden(spacing) { break }
+    }
+  }
+
+  proof additions_were_omissions(chart, survey, spacing)
+  chart
+}
+
+fn chart_without_requests(survey: [Sounding], spacing: Spacing, style: Style) -> Chart {
   selection = select(survey, spacing)
   mesh = Mesh(selection.selected)
   var chart = Chart {
@@ -209,8 +245,15 @@ pub fn Chart.new(survey: [Sounding], spacing: Spacing, style: Style = :full) -> 
     chart.mesh = Mesh(chart.printed())
   }
 
-  proof hazards_were_omissions(chart, survey, spacing)
   chart
+}
+
+// Keeps each omitted sounding whose line was requested. Returns whether there were any.
+fn Chart.keep_requested(edit self) -> Bool {
+  lines = Set.of(@requested)
+  @kept = @omitted.filter(each => lines.has(each.sounding.line)).map(each => each.sounding)
+  @omitted.retain(each => not lines.has(each.sounding.line))
+  not @kept.is_empty()
 }
 
 // Restores or holds back each omitted sounding that the mesh hides. Returns whether there were any.
@@ -319,16 +362,16 @@ fn find_screen(mesh: Mesh, sounding: Sounding, step: Step) -> Screen? {
   :corners(try triangles.first_where(triangle => triangle.hides(sounding, step)))
 }
 
-proof fn hazards_were_omissions(chart: Chart, survey: [Sounding], spacing: Spacing) {
+proof fn additions_were_omissions(chart: Chart, survey: [Sounding], spacing: Spacing) {
   require every sounding: Sounding { chart.mentions(sounding) == survey.count_of(sounding) }
   require every sounding in survey {
     any cover in chart.selected { spacing.covers(cover, sounding) }
   }
 
-  claim if is_in_line_order(survey) { chart.restores_only_omissions(spacing) }
+  claim if is_in_line_order(survey) { chart.adds_only_omissions(spacing) }
 
   if not is_in_line_order(survey) { return }
-  prove every hazard in chart.hazards {
-    survey.has(hazard.sounding) and not chart.selected.has(hazard.sounding)
+  prove every sounding: Sounding {
+    if chart.adds(sounding) { survey.has(sounding) and not chart.selected.has(sounding) }
   }
 }

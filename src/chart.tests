@@ -201,3 +201,54 @@ test "a find is held back by the nearest hazard that was already restored" {
   // Line 6 is nearer and as shallow, but its turn comes later.
   expect holder_of(2, 20, right_depth: 20) == 5
 }
+
+// The peak on line 1 is a corner of the only triangle, until the deep water beside it is kept.
+test "a sounding that a kept one hides is restored, unless it's named too" {
+  (deep, shoal) = (sounding_at(0, 4, 90, 4), sounding_at(0, 9, 20, 5))
+  survey = [
+    sounding_at(0, 0, 10, 1),
+    sounding_at(-20, 30, 50, 2),
+    sounding_at(20, 30, 60, 3),
+    deep,
+    shoal,
+  ]
+  (spacing, style) = (Spacing { base: 10 }, each(Style.full, Style.lean(10)))
+  expect Chart(survey, spacing, style).added().is_empty()
+
+  chart = Chart(survey, spacing, style, [4])
+  expect chart.kept == [deep] and chart.hazards.map(hazard => hazard.sounding) == [shoal]
+  expect Chart(survey, spacing, style, [4, 5]).kept == [shoal, deep]
+}
+
+test "a sounding that a kept one's outline hides is restored" {
+  (deep, shoal) = (sounding_at(5, -8, 90, 4), sounding_at(8, -4, 20, 5))
+  survey = [
+    sounding_at(0, 0, 10, 1),
+    sounding_at(-20, 30, 50, 2),
+    sounding_at(20, 30, 60, 3),
+    deep,
+    shoal,
+  ]
+  (spacing, style) = (Spacing { base: 10 }, each(Style.full, Style.lean(10)))
+  expect Chart(survey, spacing, style).added().is_empty()
+  expect Chart(survey, spacing, style, [4]).hazards
+    == [Hazard { sounding: shoal, screen: :outline(OuterEdge { start: deep, end: survey[2] }) }]
+}
+
+test "keeping soundings only adds to a chart, and leaves nothing hidden" {
+  lean_step: Step? = each(none, 4)
+  style: Style = if lean_step is some(step) { :lean(step) } else { :full }
+  requested = List<Line>.filled_by(12, i => 80 - 7 * i)
+  var with_more_hazards = 0
+  for seed in 0..100 {
+    (survey, spacing) = shoals(seed)
+    (before, after) = (Chart(survey, spacing, style), Chart(survey, spacing, style, requested))
+    expect after.selected == before.selected
+    expect after.hazards[..before.hazards.size] == before.hazards
+    expect requested.all(line => after.printed().count(each => each.line == line) == 1)
+    expect model.searches(survey, after.printed(), spacing, lean_step).is_empty()
+    if after.hazards.size > before.hazards.size { with_more_hazards += 1 }
+  }
+
+  expect with_more_hazards >= 50
+}

@@ -1,4 +1,5 @@
 // Finds where restored hazards crowd a chart. It's for a cartographer to resolve that.
+// Throughout this module, a kept sounding counts as a hazard.
 import ./chart { Chart }
 import ./grid { Grid }
 import ./mesh { Mesh }
@@ -17,14 +18,14 @@ fn is_crowded(a: Sounding, b: Sounding, spacing: Spacing) -> Bool {
 }
 
 spec fn Conflict.is_on(self, chart: Chart) -> Bool {
-  chart.restores(@hazard) and chart.prints(@other) and @hazard != @other
+  chart.adds(@hazard) and chart.prints(@other) and @hazard != @other
 }
 
 spec fn pairs_with_selected(conflicts: [Conflict], chart: Chart, spacing: Spacing) -> Bool {
-  every hazard in chart.hazards {
+  every hazard: Sounding {
     every other in chart.selected {
-      if is_crowded(hazard.sounding, other, spacing) {
-        conflicts.has(Conflict { hazard: hazard.sounding, other })
+      if chart.adds(hazard) and is_crowded(hazard, other, spacing) {
+        conflicts.has(Conflict { hazard, other })
       }
     }
   }
@@ -43,7 +44,7 @@ spec fn names_all_crowded(conflicts: [Conflict], chart: Chart, spacing: Spacing)
 }
 
 pub fn find_conflicts(chart: Chart, spacing: Spacing) -> List<Conflict> {
-  proved require is_spaced(chart.selected, spacing), chart.restores_only_omissions(spacing)
+  proved require is_spaced(chart.selected, spacing), chart.adds_only_omissions(spacing)
 
   claim every conflict in result { is_crowded(conflict.hazard, conflict.other, spacing) }
   claim every conflict in result { conflict.is_on(chart) }
@@ -52,7 +53,7 @@ pub fn find_conflicts(chart: Chart, spacing: Spacing) -> List<Conflict> {
   // The cartographer is told of every printed sounding that's crowded.
   claim names_all_crowded(result, chart, spacing)
 
-  hazards = chart.hazards.map(hazard => hazard.sounding)
+  hazards = chart.added()
   covered = covering_pairs(chart.selected, hazards, spacing)
   covering = covering_pairs(hazards, chart.selected, spacing)
   adjacent = adjacent_pairs(hazards, chart.mesh).filter(((a, b)) => is_crowded(a, b, spacing))
@@ -74,7 +75,7 @@ pub fn find_conflicts(chart: Chart, spacing: Spacing) -> List<Conflict> {
 
 // Not every pair of hazards is listed, but each hazard has a conflict with its cover.
 proof fn covers_name_all_crowded(conflicts: [Conflict], chart: Chart, spacing: Spacing) {
-  require is_spaced(chart.selected, spacing), chart.restores_only_omissions(spacing)
+  require is_spaced(chart.selected, spacing), chart.adds_only_omissions(spacing)
   require pairs_with_selected(conflicts, chart, spacing)
   claim names_all_crowded(conflicts, chart, spacing)
 }

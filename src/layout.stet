@@ -12,6 +12,7 @@ pub spec fn table_of(chart: Chart, conflicts: [Conflict], spacing: Spacing, step
   "kind,line,x,y,depth,printed,near,spacing,reason\n".bytes
     + chart.selected.flat_map(sounding => selected_line(sounding, step))
     + chart.hazards.flat_map(hazard => hazard_line(hazard, step, chart.holds_back(hazard.sounding)))
+    + chart.kept.flat_map(sounding => kept_line(sounding, step))
     + conflicts.flat_map(conflict => conflict_line(conflict, spacing))
     + chart.omitted.flat_map(omission => omitted_line(omission, spacing, chart))
 }
@@ -50,6 +51,12 @@ pub spec fn hazard_line(hazard: Hazard, step: Step, held_back: Int) -> [u8] {
 
   remark = if held_back > 0 { "; holds back {held_back}" } else { "" }
   "hazard,{measured(hazard.sounding)},{rounded(hazard.sounding, step)},,,{reason}{remark}\n"
+}
+
+pub spec fn kept_line(sounding: Sounding, step: Step) -> [u8] {
+  opaque
+
+  "kept,{measured(sounding)},{rounded(sounding, step)},,,kept on request\n"
 }
 
 pub spec fn conflict_line(conflict: Conflict, spacing: Spacing) -> [u8] {

@@ -6,6 +6,7 @@ import ./chart { Chart, Style }
 import ./crowding { find_conflicts }
 import ./report
 import ./rounding { Step }
+import ./sounding { Line }
 import ./spacing { Band, Distance, Spacing }
 import ./survey { CutOff, Survey }
 
@@ -19,10 +20,11 @@ const byte_order_mark = "\u{feff}"
 // The survey has a line of x,y,depth for each sounding, in whole numbers, with depth positive down.
 data Options {
   file: cli.FileOrDash?,  // the survey, or standard input if there's none
-  spacing: Distance,      // omit soundings within this distance of a selected one
-  bands: List<Band>,      // use another spacing from this depth down
-  step: Step = 1,         // round printed depths toward shallower water, to a multiple of this
-  lean: Bool,             // restore only the hazards that it takes to show each shoal
+  spacing: Distance,  // omit soundings within this distance of a selected one
+  bands: List<Band>,  // use another spacing from this depth down
+  step: Step = 1,  // round printed depths toward shallower water, to a multiple of this
+  lean: Bool,  // restore only the hazards that it takes to show each shoal
+  keep: List<Line>,  // print the sounding on this line of the survey, even if it would be omitted
 } where has_distinct_depths(bands), "two bands start at the same depth"
 
 Options is cli.Cli {
@@ -30,7 +32,8 @@ Options is cli.Cli {
   spacing as "-s --spacing DISTANCE",
   bands as "-b --band DEPTH:DISTANCE",
   step as "-r --round STEP",
-  lean as "-l --lean"
+  lean as "-l --lean",
+  keep as "-k --keep LINE"
 }
 
 fn has_distinct_depths(bands: [Band]) -> Bool {
@@ -89,7 +92,7 @@ fn main() -> u8 {
   // What's printed is the chart of the survey that was read, by the options that were given.
   claim before report.print_table(chart, conflicts, spacing, _) {
     any read_survey(_) returned survey {
-      chart == Chart(survey.soundings, spacing, chart.style)
+      chart == Chart(survey.soundings, spacing, chart.style, chart.requested)
         and conflicts == find_conflicts(chart, spacing)
     }
   }
@@ -100,6 +103,7 @@ fn main() -> u8 {
         and spacing.bands == options.bands
         and step == options.step
         and chart.style == if options.lean { :lean(step) } else { :full }
+        and chart.requested == options.keep
     }
   }
 
@@ -115,7 +119,7 @@ fn main() -> u8 {
 
   spacing = Spacing { base: options.spacing, bands: options.bands }
   style: Style = if options.lean { :lean(options.step) } else { :full }
-  chart = Chart(survey.soundings, spacing, style)
+  chart = Chart(survey.soundings, spacing, style, options.keep)
   conflicts = find_conflicts(chart, spacing)
   report.print_table(chart, conflicts, spacing, options.step) catch e {
     return io.report(lost_output_code, "soundings: the output is incomplete: {e}")

@@ -132,6 +132,10 @@ test "wrong options are refused" with scenarios {
     ("-s 5 -r 0", "--round"),
     ("-s 5 -s 6", "--spacing"),
     ("-s 5 --lean=1", "--lean"),
+    ("-s 5 -k 0", "--keep"),
+    ("-s 5 -k -2", "--keep"),
+    ("-s 5 -k 2.5", "--keep"),
+    ("-s 5 -k", "-k"),
     ("-s 5 -b 10", "DEPTH:DISTANCE"),
     ("-s 5 -b 10:0", "DEPTH:DISTANCE"),
     ("-s 5 -b 10:6 -b 10:7", "two bands start at the same depth"),
@@ -146,6 +150,12 @@ test "wrong options are refused" with scenarios {
 test "the help says which way depths are rounded" with scenarios {
   with_tool(() => {
     expect run_command("--help").stdout.contains("toward shallower water")
+  })
+}
+
+test "the help describes --keep" with scenarios {
+  with_tool(() => {
+    expect run_command("--help").stdout.contains("-k, --keep LINE")
   })
 }
 
@@ -317,18 +327,26 @@ fn without_corners(row: Str) -> Text {
   "{start}the corners{lines[lines.bytes.find_or_end(';')..]}"
 }
 
-fn compare_with_model(survey: [Sounding], spacing: Spacing, step: Int, is_lean: Bool) {
+fn compare_with_model(
+  survey: [Sounding],
+  spacing: Spacing,
+  step: Int,
+  is_lean: Bool,
+  keep: [Int] = [],
+) {
   bands = spacing.bands.map(band => " -b {band}").join("")
   input = survey.map(each => "{each.position.x},{each.position.y},{each.depth}\n").join("")
   lean = if is_lean { " --lean" } else { "" }
-  result = run_command("-s {spacing.base} -r {step}{bands}{lean}", input: input)
-  rows = model.rows(survey, spacing, step, is_lean)
+  requests = keep.map(line => " -k {line}").join("")
+  result = run_command("-s {spacing.base} -r {step}{bands}{lean}{requests}", input: input)
+  rows = model.rows(survey, spacing, step, is_lean, keep)
   expect result.exit_code == 0
   expect result.stdout.lines()[1..].map(row => without_corners(row)) == rows
 
   counts = ["selected", "hazard", "conflict", "omitted"].map(
     kind => rows.count(row => row.starts_with(kind))
   )
+  kept = if keep.is_empty() { "" } else { ", kept {rows.count(row => row.starts_with("kept"))}" }
   held_back = if is_lean {
     ", held back {rows.count(row => row.contains("held back"))}"
   } else {
@@ -336,7 +354,7 @@ fn compare_with_model(survey: [Sounding], spacing: Spacing, step: Int, is_lean: 
   }
 
   expect result.stderr
-    == "soundings: selected {counts[0]}, hazards {counts[1]}, "
+    == "soundings: selected {counts[0]}, hazards {counts[1]}{kept}, "
       + "conflicts {counts[2]}, omitted {counts[3]}{held_back}\n"
 }
 
@@ -371,6 +389,32 @@ test "the lean tables of shoals are the model's" with scenarios {
     () => for seed in List.filled_by(40, i => 1780 + i) + [88, 97, 171, 269, 323, 352] {
       (survey, spacing) = shoals(seed)
       compare_with_model(survey, spacing, step, is_lean: true)
+    }
+  )
+}
+
+test "any small survey's table is the model's, whatever is kept" (
+  samples: List<(Sample, Bool)>,
+  numbers: [SmallDistance; 3],
+  from: SmallDepth,
+) with scenarios {
+  [base, distance, step] = numbers
+  survey = survey_of(samples.map(each => each.0))
+  keep = survey.map(each => Int(each.line)).filter(line => samples[line - 1].1)
+  spacing = Spacing { base, bands: [Band { from, distance }] }
+  with_tool(
+    () => for is_lean in [false, true] { compare_with_model(survey, spacing, step, is_lean, keep) }
+  )
+}
+
+// The first 60 lines are deep water, which hides the ridges once it's kept.
+test "the tables of shoals are the model's, when deep water is kept" with scenarios {
+  is_lean = each(false, true)
+  with_tool(
+    () => for seed in 0..40 {
+      (survey, spacing) = shoals(seed)
+      keep = List.filled_by(12, i => 80 - 7 * i)
+      compare_with_model(survey, spacing, 1 + seed % 7, is_lean, keep)
     }
   )
 }
@@ -564,6 +608,118 @@ test "the hazard's depth sets the spacing that it holds back within" with scenar
       conflict,5,0,1,20,,1,10,crowds line 1 at depth 12
       conflict,7,-5,1,32,,1,10,crowds line 1 at depth 12
       omitted,6,4,1,30,,1,10,covered by line 1 at depth 12; held back by line 5
+
+      """
+  })
+}
+
+test "a sounding that would be omitted is kept on request" with scenarios {
+  with_tool(() => {
+    input = "0,0,30\n40,0,40\n20,35,50\n5,3,87\n36,2,45\n"
+    result = run_command("-s 10 --keep 4", input: input)
+    expect result.exit_code == 0
+    expect result.stderr == "soundings: selected 3, hazards 0, kept 1, conflicts 1, omitted 1\n"
+    expect result.stdout == """
+      {header}
+      selected,1,0,0,30,30,,,
+      selected,2,40,0,40,40,,,
+      selected,3,20,35,50,50,,,
+      kept,4,5,3,87,87,,,kept on request
+      conflict,4,5,3,87,,1,10,crowds line 1 at depth 30
+      omitted,5,36,2,45,,2,10,covered by line 2 at depth 40
+
+      """
+  })
+}
+
+test "kept rows are rounded and shallowest first, and a line may be named twice" with scenarios {
+  with_tool(() => {
+    write_file(
+      "bay.csv",
+      "x,y,depth\n# the anchorage\n0,0,-13\n40,0,40\n20,35,50\n22,14,96\n4,2,-4\n20,31,58\n",
+    )
+    result = run_command("-s 10 -b 40:25 -r 10 -k 6 -k 7 -k 6 bay.csv")
+    expect result.exit_code == 0
+    expect result.stderr == "soundings: selected 3, hazards 0, kept 2, conflicts 3, omitted 1\n"
+    expect result.stdout == """
+      {header}
+      selected,3,0,0,-13,-20,,,
+      selected,4,40,0,40,40,,,
+      selected,5,20,35,50,50,,,
+      kept,7,4,2,-4,-10,,,kept on request
+      kept,6,22,14,96,90,,,kept on request
+      conflict,7,4,2,-4,,3,10,crowds line 3 at depth -13
+      conflict,6,22,14,96,,4,25,crowds line 4 at depth 40
+      conflict,6,22,14,96,,5,25,crowds line 5 at depth 50
+      omitted,8,20,31,58,,5,25,covered by line 5 at depth 50
+
+      """
+  })
+}
+
+test "naming a selected sounding or a hazard changes nothing in the table" with scenarios {
+  with_tool(() => {
+    input = "0,-8,12\n-20,0,50\n20,0,63\n0,90,70\n0,1,49\n0,-4,20\n"
+    result = run_command("-s 10 -k 5 -k 2", input: input)
+    expect result.exit_code == 0
+    expect result.stderr == "soundings: selected 4, hazards 1, kept 0, conflicts 1, omitted 1\n"
+    expect result.stdout == """
+      {header}
+      selected,1,0,-8,12,12,,,
+      selected,2,-20,0,50,50,,,
+      selected,3,20,0,63,63,,,
+      selected,4,0,90,70,70,,,
+      hazard,5,0,1,49,49,,,shallower than the corners at lines 2 3 4
+      conflict,5,0,1,49,,1,10,crowds line 1 at depth 12
+      omitted,6,0,-4,20,,1,10,covered by line 1 at depth 12
+
+      """
+  })
+}
+
+test "a kept sounding's conflicts are listed among the hazards'" with scenarios {
+  with_tool(() => {
+    input = "0,-8,12\n-20,0,50\n20,0,63\n0,90,70\n0,1,49\n0,82,91\n1,-5,20\n"
+    result = run_command("-s 10 -k 7 -k 6", input: input)
+    expect result.exit_code == 0
+    expect result.stderr == "soundings: selected 4, hazards 1, kept 2, conflicts 4, omitted 0\n"
+    expect result.stdout == """
+      {header}
+      selected,1,0,-8,12,12,,,
+      selected,2,-20,0,50,50,,,
+      selected,3,20,0,63,63,,,
+      selected,4,0,90,70,70,,,
+      hazard,5,0,1,49,49,,,shallower than the corners at lines 2 3 4
+      kept,7,1,-5,20,20,,,kept on request
+      kept,6,0,82,91,91,,,kept on request
+      conflict,7,1,-5,20,,1,10,crowds line 1 at depth 12
+      conflict,7,1,-5,20,,5,10,crowds line 5 at depth 49
+      conflict,5,0,1,49,,1,10,crowds line 1 at depth 12
+      conflict,6,0,82,91,,4,10,crowds line 4 at depth 70
+
+      """
+  })
+}
+
+test "a kept sounding no longer counts as held back" with scenarios {
+  with_tool(() => {
+    input = "0,-8,12\n-20,0,50\n20,0,63\n0,90,70\n3,1,25\n0,1,20\n-3,1,30\n"
+    result = run_command("-s 10 --lean -k 5", input: input)
+    expect result.exit_code == 0
+    expect result.stderr
+      == "soundings: selected 4, hazards 1, kept 1, conflicts 3, omitted 1, held back 1\n"
+    expect result.stdout == """
+      {header}
+      selected,1,0,-8,12,12,,,
+      selected,2,-20,0,50,50,,,
+      selected,3,20,0,63,63,,,
+      selected,4,0,90,70,70,,,
+      hazard,6,0,1,20,20,,,shallower than the corners at lines 2 3 4; holds back 1
+      kept,5,3,1,25,25,,,kept on request
+      conflict,6,0,1,20,,1,10,crowds line 1 at depth 12
+      conflict,6,0,1,20,,5,10,crowds line 5 at depth 25
+      conflict,5,3,1,25,,1,10,crowds line 1 at depth 12
+      omitted,7,-3,1,30,,1,10,covered by line 1 at depth 12; held back by line 6
 
       """
   })

@@ -121,10 +121,19 @@ pub fn selected(survey: [Sounding], spacing: Spacing) -> List<Sounding> {
 }
 
 // What one search restored, and each find that it held back, with the hazard that did so.
-pub data Search { restored: List<Sounding> = [], held_back: List<(Sounding, Sounding)> = [] }
+pub data Search {
+  outline: List<(Sounding, Sounding)>,
+  restored: List<Sounding> = [],
+  held_back: List<(Sounding, Sounding)> = [],
+}
 
-fn search_of(finds: [Sounding], spacing: Spacing, is_lean: Bool) -> Search {
-  var search = Search {}
+fn search_of(
+  finds: [Sounding],
+  edges: [(Sounding, Sounding)],
+  spacing: Spacing,
+  is_lean: Bool,
+) -> Search {
+  var search = Search { outline: edges }
   for find in finds.sorted_by(each => order(each)) {
     close = search.restored.filter(hazard => is_lean and is_crowded(hazard, find, spacing))
     if close.sorted_by(hazard => squared_gap(hazard, find)).first() is some(holder) {
@@ -140,11 +149,11 @@ fn search_of(finds: [Sounding], spacing: Spacing, is_lean: Bool) -> Search {
 // The searches, until one finds nothing.
 pub fn searches(
   survey: [Sounding],
-  selection: [Sounding],
+  printed_at_first: [Sounding],
   spacing: Spacing,
   lean_step: Int?,
 ) -> List<Search> {
-  var printed = copy selection, found = List<Search>()
+  var printed = copy printed_at_first, found = List<Search>()
   loop {
     joined = triangles(printed)
     edges = outline(joined)
@@ -155,7 +164,7 @@ pub fn searches(
           or not hiding_edges(sounding, edges, lean_step).is_empty()
       )
     if hidden.is_empty() { return found }
-    search = search_of(hidden, spacing, lean_step is not none)
+    search = search_of(hidden, edges, spacing, lean_step is not none)
     printed.extend(search.restored)
     found.push(search)
   }
@@ -176,9 +185,12 @@ pub fn conflicts(
   for hazard in hazards {
     for other in selection + hazards {
       if not is_crowded(hazard, other, spacing) { continue }
-      is_adjacent = joined.any(
-        corners => corners.has(hazard) and (corners.has(other) or other.position == hazard.position)
-      )
+      is_adjacent = if other.position == hazard.position {
+        hazards.all(each => each.position != hazard.position or order(hazard) <= order(each))
+      } else {
+        joined.any(corners => corners.has(hazard) and corners.has(other))
+      }
+
       if selection.has(other) or (is_adjacent and order(hazard) < order(other)) {
         found.push((hazard, other))
       }
@@ -206,27 +218,40 @@ fn hazard_reason(hazard: Sounding, edges: [(Sounding, Sounding)], lean_step: Int
 }
 
 // The table's rows, below its header.
-pub fn rows(survey: [Sounding], spacing: Spacing, step: Int, is_lean: Bool) -> List<Text> {
+pub fn rows(
+  survey: [Sounding],
+  spacing: Spacing,
+  step: Int,
+  is_lean: Bool,
+  keep: [Int],
+) -> List<Text> {
   selection = selected(survey, spacing)
   lean_step = if is_lean { step } else { none }
-  all = searches(survey, selection, spacing, lean_step)
-  printed = selection + all.flat_map(search => search.restored)
+  var all = searches(survey, selection, spacing, lean_step)
+  anyway = selection + all.flat_map(search => search.restored)
+  kept = survey.filter(each => keep.has(each.line) and not anyway.has(each))
+  if not kept.is_empty() {
+    all.append(searches(survey, anyway + kept, spacing, lean_step))
+  }
+
+  hazards = all.flat_map(search => search.restored)
+  printed = selection + hazards + kept
   omitted = survey.filter(each => not printed.has(each)).sorted_by(each => order(each))
   var found = selection.map(each => "selected,{cells(each)},{rounded(each, step)},,,")
-  var hazards = List<Sounding>()
   for search in all {
-    edges = outline(triangles(selection + hazards))
     for hazard in search.restored {
-      var reason = hazard_reason(hazard, edges, lean_step)
+      var reason = hazard_reason(hazard, search.outline, lean_step)
       named_by = omitted.count(each => holders(each, all).last() == hazard)
       if named_by > 0 { reason += "; holds back {named_by}" }
       found.push("hazard,{cells(hazard)},{rounded(hazard, step)},,,{reason}")
     }
-
-    hazards.extend(search.restored)
   }
 
-  for (hazard, other) in conflicts(selection, hazards, spacing) {
+  for sounding in kept.sorted_by(each => order(each)) {
+    found.push("kept,{cells(sounding)},{rounded(sounding, step)},,,kept on request")
+  }
+
+  for (hazard, other) in conflicts(selection, hazards + kept, spacing) {
     reason = "crowds line {other.line} at depth {other.depth}"
     found.push("conflict,{cells(hazard)},,{other.line},{reach(hazard, other, spacing)},{reason}")
   }

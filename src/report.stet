@@ -2,13 +2,13 @@
 import io
 import ./chart { Chart, Hazard }
 import ./crowding { Conflict }
-import ./layout { conflict_line, hazard_line, omitted_line, selected_line, table_of }
+import ./layout { conflict_line, hazard_line, kept_line, omitted_line, selected_line, table_of }
 import ./rounding { Step, printed_depth }
 import ./selection { Omission }
 import ./sounding { Coordinate, Depth, Sounding }
 import ./spacing { Distance, Spacing }
 
-type Kind = selected | hazard | conflict | omitted
+type Kind = selected | hazard | kept | conflict | omitted
 
 data Row {
   kind: Kind,
@@ -72,6 +72,12 @@ fn hazard_row(hazard: Hazard, step: Step, held_back: Int) -> Text {
   Row { ..printed_row(:hazard, hazard.sounding, step), reason }.text()
 }
 
+fn kept_row(sounding: Sounding, step: Step) -> Text {
+  claim result == kept_line(sounding, step)
+
+  Row { ..printed_row(:kept, sounding, step), reason: "kept on request" }.text()
+}
+
 fn conflict_row(conflict: Conflict, spacing: Spacing) -> Text {
   claim result == conflict_line(conflict, spacing)
 
@@ -105,6 +111,7 @@ pub fn print_table(chart: Chart, conflicts: [Conflict], spacing: Spacing, step: 
   io.with_stdout(add => add(header))
   print_selected(chart.selected, step)
   print_hazards(chart, step)
+  print_kept(chart.kept, step)
   print_conflicts(conflicts, spacing)
   print_omitted(chart, spacing)
 }
@@ -131,6 +138,12 @@ fn print_hazards(chart: Chart, step: Step) {
   )
 }
 
+fn print_kept(kept: [Sounding], step: Step) {
+  claim if succeeds { io.printed() == kept.flat_map(each => kept_line(each, step)) }
+
+  io.with_stdout(add => for each in kept { add(kept_row(each, step)) })
+}
+
 fn print_conflicts(conflicts: [Conflict], spacing: Spacing) {
   claim if succeeds {
     io.printed() == conflicts.flat_map(each => conflict_line(each, spacing))
@@ -151,8 +164,9 @@ fn print_omitted(chart: Chart, spacing: Spacing) {
 
 pub fn summary(chart: Chart, conflicts: [Conflict]) -> LogLine {
   (selected, restored, omitted) = (chart.selected.size, chart.hazards.size, chart.omitted.size)
+  kept: LogLine = if chart.requested.is_empty() { "" } else { ", kept {chart.kept.size}" }
   counts: LogLine =
-    "selected {selected}, hazards {restored}, conflicts {conflicts.size}, omitted {omitted}"
+    "selected {selected}, hazards {restored}{kept}, conflicts {conflicts.size}, omitted {omitted}"
   if chart.style is :full { return counts }
   "{counts}, held back {chart.omitted.count(each => chart.holders.has(each.sounding))}"
 }

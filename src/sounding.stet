@@ -8,6 +8,8 @@ pub type Coordinate = Int where -max_number <= it <= max_number
 // Depths grow downward. A negative one is a drying height, above the chart's datum.
 pub type Depth = Int where -max_number <= it <= max_number
 
+pub type Line = Int where it >= 1
+
 pub data Position { x: Coordinate, y: Coordinate }
 
 // A sounding is named by its line in the survey.
