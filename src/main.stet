@@ -12,6 +12,7 @@ import ./survey { CutOff, Survey }
 
 const bad_survey_code: u8 = 1
 const unreadable_code: u8 = 2
+const wrong_option_code: u8 = 2
 const lost_output_code: u8 = 3
 
 const byte_order_mark = "\u{feff}"
@@ -115,6 +116,10 @@ fn main() -> u8 {
   survey = read_survey(io.reader_or_stdin(options.file?.path())) catch e {
     code = if e is io.Error(_) { unreadable_code } else { bad_survey_code }
     return io.report(code, "soundings: {e}")
+  }
+
+  if survey.first_without_sounding(options.keep) is some(line) {
+    return io.report(wrong_option_code, "soundings: line {line} has no sounding to keep")
   }
 
   spacing = Spacing { base: options.spacing, bands: options.bands }

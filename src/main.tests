@@ -724,3 +724,33 @@ test "a kept sounding no longer counts as held back" with scenarios {
       """
   })
 }
+
+test "the lowest named line that has no sounding is reported" with scenarios {
+  (arguments, line) = each(
+    ("-k 9 -k 3 -k 2", 3),
+    ("-k 4 -k 1", 1),
+    ("-k 2 -k 5", 5),
+    ("-k {Int.max_value()}", Int.max_value()),
+  )
+  with_tool(() => {
+    expect run_command("-s 10 {arguments}", input: "x,y,depth\n0,0,30\n# the anchorage\n5,3,87\n")
+      == CommandResult { exit_code: 2, stderr: "soundings: line {line} has no sounding to keep\n" }
+  })
+}
+
+test "an empty survey has no sounding to keep" with scenarios {
+  with_tool(() => {
+    expect run_command("-s 10 -k 1", input: "")
+      == CommandResult { exit_code: 2, stderr: "soundings: line 1 has no sounding to keep\n" }
+  })
+}
+
+test "a bad survey is reported before a line that has no sounding to keep" with scenarios {
+  with_tool(() => {
+    expect run_command("-s 10 -k 9", input: "0,0,30\n5,3,8") == cut_off_at(2)
+    expect run_command("-s 10 -k 1", input: "\n5,3\n") == CommandResult {
+      exit_code: 1,
+      stderr: "soundings: line 2: expected x, y and depth, as whole numbers of at most 18 digits\n",
+    }
+  })
+}

@@ -1,5 +1,5 @@
 // Reads a survey, which has a line of x, y and depth for each sounding.
-import ./sounding { Coordinate, Depth, Position, Sounding, is_in_line_order }
+import ./sounding { Coordinate, Depth, Line, Position, Sounding, is_in_line_order }
 
 pub data BadLine { line: Size }
 
@@ -83,6 +83,22 @@ pub fn Survey.add_line(edit self, bytes: [u8]) {
 
   @line_count += 1
   @lines = proof_only(@lines + [bytes])
+}
+
+// Returns the lowest of `lines` that's skipped or is past the end.
+pub fn Survey.first_without_sounding(self, lines: [Line]) -> Line? {
+  claim if result is some(line) { lines.has(line) and not @has_sounding_on(line) }
+  claim every line in lines {
+    @has_sounding_on(line) or (result is some(first) and first <= line)
+  }
+
+  lines.filter(line => not @has_sounding_on(line)).min()
+}
+
+fn Survey.has_sounding_on(self, line: Line) -> Bool {
+  claim result == any sounding in @soundings { sounding.line == line }
+
+  @soundings.get(@soundings.partition_point(sounding => sounding.line < line))?.line == line
 }
 
 // Returns none for a line that's skipped.
