@@ -56,7 +56,7 @@
 - The chart is first finished as if there were no `--keep`. Then all the named soundings that it omits are kept at once. Naming one that it prints changes nothing in the table.
 - A kept row has `printed` rounded as usual, no `near` or `spacing`, and the reason `kept on request`. Kept rows come after the hazards and before the conflicts.
 - Kept soundings are corners of the finished chart's triangles and outline, so the searches go on until one finds nothing. Their hazards are listed after the others, and may name a kept corner.
-- A sounding that's then still omitted, but is shallower than a kept one at its position, is kept too. Its reason is `shallower than line N at the same position`, where N is the deepest kept one there. Equal depths go by the later line.
+- A sounding that's then still omitted, but is shallower than a kept one at its position, is kept too. Its reason is `shallower than a kept sounding at its position`.
 - In every rule on conflicts, a kept sounding counts as a hazard.
 - With `--lean`, a kept sounding no longer counts as held back, and holds nothing back itself.
 - With `--keep`, the counts have `kept K` after the hazards, for all kept rows, even if K is 0.

@@ -5,7 +5,7 @@ import ./mesh { Mesh, are_vertices_of, outline_shows_the_inside }
 import ./outline { OuterEdge, faces }
 import ./rounding { Step }
 import ./selection { Omission, are_shallowest_first, is_justified, is_spaced, select }
-import ./sounding { Line, Sounding, is_at_any, is_in_line_order }
+import ./sounding { Line, Position, Sounding, is_at_any, is_in_line_order }
 import ./spacing { Spacing }
 import ./triangle { Triangle, is_outside }
 
@@ -214,7 +214,7 @@ pub fn Chart.new(
   if chart.keep_requested() {
     loop {
       chart.mesh = Mesh(chart.printed())
-      if not chart.restore_hidden(spacing) { break }
+      if not (chart.restore_hidden(spacing) or chart.keep_shallower()) { break }
     }
   }
 
@@ -251,9 +251,26 @@ fn chart_without_requests(survey: [Sounding], spacing: Spacing, style: Style) ->
 // Keeps each omitted sounding whose line was requested. Returns whether there were any.
 fn Chart.keep_requested(edit self) -> Bool {
   lines = Set.of(@requested)
-  @kept = @omitted.filter(each => lines.has(each.sounding.line)).map(each => each.sounding)
-  @omitted.retain(each => not lines.has(each.sounding.line))
-  not @kept.is_empty()
+  @keep_where(sounding => lines.has(sounding.line))
+}
+
+// Keeps each omitted sounding that's shallower than a kept one at its position, even though no
+// triangle hides it. Returns whether there were any.
+fn Chart.keep_shallower(edit self) -> Bool {
+  var deepest = Map<Position, Int>()
+  for Sounding { position, depth, .. } in @kept {
+    deepest[position] = max(depth, deepest.get(position) else depth)
+  }
+
+  @keep_where(sounding => deepest.get(sounding.position) is some(depth) and sounding.depth < depth)
+}
+
+fn Chart.keep_where(edit self, is_wanted: fn(Sounding) -> Bool) -> Bool {
+  wanted = @omitted.filter(each => is_wanted(each.sounding)).map(each => each.sounding)
+  if wanted.is_empty() { return false }
+  @omitted.retain(each => not is_wanted(each.sounding))
+  @kept = (@kept + wanted).sorted_by(sounding => sounding.rank())
+  true
 }
 
 // Restores or holds back each omitted sounding that the mesh hides. Returns whether there were any.

@@ -247,6 +247,11 @@ test "keeping soundings only adds to a chart, and leaves nothing hidden" {
     expect after.hazards[..before.hazards.size] == before.hazards
     expect requested.all(line => after.printed().count(each => each.line == line) == 1)
     expect model.searches(survey, after.printed(), spacing, lean_step).is_empty()
+    for Omission { sounding, .. } in after.omitted {
+      expect after.printed()
+        .all(each => each.position != sounding.position or each.depth <= sounding.depth)
+    }
+
     if after.hazards.size > before.hazards.size { with_more_hazards += 1 }
   }
 

@@ -12,7 +12,7 @@ pub spec fn table_of(chart: Chart, conflicts: [Conflict], spacing: Spacing, step
   "kind,line,x,y,depth,printed,near,spacing,reason\n".bytes
     + chart.selected.flat_map(sounding => selected_line(sounding, step))
     + chart.hazards.flat_map(hazard => hazard_line(hazard, step, chart.holds_back(hazard.sounding)))
-    + chart.kept.flat_map(sounding => kept_line(sounding, step))
+    + chart.kept.flat_map(each => kept_line(each, step, chart.requested.has(each.line)))
     + conflicts.flat_map(conflict => conflict_line(conflict, spacing))
     + chart.omitted.flat_map(omission => omitted_line(omission, spacing, chart))
 }
@@ -53,10 +53,16 @@ pub spec fn hazard_line(hazard: Hazard, step: Step, held_back: Int) -> [u8] {
   "hazard,{measured(hazard.sounding)},{rounded(hazard.sounding, step)},,,{reason}{remark}\n"
 }
 
-pub spec fn kept_line(sounding: Sounding, step: Step) -> [u8] {
+pub spec fn kept_line(sounding: Sounding, step: Step, is_requested: Bool) -> [u8] {
   opaque
 
-  "kept,{measured(sounding)},{rounded(sounding, step)},,,kept on request\n"
+  reason = if is_requested {
+    "kept on request"
+  } else {
+    "shallower than a kept sounding at its position"
+  }
+
+  "kept,{measured(sounding)},{rounded(sounding, step)},,,{reason}\n"
 }
 
 pub spec fn conflict_line(conflict: Conflict, spacing: Spacing) -> [u8] {

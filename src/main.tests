@@ -754,3 +754,45 @@ test "a bad survey is reported before a line that has no sounding to keep" with 
     }
   })
 }
+
+test "no number is kept at a position without the shallower ones there" with scenarios {
+  with_tool(() => {
+    input = "0,0,30\n5,3,87\n5,3,35\n5,3,40\n5,3,87\n5,3,90\n"
+    result = run_command("-s 10 -k 2", input: input)
+    expect result.stderr == "soundings: selected 1, hazards 0, kept 3, conflicts 5, omitted 2\n"
+    expect result.stdout == """
+      {header}
+      selected,1,0,0,30,30,,,
+      kept,3,5,3,35,35,,,shallower than a kept sounding at its position
+      kept,4,5,3,40,40,,,shallower than a kept sounding at its position
+      kept,2,5,3,87,87,,,kept on request
+      conflict,3,5,3,35,,1,10,crowds line 1 at depth 30
+      conflict,3,5,3,35,,4,10,crowds line 4 at depth 40
+      conflict,3,5,3,35,,2,10,crowds line 2 at depth 87
+      conflict,4,5,3,40,,1,10,crowds line 1 at depth 30
+      conflict,2,5,3,87,,1,10,crowds line 1 at depth 30
+      omitted,5,5,3,87,,1,10,covered by line 1 at depth 30; outside the triangles
+      omitted,6,5,3,90,,1,10,covered by line 1 at depth 30; outside the triangles
+
+      """
+  })
+}
+
+// Three triangles meet at line 4, and just one of them doesn't have the peak as a corner.
+test "a sounding under a kept one is a hazard if any triangle there hides it" with scenarios {
+  with_tool(() => {
+    input = "0,0,10\n-20,30,50\n20,30,60\n0,4,90\n0,4,20\n"
+    expect run_command("-s 10 -k 4", input: input).stdout == """
+      {header}
+      selected,1,0,0,10,10,,,
+      selected,2,-20,30,50,50,,,
+      selected,3,20,30,60,60,,,
+      hazard,5,0,4,20,20,,,shallower than the corners at lines 2 4 3
+      kept,4,0,4,90,90,,,kept on request
+      conflict,5,0,4,20,,1,10,crowds line 1 at depth 10
+      conflict,5,0,4,20,,4,10,crowds line 4 at depth 90
+      conflict,4,0,4,90,,1,10,crowds line 1 at depth 10
+
+      """
+  })
+}

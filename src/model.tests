@@ -229,12 +229,16 @@ pub fn rows(
   lean_step = if is_lean { step } else { none }
   var all = searches(survey, selection, spacing, lean_step)
   anyway = selection + all.flat_map(search => search.restored)
-  kept = survey.filter(each => keep.has(each.line) and not anyway.has(each))
-  if not kept.is_empty() {
-    all.append(searches(survey, anyway + kept, spacing, lean_step))
+  named = survey.filter(each => keep.has(each.line) and not anyway.has(each))
+  if not named.is_empty() {
+    all.append(searches(survey, anyway + named, spacing, lean_step))
   }
 
   hazards = all.flat_map(search => search.restored)
+  kept = named + survey.filter(
+    each => not (selection + hazards + named).has(each)
+      and named.any(other => other.position == each.position and other.depth > each.depth)
+  )
   printed = selection + hazards + kept
   omitted = survey.filter(each => not printed.has(each)).sorted_by(each => order(each))
   var found = selection.map(each => "selected,{cells(each)},{rounded(each, step)},,,")
@@ -248,7 +252,13 @@ pub fn rows(
   }
 
   for sounding in kept.sorted_by(each => order(each)) {
-    found.push("kept,{cells(sounding)},{rounded(sounding, step)},,,kept on request")
+    reason = if named.has(sounding) {
+      "kept on request"
+    } else {
+      "shallower than a kept sounding at its position"
+    }
+
+    found.push("kept,{cells(sounding)},{rounded(sounding, step)},,,{reason}")
   }
 
   for (hazard, other) in conflicts(selection, hazards + kept, spacing) {

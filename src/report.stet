@@ -72,10 +72,16 @@ fn hazard_row(hazard: Hazard, step: Step, held_back: Int) -> Text {
   Row { ..printed_row(:hazard, hazard.sounding, step), reason }.text()
 }
 
-fn kept_row(sounding: Sounding, step: Step) -> Text {
-  claim result == kept_line(sounding, step)
+fn kept_row(sounding: Sounding, step: Step, is_requested: Bool) -> Text {
+  claim result == kept_line(sounding, step, is_requested)
 
-  Row { ..printed_row(:kept, sounding, step), reason: "kept on request" }.text()
+  reason = if is_requested {
+    "kept on request"
+  } else {
+    "shallower than a kept sounding at its position"
+  }
+
+  Row { ..printed_row(:kept, sounding, step), reason }.text()
 }
 
 fn conflict_row(conflict: Conflict, spacing: Spacing) -> Text {
@@ -111,7 +117,7 @@ pub fn print_table(chart: Chart, conflicts: [Conflict], spacing: Spacing, step: 
   io.with_stdout(add => add(header))
   print_selected(chart.selected, step)
   print_hazards(chart, step)
-  print_kept(chart.kept, step)
+  print_kept(chart, step)
   print_conflicts(conflicts, spacing)
   print_omitted(chart, spacing)
 }
@@ -138,10 +144,16 @@ fn print_hazards(chart: Chart, step: Step) {
   )
 }
 
-fn print_kept(kept: [Sounding], step: Step) {
-  claim if succeeds { io.printed() == kept.flat_map(each => kept_line(each, step)) }
+fn print_kept(chart: Chart, step: Step) {
+  claim if succeeds {
+    io.printed()
+      == chart.kept.flat_map(each => kept_line(each, step, chart.requested.has(each.line)))
+  }
 
-  io.with_stdout(add => for each in kept { add(kept_row(each, step)) })
+  requested = Set.of(chart.requested)
+  io.with_stdout(
+    add => for each in chart.kept { add(kept_row(each, step, requested.has(each.line))) }
+  )
 }
 
 fn print_conflicts(conflicts: [Conflict], spacing: Spacing) {
