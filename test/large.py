@@ -5,6 +5,8 @@ import math
 import os
 import subprocess
 from collections import Counter
+from concurrent.futures import ProcessPoolExecutor
+from multiprocessing import get_context
 
 SIDE = 1000
 STEP = 10
@@ -56,20 +58,22 @@ with open("survey.csv", "w", newline="") as file:
     csv.writer(file).writerows(survey.values())
 
 
-def check_chart(is_lean):
+def check_chart(is_lean, keep):
     """Returns the lines of each kind of row."""
 
     def apparent(corner):
         return corner[2] - corner[2] % STEP if is_lean else corner[2]
 
-    with open("chart.csv", "w") as file:
+    chart = f"chart-{os.getpid()}.csv"
+    with open(chart, "w") as file:
         command = [os.environ["PROGRAM"], *OPTIONS, *["--lean"] * is_lean, "survey.csv"]
+        command += [f"--keep={line}" for line in keep]
         result = subprocess.run(command, stdout=file, stderr=subprocess.PIPE, text=True, check=True)
 
-    lines = {"selected": [], "hazard": [], "conflict": [], "omitted": []}
+    lines = {"selected": [], "hazard": [], "kept": [], "conflict": [], "omitted": []}
     covers, rim_hazards, outside = set(), [], []
     holders, holds_back = {}, {}
-    with open("chart.csv") as file:
+    with open(chart) as file:
         for row in csv.DictReader(file):
             kind, line = row["kind"], int(row["line"])
             sounding = survey[line]
@@ -78,7 +82,7 @@ def check_chart(is_lean):
             lines[kind].append(line)
             assert (int(row["x"]), int(row["y"]), int(row["depth"])) == sounding, row
 
-            if kind in ("selected", "hazard"):
+            if kind in ("selected", "hazard", "kept"):
                 assert int(row["printed"]) == depth - depth % STEP, row
             else:
                 near = survey[int(row["near"])]
@@ -107,7 +111,7 @@ def check_chart(is_lean):
                 assert min(area(a, b, sounding), area(b, c, sounding), area(c, a, sounding)) >= 0, row
                 assert depth < min(map(apparent, (a, b, c))), row
 
-    assert sorted(lines["selected"] + lines["hazard"] + lines["omitted"]) == list(survey)
+    assert sorted(lines["selected"] + lines["hazard"] + lines["kept"] + lines["omitted"]) == list(survey)
     assert covers <= set(lines["selected"])
     assert len(lines["hazard"]) > (50 if is_lean else 1000) and rim_hazards and outside
     assert bool(holders) == is_lean
@@ -115,17 +119,26 @@ def check_chart(is_lean):
     assert result.stderr.endswith(f", held back {len(holders)}\n") == is_lean
 
     never_held = [each for each in outside if each not in holders]
-    finished = lines["selected"] + lines["hazard"]
+    finished = lines["selected"] + lines["hazard"] + lines["kept"]
     for printed, shown in ((lines["selected"], never_held), (finished, outside)):
         for a, b in outline([survey[line] for line in printed]):
             depth = min(apparent(a), apparent(b))
             assert not any(each[2] < depth and faces(each, a, b) for each in shown), (a, b)
 
-    # A hazard was first omitted for being near a selected sounding, so it always has a conflict.
-    assert set(lines["conflict"]) == set(lines["hazard"])
+    # These were first omitted for being near a selected sounding, so they always have a conflict.
+    assert set(lines["conflict"]) == set(lines["hazard"] + lines["kept"])
     return lines
 
 
-full, lean = check_chart(is_lean=False), check_chart(is_lean=True)
+keep = range(1, len(survey), 701)
+with ProcessPoolExecutor(4, get_context("fork")) as pool:
+    runs = pool.map(check_chart, [False, True, False, True], [[], [], keep, keep])
+    full, lean, full_with_kept, lean_with_kept = runs
+
 assert lean["selected"] == full["selected"]
 assert len(lean["hazard"]) < len(full["hazard"]) / 2
+
+for before, after in ((full, full_with_kept), (lean, lean_with_kept)):
+    assert after["selected"] == before["selected"]
+    assert after["hazard"][: len(before["hazard"])] == before["hazard"] != after["hazard"]
+    assert set(after["kept"]) == set(keep) & set(before["omitted"])

@@ -58,6 +58,13 @@ def station():
     return track + [(5 * SIZE, 5000, 40 + i % 3) for i in range(SIZE // 2)], "-s 10"
 
 
+def berth():
+    """The deepest of one spot's many soundings is kept, where a whole track's triangles meet."""
+    track = [(20 * i, 0, 50) for i in range(SIZE // 2)]
+    spot = [(5 * SIZE, 5000, 99 - i % 60) for i in range(SIZE // 2)]
+    return spot + track + [(5 * SIZE, 5005, 10)], "-s 10 --keep 1"
+
+
 def ridge():
     """A narrow ridge falls away from a peak, and its far end is restored as a row of hazards."""
     spacing, deep = 4 * SIZE, 10 * SIZE
@@ -145,7 +152,7 @@ def drawn(seed):
     return survey, f"-s {rng.choice([70, 150, 400])}"
 
 
-LAYOUTS = [(sand_waves,), (rough,), (station,), (ridge,), (harbor,), (quay,), (atoll,)]
+LAYOUTS = [(sand_waves,), (rough,), (station,), (berth,), (ridge,), (harbor,), (quay,), (atoll,)]
 LAYOUTS += [(banded, seed) for seed in range(3)] + [(drawn, seed) for seed in range(24)]
 
 
