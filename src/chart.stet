@@ -5,7 +5,7 @@ import ./mesh { Mesh, are_vertices_of, outline_shows_the_inside }
 import ./outline { OuterEdge, faces }
 import ./rounding { Step }
 import ./selection { Omission, are_shallowest_first, is_justified, is_spaced, select }
-import ./sounding { Line, Position, Sounding, is_at_any, is_in_line_order }
+import ./sounding { Position, Sounding, is_at_any, is_in_line_order }
 import ./spacing { Spacing }
 import ./triangle { Triangle, is_outside }
 
@@ -45,7 +45,7 @@ spec fn Screen.hides(self, sounding: Sounding, step: Step) -> Bool {
 
 pub data Chart {
   style: Style,
-  requested: List<Line> = [],  // The lines that have to be printed.
+  requested: List<Int> = [],  // The lines that have to be printed.
   selected: List<Sounding>,
   hazards: List<Hazard>,      // These are in the order that they were found.
   kept: List<Sounding> = [],  // These are shallowest first.
@@ -55,6 +55,7 @@ pub data Chart {
 }
 
 pub fn Chart.printed(self) -> List<Sounding> {
+  claim result == @selected + @hazards.map(hazard => hazard.sounding) + @kept
   claim every sounding: Sounding { result.has(sounding) == @prints(sounding) }
 
   @selected + @added()
@@ -85,10 +86,13 @@ pub spec fn Chart.holds_back(self, hazard: Sounding) -> Int {
 
 // How many times the chart accounts for `sounding`, with its line, position and depth unchanged.
 pub spec fn Chart.mentions(self, sounding: Sounding) -> Int {
+  @times_printed(sounding) + @omitted.count(each => each.sounding == sounding)
+}
+
+pub spec fn Chart.times_printed(self, sounding: Sounding) -> Int {
   @selected.count_of(sounding)
     + @hazards.count(each => each.sounding == sounding)
     + @kept.count_of(sounding)
-    + @omitted.count(each => each.sounding == sounding)
 }
 
 spec fn shows(mesh: Mesh, sounding: Sounding, step: Step) -> Bool {
@@ -174,6 +178,41 @@ spec fn Chart.prints_the_shallowest(self) -> Bool {
   }
 }
 
+// The same, for all but the kept soundings. This holds all the while that a chart is being made.
+spec fn Chart.finds_the_shallowest(self) -> Bool {
+  opaque
+
+  every found: Sounding {
+    every omission in @omitted {
+      if (@selected.has(found) or @restores(found))
+          and found.position == omission.sounding.position {
+        found.depth <= omission.sounding.depth
+      }
+    }
+  }
+}
+
+// The chart has the same selection as `earlier`, and starts with its hazards. It omits no more.
+spec fn Chart.builds_on(self, earlier: Chart) -> Bool {
+  @style == earlier.style
+    and identical(@selected, earlier.selected)
+    and earlier.hazards.size <= @hazards.size
+    and @hazards[..earlier.hazards.size] == earlier.hazards
+    and (every omission in @omitted { earlier.omitted.has(omission) })
+    and every sounding, _ in earlier.holders { @holders.has(sounding) }
+}
+
+// A sounding is kept only if it was requested, or a deeper one at its position was.
+spec fn Chart.keeps_only_for_requests(self) -> Bool {
+  every sounding in @kept {
+    @requested.has(sounding.line) or any named in @kept {
+      @requested.has(named.line)
+        and named.position == sounding.position
+        and sounding.depth < named.depth
+    }
+  }
+}
+
 // Each hazard or kept sounding is one that the selection covered and left out.
 pub spec fn Chart.adds_only_omissions(self, spacing: Spacing) -> Bool {
   every sounding: Sounding {
@@ -187,7 +226,7 @@ pub fn Chart.new(
   survey: [Sounding],
   spacing: Spacing,
   style: Style = :full,
-  requested: [Line] = [],
+  requested: [Int] = [],
 ) -> Chart {
   claim result.style == style and result.requested == requested
   claim is_justified(result.omitted, result.selected, spacing)
@@ -207,22 +246,52 @@ pub fn Chart.new(
     any cover in result.selected { spacing.covers(cover, sounding) }
   }
 
-  // The chart is finished first, since a kept sounding could make one of its hazards look needless.
-  var chart = Chart { ..chart_without_requests(survey, spacing, style), requested }
-
-  // Kept soundings make new triangles too, and a deep one can hide what was shown before.
-  if chart.keep_requested() {
-    loop {
-      chart.mesh = Mesh(chart.printed())
-      if not (chart.restore_hidden(spacing) or chart.keep_shallower()) { break }
-    }
+  // Each requested sounding is printed just once.
+  claim every sounding in survey {
+    if requested.has(sounding.line) { result.times_printed(sounding) == survey.count_of(sounding) }
   }
 
+  // Requests never change the selection, or take a number off the chart.
+  spec plain = chart_without_requests(survey, spacing, style)
+  claim result.builds_on(plain)
+  claim every sounding: Sounding {
+    if plain.prints(sounding) { result.prints(sounding) }
+  }
+
+  claim result.keeps_only_for_requests()
+
+  // Requests for what's printed anyway change nothing.
+  claim if every omission in plain.omitted { not requested.has(omission.sounding.line) } {
+    result == Chart { ..plain, requested }
+  }
+
+  // The chart is finished first, since a kept sounding could make one of its hazards look needless.
+  var chart = Chart { ..chart_without_requests(survey, spacing, style), requested }
+  spec before = chart
+  if chart.keep_requested() { chart.restore_hidden_by_kept(spacing) }
+  prove chart.builds_on(before)
+  prove every omission in chart.omitted { not requested.has(omission.sounding.line) }
+  proof building_on_hides_no_more(chart, before, Mesh(chart.selected))
   proof additions_were_omissions(chart, survey, spacing)
   chart
 }
 
 fn chart_without_requests(survey: [Sounding], spacing: Spacing, style: Style) -> Chart {
+  claim result.style == style and result.kept.is_empty()
+  claim Mesh(result.selected) returns _  // So a caller's proof can speak of the selection's mesh.
+  claim is_justified(result.omitted, result.selected, spacing)
+  claim is_spaced(result.selected, spacing) and are_shallowest_first(result.omitted)
+  claim every sounding: Sounding { result.mentions(sounding) == survey.count_of(sounding) }
+  claim if style is :full { hides_none(Mesh(result.selected), result.omitted, 1) }
+  claim result.holds_back_all_hidden_by(Mesh(result.selected))
+  claim result.has_real_holders(spacing) and result.has_real_hazards()
+  claim result.mesh == Mesh(result.printed())
+    and hides_none(result.mesh, result.omitted, style.step())
+  claim result.finds_the_shallowest()
+  claim every sounding in survey {
+    any cover in result.selected { spacing.covers(cover, sounding) }
+  }
+
   selection = select(survey, spacing)
   mesh = Mesh(selection.selected)
   var chart = Chart {
@@ -234,7 +303,8 @@ fn chart_without_requests(survey: [Sounding], spacing: Spacing, style: Style) ->
   }
 
   // Whatever covers an omitted sounding would cover a deeper one at its position too.
-  prove chart.prints_the_shallowest()
+  prove chart.finds_the_shallowest()
+  prove chart.printed() == chart.selected
 
   // A restored hazard makes new triangles and a new outline, which can hide another sounding.
   while chart.restore_hidden(spacing) {
@@ -248,8 +318,40 @@ fn chart_without_requests(survey: [Sounding], spacing: Spacing, style: Style) ->
   chart
 }
 
+// Kept soundings make new triangles too, and a deep one can hide what was shown before.
+fn Chart.restore_hidden_by_kept(edit self, spacing: Spacing) {
+  proved require @is_ready_to_search(spacing), @keeps_only_for_requests()
+  claim @is_ready_to_search(spacing) and @keeps_only_for_requests()
+  claim @builds_on(old self) and @requested == old @requested
+  claim every sounding: Sounding { @mentions(sounding) == (old self).mentions(sounding) }
+  claim @mesh == Mesh(@printed()) and hides_none(@mesh, @omitted, @style.step())
+  claim @prints_the_shallowest()
+
+  loop {
+    invariant @is_ready_to_search(spacing) and @keeps_only_for_requests()
+    invariant @builds_on(old self) and @requested == old @requested
+    invariant every sounding: Sounding { @mentions(sounding) == (old self).mentions(sounding) }
+
+    @mesh = Mesh(@printed())
+    if not (@restore_hidden(spacing) or @keep_shallower()) { return }
+  }
+}
+
+spec fn Chart.is_ready_to_search(self, spacing: Spacing) -> Bool {
+  @has_real_hazards()
+    and @has_real_holders(spacing)
+    and @finds_the_shallowest()
+    and are_shallowest_first(@omitted)
+}
+
 // Keeps each omitted sounding whose line was requested. Returns whether there were any.
 fn Chart.keep_requested(edit self) -> Bool {
+  claim @has_only_kept(old self)
+  claim every omission in @omitted { not @requested.has(omission.sounding.line) }
+  claim every sounding in @kept { (old @kept).has(sounding) or @requested.has(sounding.line) }
+  claim result == any omission in old @omitted { @requested.has(omission.sounding.line) }
+  claim result or identical(self, old self)
+
   lines = Set.of(@requested)
   @keep_where(sounding => lines.has(sounding.line))
 }
@@ -257,18 +359,65 @@ fn Chart.keep_requested(edit self) -> Bool {
 // Keeps each omitted sounding that's shallower than a kept one at its position, even though no
 // triangle hides it. Returns whether there were any.
 fn Chart.keep_shallower(edit self) -> Bool {
-  var deepest = Map<Position, Int>()
-  for Sounding { position, depth, .. } in @kept {
-    deepest[position] = max(depth, deepest.get(position) else depth)
+  claim @has_only_kept(old self)
+  claim if (old self).keeps_only_for_requests() { @keeps_only_for_requests() }
+  claim result or identical(self, old self)
+  claim result or every sounding in @kept {
+    every omission in @omitted {
+      if sounding.position == omission.sounding.position {
+        sounding.depth <= omission.sounding.depth
+      }
+    }
   }
 
+  deepest = deepest_depths(@kept)
   @keep_where(sounding => deepest.get(sounding.position) is some(depth) and sounding.depth < depth)
 }
 
+fn deepest_depths(soundings: [Sounding]) -> Map<Position, Int> {
+  claim every each in soundings {
+    result.get(each.position) is some(depth) and each.depth <= depth
+  }
+
+  claim every position, depth in result {
+    any each in soundings { each.position == position and each.depth == depth }
+  }
+
+  var deepest = Map<Position, Int>()
+  for Sounding { position, depth, .. } in soundings {
+    deepest[position] = max(depth, deepest.get(position) else depth)
+  }
+
+  deepest
+}
+
+// All that has changed since `earlier` is that some omitted soundings have been kept.
+spec fn Chart.has_only_kept(self, earlier: Chart) -> Bool {
+  identical(self, Chart { ..earlier, kept: @kept, omitted: @omitted })
+    and (every sounding in earlier.kept { @kept.has(sounding) })
+    and (every omission in @omitted { earlier.omitted.has(omission) })
+    and (every sounding: Sounding { @mentions(sounding) == earlier.mentions(sounding) })
+    and if are_shallowest_first(earlier.omitted) { are_shallowest_first(@omitted) }
+}
+
 fn Chart.keep_where(edit self, is_wanted: fn(Sounding) -> Bool) -> Bool {
+  claim @has_only_kept(old self)
+  claim every omission in @omitted { not is_wanted(omission.sounding) }
+  claim every sounding in @kept { (old @kept).has(sounding) or is_wanted(sounding) }
+  claim result == any omission in old @omitted { is_wanted(omission.sounding) }
+  claim result or identical(self, old self)
+
   wanted = @omitted.filter(each => is_wanted(each.sounding)).map(each => each.sounding)
   if wanted.is_empty() { return false }
+  spec before = @omitted
   @omitted.retain(each => not is_wanted(each.sounding))
+  prove every sounding: Sounding {
+    wanted.count_of(sounding) + @omitted.count(each => each.sounding == sounding)
+      == before.count(each => each.sounding == sounding)
+  } by {
+    cases is_wanted(sounding)
+  }
+
   @kept = (@kept + wanted).sorted_by(sounding => sounding.rank())
   true
 }
@@ -278,14 +427,13 @@ fn Chart.restore_hidden(edit self, spacing: Spacing) -> Bool {
   proved require @has_real_hazards(), every vertex in @mesh.vertices() { @prints(vertex) }
   proved require every each in @selected { is_at_any(each.position, @mesh.vertices()) }
   proved require are_shallowest_first(@omitted), @has_real_holders(spacing)
-  claim @style == old @style and @selected == old @selected and @mesh == old @mesh
+  claim @builds_on(old self)
+  claim @requested == old @requested and @kept == old @kept and @mesh == old @mesh
   claim result or hides_none(@mesh, @omitted, @style.step())
   claim @holds_back_all_hidden_by(@mesh)
-  claim every sounding, _ in old @holders { @holders.has(sounding) }
   claim are_shallowest_first(@omitted) and @has_real_holders(spacing)
-  claim every omission in @omitted { (old @omitted).has(omission) }
   claim @has_real_hazards()
-  claim if (old self).prints_the_shallowest() { @prints_the_shallowest() }
+  claim if (old self).finds_the_shallowest() { @finds_the_shallowest() }
   claim every sounding: Sounding { @mentions(sounding) == (old self).mentions(sounding) }
   claim result or @hazards == old @hazards
 
@@ -377,6 +525,12 @@ fn find_screen(mesh: Mesh, sounding: Sounding, step: Step) -> Screen? {
   if triangles.is_empty() { return :outline(try mesh.edge_hiding(sounding, step)) }
   proof outline_shows_the_inside(mesh, sounding, step)
   :corners(try triangles.first_where(triangle => triangle.hides(sounding, step)))
+}
+
+proof fn building_on_hides_no_more(chart: Chart, earlier: Chart, mesh: Mesh) {
+  require chart.builds_on(earlier)
+  claim if hides_none(mesh, earlier.omitted, 1) { hides_none(mesh, chart.omitted, 1) }
+  claim if earlier.holds_back_all_hidden_by(mesh) { chart.holds_back_all_hidden_by(mesh) }
 }
 
 proof fn additions_were_omissions(chart: Chart, survey: [Sounding], spacing: Spacing) {

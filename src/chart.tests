@@ -238,7 +238,7 @@ test "a sounding that a kept one's outline hides is restored" {
 test "keeping soundings only adds to a chart, and leaves nothing hidden" {
   lean_step: Step? = each(none, 4)
   style: Style = if lean_step is some(step) { :lean(step) } else { :full }
-  requested = List<Line>.filled_by(12, i => 80 - 7 * i)
+  requested = List<Int>.filled_by(12, i => 80 - 7 * i)
   var with_more_hazards = 0
   for seed in 0..100 {
     (survey, spacing) = shoals(seed)

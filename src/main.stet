@@ -108,6 +108,17 @@ fn main() -> u8 {
     }
   }
 
+  // Each sounding that --keep names is on the chart exactly once.
+  claim before report.print_table(chart, _, _, _) {
+    any read_survey(_) returned survey {
+      every line in chart.requested {
+        any sounding in survey.soundings {
+          sounding.line == line and chart.times_printed(sounding) == 1
+        }
+      }
+    }
+  }
+
   claim report.print_table.calls.size <= 1
   claim if result == 0 { report.print_table returned _ or cli.report called }
   claim never uses Stdout except [report.print_table, cli.read, cli.report]

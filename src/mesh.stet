@@ -221,6 +221,7 @@ fn Net.faces_at(self, position: Position, index: Index) -> List<Int> {
     return [@deepest_at[vertex]]
   }
 
+  prove every corner in @shape(home).corners { corner.position != position }
   var found: List<Int> = [home]
   if [0, 1, 2].find_where(each => @side_of_edge(face, each, position) is :on) is some(edge) {
     proof neighbor_holds(self, home, edge, position)
