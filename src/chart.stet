@@ -452,7 +452,7 @@ fn Chart.restore_hidden(edit self, spacing: Spacing) -> Bool {
     }
 
     invariant every vertex in @mesh.vertices() { @prints(vertex) }
-    invariant @has_real_holders(spacing)
+    invariant @has_real_hazards() and @has_real_holders(spacing)
     invariant still_omitted.size + just_restored.members.size <= at
     invariant every member in just_restored.members {
       @style is :lean(_)

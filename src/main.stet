@@ -6,7 +6,7 @@ import ./chart { Chart, Style }
 import ./crowding { find_conflicts }
 import ./report
 import ./rounding { Step }
-import ./sounding { Line }
+import ./sounding { Line, Sounding, is_in_line_order }
 import ./spacing { Band, Distance, Spacing }
 import ./survey { CutOff, Survey }
 
@@ -89,6 +89,31 @@ fn pass_on(line: [u8], edit survey: Survey) {
   )
 }
 
+spec fn prints_each_request_once(chart: Chart, survey: [Sounding]) -> Bool {
+  opaque
+
+  every line in chart.requested {
+    any sounding in survey { sounding.line == line and chart.times_printed(sounding) == 1 }
+  }
+}
+
+proof fn each_line_is_printed_once(chart: Chart, survey: [Sounding]) {
+  require is_in_line_order(survey)
+  require every line in chart.requested {
+    any sounding in survey { sounding.line == line }
+  }
+
+  require every sounding in survey {
+    if chart.requested.has(sounding.line) {
+      chart.times_printed(sounding) == survey.count_of(sounding)
+    }
+  }
+
+  claim prints_each_request_once(chart, survey)
+
+  prove every sounding in survey { survey.count_of(sounding) == 1 }
+}
+
 fn main() -> u8 {
   // What's printed is the chart of the survey that was read, by the options that were given.
   claim before report.print_table(chart, conflicts, spacing, _) {
@@ -110,13 +135,7 @@ fn main() -> u8 {
 
   // Each sounding that --keep names is on the chart exactly once.
   claim before report.print_table(chart, _, _, _) {
-    any read_survey(_) returned survey {
-      every line in chart.requested {
-        any sounding in survey.soundings {
-          sounding.line == line and chart.times_printed(sounding) == 1
-        }
-      }
-    }
+    any read_survey(_) returned survey { prints_each_request_once(chart, survey.soundings) }
   }
 
   claim report.print_table.calls.size <= 1
@@ -136,6 +155,7 @@ fn main() -> u8 {
   spacing = Spacing { base: options.spacing, bands: options.bands }
   style: Style = if options.lean { :lean(options.step) } else { :full }
   chart = Chart(survey.soundings, spacing, style, options.keep)
+  proof each_line_is_printed_once(chart, survey.soundings)
   conflicts = find_conflicts(chart, spacing)
   report.print_table(chart, conflicts, spacing, options.step) catch e {
     return io.report(lost_output_code, "soundings: the output is incomplete: {e}")

@@ -218,6 +218,7 @@ fn Net.faces_at(self, position: Position, index: Index) -> List<Int> {
   face = @faces[home]
   if face.hull_edge() is not none { return [] }
   if face.corners.first_where(corner => @position(corner) == position) is some(vertex) {
+    prove @vertices[vertex].position == position and is_at_any(position, @vertices)
     return [@deepest_at[vertex]]
   }
 
