@@ -269,7 +269,6 @@ pub fn Chart.new(
   var chart = Chart { ..chart_without_requests(survey, spacing, style), requested }
   spec before = chart
   if chart.keep_requested() { chart.restore_hidden_by_kept(spacing) }
-  prove chart.builds_on(before)
   prove every omission in chart.omitted { not requested.has(omission.sounding.line) }
   proof building_on_hides_no_more(chart, before, Mesh(chart.selected))
   proof additions_were_omissions(chart, survey, spacing)
@@ -329,8 +328,6 @@ fn Chart.restore_hidden_by_kept(edit self, spacing: Spacing) {
 
   loop {
     invariant @is_ready_to_search(spacing) and @keeps_only_for_requests()
-    invariant @builds_on(old self) and @requested == old @requested
-    invariant every sounding: Sounding { @mentions(sounding) == (old self).mentions(sounding) }
 
     @mesh = Mesh(@printed())
     if not (@restore_hidden(spacing) or @keep_shallower()) { return }

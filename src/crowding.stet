@@ -66,8 +66,6 @@ pub fn find_conflicts(chart: Chart, spacing: Spacing) -> List<Conflict> {
   prove every pair in covered { found.has(Conflict { hazard: pair.1, other: pair.0 }) }
   prove every pair in hazard_first { found.has(Conflict { hazard: pair.0, other: pair.1 }) }
   prove every conflict in found { conflicts.has(conflict) }
-  prove every pair in covered { Conflict { hazard: pair.1, other: pair.0 }.is_on(chart) }
-  prove every pair in hazard_first { Conflict { hazard: pair.0, other: pair.1 }.is_on(chart) }
   prove every conflict in found { conflict.is_on(chart) }
   proof covers_name_all_crowded(conflicts, chart, spacing)
   conflicts

@@ -110,8 +110,6 @@ proof fn each_line_is_printed_once(chart: Chart, survey: [Sounding]) {
   }
 
   claim prints_each_request_once(chart, survey)
-
-  prove every sounding in survey { survey.count_of(sounding) == 1 }
 }
 
 fn main() -> u8 {

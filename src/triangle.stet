@@ -127,8 +127,8 @@ pub proof fn edges_meet_at_corners(triangle: Triangle, point: Position) {
   // The reason is the same at each corner.
   (a, b, c) = (triangle.start(0), triangle.start(1), triangle.start(2))
   lines_meet_once(a, b, c, point)
-  lines_meet_once(b, c, a, point)
-  lines_meet_once(c, a, b, point)
+  lines_meet_once(b, c, a, point)  // This is for c.
+  lines_meet_once(c, a, b, point)  // This is for a.
 }
 
 proof fn lines_meet_once(a: Position, b: Position, c: Position, point: Position) {
