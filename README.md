@@ -40,6 +40,7 @@ Unless the survey is empty, its last line must end with LF. Otherwise it's refus
 | `-b, --band DEPTH:DISTANCE` | Use another spacing for selected soundings from this depth down. It can be repeated. |
 | `-r, --round STEP` | Round printed depths toward shallower water, to a multiple of this. It's 1 by default. |
 | `-l, --lean` | Restore fewer hazards, as under [A lean chart](#a-lean-chart). |
+| `-k, --keep LINE` | Print the sounding on this line even if it would be omitted, as under [Keeping a sounding](#keeping-a-sounding). It can be repeated. |
 
 The table goes to standard output, and the counts to standard error. A sounding is named by its `line` in the survey.
 
@@ -47,10 +48,11 @@ The table goes to standard output, and the counts to standard error. A sounding 
 |-|-|
 | `selected` | Show the depth in `printed` on the chart. |
 | `hazard` | Show this too, since the three corners in its reason would hide it, or the two ends in `shallower than the outline at lines A B`. |
-| `conflict` | This hazard is within `spacing` of the printed sounding `near`. Both stay, for a cartographer to judge. |
+| `kept` | Show this too, since `--keep` names it, or names a deeper sounding at its position. |
+| `conflict` | This hazard or kept sounding is within `spacing` of the printed sounding `near`. Both stay, for a cartographer to judge. |
 | `omitted` | The selected sounding `near` is within `spacing`, and at least as shallow. |
 
-It exits with 1 for a line that can't be read or has no ending, 2 for a wrong option or an unreadable file, and 3 if output was lost. A closed pipe, as with `| head`, ends it quietly with 141. A million soundings take a few seconds, and 16 million took 34 seconds and 2.6 GB on four cores. The search for hazards is repeated until it finds nothing, with no limit. So a ridge that reveals one hazard at a time is slow, and one of 8,000 soundings has taken a minute.
+It exits with 1 for a line that can't be read or has no ending, 2 for a wrong option, an unreadable file or a line with no sounding to keep, and 3 if output was lost. A closed pipe, as with `| head`, ends it quietly with 141. A million soundings take a few seconds, and 16 million took 34 seconds and 2.6 GB on four cores. The search for hazards is repeated until it finds nothing, with no limit. So a ridge that reveals one hazard at a time is slow, and one of 8,000 soundings has taken a minute.
 
 ## A lean chart
 
@@ -75,6 +77,28 @@ A sounding that was held back and never restored names the nearest such hazard, 
 
 A lean chart usually needs a few more searches. A million soundings took 1 to 4 seconds over sand waves or a rough seabed, and 9 on an outline with 150,000 hazards.
 
+## Keeping a sounding
+
+`--keep LINE` puts one particular number on the chart, such as the deepest water of an anchorage. It never changes the selection or takes a number off the chart, and naming a sounding that's printed without `--keep` changes nothing in the table. A kept sounding has conflicts just as a hazard does, and with `--lean` it no longer counts as held back.
+
+**The chart can gain more than was named.** A kept sounding is a corner like any other, so a deep one can hide a shoal that was safely omitted before. The search for hazards goes on until nothing is hidden. Here the 90 would hide the 20:
+
+    $ printf '%s\n' 0,0,10 -20,30,50 20,30,60 0,4,90 0,9,20 | tmp/main -s 10 --keep 4
+    kind,line,x,y,depth,printed,near,spacing,reason
+    selected,1,0,0,10,10,,,
+    selected,2,-20,30,50,50,,,
+    selected,3,20,30,60,60,,,
+    hazard,5,0,9,20,20,,,shallower than the corners at lines 2 4 3
+    kept,4,0,4,90,90,,,kept on request
+    conflict,5,0,9,20,,1,10,crowds line 1 at depth 10
+    conflict,5,0,9,20,,4,10,crowds line 4 at depth 90
+    conflict,4,0,4,90,,1,10,crowds line 1 at depth 10
+    soundings: selected 3, hazards 1, kept 1, conflicts 3, omitted 0
+
+Every shallower sounding at a kept one's very position is printed too. If no search restores it, its row is `kept`, with the reason `shallower than a kept sounding at its position`.
+
+If a named line is skipped or is past the survey's end, there's no table, and the run reports `line N has no sounding to keep`. Keeping takes at least one more search. Ten requests added up to 2 seconds to a million soundings, and 16 million with 10,000 requests took 46 seconds.
+
 ## How sure it is
 
 These are proved for any survey and options, whenever the program gives an answer. That it always gives one is only tested.
@@ -86,7 +110,7 @@ These are proved for any survey and options, whenever the program gives an answe
 **Selecting**
 - Every omitted sounding names a selected one within the spacing that is at least as shallow.
 - No two selected soundings are within the spacing of each other.
-- Every sounding that was read is selected, restored or omitted exactly once, with its position and depth unchanged.
+- Every sounding that was read is selected, restored, kept or omitted exactly once, with its position and depth unchanged.
 
 **Hazards**
 
@@ -94,7 +118,7 @@ With `--lean`, "shallower", "as shallow" and "deeper" here compare a sounding's 
 - No sounding stays omitted if it's shallower than all three corners of a triangle that it lies in or on, among those that join the finished chart. This leaves out one at the very position of a printed sounding, where the next rule applies.
 - No depth is printed at a position where a shallower sounding is omitted. This compares measured depths, even with `--lean`.
 - No sounding stays omitted if it's shallower than both ends of an outline edge that it faces, on the finished chart's outline.
-- Without `--lean`, the same holds for the selection's triangles and outline. With it, a sounding that they hide is restored, or its row names a hazard that holds it back.
+- Without `--lean`, the same holds for the selection's triangles and outline. With it, a sounding that they hide is restored or kept, or its row names a hazard that holds it back.
 - Every hazard so named is printed, has the sounding within its spacing, and was measured at least as shallow. Without `--lean`, no row names one.
 - If any three printed soundings surround an omitted one, then it lies in one of the chart's triangles that has a corner at least as shallow. Its reason says "outside the triangles" just when no three do.
 - A hazard that names an edge faces it, from a side that has no selected sounding. Both ends are printed and are deeper, and the shallower is named first.
@@ -102,9 +126,15 @@ With `--lean`, "shallower", "as shallow" and "deeper" here compare a sounding's 
 
 Making the triangles isn't proved. Instead, each set of them is **checked at run time** (src/mesh_check.stet): they go counterclockwise, meet edge to edge, have a corner at every position that they were given, and have one convex outline, with no gap (src/outline.stet). There may be none only if the positions are on one line. The proofs about searching them start from that check. A search that would cross many triangles asks an index, which isn't proved either, so each of its answers is checked too. If a check failed, the program would exit with 101, and its table would be missing or incomplete.
 
+**Keeping**
+- Whenever a table is printed, each line that `--keep` names has a sounding, which is on the chart exactly once.
+- The selection is the same as without `--keep`, and the hazards start with all of those that there would be without it. If it names nothing that would be omitted, the chart is the same.
+- A sounding is kept only if it's named, or a deeper kept one at its position is.
+- The rules on hazards above hold for the finished chart, with its kept soundings.
+
 **Conflicts**
-- Every conflict joins a hazard to a different, printed sounding within the spacing.
-- Every printed sounding that's crowded is named in a conflict, and each hazard has one with every selected sounding that it crowds.
+- Every conflict joins a hazard or a kept sounding to a different, printed sounding within the spacing.
+- Every printed sounding that's crowded is named in a conflict, and each hazard or kept sounding has one with every selected sounding that it crowds.
 
 **The table**
 - A run that exits with 0, other than for `--help`, has printed the chart of the soundings that it read, by the options that it parsed. The table is byte for byte as src/layout.stet gives it, with one row for each sounding and one for each conflict.
@@ -118,8 +148,9 @@ Most of these are compared with a brute-force model (src/model.tests), as is the
 - The triangles are Delaunay's, and ties are broken in the way that shows the most hazards.
 - A sounding is restored only if one of the joined triangles or an edge of their outline hid it. The proof allows any three printed corners, or any two with the selection on one side.
 - With `--lean`, which finds are held back and which are restored, and that a row names the nearest hazard from the last search that held it back.
-- Which crowded pairs of two hazards are listed, and that no pair is listed twice.
+- That a named sounding which would be omitted is `kept`, and not a hazard, and that a shallower one at its position is a hazard if a triangle there hides it.
+- Which crowded pairs of two hazards or kept soundings are listed, and that no pair is listed twice.
 - How equal depths are taken, that an omission names its nearest cover, and the order of the rows of each kind.
-- Parsing the options, opening the survey and splitting it into lines, the counts on standard error, and which code a failure exits with.
+- Parsing the options, opening the survey and splitting it into lines, the counts and messages on standard error, and which code a failure exits with.
 
-test/large.py checks the built program's table for a million soundings, with and without `--lean`, and test/layouts.py checks that sand waves, a rough seabed, tracks, arcs, ridges, repeated spots and long outlines take about as long as an even survey.
+test/large.py checks the built program's table for a million soundings, with and without `--lean` and `--keep`, and test/layouts.py checks that sand waves, a rough seabed, tracks, arcs, ridges, repeated spots and long outlines take about as long as an even survey.
