@@ -97,7 +97,7 @@ A lean chart usually needs a few more searches. A million soundings took 1 to 4 
 
 Every shallower sounding at a kept one's very position is printed too. If no search restores it, its row is `kept`, with the reason `shallower than a kept sounding at its position`.
 
-If a named line is skipped or is past the survey's end, there's no table, and the run reports `line N has no sounding to keep`. Keeping takes at least one more search. Ten requests added up to 2 seconds to a million soundings, and 16 million with 10,000 requests took 46 seconds.
+If a named line is skipped or is past the survey's end, there's no table, and the run reports `line N has no sounding to keep`. Keeping takes at least one more search. With ten requests, a million soundings took about 2 seconds longer at worst. With 10,000, 16 million took 46 seconds.
 
 ## How sure it is
 
