@@ -101,10 +101,11 @@ If a named line is skipped or is past the survey's end, there's no table, and th
 
 ## How sure it is
 
-These are proved for any survey and options, whenever the program gives an answer. That it always gives one is only tested.
+These are proved for any survey and options, whenever the program gives an answer. That it always gives one is only tested. Where bands give two soundings different spacings, "the spacing" is the shallower one's.
 
 **Reading**
-- Each line that isn't skipped gives exactly one sounding, with that line's numbers. A line is refused just when it's neither skipped nor three whole numbers of at most 18 digits, apart from leading zeros.
+- Only blank lines, `#` comments and an `x,y,depth` header above the soundings are skipped.
+- Every other line gives exactly one sounding, with that line's numbers, if it's three whole numbers of at most 18 digits, apart from leading zeros. Otherwise it's refused.
 - A survey is accepted only if it's empty or its last byte is LF, provided that it doesn't change while it's read.
 
 **Selecting**
@@ -115,26 +116,31 @@ These are proved for any survey and options, whenever the program gives an answe
 **Hazards**
 
 With `--lean`, "shallower", "as shallow" and "deeper" here compare a sounding's measured depth with the printed number at a corner or an end.
-- No sounding stays omitted if it's shallower than all three corners of a triangle that it lies in or on, among those that join the finished chart. This leaves out one at the very position of a printed sounding, where the next rule applies.
+- No sounding stays omitted if it lies in or on one of the finished chart's triangles, and is shallower than all three corners. At the very position of a printed sounding, the next rule applies instead.
 - No depth is printed at a position where a shallower sounding is omitted. This compares measured depths, even with `--lean`.
-- No sounding stays omitted if it's shallower than both ends of an outline edge that it faces, on the finished chart's outline.
-- Without `--lean`, the same holds for the selection's triangles and outline. With it, a sounding that they hide is restored or kept, or its row names a hazard that holds it back.
-- Every hazard so named is printed, has the sounding within its spacing, and was measured at least as shallow. Without `--lean`, no row names one.
+- No sounding stays omitted if it faces an edge of the finished chart's outline, and is shallower than both ends.
+- Without `--lean`, the same holds for the triangles and outline of the selected soundings alone. With it, a sounding that they hide is restored or kept, or its row says `held back by line N`.
+- That line N is a printed hazard, is within the spacing, and was measured at least as shallow. Without `--lean`, nothing is held back.
 - If any three printed soundings surround an omitted one, then it lies in one of the chart's triangles that has a corner at least as shallow. Its reason says "outside the triangles" just when no three do.
 - A hazard that names an edge faces it, from a side that has no selected sounding. Both ends are printed and are deeper, and the shallower is named first.
 - Every other hazard lies in the triangle that it names, whose three corners are printed and are deeper.
+
+**These rules don't protect a sounding that's outside the triangles and faces no edge,** as off a corner of the outline, or anywhere on a chart of one straight track. It can stay omitted right beside a much deeper number, even a kept one. Its row still names a selected sounding within the spacing that's at least as shallow.
 
 Making the triangles isn't proved. Instead, each set of them is **checked at run time** (src/mesh_check.stet): they go counterclockwise, meet edge to edge, have a corner at every position that they were given, and have one convex outline, with no gap (src/outline.stet). There may be none only if the positions are on one line. The proofs about searching them start from that check. A search that would cross many triangles asks an index, which isn't proved either, so each of its answers is checked too. If a check failed, the program would exit with 101, and its table would be missing or incomplete.
 
 **Keeping**
 - Whenever a table is printed, each line that `--keep` names has a sounding, which is on the chart exactly once.
-- The selection is the same as without `--keep`, and the hazards start with all of those that there would be without it. If it names nothing that would be omitted, the chart is the same.
-- A sounding is kept only if it's named, or a deeper kept one at its position is.
+- `--keep` never changes the selection, and every hazard that there would be without it is still a hazard. If it names nothing that would be omitted, the chart is the same.
+- A sounding is kept only if it's named, or is shallower than a named, kept one at its position.
 - The rules on hazards above hold for the finished chart, with its kept soundings.
 
 **Conflicts**
 - Every conflict joins a hazard or a kept sounding to a different, printed sounding within the spacing.
-- Every printed sounding that's crowded is named in a conflict, and each hazard or kept sounding has one with every selected sounding that it crowds.
+- Each hazard or kept sounding has a conflict with every selected sounding that it crowds.
+- Every printed sounding that's crowded is named in at least one conflict.
+
+**Not every crowded pair is listed.** Where neither of the two is selected, they can overprint with no conflict between them, as two kept soundings on a straight track do. NOTES.md says which such pairs are listed.
 
 **The table**
 - A run that exits with 0, other than for `--help`, has printed the chart of the soundings that it read, by the options that it parsed. The table is byte for byte as src/layout.stet gives it, with one row for each sounding and one for each conflict.
