@@ -796,3 +796,11 @@ test "a sounding under a kept one is a hazard if any triangle there hides it" wi
       """
   })
 }
+
+test "on a straight track, a shoal between two deeper numbers is restored" with scenarios {
+  with_tool(() => {
+    input = "0,0,10\n8,0,90\n9,0,11\n30,0,50\n4,0,20\n"
+    expect run_command("-s 10 -k 2", input: input).stdout
+      .contains("\nhazard,3,9,0,11,11,,,shallower than the outline at lines 4 2\n")
+  })
+}
