@@ -1,7 +1,7 @@
 // These tests run the real main on a simulated machine.
 import server/scenarios { CommandResult, run_command, start_command, write_file }
 import ./model
-import ./samples { Sample, SmallDepth, SmallDistance, shoals, survey_of }
+import ./samples { Sample, SmallDepth, SmallDistance, shoals, straight_track, survey_of }
 import ./sounding { Sounding, max_number }
 
 const header = "kind,line,x,y,depth,printed,near,spacing,reason"
@@ -414,6 +414,18 @@ test "the tables of shoals are the model's, when deep water is kept" with scenar
     () => for seed in 0..40 {
       (survey, spacing) = shoals(seed)
       keep = List.filled_by(12, i => 80 - 7 * i)
+      compare_with_model(survey, spacing, 1 + seed % 7, is_lean, keep)
+    }
+  )
+}
+
+test "the tables of straight tracks are the model's, when some of the track is kept"
+    with scenarios {
+  is_lean = each(false, true)
+  with_tool(
+    () => for seed in 0..150 {
+      (survey, spacing) = straight_track(seed)
+      keep = List.filled_by(1 + seed % 5, i => i + 1)
       compare_with_model(survey, spacing, 1 + seed % 7, is_lean, keep)
     }
   )

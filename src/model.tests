@@ -38,11 +38,15 @@ pub fn is_delaunay(corners: [Sounding; 3], others: [Sounding], breaks_ties: Bool
     and others.all(other => corners.has(other) or not is_below(corners, other, breaks_ties))
 }
 
+// The shallowest sounding at each position.
+fn shallowest_of(soundings: [Sounding]) -> List<Sounding> {
+  soundings.filter(a => not soundings.any(b => b.position == a.position and order(b) < order(a)))
+}
+
 // Each triangle goes counterclockwise from its shallowest corner. Unless ties are broken, these are
 // the triangles of every Delaunay triangulation.
 pub fn triangles(soundings: [Sounding], breaks_ties: Bool = true) -> List<[Sounding; 3]> {
-  corners =
-    soundings.filter(a => not soundings.any(b => b.position == a.position and order(b) < order(a)))
+  corners = shallowest_of(soundings)
   var found = List<[Sounding; 3]>()
   for a in corners {
     deeper = corners.filter(other => order(a) < order(other))
@@ -82,11 +86,34 @@ pub fn outline(joined: [[Sounding; 3]]) -> List<(Sounding, Sounding)> {
   edges.filter(((a, b)) => not edges.has((b, a)))
 }
 
+// If the soundings are all on one line, these are each two neighbors, both ways round.
+pub fn track(soundings: [Sounding]) -> List<(Sounding, Sounding)> {
+  stops = shallowest_of(soundings)
+  stops
+    .flat_map(a => stops.filter(b => b != a).map(b => (a, b)))
+    .filter(((a, b)) => stops.all(each => area(a, b, each) == 0 and not is_beside(each, (a, b))))
+}
+
 // The perpendicular lands between the ends if the angles at both are acute.
-pub fn faces(sounding: Sounding, edge: (Sounding, Sounding)) -> Bool {
+pub fn is_beside(sounding: Sounding, edge: (Sounding, Sounding)) -> Bool {
   (a, b) = edge
-  area(a, b, sounding) < 0
-    and (squared_gap(sounding, a) - squared_gap(sounding, b)).abs() < squared_gap(a, b)
+  (squared_gap(sounding, a) - squared_gap(sounding, b)).abs() < squared_gap(a, b)
+}
+
+pub fn faces(sounding: Sounding, edge: (Sounding, Sounding)) -> Bool {
+  area(edge.0, edge.1, sounding) < 0 and is_beside(sounding, edge)
+}
+
+// A track's edge is faced from anywhere beside it, and is returned just one way round.
+pub fn faced_edges(
+  sounding: Sounding,
+  edges: [(Sounding, Sounding)],
+) -> List<(Sounding, Sounding)> {
+  edges.filter(((a, b)) => if edges.has((b, a)) {
+    order(a) < order(b) and is_beside(sounding, (a, b))
+  } else {
+    faces(sounding, (a, b))
+  })
 }
 
 // The outline's edges that `sounding` faces, and is shallower than both ends of.
@@ -95,10 +122,8 @@ pub fn hiding_edges(
   edges: [(Sounding, Sounding)],
   lean_step: Int?,
 ) -> List<(Sounding, Sounding)> {
-  edges.filter(
-    ((a, b)) => faces(sounding, (a, b))
-      and [a, b].all(end => looks_deeper(end, sounding, lean_step))
-  )
+  faced_edges(sounding, edges)
+    .filter(((a, b)) => [a, b].all(end => looks_deeper(end, sounding, lean_step)))
 }
 
 fn reach(a: Sounding, b: Sounding, spacing: Spacing) -> Int {
@@ -156,7 +181,7 @@ pub fn searches(
   var printed = copy printed_at_first, found = List<Search>()
   loop {
     joined = triangles(printed)
-    edges = outline(joined)
+    edges = outline(joined) + track(printed)
     hidden = survey
       .filter(sounding => not printed.has(sounding))
       .filter(

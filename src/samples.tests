@@ -45,3 +45,18 @@ pub fn shoals(seed: Int) -> (List<Sounding>, Spacing) {
   band = Band { from: 30, distance: rng.between(4, 9) }
   (survey, Spacing { base: rng.between(5, 9), bands: [band] })
 }
+
+// A rough track in any direction. Its first 16 soundings are on one line, and the rest are close
+// by.
+pub fn straight_track(seed: Int) -> (List<Sounding>, Spacing) {
+  var rng = random.new(seed), survey = List<Sounding>()
+  (dx, dy) = [(1, 0), (0, 1), (1, 1), (1, -1), (2, 1), (-1, 2)][rng.below(6)]
+  for line in 1..=22 {
+    along = rng.between(-10, 10)
+    (aside, top) = if line <= 16 { (0, 0) } else { (rng.between(-1, 1), 15) }
+    (x, y) = (along * dx - aside * dy, along * dy + aside * dx)
+    survey.push(sounding_at(x, y, rng.between(top, 40), line))
+  }
+
+  (survey, Spacing { base: rng.between(6, 20) })
+}
