@@ -1,8 +1,7 @@
 # Notes
 
 ## Open questions about the spec
-- **May `--keep` put more on the chart than it names?** Yes, where rule 3, 7, 10 or 13 needs it. A deep kept number can hide an omitted sounding, which is then restored as a hazard. A shallower sounding at its very position is always printed, as `kept` if no triangle hides it.
-- **Is a sounding "restored anyway" if only another kept one would hide it?** No. "Would be omitted" and "anyway" are taken to mean with no `--keep` at all. So if both are named, both rows are `kept`.
+None.
 
 ## Rules that must always hold
 1. Every omitted sounding names a selected one within the spacing that is at least as shallow.
@@ -11,7 +10,7 @@
 4. The cartographer is told of every printed sounding that's crowded.
 5. A printed depth is never deeper than the measured one.
 6. Every sounding is selected, restored, kept or omitted exactly once, at the position where it was measured.
-7. Without `--lean`, no omitted sounding is shallower than both ends of an outline edge that it faces, on the selection's outline or the finished chart's.
+7. Without `--lean`, no omitted sounding is shallower than both ends of an outline edge that it faces, on the selection's outline or the finished chart's, even on a straight track.
 8. A hazard that names an outline edge faces it, and both ends are printed and deeper. Every other hazard lies in the triangle that it names.
 9. No table is ever printed from a survey whose last line has no ending.
 10. On a finished lean chart, no omitted sounding is shallower than the printed numbers at all three corners around it, or at both ends of the outline edge that it faces.
@@ -31,11 +30,11 @@
 - Soundings on one circle, as on a regular grid, are joined in the way that shows the most hazards.
 - The outline is made of the triangles' outer edges. Each joins two neighboring corners, so a corner partway along a straight side splits that side.
 - A sounding faces an outline edge if it's strictly on the outer side, and the perpendicular from it meets the edge strictly between its ends. So one that's exactly opposite a corner faces none. This is exact for all numbers that are allowed.
+- If the printed soundings are all on one line, there are no triangles, and each two neighboring positions make an outline edge. A sounding faces it from either side, or from on the line, strictly between its ends. Omitted rows there all say "outside the triangles".
 - Without `--lean`, an omitted sounding that's shallower than both ends of the edge that it faces is a hazard, like any other. An equal depth isn't shallower. Any other sounding outside the triangles stays omitted.
 - Such a hazard's reason is `shallower than the outline at lines A B`, with the shallower end first. Equal depths go by x, then y.
 - Each search looks for both kinds of hazard in the same triangles. Searches repeat, with the new triangles and outline, until one finds nothing. Their number has no limit.
 - A hazard's reason names the triangle or edge of the search that found it, but "outside the triangles" refers to the finished chart.
-- If the selected and kept soundings are all on one line, there are no triangles, no outline and no hazards.
 - Hazards are listed search by search. Each search's finds, and the other rows, are listed shallowest first.
 - Without `--lean`, several hazards at one position are all printed, even the deeper ones.
 - Not every crowded pair of hazards is listed. Two are if a triangle's edge joins them, or if one is the shallowest hazard at a position that they share. A hazard and a selected sounding that it crowds are always listed.
@@ -53,7 +52,7 @@
 - A hazard that K such rows name has `; holds back K` at the end of its reason, unless K is 0.
 - With `--lean`, the counts end with `, held back K`, for all such rows, even if K is 0. They count as omitted too.
 - `-k LINE` or `--keep LINE` can be repeated, and naming a line twice is the same as naming it once. LINE is at least 1. One that's too large for a signed 64-bit number is refused as a wrong option.
-- The chart is first finished as if there were no `--keep`. Then all the named soundings that it omits are kept at once. Naming one that it prints changes nothing in the table.
+- The chart is first finished as if there were no `--keep`. Then all the named soundings that it omits are kept at once. Naming one that it prints changes nothing in the table. One that only another kept sounding would hide is `kept` if it's named, and not a hazard.
 - A kept row has `printed` rounded as usual, no `near` or `spacing`, and the reason `kept on request`. Kept rows come after the hazards and before the conflicts.
 - Kept soundings are corners of the finished chart's triangles and outline, so the searches go on until one finds nothing. Their hazards are listed after the others, and may name a kept corner.
 - A sounding that's then still omitted, but is shallower than a kept one at its position, is kept too. Its reason is `shallower than a kept sounding at its position`.

@@ -2,7 +2,7 @@
 import parallel
 import ./grid { Grid }
 import ./mesh { Mesh, are_vertices_of, outline_shows_the_inside }
-import ./outline { OuterEdge, faces }
+import ./outline { OuterEdge, faces, is_beside }
 import ./rounding { Step }
 import ./selection { Omission, are_shallowest_first, is_justified, is_spaced, select }
 import ./sounding { Position, Sounding, is_at_any, is_in_line_order }
@@ -39,7 +39,7 @@ spec fn Screen.soundings(self) -> [Sounding] {
 spec fn Screen.hides(self, sounding: Sounding, step: Step) -> Bool {
   match self {
     :corners(triangle) => triangle.holds(sounding.position) and triangle.hides(sounding, step)
-    :outline(edge) => faces(sounding.position, edge) and edge.hides(sounding, step)
+    :outline(edge) => is_beside(sounding.position, edge) and edge.hides(sounding, step)
   }
 }
 
@@ -151,8 +151,13 @@ pub spec fn Chart.prints(self, sounding: Sounding) -> Bool {
   @selected.has(sounding) or @adds(sounding)
 }
 
+spec fn is_faced_from_outside(position: Position, edge: OuterEdge, soundings: [Sounding]) -> Bool {
+  (faces(position, edge) and every each in soundings { edge.admits(each.position) })
+    or every each in soundings { edge.is_in_line_with(each.position) }
+}
+
 // Each hazard lies in the triangle that it names, or faces the edge. Their corners are deeper and
-// are printed, and nothing that's selected is on an edge's outer side.
+// are printed, and nothing that's selected is on an edge's outer side, or off a track's line.
 spec fn Chart.has_real_hazards(self) -> Bool {
   opaque
 
@@ -160,7 +165,7 @@ spec fn Chart.has_real_hazards(self) -> Bool {
     hazard.screen.hides(hazard.sounding, @style.step())
       and (every corner in hazard.screen.soundings() { @prints(corner) })
       and if hazard.screen is :outline(edge) {
-        every each in @selected { edge.admits(each.position) }
+        is_faced_from_outside(hazard.sounding.position, edge, @selected)
       }
   }
 }
@@ -515,7 +520,8 @@ fn find_screen(mesh: Mesh, sounding: Sounding, step: Step) -> Screen? {
   claim if result is none { may_be_omitted(sounding, mesh, step) }
   claim if result is some(:corners(triangle)) { mesh.triangles_at(sounding.position).has(triangle) }
   claim if result is some(:outline(edge)) {
-    mesh.is_bounded_by(edge) and every vertex in mesh.vertices() { edge.admits(vertex.position) }
+    mesh.has_faced_edge(sounding.position, edge)
+      and is_faced_from_outside(sounding.position, edge, mesh.vertices())
   }
 
   triangles = mesh.triangles_at(sounding.position)

@@ -27,11 +27,18 @@ pub spec fn dot(a: Position, b: Position, c: Position, d: Position) -> Int {
   (b.x - a.x) * (d.x - c.x) + (b.y - a.y) * (d.y - c.y)
 }
 
+// How far `point` is from `start` in the direction of `end`, times the distance between those two.
+pub fn progress(start: Position, end: Position, point: Position) -> i128 {
+  claim result == dot(start, end, start, point)
+
+  offset(start, end).dot(offset(start, point))
+}
+
 // Whether `point` is strictly in front of someone who stands at `start` and looks at `end`.
 pub fn is_ahead(start: Position, end: Position, point: Position) -> Bool {
   claim result == (dot(start, end, start, point) > 0)
 
-  offset(start, end).dot(offset(start, point)) > 0
+  progress(start, end, point) > 0
 }
 
 // Orders positions from left to right. The axis leans a little, so that no edge is upright.

@@ -296,7 +296,7 @@ test "a hazard at the rim makes triangles that are searched too" with scenarios 
   })
 }
 
-test "a selection on one line has no outline" with scenarios {
+test "on a straight track, a sounding that faces a shallower end stays omitted" with scenarios {
   with_tool(() => {
     input = "0,0,10\n9,0,11\n11,0,90\n5,3,12\n"
     expect run_command("-s 10", input: input).stdout == """

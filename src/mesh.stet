@@ -5,10 +5,11 @@ import graph { Graph }
 import random
 import ./geometry { Side, area, curve_is_an_order, is_between, is_earlier_on_curve, side_of, sweep }
 import ./hull { Border, is_hull }
-import ./outline { OuterEdge, Outline, faces, is_convex }
+import ./outline { OuterEdge, Outline, faces, is_beside, is_convex }
 import ./rounding { Step }
-import ./sounding { Position, Sounding, is_at_any }
+import ./sounding { Position, Sounding, have_distinct_positions, is_at_any }
 import ./stacking { floor, over_floor, over_roof, roof }
+import ./track { Track, joins_neighbors }
 import ./triangle {
   Triangle, both_sides_hold, corners_on_a_line_hold_nothing, edges_meet_at_corners, is_outside,
   same_triangles_hold_the_same, stays_left,
@@ -66,7 +67,7 @@ spec fn Net.shape(self, index: Int) -> Triangle {
   }
 }
 
-pub type Mesh { net: Net, index: Index, outline: Outline }
+pub type Mesh { net: Net, index: Index, outline: Outline, track: Track? }
   claim @net.is_valid()
   claim every edge: OuterEdge { @outline.has(edge) == @net.is_bounded_by(edge) }
 
@@ -95,10 +96,16 @@ spec fn Net.ends(self, edge: Edge) -> OuterEdge {
 
 pub spec fn Mesh.is_bounded_by(self, edge: OuterEdge) -> Bool { @net.is_bounded_by(edge) }
 
+// The edge is one of the outline's, and `position` faces it. A track's edges have no inner side.
+pub spec fn Mesh.has_faced_edge(self, position: Position, edge: OuterEdge) -> Bool {
+  (@is_bounded_by(edge) and faces(position, edge))
+    or (joins_neighbors(edge, @vertices()) and is_beside(position, edge))
+}
+
 // The sounding faces no edge of the outline whose ends are both deeper once they're rounded.
 pub spec fn Mesh.outline_shows(self, sounding: Sounding, step: Step) -> Bool {
   every edge: OuterEdge {
-    not (@is_bounded_by(edge) and faces(sounding.position, edge) and edge.hides(sounding, step))
+    not (@has_faced_edge(sounding.position, edge) and edge.hides(sounding, step))
   }
 }
 
@@ -117,7 +124,12 @@ pub fn Mesh.new(soundings: [Sounding]) -> Mesh {
   var net = Net { vertices: vertices_of(soundings) }
   net.join_vertices()
   if not net.passes_checks() { panic("the triangles are tangled") }
-  Mesh { index: Index(net), outline: Outline(net.outer_edges()), net }
+  Mesh {
+    index: Index(net),
+    outline: Outline(net.outer_edges()),
+    track: Track.through(net.vertices),
+    net,
+  }
 }
 
 fn Net.outer_edges(self) -> List<OuterEdge> {
@@ -132,7 +144,7 @@ fn Net.outer_edges(self) -> List<OuterEdge> {
 }
 
 fn vertices_of(soundings: [Sounding]) -> List<Sounding> {
-  claim are_vertices_of(result, soundings)
+  claim are_vertices_of(result, soundings) and have_distinct_positions(result)
 
   var vertices = soundings.sorted_by(sounding => sounding.rank())
   proof curve_can_sort(vertices)
@@ -260,8 +272,7 @@ spec fn Net.is_home(self, face: Int, position: Position) -> Bool {
 // Returns the edge of the outline that `sounding` faces, if its rounded ends are both deeper.
 pub fn Mesh.edge_hiding(self, sounding: Sounding, step: Step) -> OuterEdge? {
   claim if result is some(edge) {
-    @is_bounded_by(edge)
-      and faces(sounding.position, edge)
+    @has_faced_edge(sounding.position, edge)
       and edge.hides(sounding, step)
       and @vertices().has(edge.start)
       and @vertices().has(edge.end)
@@ -269,7 +280,9 @@ pub fn Mesh.edge_hiding(self, sounding: Sounding, step: Step) -> OuterEdge? {
     @outline_shows(sounding, step)
   }
 
-  @outline.edge_hiding(sounding, step)
+  track = @track else return @outline.edge_hiding(sounding, step)
+  edge = try track.faced_from(sounding.position)
+  if edge.hides(sounding, step) { edge } else { none }
 }
 
 // Returns each pair of joined soundings once, with the shallower first.

@@ -5,17 +5,26 @@ import ./geometry { area, dot, is_ahead, side_of }
 import ./rounding { Step, printed_depth }
 import ./sounding { Position, Sounding }
 
-// The triangles are on an edge's left, looking from its start to its end.
+// Any triangles are on an edge's left, looking from its start to its end.
 pub data OuterEdge { start: Sounding, end: Sounding }
 
 pub spec fn OuterEdge.admits(self, point: Position) -> Bool {
   area(@start.position, @end.position, point) >= 0
 }
 
-// `point` is strictly on the outer side, and its perpendicular lands strictly between the ends.
-pub spec fn faces(point: Position, edge: OuterEdge) -> Bool {
+pub spec fn OuterEdge.is_in_line_with(self, point: Position) -> Bool {
+  area(@start.position, @end.position, point) == 0
+}
+
+// The perpendicular from `point` lands strictly between the ends.
+pub spec fn is_beside(point: Position, edge: OuterEdge) -> Bool {
   (start, end) = (edge.start.position, edge.end.position)
-  area(start, end, point) < 0 and 0 < dot(start, end, start, point) < dot(start, end, start, end)
+  0 < dot(start, end, start, point) < dot(start, end, start, end)
+}
+
+// `point` is beside the edge, and strictly on its outer side.
+pub spec fn faces(point: Position, edge: OuterEdge) -> Bool {
+  area(edge.start.position, edge.end.position, point) < 0 and is_beside(point, edge)
 }
 
 fn OuterEdge.is_faced_from(self, point: Position) -> Bool {

@@ -36,6 +36,12 @@ pub spec fn is_at_any(position: Position, soundings: [Sounding]) -> Bool {
   any sounding in soundings { sounding.position == position }
 }
 
+pub spec fn have_distinct_positions(soundings: [Sounding]) -> Bool {
+  every j, later in soundings {
+    every i in 0..j { soundings[i].position != later.position }
+  }
+}
+
 // This rules out two soundings from one line.
 pub spec fn is_in_line_order(soundings: [Sounding]) -> Bool {
   every j in 0..soundings.size {
