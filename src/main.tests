@@ -816,3 +816,70 @@ test "on a straight track, a shoal between two deeper numbers is restored" with 
       .contains("\nhazard,3,9,0,11,11,,,shallower than the outline at lines 4 2\n")
   })
 }
+
+test "a shoal that's off a deeper corner is restored" with scenarios {
+  with_tool(() => {
+    input = "0,0,10\n40,0,40\n20,35,50\n-6,-6,90\n-7,-7,11\n"
+    expect run_command("-s 10 -k 4", input: input).stdout == """
+      {header}
+      selected,1,0,0,10,10,,,
+      selected,2,40,0,40,40,,,
+      selected,3,20,35,50,50,,,
+      hazard,5,-7,-7,11,11,,,shallower than the outline at line 4
+      kept,4,-6,-6,90,90,,,kept on request
+      conflict,5,-7,-7,11,,1,10,crowds line 1 at depth 10
+      conflict,5,-7,-7,11,,4,10,crowds line 4 at depth 90
+      conflict,4,-6,-6,90,,1,10,crowds line 1 at depth 10
+
+      """
+  })
+}
+
+test "off a corner, a lean chart goes by the printed number, and holds finds back" with scenarios {
+  with_tool(() => {
+    input = "0,0,10\n40,0,40\n20,35,50\n-3,-3,57\n-5,-7,20\n-6,-8,30\n-8,-3,50\n"
+    expect run_command("-s 10 -r 10 -l -k 4", input: input).stdout == """
+      {header}
+      selected,1,0,0,10,10,,,
+      selected,2,40,0,40,40,,,
+      selected,3,20,35,50,50,,,
+      hazard,5,-5,-7,20,20,,,shallower than the outline at line 4; holds back 1
+      kept,4,-3,-3,57,50,,,kept on request
+      conflict,5,-5,-7,20,,1,10,crowds line 1 at depth 10
+      conflict,5,-5,-7,20,,4,10,crowds line 4 at depth 57
+      conflict,4,-3,-3,57,,1,10,crowds line 1 at depth 10
+      omitted,6,-6,-8,30,,1,10,covered by line 1 at depth 10; held back by line 5; outside the triangles
+      omitted,7,-8,-3,50,,1,10,covered by line 1 at depth 10; outside the triangles
+
+      """
+  })
+}
+
+test "a shoal that's off a straight track's deeper end is restored" with scenarios {
+  with_tool(() => {
+    input = "0,0,10\n5,0,60\n8,0,25\n5,0,40\n9,0,60\n"
+    expect run_command("-s 10 -k 2", input: input).stdout
+      .contains("\nhazard,3,8,0,25,25,,,shallower than the outline at line 2\nkept,")
+  })
+}
+
+test "a shoal that's exactly opposite a deeper number on a track is restored" with scenarios {
+  with_tool(() => {
+    input = "0,0,10\n30,0,50\n6,0,90\n8,3,12\n6,-4,40\n"
+    expect run_command("-s 10 -k 3", input: input).stdout == """
+      {header}
+      selected,1,0,0,10,10,,,
+      selected,2,30,0,50,50,,,
+      hazard,4,8,3,12,12,,,shallower than the outline at lines 2 3
+      hazard,5,6,-4,40,40,,,shallower than the outline at line 3
+      kept,3,6,0,90,90,,,kept on request
+      conflict,4,8,3,12,,1,10,crowds line 1 at depth 10
+      conflict,4,8,3,12,,5,10,crowds line 5 at depth 40
+      conflict,4,8,3,12,,3,10,crowds line 3 at depth 90
+      conflict,5,6,-4,40,,1,10,crowds line 1 at depth 10
+      conflict,5,6,-4,40,,3,10,crowds line 3 at depth 90
+      conflict,3,6,0,90,,1,10,crowds line 1 at depth 10
+
+      """
+  })
+}
