@@ -126,6 +126,20 @@ pub fn hiding_edges(
     .filter(((a, b)) => [a, b].all(end => looks_deeper(end, sounding, lean_step)))
 }
 
+// The shallowest sounding at the nearest printed position, unless `sounding` is at that position,
+// is in a triangle or faces an edge.
+pub fn corner_off(
+  sounding: Sounding,
+  printed: [Sounding],
+  joined: [[Sounding; 3]],
+  edges: [(Sounding, Sounding)],
+) -> Sounding? {
+  if joined.any(corners => holds(corners, sounding)) { return none }
+  if not faced_edges(sounding, edges).is_empty() { return none }
+  nearest = try printed.min_by(each => (squared_gap(each, sounding), order(each)))
+  if nearest.position == sounding.position { none } else { nearest }
+}
+
 fn reach(a: Sounding, b: Sounding, spacing: Spacing) -> Int {
   reached = spacing.bands.filter(band => band.from <= min(a.depth, b.depth))
   reached.max_by(band => band.from)?.distance else spacing.base
@@ -147,18 +161,33 @@ pub fn selected(survey: [Sounding], spacing: Spacing) -> List<Sounding> {
 
 // What one search restored, and each find that it held back, with the hazard that did so.
 pub data Search {
+  printed: List<Sounding>,
+  joined: List<[Sounding; 3]>,
   outline: List<(Sounding, Sounding)>,
   restored: List<Sounding> = [],
   held_back: List<(Sounding, Sounding)> = [],
 }
 
-fn search_of(
-  finds: [Sounding],
-  edges: [(Sounding, Sounding)],
-  spacing: Spacing,
-  is_lean: Bool,
-) -> Search {
-  var search = Search { outline: edges }
+// This stops short of a triangle's lines, since on an edge the program may name either triangle.
+fn Search.reason_to_restore(self, sounding: Sounding, lean_step: Int?) -> Text? {
+  if is_hidden(sounding, @joined, lean_step) { return "shallower than the corners" }
+  if hiding_edges(sounding, @outline, lean_step) is [(a, b)] {
+    ends = [a, b].sorted_by(end => order(end))
+    return "shallower than the outline at lines {ends[0].line} {ends[1].line}"
+  }
+
+  corner = try corner_off(sounding, @printed, @joined, @outline)
+  if not looks_deeper(corner, sounding, lean_step) { return none }
+  "shallower than the outline at line {corner.line}"
+}
+
+fn search_of(survey: [Sounding], printed: [Sounding], spacing: Spacing, lean_step: Int?) -> Search {
+  joined = triangles(printed)
+  var search = Search { printed, joined, outline: outline(joined) + track(printed) }
+  finds = survey.filter(
+    each => not printed.has(each) and search.reason_to_restore(each, lean_step) is not none
+  )
+  is_lean = lean_step is not none
   for find in finds.sorted_by(each => order(each)) {
     close = search.restored.filter(hazard => is_lean and is_crowded(hazard, find, spacing))
     if close.sorted_by(hazard => squared_gap(hazard, find)).first() is some(holder) {
@@ -180,16 +209,8 @@ pub fn searches(
 ) -> List<Search> {
   var printed = copy printed_at_first, found = List<Search>()
   loop {
-    joined = triangles(printed)
-    edges = outline(joined) + track(printed)
-    hidden = survey
-      .filter(sounding => not printed.has(sounding))
-      .filter(
-        sounding => is_hidden(sounding, joined, lean_step)
-          or not hiding_edges(sounding, edges, lean_step).is_empty()
-      )
-    if hidden.is_empty() { return found }
-    search = search_of(hidden, edges, spacing, lean_step is not none)
+    search = search_of(survey, printed, spacing, lean_step)
+    if search.restored.is_empty() { return found }
     printed.extend(search.restored)
     found.push(search)
   }
@@ -235,13 +256,6 @@ fn rounded(sounding: Sounding, step: Int) -> Int {
   depth
 }
 
-// This stops short of a triangle's lines, since on an edge the program may name either triangle.
-fn hazard_reason(hazard: Sounding, edges: [(Sounding, Sounding)], lean_step: Int?) -> Text {
-  [(a, b)] = hiding_edges(hazard, edges, lean_step) else return "shallower than the corners"
-  ends = [a, b].sorted_by(end => order(end))
-  "shallower than the outline at lines {ends[0].line} {ends[1].line}"
-}
-
 // The table's rows, below its header.
 pub fn rows(
   survey: [Sounding],
@@ -269,7 +283,7 @@ pub fn rows(
   var found = selection.map(each => "selected,{cells(each)},{rounded(each, step)},,,")
   for search in all {
     for hazard in search.restored {
-      var reason = hazard_reason(hazard, search.outline, lean_step)
+      var reason = search.reason_to_restore(hazard, lean_step) else panic("it was a find")
       named_by = omitted.count(each => holders(each, all).last() == hazard)
       if named_by > 0 { reason += "; holds back {named_by}" }
       found.push("hazard,{cells(hazard)},{rounded(hazard, step)},,,{reason}")
