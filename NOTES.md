@@ -11,7 +11,7 @@ None.
 5. A printed depth is never deeper than the measured one.
 6. Every sounding is selected, restored, kept or omitted exactly once, at the position where it was measured.
 7. Without `--lean`, no omitted sounding is shallower than both ends of an outline edge that it faces, on the selection's outline or the finished chart's, even on a straight track.
-8. A hazard that names an outline edge faces it, and both ends are printed and deeper. Every other hazard lies in the triangle that it names.
+8. A hazard that names an outline edge faces it, and both ends are printed and deeper. One that names three lines lies in their triangle.
 9. No table is ever printed from a survey whose last line has no ending.
 10. On a finished lean chart, no omitted sounding is shallower than the printed numbers at all three corners around it, or at both ends of the outline edge that it faces.
 11. With `--lean`, a sounding that the selection's printed numbers hide is restored or kept, or its row names a hazard that holds it back.
@@ -19,6 +19,8 @@ None.
 13. No depth is printed at a position where a shallower sounding is omitted.
 14. Whenever a table is printed, each sounding that `--keep` names is on the chart exactly once.
 15. `--keep` never changes the selection, and never takes a number off the chart.
+16. On a finished chart, no omitted sounding is shallower than the corner that it's off. With `--lean`, that's by the printed number.
+17. A hazard that names one line is off that sounding when it's found, and that sounding is printed and deeper.
 
 ## Other rules
 - A sounding at exactly the spacing is within it.
@@ -31,10 +33,11 @@ None.
 - The outline is made of the triangles' outer edges. Each joins two neighboring corners, so a corner partway along a straight side splits that side.
 - A sounding faces an outline edge if it's strictly on the outer side, and the perpendicular from it meets the edge strictly between its ends. So one that's exactly opposite a corner faces none. This is exact for all numbers that are allowed.
 - If the printed soundings are all on one line, there are no triangles, and each two neighboring positions make an outline edge. A sounding faces it from either side, or from on the line, strictly between its ends. Omitted rows there all say "outside the triangles".
-- Without `--lean`, an omitted sounding that's shallower than both ends of the edge that it faces is a hazard, like any other. An equal depth isn't shallower. Any other sounding outside the triangles stays omitted.
+- Without `--lean`, an omitted sounding that's shallower than both ends of the edge that it faces is a hazard, like any other. An equal depth isn't shallower.
 - Such a hazard's reason is `shallower than the outline at lines A B`, with the shallower end first. Equal depths go by x, then y.
-- Each search looks for both kinds of hazard in the same triangles. Searches repeat, with the new triangles and outline, until one finds nothing. Their number has no limit.
-- A hazard's reason names the triangle or edge of the search that found it, but "outside the triangles" refers to the finished chart.
+- A sounding that's outside the triangles, faces no edge and isn't at a printed position is *off* the nearest printed position. It's a hazard if it's shallower than the shallowest sounding printed there, and its reason is `shallower than the outline at line A`.
+- Each search looks for all three kinds of hazard in the same triangles. Searches repeat, with the new triangles and outline, until one finds nothing. Their number has no limit.
+- A hazard's reason names the triangle, edge or corner of the search that found it, but "outside the triangles" refers to the finished chart.
 - Hazards are listed search by search. Each search's finds, and the other rows, are listed shallowest first.
 - Without `--lean`, several hazards at one position are all printed, even the deeper ones.
 - Not every crowded pair of hazards is listed. Two are if a triangle's edge joins them, or if one is the shallowest hazard at a position that they share. A hazard and a selected sounding that it crowds are always listed.
@@ -45,8 +48,8 @@ None.
 - Numbers have at most 18 digits, apart from leading zeros. Spacings and the step are at least 1.
 - Bands may be given in any order. Two at one depth are refused.
 - `-l` or `--lean` takes no value. It changes which hazards are restored, and never the selection.
-- With `--lean`, a sounding is hidden only if its measured depth is shallower than the printed numbers at all three corners, or at both ends of the edge. An equal depth isn't shallower.
-- A lean search takes its finds of both kinds together, shallowest first. A find is *held back* if a hazard that the same search has already restored is within that hazard's spacing. Every other find is restored.
+- With `--lean`, a sounding is hidden only if its measured depth is shallower than the printed numbers at all three corners, at both ends of the edge, or at the corner that it's off. An equal depth isn't shallower.
+- A lean search takes its finds of all kinds together, shallowest first. A find is *held back* if a hazard that the same search has already restored is within that hazard's spacing. Every other find is restored.
 - The next search judges a held-back sounding afresh. If it's still hidden, it's a find again, however close it is to an earlier search's hazard.
 - If it's never restored or kept, its omitted row keeps its selected cover, and its reason gains `; held back by line N`, ahead of any `; outside the triangles`. N is the nearest hazard that could have held it back, in the last search that did. That's only one that was already restored at its turn. Equal distances go by depth, then x, then y.
 - A hazard that K such rows name has `; holds back K` at the end of its reason, unless K is 0.

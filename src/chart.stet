@@ -24,7 +24,7 @@ fn Style.step(self) -> Step {
 }
 
 // The printed depths that hid a sounding.
-pub type Screen = corners(Triangle) | outline(OuterEdge)
+pub type Screen = corners(Triangle) | outline(OuterEdge) | off(Sounding)
 
 // A restored sounding, and what hid it.
 pub data Hazard { sounding: Sounding, screen: Screen }
@@ -33,6 +33,7 @@ spec fn Screen.soundings(self) -> [Sounding] {
   match self {
     :corners(triangle) => triangle.corners
     :outline(edge) => [edge.start, edge.end]
+    :off(corner) => [corner]
   }
 }
 
@@ -40,6 +41,7 @@ spec fn Screen.hides(self, sounding: Sounding, step: Step) -> Bool {
   match self {
     :corners(triangle) => triangle.holds(sounding.position) and triangle.hides(sounding, step)
     :outline(edge) => is_beside(sounding.position, edge) and edge.hides(sounding, step)
+    :off(corner) => corner.position != sounding.position and corner.hides(sounding, step)
   }
 }
 
@@ -525,7 +527,12 @@ fn find_screen(mesh: Mesh, sounding: Sounding, step: Step) -> Screen? {
   }
 
   triangles = mesh.triangles_at(sounding.position)
-  if triangles.is_empty() { return :outline(try mesh.edge_hiding(sounding, step)) }
+  if triangles.is_empty() {
+    if mesh.edge_hiding(sounding, step) is some(edge) { return :outline(edge) }
+    corner = try mesh.corner_off(sounding.position)
+    return if corner.hides(sounding, step) { :off(corner) } else { none }
+  }
+
   proof outline_shows_the_inside(mesh, sounding, step)
   :corners(try triangles.first_where(triangle => triangle.hides(sounding, step)))
 }

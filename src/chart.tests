@@ -26,7 +26,7 @@ test "a hazard is shallower than all three corners" {
 
 test "on an edge, either triangle can hide a sounding" { expect is_restored(sounding_at(0, 0, 49)) }
 
-test "a sounding outside the triangles that faces no edge isn't a hazard" {
+test "a sounding that's off a shallower corner isn't a hazard" {
   expect not is_restored(sounding_at(0, -9, 11))
 }
 
@@ -45,6 +45,7 @@ fn compare_with_model(survey: [Sounding], spacing: Spacing, lean_step: Step? = n
     expect match hazard.screen {
       :corners(triangle) => model.holds(triangle.corners, hazard.sounding)
       :outline(edge) => model.faces(hazard.sounding, (edge.start, edge.end))
+      :off(corner) => chart.printed().has(corner) and hazard.sounding.depth < corner.depth
     }
   }
 
@@ -233,6 +234,16 @@ test "a sounding that a kept one's outline hides is restored" {
   expect Chart(survey, spacing, style).added().is_empty()
   expect Chart(survey, spacing, style, [4]).hazards
     == [Hazard { sounding: shoal, screen: :outline(OuterEdge { start: deep, end: survey[2] }) }]
+}
+
+// The kept 57 is the outline's corner, and the shoal is just beyond it.
+test "a sounding that's off a corner is a hazard only if it's shallower than what counts there" {
+  (style, counted) = each((Style.full, 57), (Style.lean(1), 57), (Style.lean(10), 50))
+  (corner, shoal) = (sounding_at(-3, -3, 57, 4), sounding_at(-5, -5, counted - each(0, 1), 5))
+  deep = [sounding_at(0, 0, 10, 1), sounding_at(40, 0, 40, 2), sounding_at(20, 35, 50, 3)]
+  hazards = Chart(deep[..] + [corner, shoal], Spacing { base: 10 }, style, [4]).hazards
+  expect hazards
+    == if shoal.depth < counted { [Hazard { sounding: shoal, screen: :off(corner) }] } else { [] }
 }
 
 test "keeping soundings only adds to a chart, and leaves nothing hidden" {

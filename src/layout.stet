@@ -47,6 +47,7 @@ pub spec fn hazard_line(hazard: Hazard, step: Step, held_back: Int) -> [u8] {
       (a, b) = if order(start) < order(end) { (start, end) } else { (end, start) }
       "shallower than the outline at lines {a.line} {b.line}"
     }
+    :off(corner) => "shallower than the outline at line {corner.line}"
   }
 
   remark = if held_back > 0 { "; holds back {held_back}" } else { "" }

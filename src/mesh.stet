@@ -102,6 +102,19 @@ pub spec fn Mesh.has_faced_edge(self, position: Position, edge: OuterEdge) -> Bo
     or (joins_neighbors(edge, @vertices()) and is_beside(position, edge))
 }
 
+// `position` is outside the triangles, faces no edge and isn't at a vertex.
+pub spec fn Mesh.is_off_a_corner(self, position: Position) -> Bool {
+  is_outside(position, @vertices())
+    and not is_at_any(position, @vertices())
+    and every edge: OuterEdge { not @has_faced_edge(position, edge) }
+}
+
+pub spec fn Mesh.has_corner_off(self, position: Position, corner: Sounding) -> Bool {
+  @is_off_a_corner(position)
+    and @vertices().has(corner)
+    and corner.is_nearest_to(position, @vertices())
+}
+
 // The sounding faces no edge of the outline whose ends are both deeper once they're rounded.
 pub spec fn Mesh.outline_shows(self, sounding: Sounding, step: Step) -> Bool {
   every edge: OuterEdge {
@@ -283,6 +296,21 @@ pub fn Mesh.edge_hiding(self, sounding: Sounding, step: Step) -> OuterEdge? {
   track = @track else return @outline.edge_hiding(sounding, step)
   edge = try track.faced_from(sounding.position)
   if edge.hides(sounding, step) { edge } else { none }
+}
+
+// Returns the vertex that `position` is off, if there is one.
+pub fn Mesh.corner_off(self, position: Position) -> Sounding? {
+  proved require is_outside(position, @vertices())
+  claim if result is some(corner) { @has_corner_off(position, corner) }
+
+  if @net.vertices.is_empty() { return none }
+  corner = try if @track is some(track) {
+    track.corner_at(position)
+  } else {
+    @outline.corner_at(position)
+  }
+
+  if corner.position == position { none } else { corner }
 }
 
 // Returns each pair of joined soundings once, with the shallower first.

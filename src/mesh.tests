@@ -135,6 +135,16 @@ test "the index is right anywhere in the range" (survey: List<Sounding>, others:
   expect (survey.map(each => each.position) + others).all(position => is_indexed(mesh, position))
 }
 
+test "anywhere in the range, a position that's off a corner is off the nearest" (
+  survey: List<Sounding>,
+  probes: List<Sounding>,
+) {
+  mesh = Mesh(survey)
+  for probe in probes.filter(each => mesh.triangles_at(each.position).is_empty()) {
+    if mesh.corner_off(probe.position) is some(corner) { expect probe.nearest(survey) == corner }
+  }
+}
+
 // A net of these triangles, whose faces are linked wherever they have an edge in common.
 fn net_of(points: [(Int, Int)], triangles: [[Int; 3]]) -> Net {
   var all = copy triangles

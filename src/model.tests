@@ -8,7 +8,7 @@ fn order(sounding: Sounding) -> (Int, Int, Int, Int) {
 }
 
 // This is positive if the three go counterclockwise.
-fn area(a: Sounding, b: Sounding, c: Sounding) -> Int {
+pub fn area(a: Sounding, b: Sounding, c: Sounding) -> Int {
   (p, q, r) = (a.position, b.position, c.position)
   p.x * (q.y - r.y) + q.x * (r.y - p.y) + r.x * (p.y - q.y)
 }

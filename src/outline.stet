@@ -1,7 +1,8 @@
-// The outer edges of some triangles, and a search for the one that hides a sounding.
+// The outer edges of some triangles, and searches for the edge that a position faces or the corner
+// that it's off.
 part outline_lemmas
 
-import ./geometry { area, dot, is_ahead, side_of }
+import ./geometry { area, dot, is_ahead, progress, side_of }
 import ./rounding { Step, printed_depth }
 import ./sounding { Position, Sounding }
 
@@ -103,11 +104,15 @@ fn Quarter.new(outline: [OuterEdge], heading: Heading) -> Quarter {
   Quarter { heading, edges }
 }
 
+fn Quarter.count_passed(self, point: Position) -> Int {
+  @edges.partition_point(edge => not is_ahead(edge.end.position, edge.start.position, point))
+}
+
 fn Quarter.faced_from(self, point: Position) -> OuterEdge? {
   claim if result is some(edge) { @edges.has(edge) and faces(point, edge) }
   claim every edge in @edges { not faces(point, edge) or result == edge }
 
-  at = @edges.partition_point(edge => not is_ahead(edge.end.position, edge.start.position, point))
+  at = @count_passed(point)
   prove every i, edge in @edges { not faces(point, edge) or i == at } by {
     if at > 0 { is_past_just_the_earlier(self, point, i, at - 1) }
     if at < @edges.size { is_past_just_the_earlier(self, point, i, at) }
@@ -115,6 +120,15 @@ fn Quarter.faced_from(self, point: Position) -> OuterEdge? {
 
   edge = try @edges.get(at)
   if edge.is_faced_from(point) { edge } else { none }
+}
+
+// If `point` is off a corner, that's where it stops passing a quarter's edges, or else is where two
+// quarters meet.
+fn Quarter.edges_at_likely_corners(self, point: Position) -> List<OuterEdge> {
+  claim every edge in result { @edges.has(edge) }
+
+  at = @count_passed(point)
+  [0, at - 1, at, @edges.size - 1].filter_map(i => @edges.get(i))
 }
 
 pub type Outline { quarters: List<Quarter> }
@@ -148,4 +162,27 @@ pub fn Outline.edge_hiding(self, sounding: Sounding, step: Step) -> OuterEdge? {
   }
 
   none
+}
+
+// Returns the nearest corner to a point that's outside the outline, unless it faces an edge.
+// Nothing is proved about where to look for that corner, so it's checked.
+pub fn Outline.corner_at(self, point: Position) -> Sounding? {
+  if @quarters.any(quarter => quarter.faced_from(point) is not none) { return none }
+  edges = @quarters.flat_map(quarter => quarter.edges_at_likely_corners(point))
+  for before in edges {
+    if edges.any(after => is_off_their_corner(point, before, after)) { return before.end }
+  }
+
+  panic("a position outside the outline faces no edge, and is off no corner")
+}
+
+// The edges meet, and going along either of them from there leads away from `point`.
+fn is_off_their_corner(point: Position, before: OuterEdge, after: OuterEdge) -> Bool {
+  if before.end != after.start { return false }
+  (a, b, c) = (before.start.position, after.start.position, after.end.position)
+  if side_of(a, b, c) is :left {
+    not is_ahead(b, a, point) and not is_ahead(b, c, point)
+  } else {
+    progress(b, c, point) == 0 and side_of(b, c, point) is :right
+  }
 }

@@ -40,16 +40,22 @@ fn expect_the_models(edges: [OuterEdge], reach: Int) {
       probe = sounding_at(x, y, -9)
       faced = edges.filter(edge => model.faces(probe, (edge.start, edge.end)))
       expect faced.size <= 1 and outline.edge_hiding(probe, 1) == faced.first()
+      if edges.any(edge => model.area(edge.start, edge.end, probe) < 0) {
+        nearest = probe.nearest(edges.map(edge => edge.start))
+        expect outline.corner_at(probe.position) == if faced.is_empty() { nearest } else { none }
+      }
     }
   }
 }
 
-test "around any small survey, the edge that's faced is the model's" (samples: List<Sample>) {
+test "around any small survey, the edge or corner that's found is the model's" (
+  samples: List<Sample>,
+) {
   edges = model.outline(model.triangles(survey_of(samples)))
   expect_the_models(edges.map(((start, end)) => OuterEdge { start, end }), 20)
 }
 
-test "around a long, thin outline, the edge that's faced is the model's" {
+test "around a long, thin outline, the edge or corner that's found is the model's" {
   (a, b, c, d) = each((1, 0, 0, 1), (0, -1, 1, 0), (-1, 0, 0, -1), (1, 1, -1, 1), (1, 2, 0, 1))
   parabola = List.filled_by(13, i => (i - 6, (i - 6) * (i - 6) - 18))
   expect_the_models(ring(parabola.map(((x, y)) => (a * x + b * y, c * x + d * y))), 60)

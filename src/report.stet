@@ -66,6 +66,7 @@ fn hazard_row(hazard: Hazard, step: Step, held_back: Int) -> Text {
       (a, b) = edge.ends_from_shallowest()
       "shallower than the outline at lines {a.line} {b.line}"
     }
+    :off(corner) => "shallower than the outline at line {corner.line}"
   }
 
   if held_back > 0 { reason += "; holds back {held_back}" }

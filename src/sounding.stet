@@ -1,4 +1,5 @@
 // A depth measurement, and the ranges of the program's numbers.
+import ./rounding { Step, printed_depth }
 
 // Numbers have at most 18 digits, so that a difference fits an Int and its square fits an i128.
 pub const max_number = 999_999_999_999_999_999
@@ -32,8 +33,25 @@ pub fn Sounding.nearest(self, others: [Sounding]) -> Sounding? {
   others.min_by(other => (@position.squared_distance(other.position), other.rank()))
 }
 
+// Whether this sounding, rounded to `step`, would make a reader think that the water at `other` is
+// deeper than it is.
+pub fn Sounding.hides(self, other: Sounding, step: Step) -> Bool {
+  claim result == (other.depth < printed_depth(@depth, step))
+  claim if step == 1 { result == (other.depth < @depth) }
+
+  other.depth < printed_depth(@depth, step)
+}
+
 pub spec fn is_at_any(position: Position, soundings: [Sounding]) -> Bool {
   any sounding in soundings { sounding.position == position }
+}
+
+// Every sounding that's anywhere else is farther from `position`.
+pub spec fn Sounding.is_nearest_to(self, position: Position, soundings: [Sounding]) -> Bool {
+  every other in soundings {
+    other.position == @position
+      or position.squared_distance(@position) < position.squared_distance(other.position)
+  }
 }
 
 pub spec fn have_distinct_positions(soundings: [Sounding]) -> Bool {

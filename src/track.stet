@@ -35,8 +35,21 @@ pub fn Track.through(soundings: [Sounding]) -> Track? {
 pub fn Track.faced_from(self, point: Position) -> OuterEdge? {
   claim if result is some(edge) { joins_neighbors(edge, @stops) and is_beside(point, edge) }
 
-  level = progress(@from, @to, point)
-  at = @stops.partition_point(stop => progress(@from, @to, stop.position) < level)
+  at = @count_behind(point)
   (start, end) = (try @stops.get(at - 1), try @stops.get(at))
-  if level < progress(@from, @to, end.position) { OuterEdge { start, end } } else { none }
+  if @progress(point) < @progress(end.position) { OuterEdge { start, end } } else { none }
+}
+
+// Returns the nearest stop, unless `point` faces an edge.
+pub fn Track.corner_at(self, point: Position) -> Sounding? {
+  claim if result is some(stop) { @stops.has(stop) and stop.is_nearest_to(point, @stops) }
+
+  if @faced_from(point) is not none { return none }
+  @stops.get(@count_behind(point)) else @stops.last()
+}
+
+fn Track.progress(self, point: Position) -> i128 { progress(@from, @to, point) }
+
+fn Track.count_behind(self, point: Position) -> Int {
+  @stops.partition_point(stop => @progress(stop.position) < @progress(point))
 }

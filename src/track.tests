@@ -25,7 +25,9 @@ test "one unit off the line is no track, and one unit decides what's faced" {
   expect faced_lines(track, far, -far).is_empty() and faced_lines(track, far, 1 - far) == [2, 3]
 }
 
-test "around any small track, the edge that's faced is the model's" (steps: List<SmallCoordinate>) {
+test "around any small track, the edge or corner that's found is the model's" (
+  steps: List<SmallCoordinate>,
+) {
   (dx, dy) = each((1, 0), (0, 1), (1, -1), (2, 1))
   stops = Set.of(steps).keys().map(step => sounding_at(step * dx, step * dy, 0))
   track = Track.through(stops) else {
@@ -36,8 +38,11 @@ test "around any small track, the edge that's faced is the model's" (steps: List
   edges = model.track(stops)
   for x in -10..=10 {
     for y in -10..=10 {
-      found = track.faced_from(Position { x, y }).map(edge => edge.ends_from_shallowest())
-      expect found == model.faced_edges(sounding_at(x, y, 0), edges).first()
+      probe = sounding_at(x, y, 0)
+      faced = track.faced_from(probe.position).map(edge => edge.ends_from_shallowest())
+      expect faced == model.faced_edges(probe, edges).first()
+      expect track.corner_at(probe.position)
+        == if faced is none { probe.nearest(stops) } else { none }
     }
   }
 }

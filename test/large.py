@@ -23,8 +23,12 @@ def seabed(x, y):
     return int(100 + x / 8 + banks + sand_waves)
 
 
+def squared_gap(a, b):
+    return (a[0] - b[0]) ** 2 + (a[1] - b[1]) ** 2
+
+
 def is_crowded(a, b):
-    return (a[0] - b[0]) ** 2 + (a[1] - b[1]) ** 2 <= spacing_at(min(a[2], b[2])) ** 2
+    return squared_gap(a, b) <= spacing_at(min(a[2], b[2])) ** 2
 
 
 def area(a, b, c):
@@ -101,6 +105,11 @@ def check_chart(is_lean, keep):
                 covers.add(int(row["near"]))
                 if row["reason"].endswith("outside the triangles"):
                     outside.append(sounding)
+            elif "the outline at line " in reason:
+                corner = survey[int(reason.split()[-1])]
+                assert depth < apparent(corner), row
+                nearest = min(squared_gap(sounding, survey[each]) for each in lines["selected"])
+                assert squared_gap(sounding, corner) < nearest, row
             elif "the outline" in reason:
                 a, b = (survey[int(word)] for word in reason.split()[-2:])
                 assert faces(sounding, a, b) or faces(sounding, b, a), row
@@ -124,6 +133,12 @@ def check_chart(is_lean, keep):
         for a, b in outline([survey[line] for line in printed]):
             depth = min(apparent(a), apparent(b))
             assert not any(each[2] < depth and faces(each, a, b) for each in shown), (a, b)
+
+    edges = outline([survey[line] for line in finished])
+    for sounding in outside:
+        if not any(faces(sounding, a, b) for a, b in edges):
+            corner = min((a for a, _ in edges), key=lambda a: squared_gap(a, sounding))
+            assert sounding[2] >= apparent(corner), (sounding, corner)
 
     # These were first omitted for being near a selected sounding, so they always have a conflict.
     assert set(lines["conflict"]) == set(lines["hazard"] + lines["kept"])
