@@ -115,6 +115,21 @@ def atoll():
     return rim(place), f"-s {10 * unit}"
 
 
+def channel():
+    """A long straight track, where each two kept soundings hide the shoals between them."""
+    rng, marks = random.Random(0), {0: 10, 5: 99, 15: 99}
+    survey = [(i, -i, marks.get(i % 30, rng.randint(11, 98))) for i in range(SIZE)]
+    return survey, "-s 30" + "".join(f" -k {i + 1}" for i in range(SIZE) if survey[i][2] == 99)
+
+
+def headland():
+    """Deep water is kept at the tip of a long outline, and a whole shoal is off that corner."""
+    radius = SIZE // 4
+    coast = [(100 * i, -i * i - 10**6, 5) for i in range(-radius, radius)]
+    shoal = patch(0, 1000, 1, 49, SIZE // 2)
+    return [(0, 0, 99), (0, -9, 0)] + coast + shoal, "-s 2000 -b 1:10 --keep 1"
+
+
 def banded(seed):
     """Shoals at several depths, and closely charted shallows, under bands that widen with depth."""
     rng = random.Random(seed)
@@ -153,6 +168,7 @@ def drawn(seed):
 
 
 LAYOUTS = [(sand_waves,), (rough,), (station,), (berth,), (ridge,), (harbor,), (quay,), (atoll,)]
+LAYOUTS += [(channel,), (headland,)]
 LAYOUTS += [(banded, seed) for seed in range(3)] + [(drawn, seed) for seed in range(24)]
 
 
