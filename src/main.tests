@@ -883,3 +883,21 @@ test "a shoal that's exactly opposite a deeper number on a track is restored" wi
       """
   })
 }
+
+const upside_down = "soundings: most depths are negative, but depth is positive down\n"
+
+test "a survey of elevations gets a warning, and the same table" with scenarios {
+  with_tool(() => {
+    result = run_command("-s 10", input: "0,0,-2\n5,0,-40\n30,0,3\n")
+    expect result.exit_code == 0
+    expect result.stderr
+      == "{upside_down}soundings: selected 2, hazards 0, conflicts 0, omitted 1\n"
+    expect result.stdout == """
+      {header}
+      selected,2,5,0,-40,-40,,,
+      selected,3,30,0,3,3,,,
+      omitted,1,0,0,-2,,2,10,covered by line 2 at depth -40; outside the triangles
+
+      """
+  })
+}
