@@ -353,8 +353,10 @@ fn compare_with_model(
     ""
   }
 
+  (negative, others) = (survey.count(each => each.depth < 0), survey.count(each => each.depth >= 0))
+  warning = if negative > others { upside_down } else { "" }
   expect result.stderr
-    == "soundings: selected {counts[0]}, hazards {counts[1]}{kept}, "
+    == "{warning}soundings: selected {counts[0]}, hazards {counts[1]}{kept}, "
       + "conflicts {counts[2]}, omitted {counts[3]}{held_back}\n"
 }
 
@@ -899,5 +901,16 @@ test "a survey of elevations gets a warning, and the same table" with scenarios 
       omitted,1,0,0,-2,,2,10,covered by line 2 at depth -40; outside the triangles
 
       """
+  })
+}
+
+test "it takes more than half of the soundings, and a table, to get that warning" with scenarios {
+  depths = List.filled_by(each(0..=4), _ => each(-1, 0, 1))
+  input = depths.map(depth => "# a comment\n0,0,{depth}\n").join("")
+  with_tool(() => {
+    expect run_command("-s 10 -r 10", input: input).stderr.starts_with(upside_down)
+      == (depths.count(depth => depth == -1) > depths.count(depth => depth != -1))
+    expect run_command("-s 10 -k 1", input: input).stderr
+      == "soundings: line 1 has no sounding to keep\n"
   })
 }
