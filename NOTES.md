@@ -42,6 +42,7 @@ None.
 - Without `--lean`, several hazards at one position are all printed, even the deeper ones.
 - Not every crowded pair of hazards is listed. Two are if a triangle's edge joins them, or if one is the shallowest hazard at a position that they share. A hazard and a selected sounding that it crowds are always listed.
 - Hazards and conflicts don't change the exit code.
+- The warning on negative depths comes only once the whole table is printed. It counts every sounding by its measured depth, and 0 isn't negative.
 - Blank lines, lines that start with `#`, and an `x,y,depth` header above the soundings are skipped. Any other line that isn't a sounding stops the run, and no table is printed.
 - Lines end with LF or CR LF. A comment with a CR inside it stops the run too, since soundings may follow that CR.
 - A survey that isn't empty must end with LF, whatever its last line holds, even if that's only a byte-order mark. Otherwise the run exits with 1, and reports `line N: no line ending, so the survey may be cut off`. A line that can't be read is reported instead, even if it's the last.

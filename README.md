@@ -32,6 +32,8 @@ The *outline* is made of the triangles' outer edges. A sounding *faces* one if i
 
 The survey is a file or standard input. Each line has x, y and depth, as whole numbers with commas or spaces between them. Positions are on a flat plane, in the same unit as the spacing. **Depth is positive down,** in any unit, so a negative one is a drying height.
 
+If more than half of the depths are negative, the run reports `most depths are negative, but depth is positive down`, on a line ahead of the counts. The table and the exit code don't change. **That's only a guess** that the survey holds elevations, which would be charted deepest first. A true survey of drying ground gets the warning too, and one of elevations that are mostly above the datum doesn't.
+
 Unless the survey is empty, its last line must end with LF. Otherwise it's refused, since it may have been cut off. **A cut exactly at a line's end can't be noticed.**
 
 | Option | Meaning |

@@ -159,5 +159,9 @@ fn main() -> u8 {
     return io.report(lost_output_code, "soundings: the output is incomplete: {e}")
   }
 
+  if survey.is_mostly_negative() {
+    Log.line("soundings: most depths are negative, but depth is positive down")
+  }
+
   io.report(0, "soundings: {report.summary(chart, conflicts)}")
 }

@@ -5,6 +5,7 @@ import ./samples { Sample, SmallDepth, SmallDistance, shoals, straight_track, su
 import ./sounding { Sounding, max_number }
 
 const header = "kind,line,x,y,depth,printed,near,spacing,reason"
+const upside_down = "soundings: most depths are negative, but depth is positive down\n"
 
 fn with_tool(scene: fn()) {
   scenarios.run(main, autostart: false, files: [("survey.csv", "x,y,depth\n0,0,5\n")], scene)
@@ -520,7 +521,7 @@ test "above the datum, equal finds go by x, then y, then line" with scenarios {
     result = run_command("-s 10 -r 10 -l", input: input)
     expect result.exit_code == 0
     expect result.stderr
-      == "soundings: selected 4, hazards 1, conflicts 1, omitted 3, held back 2\n"
+      == "{upside_down}soundings: selected 4, hazards 1, conflicts 1, omitted 3, held back 2\n"
     expect result.stdout == """
       {header}
       selected,1,0,-8,-30,-30,,,
@@ -885,8 +886,6 @@ test "a shoal that's exactly opposite a deeper number on a track is restored" wi
       """
   })
 }
-
-const upside_down = "soundings: most depths are negative, but depth is positive down\n"
 
 test "a survey of elevations gets a warning, and the same table" with scenarios {
   with_tool(() => {

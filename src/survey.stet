@@ -95,6 +95,11 @@ pub fn Survey.first_without_sounding(self, lines: [Line]) -> Line? {
   lines.filter(line => not @has_sounding_on(line)).min()
 }
 
+// Such a survey probably holds elevations, though it could be of drying heights.
+pub fn Survey.is_mostly_negative(self) -> Bool {
+  2 * @soundings.count(sounding => sounding.depth < 0) > @soundings.size
+}
+
 fn Survey.has_sounding_on(self, line: Line) -> Bool {
   claim result == any sounding in @soundings { sounding.line == line }
 
