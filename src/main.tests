@@ -815,8 +815,18 @@ test "a sounding under a kept one is a hazard if any triangle there hides it" wi
 test "on a straight track, a shoal between two deeper numbers is restored" with scenarios {
   with_tool(() => {
     input = "0,0,10\n8,0,90\n9,0,11\n30,0,50\n4,0,20\n"
-    expect run_command("-s 10 -k 2", input: input).stdout
-      .contains("\nhazard,3,9,0,11,11,,,shallower than the outline at lines 4 2\n")
+    expect run_command("-s 10 -k 2", input: input).stdout == """
+      {header}
+      selected,1,0,0,10,10,,,
+      selected,4,30,0,50,50,,,
+      hazard,3,9,0,11,11,,,shallower than the outline at lines 4 2
+      kept,2,8,0,90,90,,,kept on request
+      conflict,3,9,0,11,,1,10,crowds line 1 at depth 10
+      conflict,3,9,0,11,,2,10,crowds line 2 at depth 90
+      conflict,2,8,0,90,,1,10,crowds line 1 at depth 10
+      omitted,5,4,0,20,,1,10,covered by line 1 at depth 10; outside the triangles
+
+      """
   })
 }
 
@@ -861,8 +871,20 @@ test "off a corner, a lean chart goes by the printed number, and holds finds bac
 test "a shoal that's off a straight track's deeper end is restored" with scenarios {
   with_tool(() => {
     input = "0,0,10\n5,0,60\n8,0,25\n5,0,40\n9,0,60\n"
-    expect run_command("-s 10 -k 2", input: input).stdout
-      .contains("\nhazard,3,8,0,25,25,,,shallower than the outline at line 2\nkept,")
+    expect run_command("-s 10 -k 2", input: input).stdout == """
+      {header}
+      selected,1,0,0,10,10,,,
+      hazard,3,8,0,25,25,,,shallower than the outline at line 2
+      kept,4,5,0,40,40,,,shallower than a kept sounding at its position
+      kept,2,5,0,60,60,,,kept on request
+      conflict,3,8,0,25,,1,10,crowds line 1 at depth 10
+      conflict,3,8,0,25,,4,10,crowds line 4 at depth 40
+      conflict,4,5,0,40,,1,10,crowds line 1 at depth 10
+      conflict,4,5,0,40,,2,10,crowds line 2 at depth 60
+      conflict,2,5,0,60,,1,10,crowds line 1 at depth 10
+      omitted,5,9,0,60,,1,10,covered by line 1 at depth 10; outside the triangles
+
+      """
   })
 }
 
@@ -911,5 +933,41 @@ test "it takes more than half of the soundings, and a table, to get that warning
       == (depths.count(depth => depth == -1) > depths.count(depth => depth != -1))
     expect run_command("-s 10 -k 1", input: input).stderr
       == "soundings: line 1 has no sounding to keep\n"
+  })
+}
+
+test "two kept numbers that are neighbors on a straight track have a conflict" with scenarios {
+  with_tool(() => {
+    input = "0,0,10\n8,0,40\n9,0,90\n30,0,50\n"
+    expect run_command("-s 10 -k 2 -k 3", input: input).stdout == """
+      {header}
+      selected,1,0,0,10,10,,,
+      selected,4,30,0,50,50,,,
+      kept,2,8,0,40,40,,,kept on request
+      kept,3,9,0,90,90,,,kept on request
+      conflict,2,8,0,40,,1,10,crowds line 1 at depth 10
+      conflict,2,8,0,40,,3,10,crowds line 3 at depth 90
+      conflict,3,9,0,90,,1,10,crowds line 1 at depth 10
+
+      """
+  })
+}
+
+test "a number that's kept at a selected one's position has a conflict along an edge"
+    with scenarios {
+  with_tool(() => {
+    input = "0,0,10\n40,0,40\n20,35,50\n0,0,90\n1,1,80\n"
+    expect run_command("-s 10 -k 4 -k 5", input: input).stdout == """
+      {header}
+      selected,1,0,0,10,10,,,
+      selected,2,40,0,40,40,,,
+      selected,3,20,35,50,50,,,
+      kept,5,1,1,80,80,,,kept on request
+      kept,4,0,0,90,90,,,kept on request
+      conflict,5,1,1,80,,1,10,crowds line 1 at depth 10
+      conflict,5,1,1,80,,4,10,crowds line 4 at depth 90
+      conflict,4,0,0,90,,1,10,crowds line 1 at depth 10
+
+      """
   })
 }
