@@ -1,5 +1,5 @@
 import ./model
-import ./samples { shoals, sounding_at }
+import ./samples { Sample, shoals, sounding_at, survey_of }
 
 test "conflicts are the model's" {
   var count = 0
@@ -19,6 +19,28 @@ test "conflicts are the model's" {
   }
 
   expect count >= 100
+}
+
+// A position is always joined to its nearest, so this needs no rule on which edges there are.
+test "a kept number never overprints one at the nearest position without a conflict" (
+  samples: List<Sample>,
+  is_track: Bool,
+) {
+  survey =
+    survey_of(samples.map(each => if is_track { Sample { ..each, y: -each.x } } else { each }))
+  spacing = Spacing { base: 7 }
+  chart = Chart(survey, spacing, :full, survey.map(each => Int(each.line)))
+  listed = find_conflicts(chart, spacing)
+    .filter(each => not chart.selected.has(each.other))
+    .map(each => (each.hazard.position, each.other.position))
+  for kept in chart.kept {
+    here = kept.position
+    nearest = kept.nearest(survey.filter(each => each.position != here)) else continue
+    there = nearest.position
+    if model.is_crowded(kept, nearest, spacing) and chart.kept.any(each => each.position == there) {
+      expect listed.has((here, there)) or listed.has((there, here))
+    }
+  }
 }
 
 test "hazards at one position are all kept, and conflict with the shallowest" {

@@ -80,9 +80,13 @@ pub fn squared_gap(a: Sounding, b: Sounding) -> Int {
   (a.position.x - b.position.x).pow(2) + (a.position.y - b.position.y).pow(2)
 }
 
+fn sides(corners: [Sounding; 3]) -> List<(Sounding, Sounding)> {
+  List.filled_by(3, i => (corners[i], corners[(i + 1) % 3]))
+}
+
 // The edges that belong to just one triangle, which is on their left.
 pub fn outline(joined: [[Sounding; 3]]) -> List<(Sounding, Sounding)> {
-  edges = joined.flat_map(corners => List.filled_by(3, i => (corners[i], corners[(i + 1) % 3])))
+  edges = joined.flat_map(corners => sides(corners))
   edges.filter(((a, b)) => not edges.has((b, a)))
 }
 
@@ -226,16 +230,17 @@ pub fn conflicts(
   hazards: [Sounding],
   spacing: Spacing,
 ) -> List<(Sounding, Sounding)> {
-  joined = triangles(selection + hazards)
+  printed = selection + hazards
+  edges = triangles(printed).flat_map(corners => sides(corners)) + track(printed)
+  joins = edges.flat_map(((a, b)) => [(a.position, b.position), (b.position, a.position)])
+  tops = shallowest_of(hazards)
   var found = List<(Sounding, Sounding)>()
   for hazard in hazards {
-    for other in selection + hazards {
+    for other in printed {
       if not is_crowded(hazard, other, spacing) { continue }
-      is_adjacent = if other.position == hazard.position {
-        hazards.all(each => each.position != hazard.position or order(hazard) <= order(each))
-      } else {
-        joined.any(corners => corners.has(hazard) and corners.has(other))
-      }
+      is_adjacent = tops.has(hazard)
+        and (other.position == hazard.position
+          or (tops.has(other) and joins.has((hazard.position, other.position))))
 
       if selection.has(other) or (is_adjacent and order(hazard) < order(other)) {
         found.push((hazard, other))
