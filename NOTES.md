@@ -40,7 +40,7 @@ None.
 - A hazard's reason names the triangle, edge or corner of the search that found it, but "outside the triangles" refers to the finished chart.
 - Hazards are listed search by search. Each search's finds, and the other rows, are listed shallowest first.
 - Without `--lean`, several hazards at one position are all printed, even the deeper ones.
-- Not every crowded pair of hazards is listed. Two are if a triangle's edge joins them, or if one is the shallowest hazard at a position that they share. A hazard and a selected sounding that it crowds are always listed.
+- Not every crowded pair of hazards is listed. Two are if one is the shallowest hazard at a position that they share. They also are if an edge of a triangle or of the outline joins their positions, and each is the shallowest hazard at its own, even if a selected sounding is there too. A hazard and a selected sounding that it crowds are always listed.
 - Hazards and conflicts don't change the exit code.
 - The warning on negative depths comes only once the whole table is printed. It counts every sounding by its measured depth, and 0 isn't negative.
 - Blank lines, lines that start with `#`, and an `x,y,depth` header above the soundings are skipped. Any other line that isn't a sounding stops the run, and no table is printed.

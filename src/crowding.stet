@@ -113,19 +113,24 @@ fn covering_pairs(
   pairs
 }
 
-// The hazards that share a position or a triangle's edge, with the shallower of each pair first. A
-// shoal can have thousands of hazards within one spacing, and nobody could read all their pairs.
+// Pairs the shallowest hazard at each position with the others there, and with the shallowest at
+// the far end of each edge. The shallower of each pair is first. A shoal can have thousands of
+// hazards within one spacing, and nobody could read all their pairs.
 fn adjacent_pairs(hazards: [Sounding], mesh: Mesh) -> List<(Sounding, Sounding)> {
   claim every pair in result {
     hazards.has(pair.0) and hazards.has(pair.1) and pair.0 != pair.1
   }
 
-  restored = Set.of(hazards)
-  var pairs = mesh.edges().filter(((a, b)) => restored.has(a) and restored.has(b))
-  var shallowest_at = Map<Position, Sounding>()
+  var pairs = List<(Sounding, Sounding)>(), shallowest_at = Map<Position, Sounding>()
   for hazard in hazards.sorted_by(each => each.rank()) {
     shallowest = shallowest_at.get_or_insert(hazard.position, hazard)
     if shallowest != hazard { pairs.push((shallowest, hazard)) }
+  }
+
+  for (start, end) in mesh.edges() {
+    a = shallowest_at.get(start) else continue
+    b = shallowest_at.get(end) else continue
+    pairs.push(if a.rank() < b.rank() { (a, b) } else { (b, a) })
   }
 
   pairs

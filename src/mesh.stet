@@ -313,17 +313,17 @@ pub fn Mesh.corner_off(self, position: Position) -> Sounding? {
   if corner.position == position { none } else { corner }
 }
 
-// Returns each pair of joined soundings once, with the shallower first.
-pub fn Mesh.edges(self) -> List<(Sounding, Sounding)> {
-  claim every pair in result { pair.0.rank() < pair.1.rank() }
+// Returns each two positions that an edge of a triangle or of the outline joins, once.
+pub fn Mesh.edges(self) -> List<(Position, Position)> {
+  claim every pair in result { pair.0 != pair.1 }
 
-  var edges = List<(Sounding, Sounding)>()
+  if @track is some(track) { return track.edges() }
+  var edges = List<(Position, Position)>()
   for face in @net.faces {
     for index, start in face.corners {
-      end = face.corners[next(index)]
-      if start == far_away or end == far_away { continue }
-      (a, b) = (@net.vertices[start], @net.vertices[end])
-      if a.rank() < b.rank() { edges.push((a, b)) }
+      if @net.goes_right(face, index) {
+        edges.push((@net.position(start), @net.position(face.corners[next(index)])))
+      }
     }
   }
 

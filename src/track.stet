@@ -31,6 +31,14 @@ pub fn Track.through(soundings: [Sounding]) -> Track? {
   Track { from, to, stops: soundings.sorted_by(each => progress(from, to, each.position)) }
 }
 
+pub fn Track.edges(self) -> List<(Position, Position)> {
+  claim every pair in result { pair.0 != pair.1 }
+
+  var edges = List<(Position, Position)>()
+  for i in 1..@stops.size { edges.push((@stops[i - 1].position, @stops[i].position)) }
+  edges
+}
+
 // Returns the edge that `point` faces, from either side or from on the line.
 pub fn Track.faced_from(self, point: Position) -> OuterEdge? {
   claim if result is some(edge) { joins_neighbors(edge, @stops) and is_beside(point, edge) }
