@@ -130,6 +130,17 @@ def headland():
     return [(0, 0, 99), (0, -9, 0)] + coast + shoal, "-s 2000 -b 1:10 --keep 1"
 
 
+def slope(spacings):
+    """A plain slope, with a band for each depth."""
+    side = math.isqrt(SIZE)
+    survey = [(50 * (i // side), 50 * (i % side), i * len(spacings) // SIZE) for i in range(SIZE)]
+    return survey, "-s 500" + "".join(f" -b {depth}:{each}" for depth, each in enumerate(spacings))
+
+
+def shelf(growth):
+    return slope([3000 + growth * (depth - 2500) for depth in range(5000)])
+
+
 def banded(seed):
     """Shoals at several depths, and closely charted shallows, under bands that widen with depth."""
     rng = random.Random(seed)
@@ -168,7 +179,7 @@ def drawn(seed):
 
 
 LAYOUTS = [(sand_waves,), (rough,), (station,), (berth,), (ridge,), (harbor,), (quay,), (atoll,)]
-LAYOUTS += [(channel,), (headland,)]
+LAYOUTS += [(channel,), (headland,), (shelf, 1), (shelf, -1)]
 LAYOUTS += [(banded, seed) for seed in range(3)] + [(drawn, seed) for seed in range(24)]
 
 
