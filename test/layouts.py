@@ -141,6 +141,14 @@ def shelf(growth):
     return slope([3000 + growth * (depth - 2500) for depth in range(5000)])
 
 
+def terraces(seed):
+    """Thousands of bands, which widen, narrow or are in no order, over a small or a large range."""
+    rng = random.Random(seed)
+    narrowest, widest = rng.randint(100, 500), rng.choice([2000, 8000])
+    spacings = [rng.randint(narrowest, widest) for _ in range(rng.randint(3000, 20_000))]
+    return slope([sorted(spacings), sorted(spacings, reverse=True), spacings][seed % 3])
+
+
 def banded(seed):
     """Shoals at several depths, and closely charted shallows, under bands that widen with depth."""
     rng = random.Random(seed)
@@ -179,7 +187,7 @@ def drawn(seed):
 
 
 LAYOUTS = [(sand_waves,), (rough,), (station,), (berth,), (ridge,), (harbor,), (quay,), (atoll,)]
-LAYOUTS += [(channel,), (headland,), (shelf, 1), (shelf, -1)]
+LAYOUTS += [(channel,), (headland,), (shelf, 1), (shelf, -1)] + [(terraces, seed) for seed in range(6)]
 LAYOUTS += [(banded, seed) for seed in range(3)] + [(drawn, seed) for seed in range(24)]
 
 
