@@ -124,7 +124,7 @@ fn main() -> u8 {
   claim before report.print_table(chart, _, spacing, step) {
     any cli.read<Options>(_, _, _, _, _) returned options {
       spacing.base == options.spacing
-        and spacing.bands == options.bands
+        and is_permutation(spacing.bands, options.bands)
         and step == options.step
         and chart.style == if options.lean { :lean(step) } else { :full }
         and chart.requested == options.keep
@@ -150,7 +150,7 @@ fn main() -> u8 {
     return io.report(wrong_option_code, "soundings: line {line} has no sounding to keep")
   }
 
-  spacing = Spacing { base: options.spacing, bands: options.bands }
+  spacing = Spacing { base: options.spacing, bands: options.bands.sorted_by(band => band.from) }
   style: Style = if options.lean { :lean(options.step) } else { :full }
   chart = Chart(survey.soundings, spacing, style, options.keep)
   proof each_line_is_printed_once(chart, survey.soundings)

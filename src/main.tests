@@ -110,6 +110,18 @@ test "bands set the spacing, even above the datum" with scenarios {
   })
 }
 
+test "the order of the bands doesn't matter" with scenarios {
+  var bands: List<Text> = ["-b 3:9", "-b 10:2", "-b 25:7", "-b 41:4"]
+  (survey, _) = shoals(0)
+  input = survey.map(each => "{each.position.x},{each.position.y},{each.depth}\n").join("")
+  in_order = bands.join(" ")
+  bands.swap(each(0..3), 3)
+  with_tool(() => {
+    result = run_command("-s 5 {bands.join(" ")}", input: input)
+    expect result.exit_code == 0 and result == run_command("-s 5 {in_order}", input: input)
+  })
+}
+
 test "depths are rounded only when they're printed" with scenarios {
   with_tool(() => {
     expect run_command("-s 5 --round 10", input: "0,0,19\n1,0,18\n50,0,-1\n").stdout == """

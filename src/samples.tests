@@ -12,7 +12,9 @@ pub data Sample { x: SmallCoordinate, y: SmallCoordinate, depth: SmallDepth }
 pub data SampleSpacing { base: SmallDistance, bands: List<(SmallDepth, SmallDistance)> }
 
 pub fn SampleSpacing.spacing(self) -> Spacing {
-  Spacing { base: @base, bands: @bands.map(((from, distance)) => Band { from, distance }) }
+  var bands = @bands.map(((from, distance)) => Band { from, distance }).sorted_by(band => band.from)
+  bands.dedup_by(band => band.from)
+  Spacing { base: @base, bands }
 }
 
 pub fn sounding_at(x: Coordinate, y: Coordinate, depth: Depth, line: Size = 1) -> Sounding {

@@ -19,8 +19,9 @@ pub Band is FromText {
   }
 }
 
-// `base` applies above all the bands, which may be in any order.
+// `base` applies above all the bands, which are shallowest first.
 pub data Spacing { base: Distance, bands: List<Band> = [] }
+  where every i in 1..bands.size { bands[i - 1].from < bands[i].from }
 
 pub fn Spacing.at(self, depth: Depth) -> Distance {
   claim if @bands.all(band => band.from > depth) { result == @base }
@@ -32,18 +33,8 @@ pub fn Spacing.at(self, depth: Depth) -> Distance {
     }
   }
 
-  var deepest: Band? = none
-  for at, band in @bands {
-    invariant if deepest is some(best) { @bands.has(best) and best.from <= depth }
-    invariant every other in @bands[..at] {
-      other.from > depth or (deepest is some(best) and other.from <= best.from)
-    }
-
-    if band.from > depth or (deepest is some(best) and best.from >= band.from) { continue }
-    deepest = band
-  }
-
-  deepest?.distance else @base
+  reached = @bands.partition_point(band => band.from <= depth)
+  if reached == 0 { @base } else { @bands[reached - 1].distance }
 }
 
 // Whether `cover` can stand for `sounding`: it's at least as shallow, and within its own spacing.

@@ -2,7 +2,7 @@ import ./samples { sounding_at }
 
 const banded = Spacing {
   base: 5,
-  bands: [Band { from: 200, distance: 50 }, Band { from: 100, distance: 20 }],
+  bands: [Band { from: 100, distance: 20 }, Band { from: 200, distance: 50 }],
 }
 
 test "a band starts at its own depth" {
