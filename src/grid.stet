@@ -1,17 +1,39 @@
 // Finds the soundings that cover another, without looking at distant ones.
 import ./sounding { Position, Sounding }
-import ./spacing { Distance, Spacing }
+import ./spacing { Band, Distance, Spacing }
 
-// A square of the sea. A sounding is filed in a cell as wide as its own spacing, so all that it
-// covers is in that cell or the eight around it.
+// A square of the sea. A sounding is filed in a cell that's at least as wide as its own spacing, so
+// all that it covers is in that cell or the eight around it.
 data Cell { width: Distance, column: Int, row: Int }
 
 fn cell_at(position: Position, width: Distance) -> Cell {
   Cell { width, column: position.x.floor_div(width), row: position.y.floor_div(width) }
 }
 
-fn home(sounding: Sounding, spacing: Spacing) -> Cell {
-  cell_at(sounding.position, spacing.at(sounding.depth))
+// A search looks at cells of every width, so spacings that have the same number of bits share one
+// width, which is the widest of them. It's filed under their count of leading zeros.
+type Scale = [Distance; 65]
+
+fn scale_of(spacing: Spacing) -> Scale {
+  claim fits(result, spacing)
+
+  var scale: Scale = [1; 65]
+  scale[spacing.base.leading_zeros()] = spacing.base
+  for Band { distance, .. } in spacing.bands {
+    edit width = scale[distance.leading_zeros()]
+    width = max(width, distance)
+  }
+
+  scale
+}
+
+spec fn fits(scale: Scale, spacing: Spacing) -> Bool {
+  spacing.base <= scale[spacing.base.leading_zeros()]
+    and every band in spacing.bands { band.distance <= scale[band.distance.leading_zeros()] }
+}
+
+fn home(sounding: Sounding, spacing: Spacing, scale: Scale) -> Cell {
+  cell_at(sounding.position, scale[spacing.at(sounding.depth).leading_zeros()])
 }
 
 spec fn is_around(cell: Cell, position: Position) -> Bool {
@@ -22,12 +44,14 @@ spec fn is_around(cell: Cell, position: Position) -> Bool {
 pub type Grid {
   pub readonly spacing: Spacing,
   pub readonly members: List<Sounding> = [],
+  scale: Scale,
   widths: List<Distance> = [],
   cells: Map<Cell, List<Sounding>> = Map(),
 }
-  claim every member in @members { @widths.has(home(member, @spacing).width) }
+  claim fits(@scale, @spacing)
+  claim every member in @members { @widths.has(home(member, @spacing, @scale).width) }
   claim every member in @members {
-    @cells.get(home(member, @spacing)) is some(filed) and filed.has(member)
+    @cells.get(home(member, @spacing, @scale)) is some(filed) and filed.has(member)
   }
   claim every _, filed in @cells {
     every member in filed { @members.has(member) }
@@ -40,13 +64,13 @@ spec fn is_shallowest_first(soundings: [Sounding]) -> Bool {
   }
 }
 
-pub fn Grid.new(spacing: Spacing) -> Grid { Grid { spacing } }
+pub fn Grid.new(spacing: Spacing) -> Grid { Grid { spacing, scale: scale_of(spacing) } }
 
 pub fn Grid.add(edit self, sounding: Sounding) {
   proved require every member in @members { member.depth <= sounding.depth }
   claim @members == old @members + [sounding] and @spacing == old @spacing
 
-  cell = home(sounding, @spacing)
+  cell = home(sounding, @spacing, @scale)
   @members.push(sounding)
   @widths.push_unique(cell.width)
   @cells.get_or_insert(cell, []).push(sounding)
@@ -59,9 +83,11 @@ pub fn Grid.covering(self, sounding: Sounding) -> List<Sounding> {
   }
 
   prove every member in @members {
-    if @spacing.covers(member, sounding) { is_around(home(member, @spacing), sounding.position) }
+    if @spacing.covers(member, sounding) {
+      is_around(home(member, @spacing, @scale), sounding.position)
+    }
   } by {
-    cover_is_close(member, sounding, @spacing)
+    cover_is_close(member, sounding, @spacing, @scale)
   }
 
   var covers = List<Sounding>()
@@ -97,23 +123,25 @@ spec fn Grid.has_found(
   is_searched: fn(Cell) -> Bool,
 ) -> Bool {
   every member in @members {
-    if @spacing.covers(member, sounding) and is_searched(home(member, @spacing)) {
+    if @spacing.covers(member, sounding) and is_searched(home(member, @spacing, @scale)) {
       covers.has(member)
     }
   }
 }
 
-proof fn cover_is_close(cover: Sounding, sounding: Sounding, spacing: Spacing) {
-  require spacing.covers(cover, sounding)
-  claim is_around(home(cover, spacing), sounding.position)
+proof fn cover_is_close(cover: Sounding, sounding: Sounding, spacing: Spacing, scale: Scale) {
+  require spacing.covers(cover, sounding), fits(scale, spacing)
+  claim is_around(home(cover, spacing, scale), sounding.position)
 
-  quotients_are_close(cover.position.x, sounding.position.x, spacing.at(cover.depth))
-  quotients_are_close(cover.position.y, sounding.position.y, spacing.at(cover.depth))
+  (reach, width) = (spacing.at(cover.depth), home(cover, spacing, scale).width)
+  prove reach <= width
+  quotients_are_close(cover.position.x, sounding.position.x, reach, width)
+  quotients_are_close(cover.position.y, sounding.position.y, reach, width)
 }
 
-proof fn quotients_are_close(a: Int, b: Int, width: Int) {
-  require width > 0, (a - b) * (a - b) <= width * width
+proof fn quotients_are_close(a: Int, b: Int, reach: Int, width: Int) {
+  require 0 < reach <= width, (a - b) * (a - b) <= reach * reach
   claim -1 <= a.floor_div(width) - b.floor_div(width) <= 1
 
-  prove -width <= a - b <= width
+  prove -reach <= a - b <= reach
 }
