@@ -45,6 +45,20 @@ spec fn Screen.hides(self, sounding: Sounding, step: Step) -> Bool {
   }
 }
 
+// None of `soundings` is on an edge's outer side or off a track's line, or is nearer to `position`
+// than the corner that it's off.
+spec fn Screen.is_clear_of(self, soundings: [Sounding], position: Position) -> Bool {
+  opaque
+
+  match self {
+    :corners(_) => true
+    :outline(edge) => (faces(position, edge)
+        and every each in soundings { edge.admits(each.position) })
+      or every each in soundings { edge.is_in_line_with(each.position) }
+    :off(corner) => corner.is_nearest_to(position, soundings)
+  }
+}
+
 pub data Chart {
   style: Style,
   requested: List<Int> = [],  // The lines that have to be printed.
@@ -119,8 +133,8 @@ spec fn Chart.has_real_holders(self, spacing: Spacing) -> Bool {
 }
 
 // Some triangle holds the sounding, unless it's outside them all, and none that holds it hides it.
-// Nor does an edge of the outline. This doesn't rely on a search. For a sounding that's at a
-// vertex, see `prints_the_shallowest`.
+// Nor does an edge of the outline, or a corner that it's off. This doesn't rely on a search. For a
+// sounding that's at a vertex, see `prints_the_shallowest`.
 spec fn may_be_omitted(sounding: Sounding, mesh: Mesh, step: Step) -> Bool {
   opaque
 
@@ -139,6 +153,7 @@ spec fn may_be_omitted(sounding: Sounding, mesh: Mesh, step: Step) -> Bool {
   (has_shallow_corner or is_outside(position, mesh.vertices()))
     and (not is_hidden or is_at_any(position, mesh.vertices()))
     and mesh.outline_shows(sounding, step)
+    and mesh.corner_shows(sounding, step)
 }
 
 pub spec fn Chart.restores(self, sounding: Sounding) -> Bool {
@@ -153,22 +168,15 @@ pub spec fn Chart.prints(self, sounding: Sounding) -> Bool {
   @selected.has(sounding) or @adds(sounding)
 }
 
-spec fn is_faced_from_outside(position: Position, edge: OuterEdge, soundings: [Sounding]) -> Bool {
-  (faces(position, edge) and every each in soundings { edge.admits(each.position) })
-    or every each in soundings { edge.is_in_line_with(each.position) }
-}
-
-// Each hazard lies in the triangle that it names, or faces the edge. Their corners are deeper and
-// are printed, and nothing that's selected is on an edge's outer side, or off a track's line.
+// Each hazard lies in the triangle that it names, faces the edge or is off the corner. Those
+// soundings are deeper and are printed.
 spec fn Chart.has_real_hazards(self) -> Bool {
   opaque
 
   every hazard in @hazards {
     hazard.screen.hides(hazard.sounding, @style.step())
       and (every corner in hazard.screen.soundings() { @prints(corner) })
-      and if hazard.screen is :outline(edge) {
-        is_faced_from_outside(hazard.sounding.position, edge, @selected)
-      }
+      and hazard.screen.is_clear_of(@selected, hazard.sounding.position)
   }
 }
 
@@ -429,7 +437,10 @@ fn Chart.keep_where(edit self, is_wanted: fn(Sounding) -> Bool) -> Bool {
 // Restores or holds back each omitted sounding that the mesh hides. Returns whether there were any.
 fn Chart.restore_hidden(edit self, spacing: Spacing) -> Bool {
   proved require @has_real_hazards(), every vertex in @mesh.vertices() { @prints(vertex) }
-  proved require every each in @selected { is_at_any(each.position, @mesh.vertices()) }
+  proved require every each: Sounding {
+    not @prints(each) or is_at_any(each.position, @mesh.vertices())
+  }
+
   proved require are_shallowest_first(@omitted), @has_real_holders(spacing)
   claim @builds_on(old self)
   claim @requested == old @requested and @kept == old @kept and @mesh == old @mesh
@@ -440,6 +451,13 @@ fn Chart.restore_hidden(edit self, spacing: Spacing) -> Bool {
   claim if (old self).finds_the_shallowest() { @finds_the_shallowest() }
   claim every sounding: Sounding { @mentions(sounding) == (old self).mentions(sounding) }
   claim result or @hazards == old @hazards
+
+  // A hazard that names one corner is off it, among the soundings that were printed until now.
+  claim every hazard in @hazards {
+    if hazard.screen is :off(corner) and not (old @hazards).has(hazard) {
+      @mesh.has_corner_off(hazard.sounding.position, corner)
+    }
+  }
 
   screens = find_screens(@mesh, @omitted, @style.step())
   var still_omitted = List<Omission>(), just_restored = Grid(spacing)
@@ -452,7 +470,8 @@ fn Chart.restore_hidden(edit self, spacing: Spacing) -> Bool {
     }
 
     invariant every hazard in @hazards {
-      (old @hazards).has(hazard) or find_screen(@mesh, hazard.sounding, @style.step()) is not none
+      (old @hazards).has(hazard)
+        or find_screen(@mesh, hazard.sounding, @style.step()) == hazard.screen
     }
 
     invariant every vertex in @mesh.vertices() { @prints(vertex) }
@@ -474,6 +493,12 @@ fn Chart.restore_hidden(edit self, spacing: Spacing) -> Bool {
           and any member in just_restored.members { spacing.covers(member, kept.sounding) })
     }
 
+    invariant every hazard in @hazards {
+      (old @hazards).has(hazard)
+        or (is_no_deeper_than(hazard.sounding, still_omitted)
+          and every later in @omitted[at..] { hazard.sounding.depth <= later.sounding.depth })
+    }
+
     sounding = omission.sounding
     screen = screens[at] else {
       still_omitted.push(omission)
@@ -484,7 +509,19 @@ fn Chart.restore_hidden(edit self, spacing: Spacing) -> Bool {
       @holders[sounding] = holder
       still_omitted.push(omission)
     } else {
-      @hazards.push(Hazard { sounding, screen: screen.value })
+      hazard = Hazard { sounding, screen: screen.value }
+      proof stays_clear(hazard, @mesh.vertices(), @selected)
+      prove hazard.screen.hides(sounding, @style.step())
+      prove every corner in hazard.screen.soundings() { @prints(corner) }
+      prove is_no_deeper_than(sounding, still_omitted) by {
+        prove every kept in still_omitted {
+          if kept.sounding.position == sounding.position { sounding.depth <= kept.sounding.depth }
+        } by {
+          a_screen_hides_the_shallower(@mesh, hazard, kept.sounding, @style.step())
+        }
+      }
+
+      @hazards.push(hazard)
       if @style is :lean(_) { just_restored.add(sounding) }
     }
   }
@@ -492,6 +529,12 @@ fn Chart.restore_hidden(edit self, spacing: Spacing) -> Bool {
   has_restored = still_omitted.size < @omitted.size
   @omitted = still_omitted
   has_restored
+}
+
+spec fn is_no_deeper_than(sounding: Sounding, omitted: [Omission]) -> Bool {
+  every each in omitted {
+    each.sounding.position != sounding.position or sounding.depth <= each.sounding.depth
+  }
 }
 
 // This is most of a search's work. Few soundings are hidden, so a box keeps the list small.
@@ -521,10 +564,9 @@ fn find_screen(mesh: Mesh, sounding: Sounding, step: Step) -> Screen? {
 
   claim if result is none { may_be_omitted(sounding, mesh, step) }
   claim if result is some(:corners(triangle)) { mesh.triangles_at(sounding.position).has(triangle) }
-  claim if result is some(:outline(edge)) {
-    mesh.has_faced_edge(sounding.position, edge)
-      and is_faced_from_outside(sounding.position, edge, mesh.vertices())
-  }
+  claim if result is some(:outline(edge)) { mesh.has_faced_edge(sounding.position, edge) }
+  claim if result is some(:off(corner)) { mesh.has_corner_off(sounding.position, corner) }
+  claim if result is some(screen) { screen.is_clear_of(mesh.vertices(), sounding.position) }
 
   triangles = mesh.triangles_at(sounding.position)
   if triangles.is_empty() {
@@ -535,6 +577,19 @@ fn find_screen(mesh: Mesh, sounding: Sounding, step: Step) -> Screen? {
 
   proof outline_shows_the_inside(mesh, sounding, step)
   :corners(try triangles.first_where(triangle => triangle.hides(sounding, step)))
+}
+
+proof fn a_screen_hides_the_shallower(mesh: Mesh, hazard: Hazard, other: Sounding, step: Step) {
+  require other.position == hazard.sounding.position
+  claim if find_screen(mesh, hazard.sounding, step) == hazard.screen {
+    hazard.sounding.depth <= other.depth or not shows(mesh, other, step)
+  }
+}
+
+proof fn stays_clear(hazard: Hazard, vertices: [Sounding], selected: [Sounding]) {
+  require hazard.screen.is_clear_of(vertices, hazard.sounding.position)
+  require every each in selected { is_at_any(each.position, vertices) }
+  claim hazard.screen.is_clear_of(selected, hazard.sounding.position)
 }
 
 proof fn building_on_hides_no_more(chart: Chart, earlier: Chart, mesh: Mesh) {

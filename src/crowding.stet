@@ -113,21 +113,32 @@ fn covering_pairs(
   pairs
 }
 
+spec fn are_pairs_of(pairs: [(Sounding, Sounding)], hazards: [Sounding]) -> Bool {
+  every pair in pairs {
+    hazards.has(pair.0) and hazards.has(pair.1) and pair.0 != pair.1
+  }
+}
+
 // Pairs the shallowest hazard at each position with the others there, and with the shallowest at
 // the far end of each edge. The shallower of each pair is first. A shoal can have thousands of
 // hazards within one spacing, and nobody could read all their pairs.
 fn adjacent_pairs(hazards: [Sounding], mesh: Mesh) -> List<(Sounding, Sounding)> {
-  claim every pair in result {
-    hazards.has(pair.0) and hazards.has(pair.1) and pair.0 != pair.1
-  }
+  claim are_pairs_of(result, hazards)
 
   var pairs = List<(Sounding, Sounding)>(), shallowest_at = Map<Position, Sounding>()
   for hazard in hazards.sorted_by(each => each.rank()) {
+    invariant are_pairs_of(pairs, hazards)
+    invariant every position, each in shallowest_at {
+      each.position == position and hazards.has(each)
+    }
+
     shallowest = shallowest_at.get_or_insert(hazard.position, hazard)
     if shallowest != hazard { pairs.push((shallowest, hazard)) }
   }
 
   for (start, end) in mesh.edges() {
+    invariant are_pairs_of(pairs, hazards)
+
     a = shallowest_at.get(start) else continue
     b = shallowest_at.get(end) else continue
     pairs.push(if a.rank() < b.rank() { (a, b) } else { (b, a) })

@@ -41,6 +41,26 @@ pub fn is_ahead(start: Position, end: Position, point: Position) -> Bool {
   progress(start, end, point) > 0
 }
 
+// Going from `corner` toward `other` leads no closer to `point`, even at first.
+pub spec fn leads_away(corner: Position, other: Position, point: Position) -> Bool {
+  dot(corner, other, corner, point) <= 0
+}
+
+pub proof fn leading_away_is_farther(corner: Position, other: Position, point: Position) {
+  require leads_away(corner, other, point)
+  claim corner == other or point.squared_distance(corner) < point.squared_distance(other)
+
+  prove point.squared_distance(other) - point.squared_distance(corner)
+    == dot(corner, other, corner, other) - 2 * dot(corner, other, corner, point)
+
+  if corner != other { has_length(corner, other) }
+}
+
+pub proof fn has_length(a: Position, b: Position) {
+  require a != b
+  claim dot(a, b, a, b) > 0
+}
+
 // Orders positions from left to right. The axis leans a little, so that no edge is upright.
 pub fn sweep(position: Position) -> i128 { i128(position.x) * (1 << 62) + position.y }
 

@@ -3,13 +3,16 @@ part mesh_check, mesh_index, mesh_lemmas
 
 import graph { Graph }
 import random
-import ./geometry { Side, area, curve_is_an_order, is_between, is_earlier_on_curve, side_of, sweep }
+import ./geometry {
+  Side, area, curve_is_an_order, is_between, is_earlier_on_curve, leading_away_is_farther,
+  leads_away, side_of, sweep,
+}
 import ./hull { Border, is_hull }
-import ./outline { OuterEdge, Outline, faces, is_beside, is_convex }
+import ./outline { OuterEdge, Outline, faces, is_convex }
 import ./rounding { Step }
 import ./sounding { Position, Sounding, have_distinct_positions, is_at_any }
 import ./stacking { floor, over_floor, over_roof, roof }
-import ./track { Track, joins_neighbors }
+import ./track { Track, faces_track, is_no_track, stops_make_no_triangle }
 import ./triangle {
   Triangle, both_sides_hold, corners_on_a_line_hold_nothing, edges_meet_at_corners, is_outside,
   same_triangles_hold_the_same, stays_left,
@@ -68,8 +71,13 @@ spec fn Net.shape(self, index: Int) -> Triangle {
 }
 
 pub type Mesh { net: Net, index: Index, outline: Outline, track: Track? }
-  claim @net.is_valid()
+  claim @net.is_valid() and have_distinct_positions(@net.vertices)
   claim every edge: OuterEdge { @outline.has(edge) == @net.is_bounded_by(edge) }
+  claim if @track is some(track) {
+    every each: Sounding { track.stops.has(each) == @net.vertices.has(each) }
+  } else {
+    is_no_track(@net.vertices)
+  }
 
 pub spec fn Mesh.vertices(self) -> [Sounding] { @net.vertices }
 
@@ -98,21 +106,24 @@ pub spec fn Mesh.is_bounded_by(self, edge: OuterEdge) -> Bool { @net.is_bounded_
 
 // The edge is one of the outline's, and `position` faces it. A track's edges have no inner side.
 pub spec fn Mesh.has_faced_edge(self, position: Position, edge: OuterEdge) -> Bool {
-  (@is_bounded_by(edge) and faces(position, edge))
-    or (joins_neighbors(edge, @vertices()) and is_beside(position, edge))
+  (@is_bounded_by(edge) and faces(position, edge)) or faces_track(position, edge, @vertices())
 }
 
-// `position` is outside the triangles, faces no edge and isn't at a vertex.
-pub spec fn Mesh.is_off_a_corner(self, position: Position) -> Bool {
+// `position` is outside the triangles, faces no edge and isn't at a vertex, and `corner` is the
+// nearest vertex.
+pub spec fn Mesh.has_corner_off(self, position: Position, corner: Sounding) -> Bool {
   is_outside(position, @vertices())
     and not is_at_any(position, @vertices())
-    and every edge: OuterEdge { not @has_faced_edge(position, edge) }
-}
-
-pub spec fn Mesh.has_corner_off(self, position: Position, corner: Sounding) -> Bool {
-  @is_off_a_corner(position)
+    and (every edge: OuterEdge { not @has_faced_edge(position, edge) })
     and @vertices().has(corner)
     and corner.is_nearest_to(position, @vertices())
+}
+
+// The sounding is off no corner that's deeper once it's rounded.
+pub spec fn Mesh.corner_shows(self, sounding: Sounding, step: Step) -> Bool {
+  every corner: Sounding {
+    not (@has_corner_off(sounding.position, corner) and corner.hides(sounding, step))
+  }
 }
 
 // The sounding faces no edge of the outline whose ends are both deeper once they're rounded.
@@ -163,6 +174,7 @@ fn vertices_of(soundings: [Sounding]) -> List<Sounding> {
   proof curve_can_sort(vertices)
   vertices.sort_with((a, b) => is_earlier_on_curve(a.position, b.position))
   proof dedup_keeps_shallowest(vertices)
+  proof dedup_leaves_one_each(vertices)
   vertices.dedup_by(vertex => vertex.position)
   vertices
 }
@@ -293,6 +305,7 @@ pub fn Mesh.edge_hiding(self, sounding: Sounding, step: Step) -> OuterEdge? {
     @outline_shows(sounding, step)
   }
 
+  proof a_track_has_no_borders(self)
   track = @track else return @outline.edge_hiding(sounding, step)
   edge = try track.faced_from(sounding.position)
   if edge.hides(sounding, step) { edge } else { none }
@@ -302,14 +315,19 @@ pub fn Mesh.edge_hiding(self, sounding: Sounding, step: Step) -> OuterEdge? {
 pub fn Mesh.corner_off(self, position: Position) -> Sounding? {
   proved require is_outside(position, @vertices())
   claim if result is some(corner) { @has_corner_off(position, corner) }
+  claim every corner: Sounding { not @has_corner_off(position, corner) or result == corner }
 
   if @net.vertices.is_empty() { return none }
+  proof a_track_has_no_borders(self)
   corner = try if @track is some(track) {
     track.corner_at(position)
   } else {
     @outline.corner_at(position)
   }
 
+  prove every edge: OuterEdge { not @has_faced_edge(position, edge) }
+  prove every vertex in @vertices() { @outline.encloses(vertex.position) }
+  proof just_one_is_nearest(corner, position, @vertices())
   if corner.position == position { none } else { corner }
 }
 

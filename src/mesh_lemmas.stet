@@ -31,6 +31,26 @@ proof fn dedup_keeps_shallowest(soundings: [Sounding]) {
   if not soundings.is_empty() { dedup_keeps_shallowest(soundings[..soundings.size - 1]) }
 }
 
+proof fn dedup_leaves_one_each(soundings: [Sounding]) {
+  require every j, later in soundings {
+    every i in 0..j {
+      not is_earlier_on_curve(later.position, soundings[i].position)
+    }
+  }
+
+  spec kept = soundings.deduped_by(each => each.position)
+  claim have_distinct_positions(kept)
+  claim every each in kept { soundings.has(each) }
+  claim soundings.is_empty() or kept.last()?.position == soundings.last()?.position
+
+  if soundings.size < 2 { return }
+  (earlier, last) = (soundings[..soundings.size - 1], soundings[soundings.size - 1].position)
+  dedup_leaves_one_each(earlier)
+  curve_is_an_order(earlier[earlier.size - 1].position, last, last)
+  prove earlier[earlier.size - 1].position == last
+    or every each in earlier { each.position != last }
+}
+
 proof fn neighbor_holds(net: Net, index: Int, edge: Int, point: Position) {
   require net.is_joined(), net.is_inner(index), 0 <= edge < 3
   require net.shape(index).holds(point), net.shape(index).margin(edge, point) == 0
@@ -133,18 +153,78 @@ pub proof fn outline_shows_the_inside(mesh: Mesh, sounding: Sounding, step: Step
       edge.end.position,
     )
   }
+
+  prove every edge: OuterEdge {
+    if faces_track(sounding.position, edge, mesh.vertices()) {
+      is_outside(sounding.position, mesh.vertices())
+    }
+  } by {
+    nothing_is_inside_a_line(
+      sounding.position,
+      mesh.vertices(),
+      edge.start.position,
+      edge.end.position,
+    )
+  }
+}
+
+proof fn nothing_is_inside_a_line(
+  point: Position,
+  soundings: [Sounding],
+  start: Position,
+  end: Position,
+) {
+  require start != end, every each in soundings { area(start, end, each.position) == 0 }
+  claim is_outside(point, soundings)
+
+  prove every triangle: Triangle {
+    if triangle.is_among(soundings) { not triangle.is_counterclockwise() }
+  } by {
+    corners_on_a_line_hold_nothing(triangle, start, end)
+  }
+}
+
+proof fn a_track_has_no_borders(mesh: Mesh) {
+  claim mesh.track is none or every edge: OuterEdge { not mesh.is_bounded_by(edge) }
+
+  track = mesh.track else return
+  prove every index in 0..mesh.net.faces.size { not mesh.net.is_inner(index) } by {
+    if mesh.net.is_inner(index) {
+      prove mesh.net.fits(index)
+      stops_make_no_triangle(track, mesh.net.shape(index))
+    }
+  }
+}
+
+proof fn just_one_is_nearest(corner: Sounding, point: Position, vertices: [Sounding]) {
+  require vertices.has(corner), have_distinct_positions(vertices)
+  require every vertex in vertices { leads_away(corner.position, vertex.position, point) }
+  claim corner.is_nearest_to(point, vertices)
+  claim every vertex in vertices {
+    vertex == corner or not vertex.is_nearest_to(point, vertices)
+  }
+
+  claim is_at_any(point, vertices) == (corner.position == point)
+
+  prove every vertex in vertices {
+    vertex == corner
+      or point.squared_distance(corner.position) < point.squared_distance(vertex.position)
+  } by {
+    leading_away_is_farther(corner.position, vertex.position, point)
+  }
 }
 
 proof fn a_line_surrounds_nothing(net: Net, point: Position) {
   require net.is_on_one_line()
   claim is_outside(point, net.vertices)
 
-  prove every triangle: Triangle {
-    if triangle.is_among(net.vertices) { not triangle.is_counterclockwise() }
-  } by {
-    if net.vertices.size >= 2 {
-      corners_on_a_line_hold_nothing(triangle, net.vertices[0].position, net.vertices[1].position)
-    }
+  if net.vertices.size >= 2 {
+    nothing_is_inside_a_line(
+      point,
+      net.vertices,
+      net.vertices[0].position,
+      net.vertices[1].position,
+    )
   }
 }
 

@@ -2,7 +2,7 @@
 // that it's off.
 part outline_lemmas
 
-import ./geometry { area, dot, is_ahead, progress, side_of }
+import ./geometry { area, dot, has_length, is_ahead, leads_away, progress, side_of }
 import ./rounding { Step, printed_depth }
 import ./sounding { Position, Sounding }
 
@@ -137,6 +137,10 @@ pub spec fn Outline.has(self, edge: OuterEdge) -> Bool {
   any quarter in @quarters { quarter.edges.has(edge) }
 }
 
+pub spec fn Outline.encloses(self, point: Position) -> Bool {
+  every edge: OuterEdge { not @has(edge) or edge.admits(point) }
+}
+
 // The edges may be in any order, but have to go around just once.
 pub fn Outline.new(edges: [OuterEdge]) -> Outline {
   proved require is_convex(edges)
@@ -167,8 +171,16 @@ pub fn Outline.edge_hiding(self, sounding: Sounding, step: Step) -> OuterEdge? {
 // Returns the nearest corner to a point that's outside the outline, unless it faces an edge.
 // Nothing is proved about where to look for that corner, so it's checked.
 pub fn Outline.corner_at(self, point: Position) -> Sounding? {
+  claim (result is none) == any edge: OuterEdge { @has(edge) and faces(point, edge) }
+  claim if result is some(corner) {
+    (any edge: OuterEdge { @has(edge) and edge.end == corner }) and every other: Position {
+      not @encloses(other) or leads_away(corner.position, other, point)
+    }
+  }
+
   if @quarters.any(quarter => quarter.faced_from(point) is not none) { return none }
   edges = @quarters.flat_map(quarter => quarter.edges_at_likely_corners(point))
+  prove every edge in edges { @has(edge) }
   for before in edges {
     if edges.any(after => is_off_their_corner(point, before, after)) { return before.end }
   }
@@ -178,8 +190,17 @@ pub fn Outline.corner_at(self, point: Position) -> Sounding? {
 
 // The edges meet, and going along either of them from there leads away from `point`.
 fn is_off_their_corner(point: Position, before: OuterEdge, after: OuterEdge) -> Bool {
+  claim if result {
+    every other: Position {
+      if before.admits(other) and after.admits(other) {
+        leads_away(before.end.position, other, point)
+      }
+    }
+  }
+
   if before.end != after.start { return false }
   (a, b, c) = (before.start.position, after.start.position, after.end.position)
+  proof corner_leads_away(a, b, c, point)
   if side_of(a, b, c) is :left {
     not is_ahead(b, a, point) and not is_ahead(b, c, point)
   } else {

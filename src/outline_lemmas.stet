@@ -1,4 +1,5 @@
-// Why a binary search of a quarter can't miss the edge that a position faces.
+// Why a binary search of a quarter can't miss the edge that a position faces, and why the two edges
+// at a corner are enough to show that a position is off it.
 part of outline
 
 proof fn a_path_is_in_order(edges: [OuterEdge], heading: Heading) {
@@ -48,11 +49,6 @@ spec fn cross(a: Position, b: Position, c: Position, d: Position) -> Int {
 proof fn steps_agree(heading: Heading, a: Position, b: Position, c: Position, d: Position) {
   require heading.leads(a, b), heading.leads(c, d)
   claim dot(a, b, c, d) >= 0
-}
-
-proof fn has_length(a: Position, b: Position) {
-  require a != b
-  claim dot(a, b, a, b) > 0
 }
 
 proof fn turns_left(heading: Heading, a: Position, b: Position, c: Position, d: Position) {
@@ -113,4 +109,56 @@ proof fn is_short_of_a_later(
     == (dot(a, b, a, point) - dot(a, b, a, b)) * dot(a, b, c, d)
       + area(a, b, point) * cross(a, b, c, d)
   prove dot(c, d, b, point) <= 0
+}
+
+// The outline goes from `a` to `b` to `c`.
+proof fn corner_leads_away(a: Position, b: Position, c: Position, point: Position) {
+  claim if area(a, b, c) > 0 and leads_away(b, a, point) and leads_away(b, c, point) {
+    every other: Position {
+      if area(a, b, other) >= 0 and area(b, c, other) >= 0 { leads_away(b, other, point) }
+    }
+  }
+
+  claim if dot(b, c, b, point) == 0 and area(b, c, point) < 0 {
+    every other: Position { area(b, c, other) < 0 or leads_away(b, other, point) }
+  }
+
+  prove every other: Position {
+    if area(a, b, c) > 0
+        and leads_away(b, a, point)
+        and leads_away(b, c, point)
+        and area(a, b, other) >= 0
+        and area(b, c, other) >= 0 {
+      leads_away(b, other, point)
+    }
+  } by {
+    bend_leads_away(a, b, c, other, point)
+  }
+
+  prove every other: Position {
+    if dot(b, c, b, point) == 0 and area(b, c, point) < 0 and area(b, c, other) >= 0 {
+      leads_away(b, other, point)
+    }
+  } by {
+    side_leads_away(b, c, other, point)
+  }
+}
+
+proof fn bend_leads_away(a: Position, b: Position, c: Position, other: Position, point: Position) {
+  require area(a, b, c) > 0, leads_away(b, a, point), leads_away(b, c, point)
+  require area(a, b, other) >= 0, area(b, c, other) >= 0
+  claim leads_away(b, other, point)
+
+  // A step into the bend is a mix of the steps along its two edges.
+  prove area(a, b, c) * dot(b, other, b, point)
+    == area(b, c, other) * dot(b, a, b, point) + area(a, b, other) * dot(b, c, b, point)
+}
+
+proof fn side_leads_away(b: Position, c: Position, other: Position, point: Position) {
+  require dot(b, c, b, point) == 0, area(b, c, point) < 0, area(b, c, other) >= 0
+  claim leads_away(b, other, point)
+
+  has_length(b, c)
+  prove dot(b, c, b, c) * dot(b, other, b, point)
+    == dot(b, c, b, other) * dot(b, c, b, point) + area(b, c, other) * area(b, c, point)
 }

@@ -36,7 +36,6 @@ pub fn Sounding.nearest(self, others: [Sounding]) -> Sounding? {
 // Whether this sounding, rounded to `step`, would make a reader think that the water at `other` is
 // deeper than it is.
 pub fn Sounding.hides(self, other: Sounding, step: Step) -> Bool {
-  claim result == (other.depth < printed_depth(@depth, step))
   claim if step == 1 { result == (other.depth < @depth) }
 
   other.depth < printed_depth(@depth, step)
@@ -46,11 +45,10 @@ pub spec fn is_at_any(position: Position, soundings: [Sounding]) -> Bool {
   any sounding in soundings { sounding.position == position }
 }
 
-// Every sounding that's anywhere else is farther from `position`.
+// None of `soundings` is nearer to `position` than this one is.
 pub spec fn Sounding.is_nearest_to(self, position: Position, soundings: [Sounding]) -> Bool {
   every other in soundings {
-    other.position == @position
-      or position.squared_distance(@position) < position.squared_distance(other.position)
+    position.squared_distance(@position) <= position.squared_distance(other.position)
   }
 }
 
