@@ -107,7 +107,10 @@ fn covering_pairs(
       }
     }
 
-    pairs.append(grid.covering(sounding).map(cover => (cover, sounding)))
+    found = grid.covering(sounding)
+    prove every cover in covers { not spacing.covers(cover, sounding) or found.has(cover) }
+    pairs.append(found.map(cover => (cover, sounding)))
+    prove every cover in found { pairs.has((cover, sounding)) }
   }
 
   pairs
