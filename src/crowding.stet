@@ -66,7 +66,6 @@ pub fn find_conflicts(chart: Chart, spacing: Spacing) -> List<Conflict> {
   prove every pair in covered { found.has(Conflict { hazard: pair.1, other: pair.0 }) }
   prove every pair in hazard_first { found.has(Conflict { hazard: pair.0, other: pair.1 }) }
   prove every conflict in found { conflicts.has(conflict) }
-  prove every conflict in found { conflict.is_on(chart) }
   proof covers_name_all_crowded(conflicts, chart, spacing)
   conflicts
 }
@@ -130,7 +129,6 @@ fn adjacent_pairs(hazards: [Sounding], mesh: Mesh) -> List<(Sounding, Sounding)>
 
   var pairs = List<(Sounding, Sounding)>(), shallowest_at = Map<Position, Sounding>()
   for hazard in hazards.sorted_by(each => each.rank()) {
-    invariant are_pairs_of(pairs, hazards)
     invariant every position, each in shallowest_at {
       each.position == position and hazards.has(each)
     }
@@ -140,8 +138,6 @@ fn adjacent_pairs(hazards: [Sounding], mesh: Mesh) -> List<(Sounding, Sounding)>
   }
 
   for (start, end) in mesh.edges() {
-    invariant are_pairs_of(pairs, hazards)
-
     a = shallowest_at.get(start) else continue
     b = shallowest_at.get(end) else continue
     pairs.push(if a.rank() < b.rank() { (a, b) } else { (b, a) })

@@ -46,16 +46,6 @@ pub spec fn leads_away(corner: Position, other: Position, point: Position) -> Bo
   dot(corner, other, corner, point) <= 0
 }
 
-pub proof fn leading_away_is_farther(corner: Position, other: Position, point: Position) {
-  require leads_away(corner, other, point)
-  claim corner == other or point.squared_distance(corner) < point.squared_distance(other)
-
-  prove point.squared_distance(other) - point.squared_distance(corner)
-    == dot(corner, other, corner, other) - 2 * dot(corner, other, corner, point)
-
-  if corner != other { has_length(corner, other) }
-}
-
 pub proof fn has_length(a: Position, b: Position) {
   require a != b
   claim dot(a, b, a, b) > 0

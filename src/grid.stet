@@ -134,7 +134,6 @@ proof fn cover_is_close(cover: Sounding, sounding: Sounding, spacing: Spacing, s
   claim is_around(home(cover, spacing, scale), sounding.position)
 
   (reach, width) = (spacing.at(cover.depth), home(cover, spacing, scale).width)
-  prove reach <= width
   quotients_are_close(cover.position.x, sounding.position.x, reach, width)
   quotients_are_close(cover.position.y, sounding.position.y, reach, width)
 }

@@ -4,8 +4,7 @@ part mesh_check, mesh_index, mesh_lemmas
 import graph { Graph }
 import random
 import ./geometry {
-  Side, area, curve_is_an_order, is_between, is_earlier_on_curve, leading_away_is_farther,
-  leads_away, side_of, sweep,
+  Side, area, curve_is_an_order, is_between, is_earlier_on_curve, leads_away, side_of, sweep,
 }
 import ./hull { Border, is_hull }
 import ./outline { OuterEdge, Outline, faces, is_convex }
@@ -253,7 +252,11 @@ fn Net.faces_at(self, position: Position, index: Index) -> List<Int> {
   home = @locate(position, index)
   proof beyond_a_border_is_outside(self, position)
   face = @faces[home]
-  if face.hull_edge() is not none { return [] }
+  if face.hull_edge() is not none {
+    proof no_face_holds_the_outside(self, position)
+    return []
+  }
+
   if face.corners.first_where(corner => @position(corner) == position) is some(vertex) {
     prove @vertices[vertex].position == position and is_at_any(position, @vertices)
     return [@deepest_at[vertex]]

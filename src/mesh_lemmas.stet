@@ -47,8 +47,6 @@ proof fn dedup_leaves_one_each(soundings: [Sounding]) {
   (earlier, last) = (soundings[..soundings.size - 1], soundings[soundings.size - 1].position)
   dedup_leaves_one_each(earlier)
   curve_is_an_order(earlier[earlier.size - 1].position, last, last)
-  prove earlier[earlier.size - 1].position == last
-    or every each in earlier { each.position != last }
 }
 
 proof fn neighbor_holds(net: Net, index: Int, edge: Int, point: Position) {
@@ -189,10 +187,7 @@ proof fn a_track_has_no_borders(mesh: Mesh) {
 
   track = mesh.track else return
   prove every index in 0..mesh.net.faces.size { not mesh.net.is_inner(index) } by {
-    if mesh.net.is_inner(index) {
-      prove mesh.net.fits(index)
-      stops_make_no_triangle(track, mesh.net.shape(index))
-    }
+    if mesh.net.is_inner(index) { stops_make_no_triangle(track, mesh.net.shape(index)) }
   }
 }
 
@@ -209,8 +204,6 @@ proof fn just_one_is_nearest(corner: Sounding, point: Position, vertices: [Sound
   prove every vertex in vertices {
     vertex == corner
       or point.squared_distance(corner.position) < point.squared_distance(vertex.position)
-  } by {
-    leading_away_is_farther(corner.position, vertex.position, point)
   }
 }
 
@@ -312,6 +305,15 @@ proof fn holders_are_neighbors(net: Net, a: Int, b: Int, point: Position) {
 spec fn Net.misses_none(self, found: [Int], point: Position) -> Bool {
   every index in 0..@faces.size {
     if @is_inner(index) and @shape(index).holds(point) { found.has(index) }
+  }
+}
+
+proof fn no_face_holds_the_outside(net: Net, point: Position) {
+  require net.is_joined(), is_outside(point, net.vertices)
+  claim net.misses_none([], point)
+
+  prove every index in 0..net.faces.size {
+    not net.is_inner(index) or net.shape(index).is_among(net.vertices)
   }
 }
 

@@ -114,6 +114,7 @@ fn Quarter.faced_from(self, point: Position) -> OuterEdge? {
 
   at = @count_passed(point)
   prove every i, edge in @edges { not faces(point, edge) or i == at } by {
+    // The search stops between these two edges.
     if at > 0 { is_past_just_the_earlier(self, point, i, at - 1) }
     if at < @edges.size { is_past_just_the_earlier(self, point, i, at) }
   }

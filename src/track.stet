@@ -44,7 +44,6 @@ pub fn Track.through(soundings: [Sounding]) -> Track? {
   }
 
   stops = soundings.sorted_by(each => progress(from, to, each.position))
-  prove have_distinct_positions(stops)
   prove every j, later in stops {
     every i in 0..j {
       dot(from, to, from, stops[i].position) < dot(from, to, from, later.position)
@@ -97,7 +96,6 @@ pub fn Track.corner_at(self, point: Position) -> Sounding? {
   at = @count_behind(point)
   corner = @stops[min(at, @stops.size - 1)]
   proof faces_just_the_gap(self, point, at)
-  prove not @is_in_gap(point, at)
   prove every stop in @stops { leads_away(corner.position, stop.position, point) } by {
     if @stops.size > 1 { line_orders(@from, @to, corner, stop, point) }
   }

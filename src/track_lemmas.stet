@@ -37,7 +37,6 @@ proof fn line_orders(
   if a != b { has_length(a, b) }
   measures_along(from, to, a, b, point)
   measures_along(from, to, a, b, b)
-  scaled_between(dot(from, to, from, to), dot(a, b, a, point), dot(a, b, a, b), e - s, p - s)
 }
 
 proof fn measures_along(from: Position, to: Position, a: Position, b: Position, point: Position) {
@@ -48,21 +47,13 @@ proof fn measures_along(from: Position, to: Position, a: Position, b: Position, 
   claim dot(from, to, from, to) * dot(a, b, a, point) == length * ahead
   claim dot(from, to, from, to) * area(a, b, point) == length * area(from, to, point)
 
+  // These hold for any positions, and their areas of `a` and `b` are 0 on the line.
   prove dot(from, to, from, to) * dot(a, b, a, point)
     == length * ahead
       + (area(from, to, b) - area(from, to, a)) * (area(from, to, point) - area(from, to, a))
   prove dot(from, to, from, to) * area(a, b, point)
     == length * (area(from, to, point) - area(from, to, a))
       - (area(from, to, b) - area(from, to, a)) * ahead
-}
-
-proof fn scaled_between(scale: Int, part: Int, whole: Int, length: Int, ahead: Int) {
-  require scale > 0, scale * part == length * ahead, scale * whole == length * length
-  claim (part > 0) == ((length > 0 and ahead > 0) or (length < 0 and ahead < 0))
-  claim (part < whole) == ((length > 0 and ahead < length) or (length < 0 and ahead > length))
-  claim (whole == 0) == (length == 0)
-
-  prove scale * (whole - part) == length * (length - ahead)
 }
 
 proof fn faces_just_the_gap(track: Track, point: Position, at: Int) {
