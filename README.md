@@ -1,8 +1,10 @@
 # Shallowest Sounding Selector
 
-Thins a dense depth survey to the few numbers that a chart can show. It selects the shallowest soundings first, joins them into Delaunay triangles, and restores as a *hazard* each omitted sounding that's shallower than all three corners around it. At the rim, it restores each that's shallower than both ends of the outline edge that it faces.
+Thins a dense depth survey to the few numbers that a chart can show. It selects the shallowest soundings first, joins them into Delaunay triangles, and restores as a *hazard* each omitted sounding that's shallower than all three corners around it. At the rim, it restores each that's shallower than both ends of the outline edge that it faces, or than the corner that it's off.
 
-The *outline* is made of the triangles' outer edges. A sounding *faces* one if it's strictly on the outer side, and the perpendicular from it meets the edge strictly between its ends.
+The *outline* is made of the triangles' outer edges. A sounding *faces* one if it's strictly on the outer side, and the perpendicular from it meets the edge strictly between its ends. If the printed soundings are all on one line, as on a straight track, each two neighboring positions make an edge, which can be faced from either side or from on the line. A sounding that's outside the triangles, faces no edge and isn't at a printed position is *off* the nearest printed position, where the shallowest number counts.
+
+**A triangle counts however long it is.** So one distant sounding can take a hazard off the chart, by putting it in a triangle with a shallow corner far away. With `-s 10`, the 14 of `0,0,50 40,0,60 20,60,70 20,6,10 20,-2,14` is restored, but it's omitted if the survey also has `20,-1000000,5`. **Run separate surveys separately,** and don't join them in one file.
 
 ## Running it
 
@@ -49,17 +51,17 @@ The table goes to standard output, and the counts to standard error. A sounding 
 | Kind of row | Meaning |
 |-|-|
 | `selected` | Show the depth in `printed` on the chart. |
-| `hazard` | Show this too, since the three corners in its reason would hide it, or the two ends in `shallower than the outline at lines A B`. |
+| `hazard` | Show this too, since the three corners in its reason would hide it, or the two ends in `shallower than the outline at lines A B`, or the one corner in `shallower than the outline at line A`. |
 | `kept` | Show this too, since `--keep` names it, or names a deeper sounding at its position. |
 | `conflict` | This hazard or kept sounding is within `spacing` of the printed sounding `near`. Both stay, for a cartographer to judge. |
 | `omitted` | The selected sounding `near` is within `spacing`, and at least as shallow. |
 
-It exits with 1 for a line that can't be read or has no ending, 2 for a wrong option, an unreadable file or a line with no sounding to keep, and 3 if output was lost. A closed pipe, as with `| head`, ends it quietly with 141. A million soundings take a few seconds, and 16 million took 34 seconds and 2.6 GB on four cores. The search for hazards is repeated until it finds nothing, with no limit. So a ridge that reveals one hazard at a time is slow, and one of 8,000 soundings has taken a minute.
+It exits with 1 for a line that can't be read or has no ending, 2 for a wrong option, an unreadable file or a line with no sounding to keep, and 3 if output was lost. A closed pipe, as with `| head`, ends it quietly with 141. A million soundings take a few seconds, and 16 million took 34 seconds and 2.6 GB on four cores. A band for each of 1,000 depths adds little to that. The search for hazards is repeated until it finds nothing, with no limit. So a ridge that reveals one hazard at a time is slow, and one of 8,000 soundings has taken a minute.
 
 ## A lean chart
 
 Normally a shoal's whole flank is restored at once. `--lean` keeps the same selection, but restores fewer hazards:
-- A sounding is hidden only if its measured depth is shallower than the *printed* numbers at all three corners, or at both ends of the edge. With `-r 10`, corners of 57, 63 and 70 hide a 49, but not a 50.
+- A sounding is hidden only if its measured depth is shallower than the *printed* numbers at all three corners, at both ends of the edge, or at the corner that it's off. With `-r 10`, corners of 57, 63 and 70 hide a 49, but not a 50.
 - Each search takes its finds shallowest first. It *holds back* one that's within the spacing of a hazard that it has already restored.
 - The next search judges that sounding afresh, and finds it again if it's still hidden. So crowding alone never keeps a hazard off the chart.
 
@@ -120,16 +122,16 @@ These are proved for any survey and options, whenever the program gives an answe
 With `--lean`, "shallower", "as shallow" and "deeper" here compare a sounding's measured depth with the printed number at a corner or an end.
 - No sounding stays omitted if it lies in or on one of the finished chart's triangles, and is shallower than all three corners. At the very position of a printed sounding, the next rule applies instead.
 - No depth is printed at a position where a shallower sounding is omitted. This compares measured depths, even with `--lean`.
-- No sounding stays omitted if it faces an edge of the finished chart's outline, and is shallower than both ends.
+- No sounding stays omitted if it faces an edge of the finished chart's outline, and is shallower than both ends, even on a straight track.
+- No sounding stays omitted if it's shallower than the corner of the finished chart that it's off.
 - Without `--lean`, the same holds for the triangles and outline of the selected soundings alone. With it, a sounding that they hide is restored or kept, or its row says `held back by line N`.
 - That line N is a printed hazard, is within the spacing, and was measured at least as shallow. Without `--lean`, nothing is held back.
 - If any three printed soundings surround an omitted one, then it lies in one of the chart's triangles that has a corner at least as shallow. Its reason says "outside the triangles" just when no three do.
-- A hazard that names an edge faces it, from a side that has no selected sounding. Both ends are printed and are deeper, and the shallower is named first.
+- A hazard that names an edge faces it, from a side that has no selected sounding, or from on the line if the whole selection is on it too. Both ends are printed and are deeper, and the shallower is named first.
+- A hazard that names one line is off that sounding in the search that finds it, and that sounding is printed and is deeper.
 - Every other hazard lies in the triangle that it names, whose three corners are printed and are deeper.
 
-**These rules don't protect a sounding that's outside the triangles and faces no edge,** as off a corner of the outline, or anywhere on a chart of one straight track. It can stay omitted right beside a much deeper number, even a kept one. Its row still names a selected sounding within the spacing that's at least as shallow.
-
-Making the triangles isn't proved. Instead, each set of them is **checked at run time** (src/mesh_check.stet): they go counterclockwise, meet edge to edge, have a corner at every position that they were given, and have one convex outline, with no gap (src/outline.stet). There may be none only if the positions are on one line. The proofs about searching them start from that check. A search that would cross many triangles asks an index, which isn't proved either, so each of its answers is checked too. If a check failed, the program would exit with 101, and its table would be missing or incomplete.
+Making the triangles isn't proved. Instead, each set of them is **checked at run time** (src/mesh_check.stet): they go counterclockwise, meet edge to edge, have a corner at every position that they were given, and have one convex outline, with no gap (src/outline.stet). There may be none only if the positions are on one line. The proofs about searching them start from that check. A search that would cross many triangles asks an index, which isn't proved either, so each of its answers is checked too. So is the corner that a sounding is found to be off, except on a straight track, where that search is proved. If a check failed, the program would exit with 101, and its table would be missing or incomplete.
 
 **Keeping**
 - Whenever a table is printed, each line that `--keep` names has a sounding, which is on the chart exactly once.
@@ -142,7 +144,7 @@ Making the triangles isn't proved. Instead, each set of them is **checked at run
 - Each hazard or kept sounding has a conflict with every selected sounding that it crowds.
 - Every printed sounding that's crowded is named in at least one conflict.
 
-**Not every crowded pair is listed.** Where neither of the two is selected, they can overprint with no conflict between them, as two kept soundings on a straight track do. NOTES.md says which such pairs are listed.
+**Not every crowded pair is listed.** Where neither of the two is selected, they can overprint with no conflict between them, if no edge joins their positions, or one isn't the shallowest hazard or kept sounding at its own. NOTES.md says which such pairs are listed.
 
 **The table**
 - A run that exits with 0, other than for `--help`, has printed the chart of the soundings that it read, by the options that it parsed. The table is byte for byte as src/layout.stet gives it, with one row for each sounding and one for each conflict.
@@ -154,11 +156,11 @@ Making the triangles isn't proved. Instead, each set of them is **checked at run
 
 Most of these are compared with a brute-force model (src/model.tests), as is the whole command's output.
 - The triangles are Delaunay's, and ties are broken in the way that shows the most hazards.
-- A sounding is restored only if one of the joined triangles or an edge of their outline hid it. The proof allows any three printed corners, or any two with the selection on one side.
+- A sounding is restored only if one of the joined triangles or an edge of their outline hid it. The proof for a finished chart allows any three printed corners, or any two with the selection on one side or on their line.
 - With `--lean`, which finds are held back and which are restored, and that a row names the nearest hazard from the last search that held it back.
 - That a named sounding which would be omitted is `kept`, and not a hazard, and that a shallower one at its position is a hazard if a triangle there hides it.
 - Which crowded pairs of two hazards or kept soundings are listed, and that no pair is listed twice.
 - How equal depths are taken, that an omission names its nearest cover, and the order of the rows of each kind.
-- Parsing the options, opening the survey and splitting it into lines, the counts and messages on standard error, and which code a failure exits with.
+- Parsing the options, opening the survey and splitting it into lines, the counts, the warning on negative depths and the other messages on standard error, and which code a failure exits with.
 
-test/large.py checks the built program's table for a million soundings, with and without `--lean` and `--keep`, and test/layouts.py checks that sand waves, a rough seabed, tracks, arcs, ridges, repeated spots and long outlines take about as long as an even survey.
+test/large.py checks the built program's table for a million soundings, with and without `--lean` and `--keep`, and test/layouts.py checks that sand waves, a rough seabed, tracks, arcs, ridges, repeated spots, long outlines and thousands of bands take about as long as an even survey.
