@@ -1,6 +1,12 @@
 import ./model
-import ./samples { Sample, SampleSpacing, SmallDistance, shoals, sounding_at, survey_of }
+import ./samples {
+  Sample, SampleSpacing, SmallDistance, deep_lines, shoals, sounding_at, survey_of,
+}
 import ./spacing { Band }
+
+fn style_of(lean_step: Step?) -> Style {
+  if lean_step is some(step) { :lean(step) } else { :full }
+}
 
 fn restored(survey: [Sounding], spacing: Spacing, style: Style = :full) -> List<Sounding> {
   Chart(survey, spacing, style).hazards.map(hazard => hazard.sounding)
@@ -30,9 +36,10 @@ test "a sounding that's off a shallower corner isn't a hazard" {
   expect not is_restored(sounding_at(0, -9, 11))
 }
 
+// Expects the chart's selection, hazards and holders to be the model's, and nothing to be hidden.
 // Returns how many searches found a hazard.
-fn compare_with_model(survey: [Sounding], spacing: Spacing, lean_step: Step? = none) -> Int {
-  chart = Chart(survey, spacing, if lean_step is some(step) { :lean(step) } else { :full })
+fn count_checked_searches(survey: [Sounding], spacing: Spacing, lean_step: Step? = none) -> Int {
+  chart = Chart(survey, spacing, style_of(lean_step))
   expect chart.selected == model.selected(survey, spacing)
   searches = model.searches(survey, chart.selected, spacing, lean_step)
   expect chart.hazards.map(hazard => hazard.sounding)
@@ -63,32 +70,40 @@ fn compare_with_model(survey: [Sounding], spacing: Spacing, lean_step: Step? = n
   searches.size
 }
 
-test "any small survey's chart is the model's" (samples: List<Sample>, sample: SampleSpacing) {
-  _ = compare_with_model(survey_of(samples), sample.spacing())
+test "any small survey's charts are the model's" (
+  samples: List<Sample>,
+  sample: SampleSpacing,
+  step: SmallDistance,
+) {
+  _ = count_checked_searches(survey_of(samples), sample.spacing())
+  _ = count_checked_searches(survey_of(samples), sample.spacing(), step)
 }
 
 test "charts of shoals are the model's" {
-  var with_hazards = 0, with_rim_hazards = 0
+  is_lean = each(false, true)
+  var with_hazards = 0, with_rim_hazards = 0, with_held_back = 0
   for seed in 0..500 {
     (survey, spacing) = shoals(seed)
-    if compare_with_model(survey, spacing) > 0 { with_hazards += 1 }
-    if Chart(survey, spacing).hazards.any(each => each.screen is :outline(_)) {
-      with_rim_hazards += 1
-    }
+    lean_step: Step? = if is_lean { 1 + seed % 7 } else { none }
+    if count_checked_searches(survey, spacing, lean_step) > 0 { with_hazards += 1 }
+    chart = Chart(survey, spacing, style_of(lean_step))
+    if chart.hazards.any(each => each.screen is :outline(_)) { with_rim_hazards += 1 }
+    if not chart.holders.is_empty() { with_held_back += 1 }
   }
 
   expect with_hazards >= 50 and with_rim_hazards >= 50
+  expect if is_lean { with_held_back >= 50 } else { with_held_back == 0 }
 }
 
 // Only about one seed in 250 needs a second search.
 test "a sounding that a restored hazard hides is restored too" {
   (survey, spacing) = shoals(each(36, 57, 3877, 4347, 4725, 5160, 5365, 6005, 9420))
-  expect compare_with_model(survey, spacing) == 2
+  expect count_checked_searches(survey, spacing) == 2
 }
 
 test "one search finds both kinds of hazard" {
   (survey, spacing) = shoals(1804)
-  expect compare_with_model(survey, spacing) == 1
+  expect count_checked_searches(survey, spacing) == 1
   expect Chart(survey, spacing).hazards.map(each => each.screen is :outline(_))
     == [false, true, true]
 }
@@ -102,7 +117,7 @@ test "a sounding that a new outline hides is restored too" {
   spacing = Spacing { base: 20 }
   expect restored(selection + [second], spacing).is_empty()
   expect restored(selection + [second, first], spacing) == [first, second]
-  expect compare_with_model(selection + [second, first], spacing) == 2
+  expect count_checked_searches(selection + [second, first], spacing) == 2
 }
 
 // A ridge that zigzags so that each hazard's triangles hide just the next one. README.md warns of
@@ -143,36 +158,16 @@ test "on a lean chart, a hazard is shallower than the printed numbers around it"
   expect restored(survey + [level], spacing, each(Style.full, Style.lean(1))) == [level]
 }
 
-test "any small survey's lean chart is the model's" (
-  samples: List<Sample>,
-  sample: SampleSpacing,
-  step: SmallDistance,
-) {
-  _ = compare_with_model(survey_of(samples), sample.spacing(), step)
-}
-
-test "lean charts of shoals are the model's" {
-  var with_hazards = 0, with_held_back = 0
-  for seed in 0..500 {
-    (survey, spacing) = shoals(seed)
-    step = 1 + seed % 7
-    if compare_with_model(survey, spacing, step) > 0 { with_hazards += 1 }
-    if not Chart(survey, spacing, :lean(step)).holders.is_empty() { with_held_back += 1 }
-  }
-
-  expect with_hazards >= 50 and with_held_back >= 50
-}
-
 test "a held-back sounding that's still hidden is restored by a later search" {
   (survey, spacing) = shoals(each(88, 97, 171, 178, 183, 269))
-  expect compare_with_model(survey, spacing, 1) > 1
+  expect count_checked_searches(survey, spacing, 1) > 1
   chart = Chart(survey, spacing, :lean(1))
   expect chart.hazards.any(hazard => chart.holders.has(hazard.sounding))
 }
 
 test "a sounding that's held back twice names the later hazard" {
   (survey, spacing) = shoals(each(269, 323, 352, 498, 687, 704))
-  expect compare_with_model(survey, spacing, 1) > 1
+  expect count_checked_searches(survey, spacing, 1) > 1
   searches = model.searches(survey, model.selected(survey, spacing), spacing, 1)
   expect Chart(survey, spacing, :lean(1)).omitted
     .any(omission => model.holders(omission.sounding, searches).size > 1)
@@ -248,15 +243,14 @@ test "a sounding that's off a corner is a hazard only if it's shallower than wha
 
 test "keeping soundings only adds to a chart, and leaves nothing hidden" {
   lean_step: Step? = each(none, 4)
-  style: Style = if lean_step is some(step) { :lean(step) } else { :full }
-  requested = List<Int>.filled_by(12, i => 80 - 7 * i)
+  style = style_of(lean_step)
   var with_more_hazards = 0
   for seed in 0..100 {
     (survey, spacing) = shoals(seed)
-    (before, after) = (Chart(survey, spacing, style), Chart(survey, spacing, style, requested))
+    (before, after) = (Chart(survey, spacing, style), Chart(survey, spacing, style, deep_lines))
     expect after.selected == before.selected
     expect after.hazards[..before.hazards.size] == before.hazards
-    expect requested.all(line => after.printed().count(each => each.line == line) == 1)
+    expect deep_lines.all(line => after.printed().count(each => each.line == line) == 1)
     expect model.searches(survey, after.printed(), spacing, lean_step).is_empty()
     for Omission { sounding, .. } in after.omitted {
       expect after.printed()

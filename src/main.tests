@@ -1,7 +1,9 @@
 // These tests run the real main on a simulated machine.
 import server/scenarios { CommandResult, run_command, start_command, write_file }
 import ./model
-import ./samples { Sample, SmallDepth, SmallDistance, shoals, straight_track, survey_of }
+import ./samples {
+  Sample, SmallDepth, SmallDistance, deep_lines, shoals, straight_track, survey_of, text_of,
+}
 import ./sounding { Sounding, max_number }
 
 const header = "kind,line,x,y,depth,printed,near,spacing,reason"
@@ -114,7 +116,7 @@ test "bands set the spacing, even above the datum" with scenarios {
 test "the order of the bands doesn't matter" with scenarios {
   var bands: List<Text> = ["-b 3:9", "-b 10:2", "-b 25:7", "-b 41:4"]
   (survey, _) = shoals(0)
-  input = survey.map(each => "{each.position.x},{each.position.y},{each.depth}\n").join("")
+  input = text_of(survey)
   in_order = bands.join(" ")
   bands.swap(each(0..3), 3)
   result = run_tool("-s 5 {bands.join(" ")}", input)
@@ -305,22 +307,8 @@ fn without_corners(row: Str) -> Text {
   "{start}the corners{lines[lines.bytes.find_or_end(';')..]}"
 }
 
-fn compare_with_model(
-  survey: [Sounding],
-  spacing: Spacing,
-  step: Int,
-  is_lean: Bool,
-  keep: [Int] = [],
-) {
-  bands = spacing.bands.map(band => " -b {band}").join("")
-  input = survey.map(each => "{each.position.x},{each.position.y},{each.depth}\n").join("")
-  lean = if is_lean { " --lean" } else { "" }
-  requests = keep.map(line => " -k {line}").join("")
-  result = run_command("-s {spacing.base} -r {step}{bands}{lean}{requests}", input: input)
-  rows = model.rows(survey, spacing, step, is_lean, keep)
-  expect result.exit_code == 0
-  expect result.stdout.lines()[1..].map(row => without_corners(row)) == rows
-
+// What's expected on standard error, given the model's rows.
+fn messages(survey: [Sounding], rows: [Text], is_lean: Bool, keep: [Int]) -> Text {
   counts = ["selected", "hazard", "conflict", "omitted"].map(
     kind => rows.count(row => row.starts_with(kind))
   )
@@ -333,47 +321,41 @@ fn compare_with_model(
 
   (negative, others) = (survey.count(each => each.depth < 0), survey.count(each => each.depth >= 0))
   warning = if negative > others { "{upside_down}\n" } else { "" }
-  expect result.stderr
-    == "{warning}soundings: selected {counts[0]}, hazards {counts[1]}{kept}, "
-      + "conflicts {counts[2]}, omitted {counts[3]}{held_back}\n"
+  "{warning}soundings: selected {counts[0]}, hazards {counts[1]}{kept}, "
+    + "conflicts {counts[2]}, omitted {counts[3]}{held_back}\n"
 }
 
-test "any small survey's table is the model's" (
-  samples: List<Sample>,
-  numbers: [SmallDistance; 3],
-  from: SmallDepth,
-) with scenarios {
-  [base, distance, step] = numbers
-  with_tool(
-    () => for is_lean in [false, true] {
-      spacing = Spacing { base, bands: [Band { from, distance }] }
-      compare_with_model(survey_of(samples), spacing, step, is_lean)
+// Runs the command with and without --lean, and with and without keeping these lines.
+fn expect_the_models_tables(survey: [Sounding], spacing: Spacing, step: Int, lines: [Int]) {
+  bands = spacing.bands.map(band => " -b {band}").join("")
+  for is_lean in [false, true] {
+    for keep in [lines[..0], lines] {
+      lean = if is_lean { " --lean" } else { "" }
+      requests = keep.map(line => " -k {line}").join("")
+      result = run_tool("-s {spacing.base} -r {step}{bands}{lean}{requests}", text_of(survey))
+      rows = model.rows(survey, spacing, step, is_lean, keep)
+      expect result.exit_code == 0
+      expect result.stdout.lines()[1..].map(row => without_corners(row)) == rows
+      expect result.stderr == messages(survey, rows, is_lean, keep)
     }
-  )
+  }
 }
 
-// Seeds 36 and 57 need a second search.
+// Seeds 36 and 57 need a second search. In the six after 57, a held-back sounding is later
+// restored, or is held back again.
 test "the tables of shoals are the model's" with scenarios {
-  with_tool(
-    () => for seed in List.filled_by(40, i => 1780 + i) + [36, 57] {
-      (survey, spacing) = shoals(seed)
-      compare_with_model(survey, spacing, 1 + seed % 7, is_lean: false)
-    }
+  seed = each(
+    List.filled_by(40, i => i)
+      + List.filled_by(40, i => 1780 + i)
+      + [57, 88, 97, 171, 269, 323, 352]
   )
+  (survey, spacing) = shoals(seed)
+  for step in Set.of([1, 4, 1 + seed % 7]) {
+    expect_the_models_tables(survey, spacing, step, deep_lines)
+  }
 }
 
-// In the last six, a held-back sounding is later restored, or is held back again.
-test "the lean tables of shoals are the model's" with scenarios {
-  step = each(1, 4)
-  with_tool(
-    () => for seed in List.filled_by(40, i => 1780 + i) + [88, 97, 171, 269, 323, 352] {
-      (survey, spacing) = shoals(seed)
-      compare_with_model(survey, spacing, step, is_lean: true)
-    }
-  )
-}
-
-test "any small survey's table is the model's, whatever is kept" (
+test "any small survey's tables are the model's" (
   samples: List<(Sample, Bool)>,
   numbers: [SmallDistance; 3],
   from: SmallDepth,
@@ -381,34 +363,13 @@ test "any small survey's table is the model's, whatever is kept" (
   [base, distance, step] = numbers
   survey = survey_of(samples.map(each => each.0))
   keep = survey.map(each => Int(each.line)).filter(line => samples[line - 1].1)
-  spacing = Spacing { base, bands: [Band { from, distance }] }
-  with_tool(
-    () => for is_lean in [false, true] { compare_with_model(survey, spacing, step, is_lean, keep) }
-  )
+  expect_the_models_tables(survey, Spacing { base, bands: [Band { from, distance }] }, step, keep)
 }
 
-// The first 60 lines are deep water, which hides the ridges once it's kept.
-test "the tables of shoals are the model's, when deep water is kept" with scenarios {
-  is_lean = each(false, true)
-  with_tool(
-    () => for seed in 0..40 {
-      (survey, spacing) = shoals(seed)
-      keep = List.filled_by(12, i => 80 - 7 * i)
-      compare_with_model(survey, spacing, 1 + seed % 7, is_lean, keep)
-    }
-  )
-}
-
-test "the tables of straight tracks are the model's, when some of the track is kept"
-    with scenarios {
-  is_lean = each(false, true)
-  with_tool(
-    () => for seed in 0..150 {
-      (survey, spacing) = straight_track(seed)
-      keep = List.filled_by(1 + seed % 5, i => i + 1)
-      compare_with_model(survey, spacing, 1 + seed % 7, is_lean, keep)
-    }
-  )
+test "the tables of straight tracks are the model's" with scenarios {
+  seed = each(0..150)
+  (survey, spacing) = straight_track(seed)
+  expect_the_models_tables(survey, spacing, 1 + seed % 7, List.filled_by(1 + seed % 5, i => i + 1))
 }
 
 test "a hazard is found in a survey that spans the whole range" with scenarios {

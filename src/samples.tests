@@ -28,6 +28,10 @@ pub fn survey_of(samples: [Sample]) -> List<Sounding> {
   )
 }
 
+pub fn text_of(survey: [Sounding]) -> Text {
+  survey.map(each => "{each.position.x},{each.position.y},{each.depth}\n").join("")
+}
+
 // Deep water, crossed by narrow ridges. Hazards are common here, and rare among samples.
 pub fn shoals(seed: Int) -> (List<Sounding>, Spacing) {
   var rng = random.new(seed), survey = List<Sounding>()
@@ -47,6 +51,9 @@ pub fn shoals(seed: Int) -> (List<Sounding>, Spacing) {
   band = Band { from: 30, distance: rng.between(4, 9) }
   (survey, Spacing { base: rng.between(5, 9), bands: [band] })
 }
+
+// These lines of `shoals` are mostly deep water, which hides the ridges once it's kept.
+pub const deep_lines = List<Int>.filled_by(12, i => 80 - 7 * i)
 
 // A rough track in any direction. Its first 16 soundings are on one line, and the rest are close
 // by.
