@@ -32,6 +32,9 @@ pub fn text_of(survey: [Sounding]) -> Text {
   survey.map(each => "{each.position.x},{each.position.y},{each.depth}\n").join("")
 }
 
+// The peak on line 1 covers lines 5 and 6, which lie in a triangle of deep water.
+pub const reef = "0,-8,10\n-20,0,50\n20,0,60\n0,90,70\n0,1,49\n1,1,37\n0,-4,20\n0,-9,11\n"
+
 // Deep water, crossed by narrow ridges. Hazards are common here, and rare among samples.
 pub fn shoals(seed: Int) -> (List<Sounding>, Spacing) {
   var rng = random.new(seed), survey = List<Sounding>()
