@@ -1,6 +1,7 @@
 import ./model
 import ./samples {
-  Sample, SampleSpacing, SmallDistance, deep_lines, shoals, sounding_at, survey_of,
+  Sample, SampleSpacing, SmallDistance, cove, deep_lines, headland, parse, reef, shoals,
+  sounding_at, survey_of,
 }
 import ./spacing { Band }
 
@@ -12,28 +13,20 @@ fn restored(survey: [Sounding], spacing: Spacing, style: Style = :full) -> List<
   Chart(survey, spacing, style).hazards.map(hazard => hazard.sounding)
 }
 
-// A deep triangle, and a peak below its bottom edge that covers the middle of that edge.
 fn is_restored(sounding: Sounding) -> Bool {
-  survey = [
-    sounding_at(-20, 0, 50),
-    sounding_at(20, 0, 60),
-    sounding_at(0, 90, 70),
-    sounding_at(0, -8, 10),
-    sounding,
-  ]
-  restored(survey, Spacing { base: 10 }) == [sounding]
+  restored(parse(reef) + [sounding], Spacing { base: 10 }) == [sounding]
 }
 
 test "a hazard is shallower than all three corners" {
   expect is_restored(sounding_at(0, 1, 49))
   expect not is_restored(sounding_at(0, 1, 50))
-  expect not is_restored(sounding_at(0, -1, 11))
+  expect not is_restored(sounding_at(0, -1, 13))
 }
 
 test "on an edge, either triangle can hide a sounding" { expect is_restored(sounding_at(0, 0, 49)) }
 
 test "a sounding that's off a shallower corner isn't a hazard" {
-  expect not is_restored(sounding_at(0, -9, 11))
+  expect not is_restored(sounding_at(0, -9, 13))
 }
 
 // Expects the chart's selection, hazards and holders to be the model's, and nothing to be hidden.
@@ -101,7 +94,7 @@ test "a sounding that a restored hazard hides is restored too" {
   expect count_checked_searches(survey, spacing) == 2
 }
 
-test "one search finds both kinds of hazard" {
+test "one search finds hazards both in a triangle and facing the outline" {
   (survey, spacing) = shoals(1804)
   expect count_checked_searches(survey, spacing) == 1
   expect Chart(survey, spacing).hazards.map(each => each.screen is :outline(_))
@@ -176,15 +169,7 @@ test "a sounding that's held back twice names the later hazard" {
 // Lines 5 and 6 are too far apart to hold each other back, and line 7 is within reach of both.
 fn holder_of(x: Int, depth: Int, right_depth: Int) -> Int? {
   find = sounding_at(x, 1, depth, 7)
-  survey = [
-    sounding_at(0, -8, 10, 1),
-    sounding_at(-20, 0, 50, 2),
-    sounding_at(20, 0, 60, 3),
-    sounding_at(0, 90, 70, 4),
-    sounding_at(-3, 1, 20, 5),
-    sounding_at(3, 1, right_depth, 6),
-    find,
-  ]
+  survey = parse(reef + "-3,1,20\n3,1,{right_depth}\n") + [find]
   spacing = Spacing { base: 10, bands: [Band { from: 15, distance: 5 }] }
   Chart(survey, spacing, :lean(1)).holders.get(find)?.line
 }
@@ -201,13 +186,7 @@ test "a find is held back by the nearest hazard that was already restored" {
 // The peak on line 1 is a corner of the only triangle, until the deep water beside it is kept.
 test "a sounding that a kept one hides is restored, unless it's named too" {
   (deep, shoal) = (sounding_at(0, 4, 90, 4), sounding_at(0, 9, 20, 5))
-  survey = [
-    sounding_at(0, 0, 10, 1),
-    sounding_at(-20, 30, 50, 2),
-    sounding_at(20, 30, 60, 3),
-    deep,
-    shoal,
-  ]
+  survey = parse(cove) + [deep, shoal]
   (spacing, style) = (Spacing { base: 10 }, each(Style.full, Style.lean(10)))
   expect Chart(survey, spacing, style).added().is_empty()
 
@@ -218,13 +197,7 @@ test "a sounding that a kept one hides is restored, unless it's named too" {
 
 test "a sounding that a kept one's outline hides is restored" {
   (deep, shoal) = (sounding_at(5, -8, 90, 4), sounding_at(8, -4, 20, 5))
-  survey = [
-    sounding_at(0, 0, 10, 1),
-    sounding_at(-20, 30, 50, 2),
-    sounding_at(20, 30, 60, 3),
-    deep,
-    shoal,
-  ]
+  survey = parse(cove) + [deep, shoal]
   (spacing, style) = (Spacing { base: 10 }, each(Style.full, Style.lean(10)))
   expect Chart(survey, spacing, style).added().is_empty()
   expect Chart(survey, spacing, style, [4]).hazards
@@ -235,8 +208,7 @@ test "a sounding that a kept one's outline hides is restored" {
 test "a sounding that's off a corner is a hazard only if it's shallower than what counts there" {
   (style, counted) = each((Style.full, 57), (Style.lean(1), 57), (Style.lean(10), 50))
   (corner, shoal) = (sounding_at(-3, -3, 57, 4), sounding_at(-5, -5, counted - each(0, 1), 5))
-  deep = [sounding_at(0, 0, 10, 1), sounding_at(40, 0, 40, 2), sounding_at(20, 35, 50, 3)]
-  hazards = Chart(deep[..] + [corner, shoal], Spacing { base: 10 }, style, [4]).hazards
+  hazards = Chart(parse(headland) + [corner, shoal], Spacing { base: 10 }, style, [4]).hazards
   expect hazards
     == if shoal.depth < counted { [Hazard { sounding: shoal, screen: :off(corner) }] } else { [] }
 }

@@ -1,5 +1,5 @@
 import ./model
-import ./samples { Sample, shoals, sounding_at, survey_of }
+import ./samples { Sample, parse, reef, shoals, survey_of }
 
 test "conflicts are the model's" {
   var count = 0
@@ -43,16 +43,8 @@ test "a kept number never overprints one at the nearest position without a confl
   }
 }
 
-test "hazards at one position are all kept, and conflict with the shallowest" {
-  survey = [
-    sounding_at(0, -8, 10, 1),
-    sounding_at(-20, 0, 50, 2),
-    sounding_at(20, 0, 60, 3),
-    sounding_at(0, 90, 70, 4),
-    sounding_at(0, 1, 49, 5),
-    sounding_at(0, 1, 30, 6),
-    sounding_at(0, 1, 30, 7),
-  ]
+test "hazards at one position are all printed, and conflict with the shallowest" {
+  survey = parse(reef + "0,1,49\n0,1,30\n0,1,30\n")
   spacing = Spacing { base: 10 }
   conflicts = find_conflicts(Chart(survey, spacing), spacing)
   expect conflicts.map(each => "{each.hazard.line}-{each.other.line}").join(" ")

@@ -2,6 +2,7 @@
 import random
 import ./sounding { Coordinate, Depth, Position, Sounding }
 import ./spacing { Band, Spacing }
+import ./survey { Survey }
 
 // The ranges are small, so that ties, repeated positions, lines and circles are common.
 pub type SmallCoordinate = Int where -8 <= it <= 8
@@ -32,8 +33,25 @@ pub fn text_of(survey: [Sounding]) -> Text {
   survey.map(each => "{each.position.x},{each.position.y},{each.depth}\n").join("")
 }
 
-// The peak on line 1 covers lines 5 and 6, which lie in a triangle of deep water.
-pub const reef = "0,-8,10\n-20,0,50\n20,0,60\n0,90,70\n0,1,49\n1,1,37\n0,-4,20\n0,-9,11\n"
+// Three deep soundings make a triangle. The peak on line 1 is below its bottom edge, and with a
+// spacing of 10 it covers the middle of that edge.
+pub const reef = "0,-8,12\n-20,0,50\n20,0,63\n0,90,70\n"
+
+// A shoal in the reef's triangle, whose top is on line 6.
+pub const reef_with_shoal = reef + "3,1,25\n0,1,20\n-3,1,30\n"
+
+// The peak on line 4 is inside a deep triangle, and covers some water beyond its bottom edge.
+pub const rim = "0,0,50\n40,0,60\n20,60,70\n20,6,10\n"
+
+// In each of these, the peak on line 1 is a corner of the only triangle.
+pub const cove = "0,0,10\n-20,30,50\n20,30,60\n"
+pub const headland = "0,0,10\n40,0,40\n20,35,50\n"
+
+pub fn parse(text: Str) -> List<Sounding> {
+  var survey = Survey()
+  for line in text.lines() { survey.add_line(line) }
+  survey.soundings
+}
 
 // Deep water, crossed by narrow ridges. Hazards are common here, and rare among samples.
 pub fn shoals(seed: Int) -> (List<Sounding>, Spacing) {

@@ -1,8 +1,4 @@
-fn parse(text: Str) -> List<Sounding> {
-  var survey = Survey()
-  for line in text.lines() { survey.add_line(line) }
-  survey.soundings
-}
+import ./samples { parse }
 
 test "reads back what's written" (position: Position, depth: Depth) {
   for separator in [",", " , ", " ", "\t  "] {

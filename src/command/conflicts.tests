@@ -1,23 +1,24 @@
 // Which crowded pairs are listed, and with what spacing.
 import server/scenarios
 import /src/main { charted, run_tool }
-import /src/samples { reef }
+import /src/samples { headland, reef }
 
 test "a conflict and an omission give the shallower sounding's spacing" with scenarios {
-  result = run_tool("-s 10 -b 15:19 -b 37:20 -b 40:3", reef)
+  survey = reef + "0,1,49\n1,1,37\n0,-4,20\n0,-9,13\n"
+  result = run_tool("-s 10 -b 15:19 -b 37:20 -b 40:3", survey)
   expect result.stderr == "soundings: selected 4, hazards 2, conflicts 4, omitted 2\n"
   expect result.stdout.lines()[7..].join("\n") == """
-    conflict,6,1,1,37,,1,10,crowds line 1 at depth 10
+    conflict,6,1,1,37,,1,10,crowds line 1 at depth 12
     conflict,6,1,1,37,,5,20,crowds line 5 at depth 49
-    conflict,6,1,1,37,,3,20,crowds line 3 at depth 60
-    conflict,5,0,1,49,,1,10,crowds line 1 at depth 10
-    omitted,8,0,-9,11,,1,10,covered by line 1 at depth 10; outside the triangles
-    omitted,7,0,-4,20,,1,10,covered by line 1 at depth 10
+    conflict,6,1,1,37,,3,20,crowds line 3 at depth 63
+    conflict,5,0,1,49,,1,10,crowds line 1 at depth 12
+    omitted,8,0,-9,13,,1,10,covered by line 1 at depth 12; outside the triangles
+    omitted,7,0,-4,20,,1,10,covered by line 1 at depth 12
     """
 }
 
 test "a kept sounding's conflicts are listed among the hazards'" with scenarios {
-  survey = "0,-8,12\n-20,0,50\n20,0,63\n0,90,70\n0,1,49\n0,82,91\n1,-5,20\n"
+  survey = reef + "0,1,49\n0,82,91\n1,-5,20\n"
   expect run_tool("-s 10 -k 7 -k 6", survey) == charted("""
     selected,1,0,-8,12,12,,,
     selected,2,-20,0,50,50,,,
@@ -50,7 +51,7 @@ test "two kept numbers that are neighbors on a straight track have a conflict" w
 
 test "a number that's kept at a selected one's position has a conflict along an edge"
     with scenarios {
-  survey = "0,0,10\n40,0,40\n20,35,50\n0,0,90\n1,1,80\n"
+  survey = headland + "0,0,90\n1,1,80\n"
   expect run_tool("-s 10 -k 4 -k 5", survey) == charted("""
     selected,1,0,0,10,10,,,
     selected,2,40,0,40,40,,,

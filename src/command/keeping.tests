@@ -1,6 +1,7 @@
 // What --keep prints, and the lines that it refuses.
 import server/scenarios { run_command, write_file }
 import /src/main { charted, cut_off_at, refused, run_tool, unreadable_at, with_tool }
+import /src/samples { cove, reef, reef_with_shoal }
 
 test "a sounding that would be omitted is kept on request" with scenarios {
   survey = "0,0,30\n40,0,40\n20,35,50\n5,3,87\n36,2,45\n"
@@ -35,7 +36,7 @@ test "kept rows are rounded and shallowest first, and a line may be named twice"
 }
 
 test "naming a selected sounding or a hazard changes nothing in the table" with scenarios {
-  survey = "0,-8,12\n-20,0,50\n20,0,63\n0,90,70\n0,1,49\n0,-4,20\n"
+  survey = reef + "0,1,49\n0,-4,20\n"
   expect run_tool("-s 10 -k 5 -k 2", survey) == charted("""
     selected,1,0,-8,12,12,,,
     selected,2,-20,0,50,50,,,
@@ -49,8 +50,7 @@ test "naming a selected sounding or a hazard changes nothing in the table" with 
 }
 
 test "a kept sounding no longer counts as held back" with scenarios {
-  survey = "0,-8,12\n-20,0,50\n20,0,63\n0,90,70\n3,1,25\n0,1,20\n-3,1,30\n"
-  expect run_tool("-s 10 --lean -k 5", survey) == charted("""
+  expect run_tool("-s 10 --lean -k 5", reef_with_shoal) == charted("""
     selected,1,0,-8,12,12,,,
     selected,2,-20,0,50,50,,,
     selected,3,20,0,63,63,,,
@@ -85,7 +85,7 @@ test "no number is kept at a position without the shallower ones there" with sce
 
 // Three triangles meet at line 4, and just one of them doesn't have the peak as a corner.
 test "a sounding under a kept one is a hazard if any triangle there hides it" with scenarios {
-  survey = "0,0,10\n-20,30,50\n20,30,60\n0,4,90\n0,4,20\n"
+  survey = cove + "0,4,90\n0,4,20\n"
   expect run_tool("-s 10 -k 4", survey) == charted("""
     selected,1,0,0,10,10,,,
     selected,2,-20,30,50,50,,,

@@ -1,6 +1,7 @@
 // What --lean restores, and what it holds back.
 import server/scenarios
 import /src/main { charted, run_tool, upside_down }
+import /src/samples { reef_with_shoal }
 
 test "a lean chart leaves out what its printed numbers already show" with scenarios {
   survey = "0,-8,12\n-20,0,57\n20,0,63\n0,90,70\n0,1,50\n3,1,56\n"
@@ -16,8 +17,7 @@ test "a lean chart leaves out what its printed numbers already show" with scenar
 }
 
 test "a lean chart restores a shoal's top, and says what it holds back" with scenarios {
-  survey = "0,-8,12\n-20,0,50\n20,0,63\n0,90,70\n3,1,25\n0,1,20\n-3,1,30\n"
-  expect run_tool("-s 10 --lean", survey) == charted("""
+  expect run_tool("-s 10 --lean", reef_with_shoal) == charted("""
     selected,1,0,-8,12,12,,,
     selected,2,-20,0,50,50,,,
     selected,3,20,0,63,63,,,

@@ -1,9 +1,10 @@
 // Hazards that face an edge of the triangles' outline, or are off one of its corners.
 import server/scenarios
 import /src/main { charted, run_tool }
+import /src/samples { headland, rim }
 
 test "a shoal that faces an outline edge is restored, rounded and in conflict" with scenarios {
-  survey = "0,0,50\n40,0,60\n20,60,70\n20,6,10\n20,-2,14\n"
+  survey = rim + "20,-2,14\n"
   expect run_tool("-s 10 -r 5", survey) == charted("""
     selected,4,20,6,10,10,,,
     selected,1,0,0,50,50,,,
@@ -16,7 +17,7 @@ test "a shoal that faces an outline edge is restored, rounded and in conflict" w
 }
 
 test "a sounding that's as deep as an end of its edge stays omitted" with scenarios {
-  survey = "0,0,50\n40,0,60\n20,60,70\n20,6,10\n18,-2,50\n22,-2,55\n"
+  survey = rim + "18,-2,50\n22,-2,55\n"
   expect run_tool("-s 10", survey) == charted("""
     selected,4,20,6,10,10,,,
     selected,1,0,0,50,50,,,
@@ -54,7 +55,7 @@ test "ends of equal depth are named by x, then y" with scenarios {
 }
 
 test "\"outside the triangles\" refers to the finished chart's outline" with scenarios {
-  survey = "0,0,50\n40,0,60\n20,60,70\n20,6,10\n20,-3,14\n21,-1,52\n23,-3,51\n19,1,12\n"
+  survey = rim + "20,-3,14\n21,-1,52\n23,-3,51\n19,1,12\n"
   expect run_tool("-s 10", survey) == charted("""
     selected,4,20,6,10,10,,,
     selected,1,0,0,50,50,,,
@@ -89,7 +90,7 @@ test "a hazard at the rim makes triangles that are searched too" with scenarios 
 }
 
 test "a shoal that's off a deeper corner is restored" with scenarios {
-  survey = "0,0,10\n40,0,40\n20,35,50\n-6,-6,90\n-7,-7,11\n"
+  survey = headland + "-6,-6,90\n-7,-7,11\n"
   expect run_tool("-s 10 -k 4", survey) == charted("""
     selected,1,0,0,10,10,,,
     selected,2,40,0,40,40,,,
@@ -104,7 +105,7 @@ test "a shoal that's off a deeper corner is restored" with scenarios {
 }
 
 test "off a corner, a lean chart goes by the printed number, and holds finds back" with scenarios {
-  survey = "0,0,10\n40,0,40\n20,35,50\n-3,-3,57\n-5,-7,20\n-6,-8,30\n-8,-3,50\n"
+  survey = headland + "-3,-3,57\n-5,-7,20\n-6,-8,30\n-8,-3,50\n"
   expect run_tool("-s 10 -r 10 -l -k 4", survey) == charted("""
     selected,1,0,0,10,10,,,
     selected,2,40,0,40,40,,,

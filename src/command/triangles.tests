@@ -1,29 +1,29 @@
 // Hazards that a triangle hides.
 import server/scenarios
 import /src/main { charted, run_tool }
-import /src/samples { reef }
+import /src/samples { reef, reef_with_shoal }
 import /src/sounding { max_number }
 
 test "hidden soundings are restored, and their depths are rounded too" with scenarios {
-  expect run_tool("-s 10 -r 5", reef) == charted("""
-    selected,1,0,-8,10,10,,,
+  survey = reef + "0,1,49\n1,1,37\n0,-4,20\n0,-9,13\n"
+  expect run_tool("-s 10 -r 5", survey) == charted("""
+    selected,1,0,-8,12,10,,,
     selected,2,-20,0,50,50,,,
-    selected,3,20,0,60,60,,,
+    selected,3,20,0,63,60,,,
     selected,4,0,90,70,70,,,
     hazard,6,1,1,37,35,,,shallower than the corners at lines 2 3 4
     hazard,5,0,1,49,45,,,shallower than the corners at lines 2 3 4
-    conflict,6,1,1,37,,1,10,crowds line 1 at depth 10
+    conflict,6,1,1,37,,1,10,crowds line 1 at depth 12
     conflict,6,1,1,37,,5,10,crowds line 5 at depth 49
-    conflict,5,0,1,49,,1,10,crowds line 1 at depth 10
-    omitted,8,0,-9,11,,1,10,covered by line 1 at depth 10; outside the triangles
-    omitted,7,0,-4,20,,1,10,covered by line 1 at depth 10
+    conflict,5,0,1,49,,1,10,crowds line 1 at depth 12
+    omitted,8,0,-9,13,,1,10,covered by line 1 at depth 12; outside the triangles
+    omitted,7,0,-4,20,,1,10,covered by line 1 at depth 12
     soundings: selected 4, hazards 2, conflicts 3, omitted 2
     """)
 }
 
 test "without --lean, a shoal's whole flank is restored" with scenarios {
-  survey = "0,-8,12\n-20,0,50\n20,0,63\n0,90,70\n3,1,25\n0,1,20\n-3,1,30\n"
-  expect run_tool("-s 10", survey) == charted("""
+  expect run_tool("-s 10", reef_with_shoal) == charted("""
     selected,1,0,-8,12,12,,,
     selected,2,-20,0,50,50,,,
     selected,3,20,0,63,63,,,
