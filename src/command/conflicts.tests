@@ -17,6 +17,25 @@ test "a conflict and an omission give the shallower sounding's spacing" with sce
     """
 }
 
+test "hazards at one position each have a conflict with the shallowest there" with scenarios {
+  survey = reef + "0,1,20\n0,1,49\n0,1,35\n"
+  expect run_tool("-s 10", survey) == charted("""
+    selected,1,0,-8,12,12,,,
+    selected,2,-20,0,50,50,,,
+    selected,3,20,0,63,63,,,
+    selected,4,0,90,70,70,,,
+    hazard,5,0,1,20,20,,,shallower than the corners at lines 2 3 4
+    hazard,7,0,1,35,35,,,shallower than the corners at lines 2 3 4
+    hazard,6,0,1,49,49,,,shallower than the corners at lines 2 3 4
+    conflict,5,0,1,20,,1,10,crowds line 1 at depth 12
+    conflict,5,0,1,20,,7,10,crowds line 7 at depth 35
+    conflict,5,0,1,20,,6,10,crowds line 6 at depth 49
+    conflict,7,0,1,35,,1,10,crowds line 1 at depth 12
+    conflict,6,0,1,49,,1,10,crowds line 1 at depth 12
+    soundings: selected 4, hazards 3, conflicts 5, omitted 0
+    """)
+}
+
 test "a kept sounding's conflicts are listed among the hazards'" with scenarios {
   survey = reef + "0,1,49\n0,82,91\n1,-5,20\n"
   expect run_tool("-s 10 -k 7 -k 6", survey) == charted("""

@@ -99,6 +99,24 @@ test "a sounding under a kept one is a hazard if any triangle there hides it" wi
     """)
 }
 
+test "under a kept sounding, one can be a hazard while a deeper one is kept" with scenarios {
+  survey = cove + "0,4,90\n0,4,20\n0,4,55\n"
+  expect run_tool("-s 10 -k 4", survey) == charted("""
+    selected,1,0,0,10,10,,,
+    selected,2,-20,30,50,50,,,
+    selected,3,20,30,60,60,,,
+    hazard,5,0,4,20,20,,,shallower than the corners at lines 2 4 3
+    kept,6,0,4,55,55,,,shallower than a kept sounding at its position
+    kept,4,0,4,90,90,,,kept on request
+    conflict,5,0,4,20,,1,10,crowds line 1 at depth 10
+    conflict,5,0,4,20,,6,10,crowds line 6 at depth 55
+    conflict,5,0,4,20,,4,10,crowds line 4 at depth 90
+    conflict,6,0,4,55,,1,10,crowds line 1 at depth 10
+    conflict,4,0,4,90,,1,10,crowds line 1 at depth 10
+    soundings: selected 3, hazards 1, kept 2, conflicts 5, omitted 0
+    """)
+}
+
 test "the lowest named line that has no sounding is reported" with scenarios {
   (arguments, line) = each(
     ("-k 9 -k 3 -k 2", 3),

@@ -14,6 +14,21 @@ test "reads a file or standard input" with scenarios {
   expect run_tool("-s 5 -", "\u{feff}x,y,depth\r\n0,0,5\r\n") == expected
 }
 
+test "separators, padding and leading zeros can be mixed in one survey" with scenarios {
+  survey = "\u{feff}X Y Depth\r\n0 0 -15\r\n3\t4  -2\r\n\r\n20 , 0 , -3\r\n28,0,7\r\n"
+    + "100,0,100\r\n130,0,100\r\n131,0,0000000000000000000104\r\n"
+  expect run_tool("-s 5 -b 100:30 -b -3:8 -", survey) == charted("""
+    selected,2,0,0,-15,-15,,,
+    selected,5,20,0,-3,-3,,,
+    selected,7,100,0,100,100,,,
+    selected,9,131,0,104,104,,,
+    omitted,3,3,4,-2,,2,5,covered by line 2 at depth -15; outside the triangles
+    omitted,6,28,0,7,,5,8,covered by line 5 at depth -3; outside the triangles
+    omitted,8,130,0,100,,7,30,covered by line 7 at depth 100; outside the triangles
+    soundings: selected 4, hazards 0, conflicts 0, omitted 3
+    """)
+}
+
 // The padding takes lines past the reader's buffer, whatever power of two its size is.
 test "no line is lost, whatever its length and ending" with scenarios {
   ending = each("\n", "\r\n")
@@ -26,10 +41,13 @@ test "no line is lost, whatever its length and ending" with scenarios {
 
 test "an empty survey has an empty table" with scenarios {
   expect run_tool("-s 5", "") == charted("soundings: selected 0, hazards 0, conflicts 0, omitted 0")
+  expect run_tool("-s 10 --lean", "")
+    == charted("soundings: selected 0, hazards 0, conflicts 0, omitted 0, held back 0")
 }
 
 test "a bad line or a missing file stops the run" with scenarios {
   expect run_tool("-s 5", "0,0,5\n1,1,4.5\n") == unreadable_at(2)
+  expect run_tool("-s 10", "x,y,depth\n0,0,10\nx,y,depth\n40,0,2\n") == unreadable_at(3)
   expect run_tool("-s 5 x") == refused(2, "\"x\": no such file or folder")
 }
 

@@ -1,7 +1,7 @@
 // Hazards that a triangle hides.
 import server/scenarios
 import /src/main { charted, run_tool }
-import /src/samples { reef, reef_with_shoal }
+import /src/samples { reef, reef_with_shoal, rim }
 import /src/sounding { max_number }
 
 test "hidden soundings are restored, and their depths are rounded too" with scenarios {
@@ -37,6 +37,35 @@ test "without --lean, a shoal's whole flank is restored" with scenarios {
     conflict,5,3,1,25,,1,10,crowds line 1 at depth 12
     conflict,7,-3,1,30,,1,10,crowds line 1 at depth 12
     soundings: selected 4, hazards 3, conflicts 5, omitted 0
+    """)
+}
+
+test "a square is cut in the way that shows its hazard" with scenarios {
+  survey = "0,0,10\n20,0,50\n20,20,60\n0,20,70\n11,10,30\n"
+  expect run_tool("-s 15", survey) == charted("""
+    selected,1,0,0,10,10,,,
+    selected,2,20,0,50,50,,,
+    selected,3,20,20,60,60,,,
+    selected,4,0,20,70,70,,,
+    hazard,5,11,10,30,30,,,shallower than the corners at lines 2 3 4
+    conflict,5,11,10,30,,1,15,crowds line 1 at depth 10
+    conflict,5,11,10,30,,2,15,crowds line 2 at depth 50
+    conflict,5,11,10,30,,3,15,crowds line 3 at depth 60
+    conflict,5,11,10,30,,4,15,crowds line 4 at depth 70
+    soundings: selected 4, hazards 1, conflicts 4, omitted 0
+    """)
+}
+
+test "a triangle counts however long it is" with scenarios {
+  survey = rim + "20,-2,14\n20,-{max_number},5\n"
+  expect run_tool("-s 10", survey) == charted("""
+    selected,6,20,-{max_number},5,5,,,
+    selected,4,20,6,10,10,,,
+    selected,1,0,0,50,50,,,
+    selected,2,40,0,60,60,,,
+    selected,3,20,60,70,70,,,
+    omitted,5,20,-2,14,,4,10,covered by line 4 at depth 10
+    soundings: selected 5, hazards 0, conflicts 0, omitted 1
     """)
 }
 
