@@ -37,15 +37,13 @@ fn OuterEdge.is_faced_from(self, point: Position) -> Bool {
     and is_ahead(end, start, point)
 }
 
-// Whether the ends, rounded to `step`, would make a reader think that the water at `sounding` is
-// deeper than it is.
+// Whether both ends hide `sounding`, wherever it is.
 pub fn OuterEdge.hides(self, sounding: Sounding, step: Step) -> Bool {
   spec shallowest = min(@start.depth, @end.depth)
   claim result == (sounding.depth < printed_depth(shallowest, step))
   claim if step == 1 { result == (sounding.depth < shallowest) }
 
-  sounding.depth < printed_depth(@start.depth, step)
-    and sounding.depth < printed_depth(@end.depth, step)
+  @start.hides(sounding, step) and @end.hides(sounding, step)
 }
 
 pub fn OuterEdge.ends_from_shallowest(self) -> (Sounding, Sounding) {

@@ -74,14 +74,13 @@ pub fn Triangle.from_shallowest(self) -> Triangle {
   Triangle { corners: if b.rank() < c.rank() { [b, c, a] } else { [c, a, b] } }
 }
 
-// Whether the corners, rounded to `step`, would make a reader think that the water at `sounding` is
-// deeper than it is.
+// Whether all three corners hide `sounding`, wherever it is.
 pub fn Triangle.hides(self, sounding: Sounding, step: Step) -> Bool {
   spec shallowest = min(@corners[0].depth, min(@corners[1].depth, @corners[2].depth))
   claim result == (sounding.depth < printed_depth(shallowest, step))
   claim if step == 1 { result == (sounding.depth < shallowest) }
 
-  @corners.all(corner => sounding.depth < printed_depth(corner.depth, step))
+  @corners.all(corner => corner.hides(sounding, step))
 }
 
 pub proof fn same_triangles_hold_the_same(a: Triangle, b: Triangle, point: Position) {
