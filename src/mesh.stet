@@ -9,7 +9,8 @@ import ./geometry {
   Side, area, curve_is_an_order, is_between, is_earlier_on_curve, leads_away, side_of, sweep,
 }
 import ./hull { Border, is_hull }
-import ./outline { OuterEdge, Outline, faces, is_convex }
+import ./outline { OuterEdge, faces }
+import ./ring { Ring, is_convex }
 import ./rounding { Step }
 import ./sounding { Position, Sounding, have_distinct_positions, is_at_any }
 import ./stacking { floor, over_floor, over_roof, roof }
@@ -19,9 +20,9 @@ import ./triangle {
   same_triangles_hold_the_same, stays_left,
 }
 
-pub type Mesh { net: Net, index: Index, outline: Outline, track: Track? }
+pub type Mesh { net: Net, index: Index, outline: Ring, track: Track? }
   claim @net.is_valid() and have_distinct_positions(@net.vertices)
-  claim every edge: OuterEdge { @outline.has(edge) == @net.is_bounded_by(edge) }
+  claim every edge: OuterEdge { @outline.edges.has(edge) == @net.is_bounded_by(edge) }
   claim if @track is some(track) {
     every each: Sounding { track.stops.has(each) == @net.vertices.has(each) }
   } else {
@@ -84,7 +85,7 @@ pub fn Mesh.new(soundings: [Sounding]) -> Mesh {
   if not net.passes_checks() { panic("the triangles are tangled") }
   Mesh {
     index: Index(net),
-    outline: Outline(net.outer_edges()),
+    outline: Ring(net.outer_edges()),
     track: Track.through(net.vertices),
     net,
   }
@@ -136,8 +137,13 @@ pub fn Mesh.edge_hiding(self, sounding: Sounding, step: Step) -> OuterEdge? {
   }
 
   proof a_track_has_no_borders(self)
-  track = @track else return @outline.edge_hiding(sounding, step)
-  edge = try track.faced_from(sounding.position)
+  position = sounding.position
+  edge = try if @track is some(track) {
+    track.faced_from(position)
+  } else {
+    @outline.faced_from(position)
+  }
+
   if edge.hides(sounding, step) { edge } else { none }
 }
 

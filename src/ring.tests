@@ -3,7 +3,7 @@ import ./samples { Sample, sounding_at, survey_of }
 import ./sounding { max_number }
 
 // The edges through these corners, which go counterclockwise. A corner's line is its index.
-fn ring(corners: [(Int, Int)]) -> List<OuterEdge> {
+fn edges_through(corners: [(Int, Int)]) -> List<OuterEdge> {
   soundings = List.filled_by(corners.size, i => sounding_at(corners[i].0, corners[i].1, 0, i))
   List.filled_by(corners.size, i => OuterEdge {
     start: soundings[i],
@@ -12,7 +12,7 @@ fn ring(corners: [(Int, Int)]) -> List<OuterEdge> {
 }
 
 fn faced_index(corners: [(Int, Int)], x: Int, y: Int) -> Int? {
-  Outline(ring(corners)).edge_hiding(sounding_at(x, y, -1), 1)?.start.line
+  Ring(edges_through(corners)).faced_from(Position { x, y })?.start.line
 }
 
 test "an edge is faced from strictly outside it, and strictly between its ends" {
@@ -34,12 +34,12 @@ test "one unit decides whether an edge of any length is faced" {
 }
 
 fn expect_the_models(edges: [OuterEdge], reach: Int) {
-  outline = Outline(edges)
+  outline = Ring(edges)
   for x in -reach..=reach {
     for y in -reach..=reach {
-      probe = sounding_at(x, y, -9)
+      probe = sounding_at(x, y, 0)
       faced = edges.filter(edge => model.faces(probe, (edge.start, edge.end)))
-      expect faced.size <= 1 and outline.edge_hiding(probe, 1) == faced.first()
+      expect faced.size <= 1 and outline.faced_from(probe.position) == faced.first()
       if edges.any(edge => model.area(edge.start, edge.end, probe) < 0) {
         nearest = probe.nearest(edges.map(edge => edge.start))
         expect outline.corner_at(probe.position) == if faced.is_empty() { nearest } else { none }
@@ -58,5 +58,5 @@ test "around any small survey, the edge or corner that's found is the model's" (
 test "around a long, thin outline, the edge or corner that's found is the model's" {
   (a, b, c, d) = each((1, 0, 0, 1), (0, -1, 1, 0), (-1, 0, 0, -1), (1, 1, -1, 1), (1, 2, 0, 1))
   parabola = List.filled_by(13, i => (i - 6, (i - 6) * (i - 6) - 18))
-  expect_the_models(ring(parabola.map(((x, y)) => (a * x + b * y, c * x + d * y))), 60)
+  expect_the_models(edges_through(parabola.map(((x, y)) => (a * x + b * y, c * x + d * y))), 60)
 }

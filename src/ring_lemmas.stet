@@ -1,6 +1,6 @@
-// Why a binary search of a quarter can't miss the edge that a position faces, and why the two edges
-// at a corner are enough to show that a position is off it.
-part of outline
+// Why a binary search of a quarter can't miss the edge that a position faces, why it faces no
+// other, and why the two edges at a corner are enough to show that a position is off it.
+part of ring
 
 proof fn a_path_is_in_order(edges: [OuterEdge], heading: Heading) {
   require every edge in edges { heading.leads(edge.start.position, edge.end.position) }
@@ -109,6 +109,47 @@ proof fn is_short_of_a_later(
     == (dot(a, b, a, point) - dot(a, b, a, b)) * dot(a, b, c, d)
       + area(a, b, point) * cross(a, b, c, d)
   prove dot(c, d, b, point) <= 0
+}
+
+proof fn faced_edges_share_a_heading(
+  heading: Heading,
+  edge: OuterEdge,
+  other: OuterEdge,
+  point: Position,
+) {
+  require faces(point, edge), edge.admits(other.start.position), edge.admits(other.end.position)
+  require faces(point, other), other.admits(edge.start.position), other.admits(edge.end.position)
+  require heading.leads(edge.start.position, edge.end.position)
+  claim heading.leads(other.start.position, other.end.position)
+
+  (a, b) = (edge.start.position, edge.end.position)
+  (c, d) = (other.start.position, other.end.position)
+  foot_is_inside(a, b, c, d, point)
+  foot_is_inside(c, d, a, b, point)
+  (u, v, both) = (dot(a, b, a, b), dot(c, d, c, d), dot(a, b, c, d))
+  products_bound(-area(a, b, point), -area(c, d, point), u, v, both)
+
+  // Only steps that point the same way have so large a dot product.
+  prove u * v == both * both + cross(a, b, c, d) * cross(a, b, c, d)
+  prove cross(a, b, c, d) == 0
+  prove u * (d.x - c.x) == both * (b.x - a.x) - cross(a, b, c, d) * (b.y - a.y)
+  prove u * (d.y - c.y) == both * (b.y - a.y) + cross(a, b, c, d) * (b.x - a.x)
+}
+
+// The perpendicular from `point` lands between `c` and `d`, so it lands on the inner side of the
+// edge from `a` to `b`.
+proof fn foot_is_inside(a: Position, b: Position, c: Position, d: Position, point: Position) {
+  require area(a, b, c) >= 0, area(a, b, d) >= 0, 0 < dot(c, d, c, point) < dot(c, d, c, d)
+  claim -area(a, b, point) * dot(c, d, c, d) <= -area(c, d, point) * dot(a, b, c, d)
+
+  (along, whole) = (dot(c, d, c, point), dot(c, d, c, d))
+  prove (whole - along) * area(a, b, c) + along * area(a, b, d)
+    == whole * area(a, b, point) - area(c, d, point) * dot(a, b, c, d)
+}
+
+proof fn products_bound(p: Int, q: Int, u: Int, v: Int, both: Int) {
+  require p > 0, q > 0, u > 0, v > 0, p * v <= q * both, q * u <= p * both
+  claim both > 0 and u * v <= both * both
 }
 
 // The outline goes from `a` to `b` to `c`.
