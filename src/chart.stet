@@ -570,7 +570,10 @@ fn find_screen(mesh: Mesh, sounding: Sounding, step: Step) -> Screen? {
 
   triangles = mesh.triangles_at(sounding.position)
   if triangles.is_empty() {
-    if mesh.edge_hiding(sounding, step) is some(edge) { return :outline(edge) }
+    if mesh.edge_faced_from(sounding.position) is some(edge) {
+      return if edge.hides(sounding, step) { :outline(edge) } else { none }
+    }
+
     corner = try mesh.corner_off(sounding.position)
     return if corner.hides(sounding, step) { :off(corner) } else { none }
   }

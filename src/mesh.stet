@@ -9,7 +9,7 @@ import ./geometry {
   Side, area, curve_is_an_order, is_between, is_earlier_on_curve, leads_away, side_of, sweep,
 }
 import ./hull { Border, is_hull }
-import ./outline { OuterEdge, faces }
+import ./outline { OuterEdge, Outline, faces }
 import ./ring { Ring, is_convex }
 import ./rounding { Step }
 import ./sounding { Position, Sounding, have_distinct_positions, is_at_any }
@@ -20,14 +20,9 @@ import ./triangle {
   same_triangles_hold_the_same, stays_left,
 }
 
-pub type Mesh { net: Net, index: Index, outline: Ring, track: Track? }
+pub type Mesh { net: Net, index: Index, outline: Outline }
   claim @net.is_valid() and have_distinct_positions(@net.vertices)
-  claim every edge: OuterEdge { @outline.edges.has(edge) == @net.is_bounded_by(edge) }
-  claim if @track is some(track) {
-    every each: Sounding { track.stops.has(each) == @net.vertices.has(each) }
-  } else {
-    is_no_track(@net.vertices)
-  }
+  claim @net.has_outline(@outline)
 
 pub spec fn Mesh.vertices(self) -> [Sounding] { @net.vertices }
 
@@ -83,12 +78,7 @@ pub fn Mesh.new(soundings: [Sounding]) -> Mesh {
   var net = Net { vertices: vertices_of(soundings) }
   net.join_vertices()
   if not net.passes_checks() { panic("the triangles are tangled") }
-  Mesh {
-    index: Index(net),
-    outline: Ring(net.outer_edges()),
-    track: Track.through(net.vertices),
-    net,
-  }
+  Mesh { index: Index(net), outline: net.outline(), net }
 }
 
 // Returns the triangles that hold `position`, so there are two on a shared edge. At a corner it
@@ -125,26 +115,18 @@ pub fn Mesh.triangles_at(self, position: Position) -> List<Triangle> {
   triangles
 }
 
-// Returns the edge of the outline that `sounding` faces, if its rounded ends are both deeper.
-pub fn Mesh.edge_hiding(self, sounding: Sounding, step: Step) -> OuterEdge? {
+// Returns the edge of the outline that `position` faces, if there is one.
+pub fn Mesh.edge_faced_from(self, position: Position) -> OuterEdge? {
   claim if result is some(edge) {
-    @has_faced_edge(sounding.position, edge)
-      and edge.hides(sounding, step)
-      and @vertices().has(edge.start)
-      and @vertices().has(edge.end)
-  } else {
-    @outline_shows(sounding, step)
+    @has_faced_edge(position, edge) and @vertices().has(edge.start) and @vertices().has(edge.end)
   }
 
-  proof a_track_has_no_borders(self)
-  position = sounding.position
-  edge = try if @track is some(track) {
-    track.faced_from(position)
-  } else {
-    @outline.faced_from(position)
+  claim every edge: OuterEdge {
+    if @has_faced_edge(position, edge) { result is some(found) and found.is_same_as(edge) }
   }
 
-  if edge.hides(sounding, step) { edge } else { none }
+  proof outline_has_the_faced_edges(self, position)
+  @outline.faced_from(position)
 }
 
 // Returns the vertex that `position` is off, if there is one.
@@ -154,15 +136,10 @@ pub fn Mesh.corner_off(self, position: Position) -> Sounding? {
   claim every corner: Sounding { not @has_corner_off(position, corner) or result == corner }
 
   if @net.vertices.is_empty() { return none }
-  proof a_track_has_no_borders(self)
-  corner = try if @track is some(track) {
-    track.corner_at(position)
-  } else {
-    @outline.corner_at(position)
-  }
-
+  proof outline_has_the_faced_edges(self, position)
+  corner = try @outline.corner_at(position)
   prove every edge: OuterEdge { not @has_faced_edge(position, edge) }
-  prove every vertex in @vertices() { @outline.encloses(vertex.position) }
+  prove every vertex in @vertices() { @outline.encloses(vertex) }
   proof just_one_is_nearest(corner, position, @vertices())
   if corner.position == position { none } else { corner }
 }
@@ -171,15 +148,5 @@ pub fn Mesh.corner_off(self, position: Position) -> Sounding? {
 pub fn Mesh.edges(self) -> List<(Position, Position)> {
   claim every pair in result { pair.0 != pair.1 }
 
-  if @track is some(track) { return track.edges() }
-  var edges = List<(Position, Position)>()
-  for face in @net.faces {
-    for index, start in face.corners {
-      if @net.goes_right(face, index) {
-        edges.push((@net.position(start), @net.position(face.corners[next(index)])))
-      }
-    }
-  }
-
-  edges
+  @net.inner_edges() + @outline.edges()
 }

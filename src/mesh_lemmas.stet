@@ -182,13 +182,18 @@ proof fn nothing_is_inside_a_line(
   }
 }
 
-proof fn a_track_has_no_borders(mesh: Mesh) {
-  claim mesh.track is none or every edge: OuterEdge { not mesh.is_bounded_by(edge) }
+proof fn outline_has_the_faced_edges(mesh: Mesh, point: Position) {
+  claim every edge: OuterEdge {
+    mesh.outline.has_faced_edge(point, edge) == mesh.has_faced_edge(point, edge)
+  }
 
-  track = mesh.track else return
+  // A track has no triangles, so it has no edges but its own.
+  :track(track) = mesh.outline else return
   prove every index in 0..mesh.net.faces.size { not mesh.net.is_inner(index) } by {
     if mesh.net.is_inner(index) { stops_make_no_triangle(track, mesh.net.shape(index)) }
   }
+
+  prove every edge: OuterEdge { not mesh.is_bounded_by(edge) }
 }
 
 proof fn just_one_is_nearest(corner: Sounding, point: Position, vertices: [Sounding]) {

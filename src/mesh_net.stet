@@ -120,3 +120,35 @@ fn Net.outer_edges(self) -> List<OuterEdge> {
   proof borders_are_the_outline(self, borders, edges)
   edges
 }
+
+// Returns the positions at the ends of each edge that two triangles share, once.
+fn Net.inner_edges(self) -> List<(Position, Position)> {
+  claim every pair in result { pair.0 != pair.1 }
+
+  var edges = List<(Position, Position)>()
+  for face in @faces {
+    if face.hull_edge() is not none { continue }
+    for index, neighbor in face.neighbors {
+      if @goes_right(face, index) and @faces[neighbor].hull_edge() is none {
+        edges.push((@position(face.corners[index]), @position(face.corners[next(index)])))
+      }
+    }
+  }
+
+  edges
+}
+
+spec fn Net.has_outline(self, outline: Outline) -> Bool {
+  match outline {
+    :ring(ring) => is_no_track(@vertices)
+      and every edge: OuterEdge { ring.edges.has(edge) == @is_bounded_by(edge) }
+    :track(track) => every each: Sounding { track.stops.has(each) == @vertices.has(each) }
+  }
+}
+
+fn Net.outline(self) -> Outline {
+  proved require @is_joined(), @is_convex(), have_distinct_positions(@vertices)
+  claim @has_outline(result)
+
+  if Track.through(@vertices) is some(track) { :track(track) } else { :ring(Ring(@outer_edges())) }
+}
