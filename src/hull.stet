@@ -1,11 +1,12 @@
-// Checks that the outline of some triangles is convex, and goes around their corners once.
+// Checks that the borders of some triangles trace the hull of their corners, so that the outline is
+// convex and goes around once. outline.stet explains these words.
 //
 // Testing each point against each border would take quadratic time. So this tests it against the
 // border below it and the one above, and the lemmas show that the rest follows.
 import ./geometry { area, side_of, sweep }
 import ./sounding { Position }
 
-// An edge of the outline, which has the face that it belongs to on its left.
+// A side of a face that has no triangle across it. The face is on its left.
 pub data Border { face: Int, start: Position, end: Position }
 
 spec fn Border.admits(self, point: Position) -> Bool { area(@start, @end, point) >= 0 }

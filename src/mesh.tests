@@ -4,7 +4,7 @@ import ./samples { Sample, sounding_at, survey_of }
 fn triangles_of(soundings: [Sounding]) -> List<[Sounding; 3]> {
   net = Mesh(soundings).net
   net.faces
-    .filter(face => face.hull_edge() is none)
+    .filter(face => face.border_edge() is none)
     .map(face => net.triangle(face).from_shallowest().corners)
 }
 

@@ -47,7 +47,7 @@ fn Net.vertices_pass(self, face_at: [Int]) -> Bool {
 
   for vertex, index in face_at {
     face = @faces[index]
-    if face.hull_edge() is not none or not face.corners.has(vertex) { return false }
+    if face.border_edge() is not none or not face.corners.has(vertex) { return false }
   }
 
   face_at.size == @vertices.size
@@ -63,7 +63,7 @@ fn Net.faces_pass(self) -> Bool {
   claim if result { @is_joined() }
 
   for index in 0..@faces.size {
-    if @faces[index].hull_edge() is none and not @face_passes(index) { return false }
+    if @faces[index].border_edge() is none and not @face_passes(index) { return false }
   }
 
   true
@@ -152,13 +152,13 @@ fn Net.borders(self) -> List<Edge> {
 
   var borders = List<Edge>()
   for at, face in @faces {
-    if face.hull_edge() is not none { continue }
+    if face.border_edge() is not none { continue }
     for index, neighbor in face.neighbors {
       invariant every edge: Edge {
         borders.has(edge) == (@is_border(edge) and (edge.face, edge.index) < (at, index))
       }
 
-      if @faces[neighbor].hull_edge() is not none { borders.push(Edge { face: at, index }) }
+      if @faces[neighbor].border_edge() is not none { borders.push(Edge { face: at, index }) }
     }
   }
 
@@ -169,10 +169,10 @@ fn Net.home_passes(self, index: Int, position: Position) -> Bool {
   claim if result { @is_home(index, position) }
 
   face = @faces[index]
-  if face.hull_edge() is some(edge) {
+  if face.border_edge() is some(edge) {
     border = @twin(index, edge)
     inside = @faces[border.face]
-    inside.hull_edge() is none and @side_of_edge(inside, border.index, position) is :right
+    inside.border_edge() is none and @side_of_edge(inside, border.index, position) is :right
   } else {
     [0, 1, 2].all(edge => @side_of_edge(face, edge, position) is not :right)
   }

@@ -19,9 +19,9 @@ fn Index.new(net: Net) -> Index {
     for at, below in face.neighbors {
       edge = Edge { face: above, index: at }
       if not net.goes_right(face, at) { continue }
-      if face.hull_edge() is not none {
+      if face.border_edge() is not none {
         index.top.push(edge)
-      } else if net.faces[below].hull_edge() is not none {
+      } else if net.faces[below].border_edge() is not none {
         index.bottom.push(edge)
       } else {
         index.chains[split(index.levels[below], index.levels[above])].push(edge)

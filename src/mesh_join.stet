@@ -27,7 +27,7 @@ fn Net.join_vertices(edit self) {
   @deepest_at = List.filled(@vertices.size, 0)
   var depths = List.filled(@vertices.size, Int.min_value())
   for index, face in @faces {
-    if face.hull_edge() is not none { continue }
+    if face.border_edge() is not none { continue }
     depth = @triangle(face).from_shallowest().corners[0].depth
     for corner in face.corners {
       @face_at[corner] = index
@@ -75,7 +75,7 @@ fn first_faces(corners: [Int; 3]) -> List<Face> {
 }
 
 fn Net.is_broken(self, face: Face, sounding: Sounding) -> Bool {
-  edge = face.hull_edge() else return @triangle(face).is_broken_by(sounding)
+  edge = face.border_edge() else return @triangle(face).is_broken_by(sounding)
   (start, end) = (@position(face.corners[edge]), @position(face.corners[next(edge)]))
   match side_of(start, end, sounding.position) {
     :left => true

@@ -1,8 +1,9 @@
 // How a mesh's triangles are stored, and the steps that making and searching them share.
 part of mesh
 
-// Each edge of the hull has an outer face, whose third corner is `far_away`. So every face has
-// three neighbors, and a sounding beyond the hull is added like any other.
+// An inner face is a triangle, and a side of one that no other shares is a border. Across each
+// border is an outer face, whose third corner is `far_away`. So every face has three neighbors, and
+// a sounding beyond the borders is added like any other.
 const far_away = -1
 
 // Corners index `vertices`, counterclockwise. Edge i goes from corner i to the next, and
@@ -13,8 +14,8 @@ data Edge { face: Int, index: Int }
 fn next(index: Int) -> Int { (index + 1) % 3 }
 fn previous(index: Int) -> Int { (index + 2) % 3 }
 
-// The edge that an outer face shares with the hull, or none for an inner face.
-fn Face.hull_edge(self) -> Int? { next(try @corners.find(far_away)) }
+// Which edge of an outer face lies along its border, or none for an inner face.
+fn Face.border_edge(self) -> Int? { next(try @corners.find(far_away)) }
 
 // A mesh's parts, which needn't fit together until they've been checked.
 type Net {
@@ -73,12 +74,12 @@ fn Net.walk(self, start: Int, target: Position, max_steps: Size) -> Int? {
   claim if @is_inner(start) and result is some(home) { @is_home(home, target) }
 
   var current = start
-  if @faces[start].hull_edge() is some(edge) { current = @faces[start].neighbors[edge] }
+  if @faces[start].border_edge() is some(edge) { current = @faces[start].neighbors[edge] }
   for _ in 0..=max_steps {
     invariant if @is_inner(start) { @is_inner(current) or @is_beyond_a_border(target) }
 
     face = @faces[current]
-    if face.hull_edge() is not none { return current }
+    if face.border_edge() is not none { return current }
     exit =
       [0, 1, 2].find_where(edge => @side_of_edge(face, edge, target) is :right) else return current
     prove @is_inner(face.neighbors[exit]) or @is_border(Edge { face: current, index: exit })
@@ -127,9 +128,9 @@ fn Net.inner_edges(self) -> List<(Position, Position)> {
 
   var edges = List<(Position, Position)>()
   for face in @faces {
-    if face.hull_edge() is not none { continue }
+    if face.border_edge() is not none { continue }
     for index, neighbor in face.neighbors {
-      if @goes_right(face, index) and @faces[neighbor].hull_edge() is none {
+      if @goes_right(face, index) and @faces[neighbor].border_edge() is none {
         edges.push((@position(face.corners[index]), @position(face.corners[next(index)])))
       }
     }

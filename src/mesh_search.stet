@@ -19,7 +19,7 @@ fn Net.faces_at(self, position: Position, index: Index) -> List<Int> {
   home = @locate(position, index)
   proof beyond_a_border_is_outside(self, position)
   face = @faces[home]
-  if face.hull_edge() is not none {
+  if face.border_edge() is not none {
     proof no_face_holds_the_outside(self, position)
     return []
   }
@@ -34,7 +34,7 @@ fn Net.faces_at(self, position: Position, index: Index) -> List<Int> {
   if [0, 1, 2].find_where(each => @side_of_edge(face, each, position) is :on) is some(edge) {
     proof neighbor_holds(self, home, edge, position)
     neighbor = face.neighbors[edge]
-    if @faces[neighbor].hull_edge() is none { found.push(neighbor) }
+    if @faces[neighbor].border_edge() is none { found.push(neighbor) }
   }
 
   proof edges_meet_at_corners(@shape(home), position)

@@ -1,4 +1,13 @@
 // The rim of some soundings, and the edge that a position faces or the corner that it's off.
+//
+// Four words are used for the rim:
+// - The *outline* is the whole of it. That's a ring around the triangles, or a straight track.
+// - An *outer edge* is one edge of the outline, given as the soundings at its ends. Hazards name
+//   it.
+// - A *border* is an outer edge as a mesh stores it: a side of a face, with no triangle across it.
+//   A track has no faces, so it has no borders.
+// - The *hull* is the smallest convex shape that holds all the positions. It's what the borders
+//   ought to trace, and only the check in hull.stet speaks of it.
 import ./geometry { area, dot, is_ahead, leads_away, side_of }
 import ./ring { Ring }
 import ./rounding { Step, printed_depth }
