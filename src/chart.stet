@@ -1,13 +1,14 @@
 // Restores the omitted soundings that a selection would hide, and keeps those that are asked for.
 import parallel
 import ./grid { Grid }
-import ./mesh { Mesh, are_vertices_of, outline_shows_the_inside }
-import ./outline { OuterEdge, faces, is_beside }
+import ./mesh { Mesh }
 import ./rounding { Step }
+import ./screen {
+  Hazard, Screen, a_screen_hides_the_shallower, find_screen, shows, applies_among_fewer,
+}
 import ./selection { Omission, are_shallowest_first, is_justified, is_spaced, select }
 import ./sounding { Position, Sounding, is_at_any, is_in_line_order }
 import ./spacing { Spacing }
-import ./triangle { Triangle, is_outside }
 
 // A full chart restores whatever the measured depths hide. A lean one goes by the printed numbers,
 // which are rounded to this step, and holds back a find that's close to one just restored.
@@ -20,42 +21,6 @@ fn Style.step(self) -> Step {
   match self {
     :full => 1
     :lean(step) => step
-  }
-}
-
-// The printed depths that hid a sounding.
-pub type Screen = corners(Triangle) | outline(OuterEdge) | off(Sounding)
-
-// A restored sounding, and what hid it.
-pub data Hazard { sounding: Sounding, screen: Screen }
-
-spec fn Screen.soundings(self) -> [Sounding] {
-  match self {
-    :corners(triangle) => triangle.corners
-    :outline(edge) => [edge.start, edge.end]
-    :off(corner) => [corner]
-  }
-}
-
-spec fn Screen.hides(self, sounding: Sounding, step: Step) -> Bool {
-  match self {
-    :corners(triangle) => triangle.holds(sounding.position) and triangle.hides(sounding, step)
-    :outline(edge) => is_beside(sounding.position, edge) and edge.hides(sounding, step)
-    :off(corner) => corner.position != sounding.position and corner.hides(sounding, step)
-  }
-}
-
-// None of `soundings` is on an edge's outer side or off a track's line, or is nearer to `position`
-// than the corner that it's off.
-spec fn Screen.is_clear_of(self, soundings: [Sounding], position: Position) -> Bool {
-  opaque
-
-  match self {
-    :corners(_) => true
-    :outline(edge) => (faces(position, edge)
-        and every each in soundings { edge.admits(each.position) })
-      or every each in soundings { edge.is_in_line_with(each.position) }
-    :off(corner) => corner.is_nearest_to(position, soundings)
   }
 }
 
@@ -111,10 +76,6 @@ pub spec fn Chart.times_printed(self, sounding: Sounding) -> Int {
     + @kept.count_of(sounding)
 }
 
-spec fn shows(mesh: Mesh, sounding: Sounding, step: Step) -> Bool {
-  find_screen(mesh, sounding, step) is none and may_be_omitted(sounding, mesh, step)
-}
-
 spec fn hides_none(mesh: Mesh, omitted: [Omission], step: Step) -> Bool {
   every omission in omitted { shows(mesh, omission.sounding, step) }
 }
@@ -130,30 +91,6 @@ spec fn Chart.has_real_holders(self, spacing: Spacing) -> Bool {
   every sounding, holder in @holders {
     @style is :lean(_) and @restores(holder) and spacing.covers(holder, sounding)
   }
-}
-
-// Some triangle holds the sounding, unless it's outside them all, and none that holds it hides it.
-// Nor does an edge of the outline, or a corner that it's off. This doesn't rely on a search. For a
-// sounding that's at a vertex, see `prints_the_shallowest`.
-spec fn may_be_omitted(sounding: Sounding, mesh: Mesh, step: Step) -> Bool {
-  opaque
-
-  position = sounding.position
-  has_shallow_corner = any triangle: Triangle {
-    mesh.has(triangle)
-      and triangle.holds(position)
-      and not triangle.hides(sounding, step)
-      and every corner in triangle.corners { mesh.vertices().has(corner) }
-  }
-
-  is_hidden = any triangle: Triangle {
-    mesh.has(triangle) and triangle.holds(position) and triangle.hides(sounding, step)
-  }
-
-  (has_shallow_corner or is_outside(position, mesh.vertices()))
-    and (not is_hidden or is_at_any(position, mesh.vertices()))
-    and mesh.outline_shows(sounding, step)
-    and mesh.corner_shows(sounding, step)
 }
 
 pub spec fn Chart.restores(self, sounding: Sounding) -> Bool {
@@ -174,9 +111,9 @@ spec fn Chart.has_real_hazards(self) -> Bool {
   opaque
 
   every hazard in @hazards {
-    hazard.screen.hides(hazard.sounding, @style.step())
-      and (every corner in hazard.screen.soundings() { @prints(corner) })
-      and hazard.screen.is_clear_of(@selected, hazard.sounding.position)
+    hazard.screen.applies_at(hazard.sounding.position, @selected)
+      and hazard.screen.hides(hazard.sounding, @style.step())
+      and every corner in hazard.screen.soundings() { @prints(corner) }
   }
 }
 
@@ -510,7 +447,7 @@ fn Chart.restore_hidden(edit self, spacing: Spacing) -> Bool {
       still_omitted.push(omission)
     } else {
       hazard = Hazard { sounding, screen: screen.value }
-      proof stays_clear(hazard, @mesh.vertices(), @selected)
+      proof applies_among_fewer(hazard, @mesh.vertices(), @selected)
       prove hazard.screen.hides(sounding, @style.step())
       prove every corner in hazard.screen.soundings() { @prints(corner) }
       prove is_no_deeper_than(sounding, still_omitted) by {
@@ -552,47 +489,6 @@ fn find_screens(mesh: Mesh, omitted: [Omission], step: Step) -> List<Box<Screen>
     omitted,
     each => find_screen(mesh, each.sounding, step).map(screen => Box.of(screen)),
   )
-}
-
-fn find_screen(mesh: Mesh, sounding: Sounding, step: Step) -> Screen? {
-  claim if result is some(screen) {
-    screen.hides(sounding, step)
-      and every corner in screen.soundings() { mesh.vertices().has(corner) }
-  } else {
-    every triangle in mesh.triangles_at(sounding.position) { not triangle.hides(sounding, step) }
-  }
-
-  claim if result is none { may_be_omitted(sounding, mesh, step) }
-  claim if result is some(:corners(triangle)) { mesh.triangles_at(sounding.position).has(triangle) }
-  claim if result is some(:outline(edge)) { mesh.has_faced_edge(sounding.position, edge) }
-  claim if result is some(:off(corner)) { mesh.has_corner_off(sounding.position, corner) }
-  claim if result is some(screen) { screen.is_clear_of(mesh.vertices(), sounding.position) }
-
-  triangles = mesh.triangles_at(sounding.position)
-  if triangles.is_empty() {
-    if mesh.edge_faced_from(sounding.position) is some(edge) {
-      return if edge.hides(sounding, step) { :outline(edge) } else { none }
-    }
-
-    corner = try mesh.corner_off(sounding.position)
-    return if corner.hides(sounding, step) { :off(corner) } else { none }
-  }
-
-  proof outline_shows_the_inside(mesh, sounding, step)
-  :corners(try triangles.first_where(triangle => triangle.hides(sounding, step)))
-}
-
-proof fn a_screen_hides_the_shallower(mesh: Mesh, hazard: Hazard, other: Sounding, step: Step) {
-  require other.position == hazard.sounding.position
-  claim if find_screen(mesh, hazard.sounding, step) == hazard.screen {
-    hazard.sounding.depth <= other.depth or not shows(mesh, other, step)
-  }
-}
-
-proof fn stays_clear(hazard: Hazard, vertices: [Sounding], selected: [Sounding]) {
-  require hazard.screen.is_clear_of(vertices, hazard.sounding.position)
-  require every each in selected { is_at_any(each.position, vertices) }
-  claim hazard.screen.is_clear_of(selected, hazard.sounding.position)
 }
 
 proof fn building_on_hides_no_more(chart: Chart, earlier: Chart, mesh: Mesh) {

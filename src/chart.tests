@@ -1,4 +1,5 @@
 import ./model
+import ./outline { OuterEdge }
 import ./samples {
   Sample, SampleSpacing, SmallDistance, cove, deep_lines, headland, parse, reef, shoals,
   sounding_at, survey_of,

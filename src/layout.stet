@@ -1,8 +1,9 @@
 // For claims: the table that a chart has to be printed as, byte for byte.
-import ./chart { Chart, Hazard }
+import ./chart { Chart }
 import ./crowding { Conflict }
 import ./outline { OuterEdge }
 import ./rounding { Step }
+import ./screen { Hazard }
 import ./selection { Omission }
 import ./sounding { Sounding }
 import ./spacing { Spacing }

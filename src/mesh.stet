@@ -11,7 +11,6 @@ import ./geometry {
 import ./hull { Border, is_hull }
 import ./outline { OuterEdge, Outline, faces }
 import ./ring { Ring, is_convex }
-import ./rounding { Step }
 import ./sounding { Position, Sounding, have_distinct_positions, is_at_any }
 import ./stacking { floor, over_floor, over_roof, roof }
 import ./track { Track, faces_track, is_no_track, stops_make_no_triangle }
@@ -47,20 +46,6 @@ pub spec fn Mesh.has_corner_off(self, position: Position, corner: Sounding) -> B
     and (every edge: OuterEdge { not @has_faced_edge(position, edge) })
     and @vertices().has(corner)
     and corner.is_nearest_to(position, @vertices())
-}
-
-// The sounding is off no corner that's deeper once it's rounded.
-pub spec fn Mesh.corner_shows(self, sounding: Sounding, step: Step) -> Bool {
-  every corner: Sounding {
-    not (@has_corner_off(sounding.position, corner) and corner.hides(sounding, step))
-  }
-}
-
-// The sounding faces no edge of the outline whose ends are both deeper once they're rounded.
-pub spec fn Mesh.outline_shows(self, sounding: Sounding, step: Step) -> Bool {
-  every edge: OuterEdge {
-    not (@has_faced_edge(sounding.position, edge) and edge.hides(sounding, step))
-  }
 }
 
 // Where soundings share a position, the shallowest is the corner.

@@ -136,33 +136,21 @@ proof fn borders_are_the_outline(net: Net, borders: [Edge], edges: [OuterEdge]) 
 }
 
 // A position that faces the outline is in no triangle.
-pub proof fn outline_shows_the_inside(mesh: Mesh, sounding: Sounding, step: Step) {
-  claim is_outside(sounding.position, mesh.vertices()) or mesh.outline_shows(sounding, step)
-
-  prove every edge: OuterEdge {
-    if mesh.is_bounded_by(edge) and faces(sounding.position, edge) {
-      is_outside(sounding.position, mesh.vertices())
-    }
-  } by {
-    beyond_a_line_is_outside(
-      sounding.position,
-      mesh.vertices(),
-      edge.start.position,
-      edge.end.position,
-    )
+pub proof fn only_the_outside_faces(mesh: Mesh, point: Position) {
+  claim every edge: OuterEdge {
+    if mesh.has_faced_edge(point, edge) { is_outside(point, mesh.vertices()) }
   }
 
   prove every edge: OuterEdge {
-    if faces_track(sounding.position, edge, mesh.vertices()) {
-      is_outside(sounding.position, mesh.vertices())
-    }
+    if mesh.is_bounded_by(edge) and faces(point, edge) { is_outside(point, mesh.vertices()) }
   } by {
-    nothing_is_inside_a_line(
-      sounding.position,
-      mesh.vertices(),
-      edge.start.position,
-      edge.end.position,
-    )
+    beyond_a_line_is_outside(point, mesh.vertices(), edge.start.position, edge.end.position)
+  }
+
+  prove every edge: OuterEdge {
+    if faces_track(point, edge, mesh.vertices()) { is_outside(point, mesh.vertices()) }
+  } by {
+    nothing_is_inside_a_line(point, mesh.vertices(), edge.start.position, edge.end.position)
   }
 }
 

@@ -1,9 +1,10 @@
 // Prints the results as one CSV table.
 import io
-import ./chart { Chart, Hazard }
+import ./chart { Chart }
 import ./crowding { Conflict }
 import ./layout { conflict_line, hazard_line, kept_line, omitted_line, selected_line, table_of }
 import ./rounding { Step, printed_depth }
+import ./screen { Hazard }
 import ./selection { Omission }
 import ./sounding { Coordinate, Depth, Sounding }
 import ./spacing { Distance, Spacing }
