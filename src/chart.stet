@@ -1,12 +1,10 @@
 // Restores the omitted soundings that a selection would hide, and keeps those that are asked for.
-import parallel
-import ./grid { Grid }
 import ./mesh { Mesh }
 import ./rounding { Step }
 import ./screen {
-  Hazard, Screen, a_screen_hides_the_shallower, find_screen, shows, applies_among_fewer,
+  Hazard, are_all_finds, find_hazards, finds_are_real, finds_have_the_shallower, shows,
 }
-import ./selection { Omission, are_shallowest_first, is_justified, is_spaced, select }
+import ./selection { Omission, Selection, are_shallowest_first, is_justified, is_spaced, select }
 import ./sounding { Position, Sounding, is_at_any, is_in_line_order }
 import ./spacing { Spacing }
 
@@ -117,31 +115,21 @@ spec fn Chart.has_real_hazards(self) -> Bool {
   }
 }
 
-// No depth is printed at a position where a shallower one was measured and omitted.
-spec fn Chart.prints_the_shallowest(self) -> Bool {
+// None of `soundings` is at a position where a shallower one is omitted.
+spec fn Chart.omits_none_shallower(self, soundings: [Sounding]) -> Bool {
   opaque
 
-  every printed: Sounding {
+  every sounding in soundings {
     every omission in @omitted {
-      if @prints(printed) and printed.position == omission.sounding.position {
-        printed.depth <= omission.sounding.depth
+      if sounding.position == omission.sounding.position {
+        sounding.depth <= omission.sounding.depth
       }
     }
   }
 }
 
-// The same, for all but the kept soundings. This holds all the while that a chart is being made.
-spec fn Chart.finds_the_shallowest(self) -> Bool {
-  opaque
-
-  every found: Sounding {
-    every omission in @omitted {
-      if (@selected.has(found) or @restores(found))
-          and found.position == omission.sounding.position {
-        found.depth <= omission.sounding.depth
-      }
-    }
-  }
+spec fn Chart.selected_or_restored(self) -> [Sounding] {
+  @selected + @hazards.map(hazard => hazard.sounding)
 }
 
 // The chart has the same selection as `earlier`, and starts with its hazards. It omits no more.
@@ -190,7 +178,7 @@ pub fn Chart.new(
   claim result.mesh == Mesh(result.printed())
     and hides_none(result.mesh, result.omitted, style.step())
   claim result.has_real_hazards()
-  claim result.prints_the_shallowest()
+  claim result.omits_none_shallower(result.printed())
   claim if is_in_line_order(survey) { result.adds_only_omissions(spacing) }
 
   // Nowhere was the water measured shallower than all the numbers that are printed nearby.
@@ -238,7 +226,7 @@ fn chart_without_requests(survey: [Sounding], spacing: Spacing, style: Style) ->
   claim result.has_real_holders(spacing) and result.has_real_hazards()
   claim result.mesh == Mesh(result.printed())
     and hides_none(result.mesh, result.omitted, style.step())
-  claim result.finds_the_shallowest()
+  claim result.omits_none_shallower(result.selected_or_restored())
   claim every sounding in survey {
     any cover in result.selected { spacing.covers(cover, sounding) }
   }
@@ -254,7 +242,7 @@ fn chart_without_requests(survey: [Sounding], spacing: Spacing, style: Style) ->
   }
 
   // Whatever covers an omitted sounding would cover a deeper one at its position too.
-  prove chart.finds_the_shallowest()
+  prove chart.omits_none_shallower(chart.selected_or_restored())
   prove chart.printed() == chart.selected
 
   // A restored hazard makes new triangles and a new outline, which can hide another sounding.
@@ -276,7 +264,7 @@ fn Chart.restore_hidden_by_kept(edit self, spacing: Spacing) {
   claim @builds_on(old self) and @requested == old @requested
   claim every sounding: Sounding { @mentions(sounding) == (old self).mentions(sounding) }
   claim @mesh == Mesh(@printed()) and hides_none(@mesh, @omitted, @style.step())
-  claim @prints_the_shallowest()
+  claim @omits_none_shallower(@printed())
 
   loop {
     invariant @is_ready_to_search(spacing) and @keeps_only_for_requests()
@@ -289,7 +277,7 @@ fn Chart.restore_hidden_by_kept(edit self, spacing: Spacing) {
 spec fn Chart.is_ready_to_search(self, spacing: Spacing) -> Bool {
   @has_real_hazards()
     and @has_real_holders(spacing)
-    and @finds_the_shallowest()
+    and @omits_none_shallower(@selected_or_restored())
     and are_shallowest_first(@omitted)
 }
 
@@ -311,13 +299,7 @@ fn Chart.keep_shallower(edit self) -> Bool {
   claim @has_only_kept(old self)
   claim if (old self).keeps_only_for_requests() { @keeps_only_for_requests() }
   claim result or identical(self, old self)
-  claim result or every sounding in @kept {
-    every omission in @omitted {
-      if sounding.position == omission.sounding.position {
-        sounding.depth <= omission.sounding.depth
-      }
-    }
-  }
+  claim result or @omits_none_shallower(@kept)
 
   deepest = deepest_depths(@kept)
   @keep_where(sounding => deepest.get(sounding.position) is some(depth) and sounding.depth < depth)
@@ -385,7 +367,10 @@ fn Chart.restore_hidden(edit self, spacing: Spacing) -> Bool {
   claim @holds_back_all_hidden_by(@mesh)
   claim are_shallowest_first(@omitted) and @has_real_holders(spacing)
   claim @has_real_hazards()
-  claim if (old self).finds_the_shallowest() { @finds_the_shallowest() }
+  claim if (old self).omits_none_shallower((old self).selected_or_restored()) {
+    @omits_none_shallower(@selected_or_restored())
+  }
+
   claim every sounding: Sounding { @mentions(sounding) == (old self).mentions(sounding) }
   claim result or @hazards == old @hazards
 
@@ -396,99 +381,82 @@ fn Chart.restore_hidden(edit self, spacing: Spacing) -> Bool {
     }
   }
 
-  screens = find_screens(@mesh, @omitted, @style.step())
-  var still_omitted = List<Omission>(), just_restored = Grid(spacing)
-  for at, omission in @omitted {
-    invariant every counted: Sounding {
-      @hazards.count(each => each.sounding == counted)
-          + still_omitted.count(each => each.sounding == counted)
-        == (old @hazards).count(each => each.sounding == counted)
-          + @omitted[..at].count(each => each.sounding == counted)
-    }
+  finds = find_hazards(@mesh, @omitted, @style.step())
+  if finds.is_empty() { return false }
+  proof finds_are_real(finds, @mesh, @omitted, @style.step(), @selected)
+  proof finds_have_the_shallower(finds, @mesh, @omitted, @style.step())
+  choice = @style.choose(finds.map(find => find.sounding), spacing)
+  @restore(finds, choice.selected)
+  @hold_back(choice.omitted)
+  prove @omits_none_shallower(choice.selected)
+  prove every each in @selected_or_restored() {
+    (old self).selected_or_restored().has(each) or choice.selected.has(each)
+  }
 
-    invariant every hazard in @hazards {
-      (old @hazards).has(hazard)
-        or find_screen(@mesh, hazard.sounding, @style.step()) == hazard.screen
-    }
+  true
+}
 
-    invariant every vertex in @mesh.vertices() { @prints(vertex) }
-    invariant @has_real_hazards() and @has_real_holders(spacing)
-    invariant still_omitted.size + just_restored.members.size <= at
-    invariant every member in just_restored.members {
-      @style is :lean(_)
-        and @restores(member)
-        and every later in @omitted[at..] { member.depth <= later.sounding.depth }
-    }
+// Chooses which of a search's finds to restore. A lean chart thins them just as the survey was
+// thinned, so a find that's left out is held back by its cover.
+fn Style.choose(self, take finds: List<Sounding>, spacing: Spacing) -> Selection {
+  claim is_justified(result.omitted, result.selected, spacing)
+  claim self is :lean(_) or result.omitted.is_empty()
+  claim every chosen in result.selected { finds.has(chosen) }
+  claim every find in finds {
+    result.selected.has(find) or any omission in result.omitted { omission.sounding == find }
+  }
 
-    invariant are_shallowest_first(still_omitted) and every kept in still_omitted {
-      every later in @omitted[at..] { kept.sounding.depth <= later.sounding.depth }
-    }
-
-    invariant every kept in still_omitted {
-      shows(@mesh, kept.sounding, @style.step())
-        or (@holders.has(kept.sounding)
-          and any member in just_restored.members { spacing.covers(member, kept.sounding) })
-    }
-
-    invariant every hazard in @hazards {
-      (old @hazards).has(hazard)
-        or (is_no_deeper_than(hazard.sounding, still_omitted)
-          and every later in @omitted[at..] { hazard.sounding.depth <= later.sounding.depth })
-    }
-
-    sounding = omission.sounding
-    screen = screens[at] else {
-      still_omitted.push(omission)
-      continue
-    }
-
-    if sounding.nearest(just_restored.covering(sounding)) is some(holder) {
-      @holders[sounding] = holder
-      still_omitted.push(omission)
-    } else {
-      hazard = Hazard { sounding, screen: screen.value }
-      proof applies_among_fewer(hazard, @mesh.vertices(), @selected)
-      prove hazard.screen.hides(sounding, @style.step())
-      prove every corner in hazard.screen.soundings() { @prints(corner) }
-      prove is_no_deeper_than(sounding, still_omitted) by {
-        prove every kept in still_omitted {
-          if kept.sounding.position == sounding.position { sounding.depth <= kept.sounding.depth }
-        } by {
-          a_screen_hides_the_shallower(@mesh, hazard, kept.sounding, @style.step())
-        }
+  // Whatever holds back a find would hold back a deeper one at its position too.
+  claim every chosen in result.selected {
+    every find in finds {
+      if find.position == chosen.position and find.depth < chosen.depth {
+        result.selected.has(find)
       }
-
-      @hazards.push(hazard)
-      if @style is :lean(_) { just_restored.add(sounding) }
     }
   }
 
-  has_restored = still_omitted.size < @omitted.size
-  @omitted = still_omitted
-  has_restored
-}
-
-spec fn is_no_deeper_than(sounding: Sounding, omitted: [Omission]) -> Bool {
-  every each in omitted {
-    each.sounding.position != sounding.position or sounding.depth <= each.sounding.depth
+  match self {
+    :full => Selection { selected: finds, omitted: [] }
+    :lean(_) => select(finds, spacing)
   }
 }
 
-// This is most of a search's work. Few soundings are hidden, so a box keeps the list small.
-fn find_screens(mesh: Mesh, omitted: [Omission], step: Step) -> List<Box<Screen>?> {
-  claim result.size == omitted.size
-  claim every at, omission in omitted {
-    if result[at] is some(screen) {
-      find_screen(mesh, omission.sounding, step) == screen.value
-    } else {
-      shows(mesh, omission.sounding, step)
-    }
+// Moves the finds that were chosen from the omitted soundings to the hazards.
+fn Chart.restore(edit self, finds: [Hazard], chosen: [Sounding]) {
+  proved require every sounding in chosen {
+    finds.count(each => each.sounding == sounding)
+      == @omitted.count(each => each.sounding == sounding)
   }
 
-  parallel.map(
-    omitted,
-    each => find_screen(mesh, each.sounding, step).map(screen => Box.of(screen)),
-  )
+  claim identical(self, Chart { ..old self, hazards: @hazards, omitted: @omitted })
+  claim @hazards == old @hazards + finds.filter(each => chosen.has(each.sounding))
+  claim @omitted == (old @omitted).filter(each => not chosen.has(each.sounding))
+  claim every sounding: Sounding { @mentions(sounding) == (old self).mentions(sounding) }
+
+  restored = Set.of(chosen)
+  hazards = finds.filter(each => restored.has(each.sounding))
+  spec before = @omitted
+  @omitted.retain(each => not restored.has(each.sounding))
+  prove every sounding: Sounding {
+    hazards.count(each => each.sounding == sounding)
+        + @omitted.count(each => each.sounding == sounding)
+      == before.count(each => each.sounding == sounding)
+  } by {
+    cases chosen.has(sounding)
+  }
+
+  @hazards.append(hazards)
+}
+
+fn Chart.hold_back(edit self, finds: [Omission]) {
+  claim identical(self, Chart { ..old self, holders: @holders })
+  claim every sounding, _ in old @holders { @holders.has(sounding) }
+  claim every find in finds { @holders.has(find.sounding) }
+  claim every sounding, holder in @holders {
+    (old @holders).get(sounding) == holder or finds.has(Omission { sounding, cover: holder })
+  }
+
+  for Omission { sounding, cover } in finds { @holders[sounding] = cover }
 }
 
 proof fn building_on_hides_no_more(chart: Chart, earlier: Chart, mesh: Mesh) {

@@ -1,7 +1,9 @@
 // Finds the printed depths that hide an omitted sounding, by making the water there look deeper.
+import parallel
 import ./mesh { Mesh, only_the_outside_faces }
 import ./outline { OuterEdge, faces, is_beside }
 import ./rounding { Step }
+import ./selection { Omission }
 import ./sounding { Position, Sounding, is_at_any }
 import ./triangle { Triangle, is_outside }
 
@@ -56,7 +58,7 @@ pub spec fn shows(mesh: Mesh, sounding: Sounding, step: Step) -> Bool {
 
 // Some triangle holds the sounding, unless it's outside them all, and none that holds it hides it.
 // Nor does an edge of the outline, or a corner that it's off. This doesn't rely on a search. For a
-// sounding that's at a vertex, see the chart's `prints_the_shallowest`.
+// sounding that's at a vertex, see the chart's `omits_none_shallower`.
 spec fn may_be_omitted(sounding: Sounding, mesh: Mesh, step: Step) -> Bool {
   opaque
 
@@ -92,7 +94,51 @@ spec fn corner_shows(mesh: Mesh, sounding: Sounding, step: Step) -> Bool {
   }
 }
 
-pub fn find_screen(mesh: Mesh, sounding: Sounding, step: Step) -> Screen? {
+// `finds` has just those omitted soundings that the mesh hides, each with its screen.
+pub spec fn are_all_finds(finds: [Hazard], mesh: Mesh, omitted: [Omission], step: Step) -> Bool {
+  (every find in finds {
+    find_screen(mesh, find.sounding, step) == find.screen
+      and finds.count(each => each.sounding == find.sounding)
+        == omitted.count(each => each.sounding == find.sounding)
+  })
+    and every omission in omitted {
+      shows(mesh, omission.sounding, step)
+        or any find in finds { find.sounding == omission.sounding }
+    }
+}
+
+pub fn find_hazards(mesh: Mesh, omitted: [Omission], step: Step) -> List<Hazard> {
+  claim are_all_finds(result, mesh, omitted, step)
+
+  screens = find_screens(mesh, omitted, step)
+  var finds = List<Hazard>()
+  for at, Omission { sounding, .. } in omitted {
+    invariant are_all_finds(finds, mesh, omitted[..at], step)
+
+    if screens[at] is some(screen) { finds.push(Hazard { sounding, screen: screen.value }) }
+  }
+
+  finds
+}
+
+// This is most of a search's work. Few soundings are hidden, so a box keeps the list small.
+fn find_screens(mesh: Mesh, omitted: [Omission], step: Step) -> List<Box<Screen>?> {
+  claim result.size == omitted.size
+  claim every at, omission in omitted {
+    if result[at] is some(screen) {
+      find_screen(mesh, omission.sounding, step) == screen.value
+    } else {
+      shows(mesh, omission.sounding, step)
+    }
+  }
+
+  parallel.map(
+    omitted,
+    each => find_screen(mesh, each.sounding, step).map(screen => Box.of(screen)),
+  )
+}
+
+fn find_screen(mesh: Mesh, sounding: Sounding, step: Step) -> Screen? {
   claim if result is some(screen) {
     screen.hides(sounding, step)
       and every corner in screen.soundings() { mesh.vertices().has(corner) }
@@ -120,15 +166,52 @@ pub fn find_screen(mesh: Mesh, sounding: Sounding, step: Step) -> Screen? {
   :corners(try triangles.first_where(triangle => triangle.hides(sounding, step)))
 }
 
-pub proof fn a_screen_hides_the_shallower(mesh: Mesh, hazard: Hazard, other: Sounding, step: Step) {
+proof fn a_screen_hides_the_shallower(mesh: Mesh, hazard: Hazard, other: Sounding, step: Step) {
   require other.position == hazard.sounding.position
   claim if find_screen(mesh, hazard.sounding, step) == hazard.screen {
     hazard.sounding.depth <= other.depth or not shows(mesh, other, step)
   }
 }
 
-pub proof fn applies_among_fewer(hazard: Hazard, vertices: [Sounding], selected: [Sounding]) {
+proof fn applies_among_fewer(hazard: Hazard, vertices: [Sounding], selected: [Sounding]) {
   require hazard.screen.applies_at(hazard.sounding.position, vertices)
   require every each in selected { is_at_any(each.position, vertices) }
   claim hazard.screen.applies_at(hazard.sounding.position, selected)
+}
+
+pub proof fn finds_are_real(
+  finds: [Hazard],
+  mesh: Mesh,
+  omitted: [Omission],
+  step: Step,
+  selected: [Sounding],
+) {
+  require are_all_finds(finds, mesh, omitted, step)
+  require every each in selected { is_at_any(each.position, mesh.vertices()) }
+  claim every find in finds {
+    find.screen.applies_at(find.sounding.position, selected)
+      and find.screen.hides(find.sounding, step)
+      and every corner in find.screen.soundings() { mesh.vertices().has(corner) }
+  } by {
+    applies_among_fewer(find, mesh.vertices(), selected)
+  }
+}
+
+pub proof fn finds_have_the_shallower(
+  finds: [Hazard],
+  mesh: Mesh,
+  omitted: [Omission],
+  step: Step,
+) {
+  require are_all_finds(finds, mesh, omitted, step)
+  claim every find in finds {
+    every omission in omitted {
+      if omission.sounding.position == find.sounding.position
+          and omission.sounding.depth < find.sounding.depth {
+        any other in finds { other.sounding == omission.sounding }
+      }
+    }
+  } by {
+    a_screen_hides_the_shallower(mesh, find, omission.sounding, step)
+  }
 }
