@@ -133,5 +133,14 @@ pub fn Mesh.corner_off(self, position: Position) -> Sounding? {
 pub fn Mesh.edges(self) -> List<(Position, Position)> {
   claim every pair in result { pair.0 != pair.1 }
 
-  @net.inner_edges() + @outline.edges()
+  var edges = @outline.bare_edges()
+  for face in @net.faces {
+    for index, start in face.corners {
+      if @net.goes_right(face, index) {
+        edges.push((@net.position(start), @net.position(face.corners[next(index)])))
+      }
+    }
+  }
+
+  edges
 }

@@ -122,23 +122,6 @@ fn Net.outer_edges(self) -> List<OuterEdge> {
   edges
 }
 
-// Returns the positions at the ends of each edge that two triangles share, once.
-fn Net.inner_edges(self) -> List<(Position, Position)> {
-  claim every pair in result { pair.0 != pair.1 }
-
-  var edges = List<(Position, Position)>()
-  for face in @faces {
-    if face.border_edge() is not none { continue }
-    for index, neighbor in face.neighbors {
-      if @goes_right(face, index) and @faces[neighbor].border_edge() is none {
-        edges.push((@position(face.corners[index]), @position(face.corners[next(index)])))
-      }
-    }
-  }
-
-  edges
-}
-
 spec fn Net.has_outline(self, outline: Outline) -> Bool {
   match outline {
     :ring(ring) => is_no_track(@vertices)

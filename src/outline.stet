@@ -116,12 +116,12 @@ pub fn Outline.corner_at(self, point: Position) -> Sounding? {
   }
 }
 
-// Returns the positions at the ends of each edge.
-pub fn Outline.edges(self) -> List<(Position, Position)> {
+// Returns the positions at the ends of each edge that belongs to no triangle.
+pub fn Outline.bare_edges(self) -> List<(Position, Position)> {
   claim every pair in result { pair.0 != pair.1 }
 
   match self {
-    :ring(ring) => ring.edges.map(edge => (edge.start.position, edge.end.position))
+    :ring(_) => []
     :track(track) => track.edges()
   }
 }

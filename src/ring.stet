@@ -89,7 +89,7 @@ fn Quarter.edges_at_likely_corners(self, point: Position) -> List<OuterEdge> {
   [0, at - 1, at, @edges.size - 1].filter_map(i => @edges.get(i))
 }
 
-pub type Ring { pub readonly edges: List<OuterEdge>, quarters: List<Quarter> }
+pub type Ring { pub readonly edges: ProofOnly<List<OuterEdge>>, quarters: List<Quarter> }
   claim is_convex(@edges)
   claim every quarter in @quarters { quarter.is_part_of(@edges) }
   claim every edge in @edges {
@@ -105,7 +105,7 @@ pub fn Ring.new(edges: [OuterEdge]) -> Ring {
   proved require is_convex(edges)
   claim result.edges == edges
 
-  Ring { edges, quarters: Heading.all.map(heading => Quarter(edges, heading)) }
+  Ring { edges: proof_only(edges), quarters: Heading.all.map(heading => Quarter(edges, heading)) }
 }
 
 // Returns the edge that `point` faces. It can't face two.
