@@ -7,7 +7,7 @@ test "conflicts are the model's" {
     (survey, spacing) = shoals(seed)
     chart = Chart(survey, spacing)
     hazards = chart.hazards.map(hazard => hazard.sounding)
-    found = find_conflicts(chart, spacing).map(conflict => (conflict.hazard, conflict.other))
+    found = find_conflicts(chart, spacing).map(conflict => (conflict.added, conflict.other))
     expect found == model.conflicts(chart.selected, hazards, spacing)
     count += found.size
 
@@ -32,7 +32,7 @@ test "a kept number never overprints one at the nearest position without a confl
   chart = Chart(survey, spacing, :full, survey.map(each => Int(each.line)))
   listed = find_conflicts(chart, spacing)
     .filter(each => not chart.selected.has(each.other))
-    .map(each => (each.hazard.position, each.other.position))
+    .map(each => (each.added.position, each.other.position))
   for kept in chart.kept {
     here = kept.position
     nearest = kept.nearest(survey.filter(each => each.position != here)) else continue
@@ -47,6 +47,6 @@ test "hazards at one position are all printed, and conflict with the shallowest"
   survey = parse(reef + "0,1,49\n0,1,30\n0,1,30\n")
   spacing = Spacing { base: 10 }
   conflicts = find_conflicts(Chart(survey, spacing), spacing)
-  expect conflicts.map(each => "{each.hazard.line}-{each.other.line}").join(" ")
+  expect conflicts.map(each => "{each.added.line}-{each.other.line}").join(" ")
     == "6-1 6-7 6-5 7-1 5-1"
 }

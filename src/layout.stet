@@ -70,10 +70,10 @@ pub spec fn kept_line(sounding: Sounding, step: Step, is_requested: Bool) -> [u8
 pub spec fn conflict_line(conflict: Conflict, spacing: Spacing) -> [u8] {
   opaque
 
-  Conflict { hazard, other } = conflict
-  reach = spacing.at(min(hazard.depth, other.depth))
+  Conflict { added, other } = conflict
+  reach = spacing.at(min(added.depth, other.depth))
   reason = "crowds line {other.line} at depth {other.depth}"
-  "conflict,{measured(hazard)},,{other.line},{reach},{reason}\n"
+  "conflict,{measured(added)},,{other.line},{reach},{reason}\n"
 }
 
 pub spec fn omitted_line(omission: Omission, spacing: Spacing, chart: Chart) -> [u8] {

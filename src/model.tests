@@ -227,28 +227,28 @@ pub fn holders(sounding: Sounding, all: [Search]) -> List<Sounding> {
 
 pub fn conflicts(
   selection: [Sounding],
-  hazards: [Sounding],
+  all_added: [Sounding],
   spacing: Spacing,
 ) -> List<(Sounding, Sounding)> {
-  printed = selection + hazards
+  printed = selection + all_added
   edges = triangles(printed).flat_map(corners => sides(corners)) + track(printed)
   joins = edges.flat_map(((a, b)) => [(a.position, b.position), (b.position, a.position)])
-  tops = shallowest_of(hazards)
+  tops = shallowest_of(all_added)
   var found = List<(Sounding, Sounding)>()
-  for hazard in hazards {
+  for added in all_added {
     for other in printed {
-      if not is_crowded(hazard, other, spacing) { continue }
-      is_adjacent = tops.has(hazard)
-        and (other.position == hazard.position
-          or (tops.has(other) and joins.has((hazard.position, other.position))))
+      if not is_crowded(added, other, spacing) { continue }
+      is_adjacent = tops.has(added)
+        and (other.position == added.position
+          or (tops.has(other) and joins.has((added.position, other.position))))
 
-      if selection.has(other) or (is_adjacent and order(hazard) < order(other)) {
-        found.push((hazard, other))
+      if selection.has(other) or (is_adjacent and order(added) < order(other)) {
+        found.push((added, other))
       }
     }
   }
 
-  found.sorted_by(((hazard, other)) => (order(hazard), order(other)))
+  found.sorted_by(((added, other)) => (order(added), order(other)))
 }
 
 fn cells(sounding: Sounding) -> Text {
@@ -305,9 +305,9 @@ pub fn rows(
     found.push("kept,{cells(sounding)},{rounded(sounding, step)},,,{reason}")
   }
 
-  for (hazard, other) in conflicts(selection, hazards + kept, spacing) {
+  for (added, other) in conflicts(selection, hazards + kept, spacing) {
     reason = "crowds line {other.line} at depth {other.depth}"
-    found.push("conflict,{cells(hazard)},,{other.line},{reach(hazard, other, spacing)},{reason}")
+    found.push("conflict,{cells(added)},,{other.line},{reach(added, other, spacing)},{reason}")
   }
 
   joined = triangles(printed)

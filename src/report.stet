@@ -89,11 +89,11 @@ fn kept_row(sounding: Sounding, step: Step, is_requested: Bool) -> Text {
 fn conflict_row(conflict: Conflict, spacing: Spacing) -> Text {
   claim result == conflict_line(conflict, spacing)
 
-  Conflict { hazard, other } = conflict
+  Conflict { added, other } = conflict
   Row {
-    ..Row(:conflict, hazard),
+    ..Row(:conflict, added),
     near: other.line,
-    spacing: spacing.at(min(hazard.depth, other.depth)),
+    spacing: spacing.at(min(added.depth, other.depth)),
     reason: "crowds line {other.line} at depth {other.depth}",
   }.text()
 }
