@@ -51,8 +51,13 @@ pub proof fn has_length(a: Position, b: Position) {
   claim dot(a, b, a, b) > 0
 }
 
-// Orders positions from left to right. The axis leans a little, so that no edge is upright.
-pub fn sweep(position: Position) -> i128 { i128(position.x) * (1 << 62) + position.y }
+// A coordinate's 18 digits are less than 2^60, so two differ by less than 2^61. This has a bit to
+// spare.
+pub const offset_bits = 62
+
+// Orders positions from left to right. The axis leans a little, so that no edge is upright: a step
+// of one in x outweighs any difference in y, so no two positions tie.
+pub fn sweep(position: Position) -> i128 { i128(position.x) * (1 << offset_bits) + position.y }
 
 pub type CircleSide = inside | on | outside
 

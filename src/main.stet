@@ -71,7 +71,7 @@ fn read_survey(take input: io.Reader) -> Survey {
       input.skip(piece.size)
     } else {
       input.skip(piece.size + 1)
-      pass_on(line, edit survey)
+      add_without_byte_order_mark(line, edit survey)
       line.clear()
     }
   }
@@ -79,11 +79,12 @@ fn read_survey(take input: io.Reader) -> Survey {
   if line.is_empty() { return survey }
 
   // If the last line can't be read, that's reported instead.
-  pass_on(line, edit survey)
+  add_without_byte_order_mark(line, edit survey)
   fail CutOff { line: survey.line_count }
 }
 
-fn pass_on(line: [u8], edit survey: Survey) {
+// Some editors start a file with a byte-order mark. It's dropped there, but not from a later line.
+fn add_without_byte_order_mark(line: [u8], edit survey: Survey) {
   survey.add_line(
     if survey.line_count == 0 { line.strip_prefix(byte_order_mark) else line } else { line }
   )

@@ -12,7 +12,7 @@ import ./hull { Border, is_hull }
 import ./outline { OuterEdge, Outline, faces }
 import ./ring { Ring, is_convex }
 import ./sounding { Position, Sounding, have_distinct_positions, is_at_any }
-import ./stacking { floor, over_floor, over_roof, roof }
+import ./stacking { floor, max_clearance, over_floor, over_roof, roof }
 import ./track { Track, faces_track, is_no_track, stops_make_no_triangle }
 import ./triangle {
   Triangle, both_sides_hold, corners_on_a_line_hold_nothing, edges_meet_at_corners, is_outside,

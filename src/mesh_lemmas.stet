@@ -257,10 +257,12 @@ proof fn step_down(net: Net, index: Int, point: Position) {
   }
 }
 
+// Each step down raises the point's clearance over one of the two floors. Neither can pass
+// `max_clearance`, so the steps come to an end.
 proof fn stack_is_in_order(net: Net, a: Int, b: Int, point: Position) {
   require net.is_joined(), net.goes_around_once(), not is_at_any(point, net.vertices)
   require net.is_in_stack(a, point), net.is_in_stack(b, point)
-  decreases (1 << 373) - over_floor(net.shape(a), point) - over_floor(net.shape(b), point)
+  decreases 2 * max_clearance() - over_floor(net.shape(a), point) - over_floor(net.shape(b), point)
   claim a == b or net.is_under(a, b, point) or net.is_under(b, a, point)
 
   (below_a, below_b) = (net.below(a, point), net.below(b, point))

@@ -1,8 +1,20 @@
 // For proofs: how triangles lie along the upright line through a point, in `sweep`'s axes. One
 // that crosses the line does so by two edges, its floor and its roof.
-import ./geometry { area, sweep }
+import ./geometry { area, offset_bits, sweep }
 import ./sounding { Position, is_at_any }
 import ./triangle { Triangle }
+
+// A clearance is an area divided by a difference of sweeps. An area adds two products of offsets,
+// and such a difference adds an offset to one that's shifted by `offset_bits`. So both fit in twice
+// an offset's bits, which is 124.
+const term_bits = 2 * offset_bits
+
+// Two different fractions differ by at least 1 over the product of their bottoms. So scaling them
+// by the most that this product can be, 2^248, puts them at least 1 apart.
+const scale_bits = 2 * term_bits
+
+// This is the largest top, scaled, over a bottom of 1. It's 2^372.
+pub spec fn max_clearance() -> Int { 1 << (term_bits + scale_bits) }
 
 pub spec fn passes(left: Position, right: Position, point: Position) -> Bool {
   sweep(left) < sweep(point) < sweep(right)
@@ -38,7 +50,7 @@ pub spec fn crosses(triangle: Triangle, point: Position) -> Bool {
 pub spec fn clearance(left: Position, right: Position, point: Position) -> Int {
   opaque
 
-  claim result <= 1 << 372
+  claim result <= max_clearance()
 
   fraction(area(left, right, point), sweep(right) - sweep(left))
 }
@@ -46,9 +58,9 @@ pub spec fn clearance(left: Position, right: Position, point: Position) -> Int {
 spec fn fraction(top: Int, bottom: Int) -> Int {
   opaque
 
-  claim result <= max(top, 0) * (1 << 248)
+  claim result <= max(top, 0) * (1 << scale_bits)
 
-  if bottom > 0 { (top * (1 << 248)).floor_div(bottom) } else { 0 }
+  if bottom > 0 { (top * (1 << scale_bits)).floor_div(bottom) } else { 0 }
 }
 
 pub spec fn over_floor(triangle: Triangle, point: Position) -> Int {
@@ -62,12 +74,12 @@ pub spec fn over_roof(triangle: Triangle, point: Position) -> Int {
 }
 
 proof fn fractions_keep_order(a: Int, b: Int, c: Int, d: Int) {
-  require 0 < b <= 1 << 124, 0 < d <= 1 << 124, a * d < c * b
+  require 0 < b <= 1 << term_bits, 0 < d <= 1 << term_bits, a * d < c * b
   claim fraction(a, b) < fraction(c, d)
 
   (low, high) = (fraction(a, b), fraction(c, d))
-  mul_monotonic(low * b, a * (1 << 248), d)
-  scaling_keeps_order(c * (1 << 248), (high + 1) * d, b)
+  mul_monotonic(low * b, a * (1 << scale_bits), d)
+  scaling_keeps_order(c * (1 << scale_bits), (high + 1) * d, b)
   scaling_keeps_order(high, low, b * d)
 }
 
