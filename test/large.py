@@ -1,16 +1,21 @@
 #!/usr/bin/env python3
 """Runs over a million soundings through the built program, and checks the rules on what it prints."""
 import csv
+import gc
 import math
 import os
+import re
 import subprocess
 from collections import Counter
 from concurrent.futures import ProcessPoolExecutor
+from functools import cache
 from multiprocessing import get_context
+from typing import NamedTuple
 
 SIDE = 1000
 STEP = 10
 OPTIONS = ["--spacing", "12", "--band", "100:25", "--round", str(STEP)]
+PRINTED = ("selected", "hazard", "kept")
 
 
 def spacing_at(depth):
@@ -62,89 +67,175 @@ with open("survey.csv", "w", newline="") as file:
     csv.writer(file).writerows(survey.values())
 
 
-def check_chart(is_lean, keep):
-    """Returns the lines of each kind of row."""
+class Reason(NamedTuple):
+    name: str  # This is from REASONS.
+    named: list  # The soundings whose lines it gives.
+    holder: int | None
+    holds_back: int | None
+    is_outside: bool
 
-    def apparent(corner):
-        return corner[2] - corner[2] % STEP if is_lean else corner[2]
 
-    chart = f"chart-{os.getpid()}.csv"
-    with open(chart, "w") as file:
+class Row(NamedTuple):
+    line: int
+    sounding: tuple
+    printed: int | None
+    near: int | None
+    spacing: int | None
+    reason: Reason
+
+
+# The ways that a reason can start, for each kind of row. Each group is a sounding's line.
+REASONS = {
+    "selected": {"none": ""},
+    "hazard": {
+        "triangle": r"shallower than the corners at lines (\d+) (\d+) (\d+)",
+        "edge": r"shallower than the outline at lines (\d+) (\d+)",
+        "corner": r"shallower than the outline at line (\d+)",
+    },
+    "kept": {"request": "kept on request"},
+    "conflict": {"crowding": r"crowds line (\d+) at depth -?\d+"},
+    "omitted": {"cover": r"covered by line (\d+) at depth -?\d+"},
+}
+REMARKS = r"(?:; held back by line (\d+))?(?:; holds back (\d+))?(; outside the triangles)?"
+
+
+def number(text):
+    return int(text) if text else None
+
+
+@cache
+def parse_reason(kind, text):
+    for name, start in REASONS[kind].items():
+        if match := re.fullmatch(start + REMARKS, text):
+            *lines, holder, holds_back, outside = match.groups()
+            named = [survey[int(line)] for line in lines]
+            return Reason(name, named, number(holder), number(holds_back), bool(outside))
+    raise ValueError(f"not a reason for a {kind} row: {text}")
+
+
+def parse_table(text):
+    """Returns the rows of each kind."""
+    header, *lines = text.splitlines()
+    assert header == "kind,line,x,y,depth,printed,near,spacing,reason"
+    rows = {kind: [] for kind in REASONS}
+    for kind, line, x, y, depth, printed, near, spacing, reason in csv.reader(lines):
+        sounding, numbers = (int(x), int(y), int(depth)), map(number, (printed, near, spacing))
+        rows[kind].append(Row(int(line), sounding, *numbers, parse_reason(kind, reason)))
+    return rows
+
+
+class Chart:
+    """What one run of the program printed."""
+
+    def __init__(self, is_lean, keep):
         command = [os.environ["PROGRAM"], *OPTIONS, *["--lean"] * is_lean, "survey.csv"]
         command += [f"--keep={line}" for line in keep]
-        result = subprocess.run(command, stdout=file, stderr=subprocess.PIPE, text=True, check=True)
+        result = subprocess.run(command, capture_output=True, text=True, check=True)
+        self.is_lean, self.rows, self.messages = is_lean, parse_table(result.stdout), result.stderr
 
-    lines = {"selected": [], "hazard": [], "kept": [], "conflict": [], "omitted": []}
-    covers, rim_hazards, outside = set(), [], []
-    holders, holds_back = {}, {}
-    with open(chart) as file:
-        for row in csv.DictReader(file):
-            kind, line = row["kind"], int(row["line"])
-            sounding = survey[line]
-            depth = sounding[2]
-            reason, *remarks = row["reason"].split("; ")
-            lines[kind].append(line)
-            assert (int(row["x"]), int(row["y"]), int(row["depth"])) == sounding, row
+    def of(self, *kinds):
+        return [row for kind in kinds for row in self.rows[kind]]
 
-            if kind in ("selected", "hazard", "kept"):
-                assert int(row["printed"]) == depth - depth % STEP, row
-            else:
-                near = survey[int(row["near"])]
-                assert is_crowded(sounding, near), row
-                assert int(row["spacing"]) == spacing_at(min(depth, near[2])), row
+    def lines(self, *kinds):
+        return [row.line for row in self.of(*kinds)]
 
-            if remarks and remarks[0].startswith("held back by line "):
-                holders[sounding] = int(remarks[0].split()[-1])
-                assert is_crowded(sounding, survey[holders[sounding]]), row
-                assert survey[holders[sounding]][2] <= depth, row
-            elif remarks and remarks[0].startswith("holds back "):
-                holds_back[line] = int(remarks[0].split()[-1])
+    def soundings(self, *kinds):
+        return [row.sounding for row in self.of(*kinds)]
 
-            if kind == "omitted":
-                assert near[2] <= depth, row
-                covers.add(int(row["near"]))
-                if row["reason"].endswith("outside the triangles"):
-                    outside.append(sounding)
-            elif "the outline at line " in reason:
-                corner = survey[int(reason.split()[-1])]
-                assert depth < apparent(corner), row
-                nearest = min(squared_gap(sounding, survey[each]) for each in lines["selected"])
-                assert squared_gap(sounding, corner) < nearest, row
-            elif "the outline" in reason:
-                a, b = (survey[int(word)] for word in reason.split()[-2:])
-                assert faces(sounding, a, b) or faces(sounding, b, a), row
-                assert depth < apparent(a) and a[2] <= b[2], row
-                rim_hazards.append(line)
-            elif kind == "hazard":
-                a, b, c = (survey[int(word)] for word in reason.split()[-3:])
-                assert min(area(a, b, sounding), area(b, c, sounding), area(c, a, sounding)) >= 0, row
-                assert depth < min(map(apparent, (a, b, c))), row
+    def hides(self, corners, sounding):
+        step = STEP if self.is_lean else 1
+        return all(sounding[2] < corner[2] - corner[2] % step for corner in corners)
 
-    assert sorted(lines["selected"] + lines["hazard"] + lines["kept"] + lines["omitted"]) == list(survey)
-    assert covers <= set(lines["selected"])
-    assert len(lines["hazard"]) > (50 if is_lean else 1000) and rim_hazards and outside
-    assert bool(holders) == is_lean
-    assert holds_back == Counter(holders.values()) and set(holds_back) <= set(lines["hazard"])
-    assert result.stderr.endswith(f", held back {len(holders)}\n") == is_lean
 
-    never_held = [each for each in outside if each not in holders]
-    finished = lines["selected"] + lines["hazard"] + lines["kept"]
-    for printed, shown in ((lines["selected"], never_held), (finished, outside)):
-        for a, b in outline([survey[line] for line in printed]):
-            depth = min(apparent(a), apparent(b))
-            assert not any(each[2] < depth and faces(each, a, b) for each in shown), (a, b)
+def check_soundings(chart):
+    """Each is listed once, as it was measured, and is rounded toward shallower water."""
+    assert sorted(chart.lines(*PRINTED, "omitted")) == list(survey)
+    for row in chart.of(*REASONS):
+        assert row.sounding == survey[row.line], row
+    for row in chart.of(*PRINTED):
+        assert row.printed == row.sounding[2] - row.sounding[2] % STEP, row
 
-    edges = outline([survey[line] for line in finished])
-    for sounding in outside:
-        if not any(faces(sounding, a, b) for a, b in edges):
-            corner = min((a for a, _ in edges), key=lambda a: squared_gap(a, sounding))
-            assert sounding[2] >= apparent(corner), (sounding, corner)
+
+def check_covers_and_conflicts(chart):
+    for row in chart.of("omitted", "conflict"):
+        near = survey[row.near]
+        assert is_crowded(row.sounding, near), row
+        assert row.spacing == spacing_at(min(row.sounding[2], near[2])), row
+
+    selected = set(chart.lines("selected"))
+    for row in chart.of("omitted"):
+        assert row.near in selected and survey[row.near][2] <= row.sounding[2], row
 
     # These were first omitted for being near a selected sounding, so they always have a conflict.
-    assert set(lines["conflict"]) == set(lines["hazard"] + lines["kept"])
-    return lines
+    assert set(chart.lines("conflict")) == set(chart.lines("hazard", "kept"))
 
 
+def check_hazards(chart):
+    """Each is hidden by the triangle, the edge or the corner that it names."""
+    selected = chart.soundings("selected")
+    for row in chart.of("hazard"):
+        sounding = row.sounding
+        assert chart.hides(row.reason.named, sounding), row
+        match row.reason.name, row.reason.named:
+            case "triangle", [a, b, c]:
+                assert min(area(a, b, sounding), area(b, c, sounding), area(c, a, sounding)) >= 0, row
+            case "edge", [a, b]:
+                assert (faces(sounding, a, b) or faces(sounding, b, a)) and a[2] <= b[2], row
+            case "corner", [corner]:
+                nearest = min(squared_gap(sounding, each) for each in selected)
+                assert squared_gap(sounding, corner) < nearest, row
+
+
+def check_holding_back(chart):
+    held = [row for row in chart.of(*REASONS) if row.reason.holder]
+    for row in held:
+        holder = survey[row.reason.holder]
+        assert is_crowded(row.sounding, holder) and holder[2] <= row.sounding[2], row
+
+    holding = [row for row in chart.of(*REASONS) if row.reason.holds_back is not None]
+    holds_back = {row.line: row.reason.holds_back for row in holding}
+    assert holds_back == Counter(row.reason.holder for row in held)
+    assert set(holds_back) <= set(chart.lines("hazard"))
+    assert bool(held) == chart.is_lean
+    assert chart.messages.endswith(f", held back {len(held)}\n") == chart.is_lean
+
+
+def check_outline(chart):
+    """The finished outline hides nothing, and the selection's hides only what was held back."""
+    rows = [row for row in chart.of("omitted") if row.reason.is_outside]
+    outside = [row.sounding for row in rows]
+    never_held = [row.sounding for row in rows if not row.reason.holder]
+    finished = outline(chart.soundings(*PRINTED))
+    for edges, shown in ((outline(chart.soundings("selected")), never_held), (finished, outside)):
+        for edge in edges:
+            assert not any(faces(each, *edge) and chart.hides(edge, each) for each in shown), edge
+
+    for sounding in outside:
+        if not any(faces(sounding, a, b) for a, b in finished):
+            corner = min((a for a, _ in finished), key=lambda a: squared_gap(a, sounding))
+            assert not chart.hides([corner], sounding), (sounding, corner)
+
+
+def check_variety(chart):
+    """The survey gives each of the checks above something to look at."""
+    assert len(chart.of("hazard")) > (50 if chart.is_lean else 1000)
+    assert {"triangle", "edge"} <= {row.reason.name for row in chart.of("hazard")}
+    assert any(row.reason.is_outside for row in chart.of("omitted"))
+
+
+def check_chart(is_lean, keep):
+    """Returns the lines of each kind of row."""
+    chart = Chart(is_lean, keep)
+    check_soundings(chart)
+    check_covers_and_conflicts(chart)
+    check_hazards(chart)
+    check_holding_back(chart)
+    check_outline(chart)
+    check_variety(chart)
+    return {kind: chart.lines(kind) for kind in REASONS}
+
+
+gc.disable()  # The collector would go over the millions of rows again and again.
 keep = range(1, len(survey), 701)
 with ProcessPoolExecutor(4, get_context("fork")) as pool:
     runs = pool.map(check_chart, [False, True, False, True], [[], [], keep, keep])
