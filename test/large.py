@@ -63,6 +63,12 @@ axis = range(-SIDE // 2, SIDE // 2)
 positions = [(x, y) for x in axis for y in axis]
 positions += [(x + SIDE // 2, y) for x, y in positions if x >= 0 and math.hypot(x, y) < SIDE // 2]
 survey = dict(enumerate(((x, y, seabed(x, y)) for x, y in positions), start=1))
+
+# Just beyond the square's corner is a deep hole. Once that's kept, it hides the shoal that's off it.
+HOLE_LINE = len(survey) + 1
+survey[HOLE_LINE] = (axis[0] - 2, axis[0] - 1, 90)
+survey[HOLE_LINE + 1] = (axis[0] - 3, axis[0] - 2, 0)
+
 with open("survey.csv", "w", newline="") as file:
     csv.writer(file).writerows(survey.values())
 
@@ -219,7 +225,8 @@ def check_outline(chart):
 def check_variety(chart):
     """The survey gives each of the checks above something to look at."""
     assert len(chart.of("hazard")) > (50 if chart.is_lean else 1000)
-    assert {"triangle", "edge"} <= {row.reason.name for row in chart.of("hazard")}
+    expected = {"triangle", "edge", "corner"} if chart.of("kept") else {"triangle", "edge"}
+    assert expected <= {row.reason.name for row in chart.of("hazard")}
     assert any(row.reason.is_outside for row in chart.of("omitted"))
 
 
@@ -236,7 +243,7 @@ def check_chart(is_lean, keep):
 
 
 gc.disable()  # The collector would go over the millions of rows again and again.
-keep = range(1, len(survey), 701)
+keep = [*range(1, HOLE_LINE, 701), HOLE_LINE]
 with ProcessPoolExecutor(4, get_context("fork")) as pool:
     runs = pool.map(check_chart, [False, True, False, True], [[], [], keep, keep])
     full, lean, full_with_kept, lean_with_kept = runs
