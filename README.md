@@ -1,15 +1,14 @@
 # Shallowest Sounding Selector
 
-Thins a dense depth survey to the few numbers that a chart can show. It selects the shallowest soundings first, joins them into Delaunay triangles, and restores as a *hazard* each omitted sounding that's shallower than all three corners around it. At the rim, it restores each that's shallower than both ends of the outline edge that it faces, or than the corner that it's off.
+A depth survey has far more measurements, called *soundings*, than a chart can print. This command chooses the ones to print, so that a reader isn't led to think that the water is deeper than it is.
 
-The *outline* is made of the triangles' outer edges. A sounding *faces* one if it's strictly on the outer side, and the perpendicular from it meets the edge strictly between its ends. If the printed soundings are all on one line, as on a straight track, each two neighboring positions make an edge, which can be faced from either side or from on the line. A sounding that's outside the triangles, faces no edge and isn't at a printed position is *off* the nearest printed position, where the shallowest number counts.
+It first *selects* soundings, shallowest first, and omits those that are close to one it has selected. It then joins the selection into triangles, and restores as a *hazard* each omitted sounding that the numbers around it would hide. It prints a table that says what became of every sounding, and where the restored ones crowd the chart.
 
-**A triangle counts however long it is.** So one distant sounding can take a hazard off the chart, by putting it in a triangle with a shallow corner far away. With `-s 10`, the 14 of `0,0,50 40,0,60 20,60,70 20,6,10 20,-2,14` is restored, but it's omitted if the survey also has `20,-1000000,5`. **Run separate surveys separately,** and don't join them in one file.
+## Thinning a survey
 
-## Running it
+Build the program, write a small survey, and thin it:
 
-`stet build` writes the program to tmp/main.
-
+    $ stet build
     $ cat > reef.csv <<END
     x,y,depth
     0,-8,12
@@ -32,11 +31,17 @@ The *outline* is made of the triangles' outer edges. A sounding *faces* one if i
     omitted,8,5,105,75,,5,25,covered by line 5 at depth 70; outside the triangles
     soundings: selected 4, hazards 1, conflicts 1, omitted 2
 
-The survey is a file or standard input. Each line has x, y and depth, as whole numbers with commas or spaces between them. Positions are on a flat plane, in the same unit as the spacing. **Depth is positive down,** in any unit, so a negative one is a drying height.
+The table goes to standard output, and the counts go to standard error. A sounding is named by its `line` in the survey. Here the 12 on line 2 is the shallowest, so it's selected, and it stands for the 20 beside it. The 49 on line 6 is close to it too, but lies in the triangle of the 50, the 63 and the 70, which would hide it. So it's restored, and a conflict says that it crowds the 12.
 
-If more than half of the depths are negative, the run reports `most depths are negative, but depth is positive down`, on a line ahead of the counts. The table and the exit code don't change. **That's only a guess** that the survey holds elevations, which would be charted deepest first. A true survey of drying ground gets the warning too, and one of elevations that are mostly above the datum doesn't.
+| Kind of row | Meaning |
+|-|-|
+| `selected` | Show the depth in `printed` on the chart. |
+| `hazard` | Show this too, since the soundings in its reason would hide it, as under [What counts as hidden](#what-counts-as-hidden). |
+| `kept` | Show this too, since `--keep` names it, or names a deeper sounding at its position. |
+| `conflict` | This hazard or kept sounding is within `spacing` of the printed sounding `near`. Both stay, for a cartographer to judge. |
+| `omitted` | Leave this out, since the selected sounding `near` is within `spacing`, and is at least as shallow. |
 
-Unless the survey is empty, its last line must end with LF. Otherwise it's refused, since it may have been cut off. **A cut exactly at a line's end can't be noticed.**
+The survey is a file or standard input. Each line has x, y and depth, as whole numbers of at most 18 digits, with commas or spaces between them. Positions are on a flat plane, in the same unit as the spacing. **Depth is positive down,** in any unit, so a negative one is a drying height. Blank lines, `#` comments and an `x,y,depth` header above the soundings are skipped. Any other line that isn't a sounding stops the run, and no table is printed.
 
 | Option | Meaning |
 |-|-|
@@ -46,17 +51,56 @@ Unless the survey is empty, its last line must end with LF. Otherwise it's refus
 | `-l, --lean` | Restore fewer hazards, as under [A lean chart](#a-lean-chart). |
 | `-k, --keep LINE` | Print the sounding on this line even if it would be omitted, as under [Keeping a sounding](#keeping-a-sounding). It can be repeated. |
 
-The table goes to standard output, and the counts to standard error. A sounding is named by its `line` in the survey.
+Where bands give two soundings different spacings, "the spacing" between them is the shallower one's.
 
-| Kind of row | Meaning |
-|-|-|
-| `selected` | Show the depth in `printed` on the chart. |
-| `hazard` | Show this too, since the three corners in its reason would hide it, or the two ends in `shallower than the outline at lines A B`, or the one corner in `shallower than the outline at line A`. |
-| `kept` | Show this too, since `--keep` names it, or names a deeper sounding at its position. |
-| `conflict` | This hazard or kept sounding is within `spacing` of the printed sounding `near`. Both stay, for a cartographer to judge. |
-| `omitted` | The selected sounding `near` is within `spacing`, and at least as shallow. |
+The command exits with 0 once it has printed the table, even if there are hazards or conflicts. It exits with 1 for a line that can't be read or has no ending, with 2 for a wrong option, an unreadable file or a line with no sounding to keep, and with 3 if output was lost. A closed pipe, as with `| head`, ends it quietly with 141.
 
-It exits with 1 for a line that can't be read or has no ending, 2 for a wrong option, an unreadable file or a line with no sounding to keep, and 3 if output was lost. A closed pipe, as with `| head`, ends it quietly with 141. A million soundings take a few seconds, and 16 million took 34 seconds and 2.6 GB on four cores. A band for each of 1,000 depths adds little to that. The search for hazards is repeated until it finds nothing, with no limit. So a ridge that reveals one hazard at a time is slow, and one of 8,000 soundings has taken a minute.
+## What you can rely on
+
+These are the main promises. They're proved for any survey and options, whenever the program gives an answer.
+
+1. Every sounding is selected, restored, kept or omitted exactly once, with its position and depth unchanged.
+2. Every omitted sounding names a selected one within the spacing that is at least as shallow.
+3. No omitted sounding is shallower than a number that's printed at its position. Anywhere else, none is [hidden](#what-counts-as-hidden) by the finished chart, however crowded that makes it.
+4. A printed depth is never deeper than the measured one.
+5. Every printed sounding that's crowded is named in a conflict.
+
+The third rests on triangles that are **checked on every run,** since making them isn't proved. It's **only tested** that the program always gives an answer, that the triangles are the usual (Delaunay) ones, and that it restores no more than it should. [How sure it is](#how-sure-it-is) has the full lists.
+
+## Limits and warnings
+
+**Run separate surveys separately,** and don't join them in one file. A triangle counts however long it is, so one distant sounding can take a hazard off the chart, by putting it in a triangle with a shallow corner far away. With `-s 10`, the 14 in the five lines `0,0,50 40,0,60 20,60,70 20,6,10 20,-2,14` is restored, but it's omitted if the survey also has `20,-1000000,5`.
+
+**If you join the files of one survey, each must end with LF.** Otherwise a comment at the end of one swallows the next one's first sounding, and nothing notices.
+
+**A survey that's cut exactly at a line's end can't be noticed.** A cut anywhere else is, since a survey that isn't empty is refused unless its last line ends with LF.
+
+**One kept deep number, or a wide spacing, can flood a chart with hazards.** The remedy is [`--lean`](#a-lean-chart). At a cliff, one `--keep` turned 16 numbers into 5,249, or 19 with `--lean`.
+
+**A survey of elevations would be charted deepest first.** If more than half of the depths are negative, the run reports `most depths are negative, but depth is positive down`, on a line ahead of the counts. The table and the exit code don't change. That's only a guess: a true survey of drying ground gets the warning too, and one of elevations that are mostly above the datum doesn't.
+
+**Not every crowded pair is listed.** Where neither of the two is selected, they can overprint with no conflict between them, if no edge joins their positions, or one isn't the shallowest hazard or kept sounding at its own. NOTES.md says which such pairs are listed.
+
+**A ridge that reveals one hazard at a time is slow,** since the search for hazards is repeated with no limit. One of 8,000 soundings has taken a minute. Other surveys are much quicker:
+- A million soundings take a few seconds, and 16 million took 34 seconds and 2.6 GB on four cores. A band for each of 1,000 depths adds little to that.
+- A lean chart usually needs a few more searches. A million soundings took 1 to 4 seconds over sand waves or a rough seabed, and 9 on an outline with 150,000 hazards.
+- Keeping takes at least one more search. With ten requests, a million soundings took about 2 seconds longer at worst. With 10,000, 16 million took 46 seconds.
+
+## What counts as hidden
+
+The printed soundings are joined into triangles, whose outer edges make the *outline*. An omitted sounding is hidden in one of three ways, and a hazard's reason says which.
+
+| Where it is | It's hidden if it's shallower than | Reason |
+|-|-|-|
+| It lies in or on a triangle. | all three corners | `shallower than the corners at lines A B C` |
+| It *faces* an edge of the outline. | both ends | `shallower than the outline at lines A B` |
+| It's *off* a corner of the outline. | that corner | `shallower than the outline at line A` |
+
+A sounding *faces* an edge if it's strictly on the outer side, and the perpendicular from it meets the edge strictly between its ends. If the printed soundings are all on one line, as on a straight track, there are no triangles. Each two neighboring positions then make an edge, which can be faced from either side or from on the line.
+
+A sounding that's outside the triangles, faces no edge and isn't at a printed position is *off* the nearest printed position, where the shallowest number counts.
+
+Restoring a hazard makes new triangles, which can hide another sounding. So the search is repeated until it finds nothing.
 
 ## A lean chart
 
@@ -79,8 +123,6 @@ A sounding that was held back and never restored names the nearest such hazard, 
     omitted,7,-3,1,30,,1,10,covered by line 1 at depth 12; held back by line 6
     soundings: selected 4, hazards 1, conflicts 1, omitted 2, held back 2
 
-A lean chart usually needs a few more searches. A million soundings took 1 to 4 seconds over sand waves or a rough seabed, and 9 on an outline with 150,000 hazards.
-
 ## Keeping a sounding
 
 `--keep LINE` puts one particular number on the chart, such as the deepest water of an anchorage. It never changes the selection or takes a number off the chart, and naming a sounding that's printed without `--keep` changes nothing in the table. A kept sounding has conflicts just as a hazard does, and with `--lean` it no longer counts as held back.
@@ -101,11 +143,13 @@ A lean chart usually needs a few more searches. A million soundings took 1 to 4 
 
 Every shallower sounding at a kept one's very position is printed too. If no search restores it, its row is `kept`, with the reason `shallower than a kept sounding at its position`.
 
-If a named line is skipped or is past the survey's end, there's no table, and the run reports `line N has no sounding to keep`. Keeping takes at least one more search. With ten requests, a million soundings took about 2 seconds longer at worst. With 10,000, 16 million took 46 seconds.
+If a named line is skipped or is past the survey's end, there's no table, and the run reports `line N has no sounding to keep`.
 
 ## How sure it is
 
-These are proved for any survey and options, whenever the program gives an answer. That it always gives one is only tested. Where bands give two soundings different spacings, "the spacing" is the shallower one's.
+### Proved
+
+These hold for any survey and options, whenever the program gives an answer.
 
 **Reading**
 - Only blank lines, `#` comments and an `x,y,depth` header above the soundings are skipped.
@@ -131,8 +175,6 @@ With `--lean`, "shallower", "as shallow" and "deeper" here compare a sounding's 
 - A hazard that names one line is off that sounding in the search that finds it, and that sounding is printed and is deeper.
 - Every other hazard lies in the triangle that it names, whose three corners are printed and are deeper.
 
-Making the triangles isn't proved. Instead, each set of them is **checked at run time** (src/mesh_check.stet): they go counterclockwise, meet edge to edge, have a corner at every position that they were given, and have one convex outline, with no gap (src/outline.stet). There may be none only if the positions are on one line. The proofs about searching them start from that check. A search that would cross many triangles asks an index, which isn't proved either, so each of its answers is checked too. So is the corner that a sounding is found to be off, except on a straight track, where that search is proved. If a check failed, the program would exit with 101, and its table would be missing or incomplete.
-
 **Keeping**
 - Whenever a table is printed, each line that `--keep` names has a sounding, which is on the chart exactly once.
 - `--keep` never changes the selection, and every hazard that there would be without it is still a hazard. If it names nothing that would be omitted, the chart is the same.
@@ -144,23 +186,29 @@ Making the triangles isn't proved. Instead, each set of them is **checked at run
 - Each hazard or kept sounding has a conflict with every selected sounding that it crowds.
 - Every printed sounding that's crowded is named in at least one conflict.
 
-**Not every crowded pair is listed.** Where neither of the two is selected, they can overprint with no conflict between them, if no edge joins their positions, or one isn't the shallowest hazard or kept sounding at its own. NOTES.md says which such pairs are listed.
-
 **The table**
 - A run that exits with 0, other than for `--help`, has printed the chart of the soundings that it read, by the options that it parsed. The table is byte for byte as src/layout.stet gives it, with one row for each sounding and one for each conflict.
 - An omitted row's `near` and `spacing` are its cover's.
 - A hazard's `holds back` is the number of omitted rows that name it as holding them back.
 - `printed` is the nearest multiple of the step that's no deeper than the measured depth.
 
+### Checked on every run
+
+Making the triangles isn't proved. Instead, each set of them is checked (src/mesh_check.stet): they go counterclockwise, meet edge to edge, have a corner at every position that they were given, and have one convex outline, with no gap (src/ring.stet). There may be none only if the positions are on one line. The proofs about searching them start from that check. A search that would cross many triangles asks an index, which isn't proved either, so each of its answers is checked too. So is the corner that a sounding is found to be off, except on a straight track, where that search is proved. If a check failed, the program would exit with 101, and its table would be missing or incomplete.
+
 ### Only tested
 
 Most of these are compared with a brute-force model (src/model.tests), as is the whole command's output.
-- The triangles are Delaunay's, and ties are broken in the way that shows the most hazards.
-- A sounding is restored only if one of the joined triangles or an edge of their outline hid it. The proof for a finished chart allows any three printed corners, or any two with the selection on one side or on their line.
-- With `--lean`, which finds are held back and which are restored, and that a row names the nearest hazard from the last search that held it back.
-- That a named sounding which would be omitted is `kept`, and not a hazard, and that a shallower one at its position is a hazard if a triangle there hides it.
-- Which crowded pairs of two hazards or kept soundings are listed, and that no pair is listed twice.
-- How equal depths are taken, that an omission names its nearest cover, and the order of the rows of each kind.
-- Parsing the options, opening the survey and splitting it into lines, the counts, the warning on negative depths and the other messages on standard error, and which code a failure exits with.
+- The program always gives an answer.
+- The triangles are Delaunay's. Soundings on one circle, as on a regular grid, are joined in the way that shows the most hazards.
+- A sounding is restored only if one of the joined triangles or an edge of their outline hid it, or a corner that it's off. The proof for a finished chart allows any three printed corners, or any two with the selection on one side or on their line.
+- With `--lean`, the right finds are held back and the rest are restored, and a row names the nearest hazard from the last search that held it back.
+- A named sounding that would be omitted is `kept`, and not a hazard. A shallower one at its position is a hazard if a triangle there hides it.
+- The crowded pairs of two hazards or kept soundings that are listed are those that NOTES.md gives, and no pair is listed twice.
+- Equal depths and the rows of each kind come in the order that NOTES.md gives, and an omission names its nearest cover.
+- The options are parsed correctly, and the survey is opened and split into lines correctly.
+- The counts, the warning on negative depths, the other messages and each failure's exit code are right.
 
 test/large.py checks the built program's table for a million soundings, with and without `--lean` and `--keep`, and test/layouts.py checks that sand waves, a rough seabed, tracks, arcs, ridges, repeated spots, long outlines and thousands of bands take about as long as an even survey.
+
+To run the proofs and all the tests, use `stet prove --thorough` and then `stet test --thorough --scripts`.
