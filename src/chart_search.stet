@@ -131,8 +131,6 @@ fn Chart.restore(edit self, finds: [Hazard], chosen: [Sounding]) {
     hazards.count(each => each.sounding == sounding)
         + @omitted.count(each => each.sounding == sounding)
       == before.count(each => each.sounding == sounding)
-  } by {
-    cases chosen.has(sounding)
   }
 
   @hazards.append(hazards)

@@ -306,10 +306,6 @@ spec fn Net.misses_none(self, found: [Int], point: Position) -> Bool {
 proof fn no_face_holds_the_outside(net: Net, point: Position) {
   require net.is_joined(), is_outside(point, net.vertices)
   claim net.misses_none([], point)
-
-  prove every index in 0..net.faces.size {
-    not net.is_inner(index) or net.shape(index).is_among(net.vertices)
-  }
 }
 
 proof fn neighbors_miss_none(net: Net, home: Int, found: [Int], point: Position) {

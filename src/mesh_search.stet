@@ -17,6 +17,8 @@ fn Net.faces_at(self, position: Position, index: Index) -> List<Int> {
   }
 
   home = @locate(position, index)
+
+  // The outline is convex, so no three vertices surround a position that's beyond one border.
   proof beyond_a_border_is_outside(self, position)
   face = @faces[home]
   if face.border_edge() is not none {

@@ -47,6 +47,7 @@ pub proof fn finds_have_the_shallower(
       }
     }
   } by {
+    // The two are at one position, so the same screen applies to both.
     a_screen_hides_the_shallower(mesh, find, omission.sounding, step)
   }
 }
