@@ -1,11 +1,14 @@
 // A chart, and the claims on a finished one. chart_search restores the omitted soundings that a
-// selection would hide, chart_keep keeps those that are asked for, and chart_rules has the terms
-// that the claims use.
-part chart_keep, chart_rules, chart_search
+// selection would hide, and chart_lean holds some of those back. chart_keep keeps the soundings
+// that are asked for, and chart_rules has the terms that the claims use.
+part chart_keep, chart_lean, chart_rules, chart_search
 
 import ./mesh { Mesh }
 import ./rounding { Step }
-import ./screen { Hazard, find_hazards, finds_are_real, finds_have_the_shallower, shows }
+import ./screen {
+  Hazard, Screens, find_screens, screen_the_shallower, screens_are_real, shows,
+  the_shallower_are_found,
+}
 import ./selection { Omission, Selection, are_shallowest_first, is_justified, is_spaced, select }
 import ./sounding { Position, Sounding, is_at_any, is_in_line_order }
 import ./spacing { Spacing }

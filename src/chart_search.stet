@@ -1,4 +1,5 @@
 // Searches for the omitted soundings that a chart hides, and restores them, until there are none.
+// The hidden soundings that one search turns up are its *finds*.
 part of chart
 
 fn chart_without_requests(survey: [Sounding], spacing: Spacing, style: Style) -> Chart {
@@ -71,78 +72,53 @@ fn Chart.restore_hidden(edit self, spacing: Spacing) -> Bool {
     }
   }
 
-  finds = find_hazards(@mesh, @omitted, @style.step())
-  if finds.is_empty() { return false }
-  proof finds_are_real(finds, @mesh, @omitted, @style.step(), @selected)
-  proof finds_have_the_shallower(finds, @mesh, @omitted, @style.step())
-  choice = @style.choose(finds.map(find => find.sounding), spacing)
-  @restore(finds, choice.selected)
-  @hold_back(choice.omitted)
-  prove @omits_none_shallower(choice.selected)
-  prove every each in @selected_or_restored() {
-    (old self).selected_or_restored().has(each) or choice.selected.has(each)
-  }
-
+  var screens = find_screens(@mesh, @omitted, @style.step())
+  if screens.all(screen => screen is none) { return false }
+  proof screens_are_real(screens, @mesh, @omitted, @style.step(), @selected)
+  proof the_shallower_are_found(screens, @mesh, @omitted, @style.step())
+  if @style is :lean(_) { @hold_back(edit screens, spacing) }
+  @restore(screens)
   true
 }
 
-// Chooses which of a search's finds to restore. A lean chart thins them just as the survey was
-// thinned, so a find that's left out is held back by its cover.
-fn Style.choose(self, take finds: List<Sounding>, spacing: Spacing) -> Selection {
-  claim is_justified(result.omitted, result.selected, spacing)
-  claim self is :lean(_) or result.omitted.is_empty()
-  claim every chosen in result.selected { finds.has(chosen) }
-  claim every find in finds {
-    result.selected.has(find) or any omission in result.omitted { omission.sounding == find }
+// Makes a hazard of each omitted sounding that has a screen.
+fn Chart.restore(edit self, screens: Screens) {
+  proved require screens.size == @omitted.size, are_shallowest_first(@omitted)
+  claim identical(self, Chart { ..old self, hazards: @hazards, omitted: @omitted })
+  claim @builds_on(old self) and are_shallowest_first(@omitted)
+  claim every sounding: Sounding { @mentions(sounding) == (old self).mentions(sounding) }
+  claim every at, omission in old @omitted { screens[at] is none or @restores(omission.sounding) }
+  claim every omission in @omitted {
+    any at, each in old @omitted { each == omission and screens[at] is none }
   }
 
-  // Whatever holds back a find would hold back a deeper one at its position too.
-  claim every chosen in result.selected {
-    every find in finds {
-      if find.position == chosen.position and find.depth < chosen.depth {
-        result.selected.has(find)
-      }
+  claim every hazard in @hazards {
+    (old @hazards).has(hazard) or any at, each in old @omitted {
+      each.sounding == hazard.sounding
+        and screens[at] is some(screen)
+        and screen.value == hazard.screen
     }
   }
 
-  match self {
-    :full => Selection { selected: finds, omitted: [] }
-    :lean(_) => select(finds, spacing)
-  }
-}
+  var still_omitted = List<Omission>()
+  for at, omission in @omitted {
+    invariant every counted: Sounding {
+      @hazards.count(each => each.sounding == counted)
+          + still_omitted.count(each => each.sounding == counted)
+        == (old @hazards).count(each => each.sounding == counted)
+          + @omitted[..at].count(each => each.sounding == counted)
+    }
 
-// Moves the finds that were chosen from the omitted soundings to the hazards.
-fn Chart.restore(edit self, finds: [Hazard], chosen: [Sounding]) {
-  proved require every sounding in chosen {
-    finds.count(each => each.sounding == sounding)
-      == @omitted.count(each => each.sounding == sounding)
-  }
+    invariant are_shallowest_first(still_omitted) and every earlier in still_omitted {
+      any i in 0..at { @omitted[i] == earlier and screens[i] is none }
+    }
 
-  claim identical(self, Chart { ..old self, hazards: @hazards, omitted: @omitted })
-  claim @hazards == old @hazards + finds.filter(each => chosen.has(each.sounding))
-  claim @omitted == (old @omitted).filter(each => not chosen.has(each.sounding))
-  claim every sounding: Sounding { @mentions(sounding) == (old self).mentions(sounding) }
-
-  restored = Set.of(chosen)
-  hazards = finds.filter(each => restored.has(each.sounding))
-  spec before = @omitted
-  @omitted.retain(each => not restored.has(each.sounding))
-  prove every sounding: Sounding {
-    hazards.count(each => each.sounding == sounding)
-        + @omitted.count(each => each.sounding == sounding)
-      == before.count(each => each.sounding == sounding)
+    if screens[at] is some(screen) {
+      @hazards.push(Hazard { sounding: omission.sounding, screen: screen.value })
+    } else {
+      still_omitted.push(omission)
+    }
   }
 
-  @hazards.append(hazards)
-}
-
-fn Chart.hold_back(edit self, finds: [Omission]) {
-  claim identical(self, Chart { ..old self, holders: @holders })
-  claim every sounding, _ in old @holders { @holders.has(sounding) }
-  claim every find in finds { @holders.has(find.sounding) }
-  claim every sounding, holder in @holders {
-    (old @holders).get(sounding) == holder or finds.has(Omission { sounding, cover: holder })
-  }
-
-  for Omission { sounding, cover } in finds { @holders[sounding] = cover }
+  @omitted = still_omitted
 }

@@ -12,7 +12,7 @@ import ./triangle { Triangle, is_outside }
 // The printed depths that hid a sounding.
 pub type Screen = corners(Triangle) | outline(OuterEdge) | off(Sounding)
 
-// A hidden sounding, and what hid it. It's called a find until it's restored.
+// A restored sounding, and what hid it.
 pub data Hazard { sounding: Sounding, screen: Screen }
 
 pub spec fn Screen.soundings(self) -> [Sounding] {
@@ -96,43 +96,23 @@ spec fn corner_shows(mesh: Mesh, sounding: Sounding, step: Step) -> Bool {
   }
 }
 
-// `finds` has just those omitted soundings that the mesh hides, each with its screen.
-pub spec fn are_all_finds(finds: [Hazard], mesh: Mesh, omitted: [Omission], step: Step) -> Bool {
-  (every find in finds {
-    find_screen(mesh, find.sounding, step) == find.screen
-      and finds.count(each => each.sounding == find.sounding)
-        == omitted.count(each => each.sounding == find.sounding)
-  })
-    and every omission in omitted {
-      shows(mesh, omission.sounding, step)
-        or any find in finds { find.sounding == omission.sounding }
-    }
-}
+// What hides each omitted sounding, if anything does. Few are hidden, so a box keeps the list
+// small.
+pub type Screens = List<Box<Screen>?>
 
-pub fn find_hazards(mesh: Mesh, omitted: [Omission], step: Step) -> List<Hazard> {
-  claim are_all_finds(result, mesh, omitted, step)
-
-  screens = find_screens(mesh, omitted, step)
-  var finds = List<Hazard>()
-  for at, Omission { sounding, .. } in omitted {
-    invariant are_all_finds(finds, mesh, omitted[..at], step)
-
-    if screens[at] is some(screen) { finds.push(Hazard { sounding, screen: screen.value }) }
-  }
-
-  finds
-}
-
-// This is most of a search's work. Few soundings are hidden, so a box keeps the list small.
-fn find_screens(mesh: Mesh, omitted: [Omission], step: Step) -> List<Box<Screen>?> {
-  claim result.size == omitted.size
-  claim every at, omission in omitted {
-    if result[at] is some(screen) {
+pub spec fn are_screens_of(screens: Screens, mesh: Mesh, omitted: [Omission], step: Step) -> Bool {
+  screens.size == omitted.size and every at, omission in omitted {
+    if screens[at] is some(screen) {
       find_screen(mesh, omission.sounding, step) == screen.value
     } else {
       shows(mesh, omission.sounding, step)
     }
   }
+}
+
+// This is most of a search's work.
+pub fn find_screens(mesh: Mesh, omitted: [Omission], step: Step) -> Screens {
+  claim are_screens_of(result, mesh, omitted, step)
 
   parallel.map(
     omitted,

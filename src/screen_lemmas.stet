@@ -14,40 +14,69 @@ proof fn applies_among_fewer(hazard: Hazard, vertices: [Sounding], selected: [So
   claim hazard.screen.applies_at(hazard.sounding.position, selected)
 }
 
-pub proof fn finds_are_real(
-  finds: [Hazard],
+pub proof fn screens_are_real(
+  screens: Screens,
   mesh: Mesh,
   omitted: [Omission],
   step: Step,
   selected: [Sounding],
 ) {
-  require are_all_finds(finds, mesh, omitted, step)
+  require are_screens_of(screens, mesh, omitted, step)
   require every each in selected { is_at_any(each.position, mesh.vertices()) }
-  claim every find in finds {
-    find.screen.applies_at(find.sounding.position, selected)
-      and find.screen.hides(find.sounding, step)
-      and every corner in find.screen.soundings() { mesh.vertices().has(corner) }
+  claim every at, omission in omitted {
+    if screens[at] is some(screen) {
+      screen.value.applies_at(omission.sounding.position, selected)
+        and screen.value.hides(omission.sounding, step)
+        and every corner in screen.value.soundings() { mesh.vertices().has(corner) }
+    }
   } by {
-    applies_among_fewer(find, mesh.vertices(), selected)
+    if screens[at] is some(screen) {
+      applies_among_fewer(
+        Hazard { sounding: omission.sounding, screen: screen.value },
+        mesh.vertices(),
+        selected,
+      )
+    }
   }
 }
 
-pub proof fn finds_have_the_shallower(
-  finds: [Hazard],
+// A sounding that's shallower than one with a screen, at the same position, has a screen too.
+pub spec fn screen_the_shallower(screens: Screens, omitted: [Omission]) -> Bool {
+  screens.size == omitted.size and every i, deeper in omitted {
+    every j, other in omitted {
+      if screens[i] is not none
+          and other.sounding.position == deeper.sounding.position
+          and other.sounding.depth < deeper.sounding.depth {
+        screens[j] is not none
+      }
+    }
+  }
+}
+
+pub proof fn the_shallower_are_found(
+  screens: Screens,
   mesh: Mesh,
   omitted: [Omission],
   step: Step,
 ) {
-  require are_all_finds(finds, mesh, omitted, step)
-  claim every find in finds {
-    every omission in omitted {
-      if omission.sounding.position == find.sounding.position
-          and omission.sounding.depth < find.sounding.depth {
-        any other in finds { other.sounding == omission.sounding }
+  require are_screens_of(screens, mesh, omitted, step)
+  claim screen_the_shallower(screens, omitted)
+
+  // The two are at one position, so the same screen applies to both.
+  prove every i, deeper in omitted {
+    every other in omitted {
+      if screens[i] is not none and other.sounding.position == deeper.sounding.position {
+        deeper.sounding.depth <= other.sounding.depth or not shows(mesh, other.sounding, step)
       }
     }
   } by {
-    // The two are at one position, so the same screen applies to both.
-    a_screen_hides_the_shallower(mesh, find, omission.sounding, step)
+    if screens[i] is some(screen) {
+      a_screen_hides_the_shallower(
+        mesh,
+        Hazard { sounding: deeper.sounding, screen: screen.value },
+        other.sounding,
+        step,
+      )
+    }
   }
 }
