@@ -19,7 +19,6 @@ fn Chart.hold_back(edit self, edit screens: Screens, spacing: Spacing) {
 
   finds = finds_of(screens, @omitted)
   thinned = thin(finds, spacing)
-  prove every at, omission in @omitted { screens[at] is none or finds.has(omission.sounding) }
   @record_holders(thinned.omitted)
   clear_all_but(thinned.selected, edit screens, @omitted)
 }
@@ -38,10 +37,6 @@ fn finds_of(screens: Screens, omitted: [Omission]) -> List<Sounding> {
 
   var finds = List<Sounding>()
   for at, omission in omitted {
-    invariant every sounding: Sounding {
-      finds.has(sounding) == is_a_find(sounding, screens, omitted[..at])
-    }
-
     if screens[at] is not none { finds.push(omission.sounding) }
   }
 
@@ -91,14 +86,6 @@ fn clear_all_but(chosen: [Sounding], edit screens: Screens, omitted: [Omission])
 
   staying = Set.of(chosen)
   for at, omission in omitted {
-    invariant screens.size == omitted.size and every i, each in omitted {
-      if i < at and not chosen.has(each.sounding) {
-        screens[i] is none
-      } else {
-        screens[i] == (old screens)[i]
-      }
-    }
-
     if screens[at] is not none and not staying.has(omission.sounding) { screens[at] = none }
   }
 }

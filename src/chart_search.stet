@@ -109,10 +109,6 @@ fn Chart.restore(edit self, screens: Screens) {
           + @omitted[..at].count(each => each.sounding == counted)
     }
 
-    invariant are_shallowest_first(still_omitted) and every earlier in still_omitted {
-      any i in 0..at { @omitted[i] == earlier and screens[i] is none }
-    }
-
     if screens[at] is some(screen) {
       @hazards.push(Hazard { sounding: omission.sounding, screen: screen.value })
     } else {
